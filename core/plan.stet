@@ -1,0 +1,70 @@
+// The shape of a result tree, and what each of its nodes needs in order to survive.
+import ./path { NodePath, path_text }
+
+pub type Rule = group | quorum(Int) | fallback
+internal type Mark = unmarked | required | optional
+internal type Shape = source | branch(Rule, List<Plan>)
+
+pub type Plan { internal name: Text, internal shape: Shape, internal mark: Mark = :unmarked }
+
+pub fn source(name: Str) -> Plan { Plan { name, shape: :source } }
+
+pub fn branch(name: Str, rule: Rule, take children: List<Plan>) -> Plan {
+  Plan { name, shape: :branch(rule, children) }
+}
+
+// Lets the parent survive without this node. Only a group's children need this mark.
+pub fn Plan.optional(take self) -> Plan { Plan { ..self, mark: :optional } }
+
+// Makes the parent fail without this node. Only a quorum's children need this mark.
+pub fn Plan.required(take self) -> Plan { Plan { ..self, mark: :required } }
+
+internal table is_required(parent: Rule, mark: Mark) -> Bool {
+  _      | :required => true
+  :group | :unmarked => true
+  _      | _         => false
+}
+
+// How many children have to survive, whichever they are.
+internal fn Rule.minimum(self) -> Int {
+  match self {
+    :group => 0
+    :quorum(minimum) => minimum
+    :fallback => 1
+  }
+}
+
+pub table Flaw         | description: Str {
+  duplicate_name       | "has the same name as a sibling"
+  negative_quorum      | "needs a negative number of children"
+  // Such a node would be missing from every answer, with no error to say why.
+  too_few_children     | "needs more children than it has"
+  required_alternative | "is required, but a fallback may leave any alternative out"
+}
+
+pub data InvalidPlan { path: NodePath, flaw: Flaw }
+
+InvalidPlan is Shown {
+  fn text(self) -> Text { "{path_text(@path)} {@flaw.description}" }
+}
+
+// Fails with the first flaw in the plan.
+pub fn validate(plan: Plan) fails InvalidPlan {
+  :branch(rule, children) = plan.shape else return
+  if rule.minimum() < 0 { fail InvalidPlan { path: [], flaw: :negative_quorum } }
+  if rule.minimum() > children.size { fail InvalidPlan { path: [], flaw: :too_few_children } }
+
+  var names = Set<Text>()
+  for child in children {
+    if names.has(child.name) {
+      fail InvalidPlan { path: [child.name], flaw: :duplicate_name }
+    }
+
+    names.add(child.name)
+    if rule is :fallback and child.mark is :required {
+      fail InvalidPlan { path: [child.name], flaw: :required_alternative }
+    }
+
+    validate(child) catch e { fail InvalidPlan { ..e, path: [child.name] + e.path } }
+  }
+}
