@@ -3,6 +3,7 @@
 
 pub module
 
+import ./core/node { Node }
 import ./core/path as paths
 import ./core/plan as plans
 
@@ -10,6 +11,9 @@ pub type NodePath = paths.NodePath
 pub type Plan = plans.Plan
 pub type InvalidPlan = plans.InvalidPlan
 pub type Flaw = plans.Flaw
+pub type Outcome<Value: Owned, Error: Owned> = node.Outcome<Value, Error>
+pub type Status = node.Status
+pub type Refusal = node.Refusal
 
 // A piece of work, which succeeds with a value or fails with an error.
 pub fn source(name: Str) -> Plan { plans.source(name) }
@@ -30,3 +34,27 @@ pub fn fallback(name: Str, take alternatives: List<Plan>) -> Plan {
 
 // Writes a path for people to read, as in "/reviews/stars". Names aren't escaped.
 pub fn path_text(path: [Text]) -> Text { paths.path_text(path) }
+
+// One run of a plan, which collects the outcomes of its sources.
+pub type Assembly<Value: Owned, Error: Owned> { root: Node<Value, Error> }
+
+pub fn Assembly.new(plan: Plan) -> Assembly<Value, Error> fails InvalidPlan {
+  plans.validate(plan)
+  Assembly { root: Node<Value, Error>.new(plan, required: true) }
+}
+
+pub data InvalidReport { path: NodePath, reason: Refusal }
+
+InvalidReport is Shown {
+  fn text(self) -> Text { "{path_text(@path)} {@reason.description}" }
+}
+
+// Records how a source ended. A report that's refused changes nothing.
+pub fn Assembly.report(edit self, path: [Text], take outcome: Outcome<Value, Error>)
+    fails InvalidReport {
+  if @root.record(path, outcome) is some(reason) { fail InvalidReport { path, reason } }
+}
+
+// Says whether a node has what it needs, going by its own subtree alone. Returns none if the plan
+// has no such node. Once the root, `[]`, is usable, the answer is sure to have a tree.
+pub fn Assembly.status(self, path: [Text]) -> Status? { (try @root.find(path)).status() }

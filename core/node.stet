@@ -1,0 +1,115 @@
+// A plan together with the outcomes that have been reported for it. Only this module changes one.
+import ./plan { Plan, Rule, is_required }
+
+pub type Outcome<Value: Owned, Error: Owned> = success(Value) | failure(Error)
+
+// Whether a node has what it needs, going by its own subtree alone. A node that's usable or lost
+// stays so, whatever is reported later.
+pub type Status = undecided | usable | lost
+
+pub type Node<Value: Owned, Error: Owned> {
+  pub readonly name: Text,
+  pub readonly is_required: Bool,
+  pub readonly body: Body<Value, Error>,
+}
+
+pub type Body<Value: Owned, Error: Owned> =
+  | source(Outcome<Value, Error>?)
+  | branch(Branch<Value, Error>)
+
+pub type Branch<Value: Owned, Error: Owned> {
+  pub readonly rule: Rule,
+  pub readonly children: List<Node<Value, Error>>,
+  pub readonly positions: Map<Text, Size>,
+  tally: Tally,
+}
+
+// Running counts of a branch's children, so that a report needn't look at its source's siblings.
+data Tally { usable: Int = 0, lost: Int = 0, required_undecided: Int = 0, required_lost: Int = 0 }
+
+fn Tally.add(edit self, status: Status, required: Bool, amount: Int) {
+  match status {
+    :undecided => if required { @required_undecided += amount }
+    :usable => @usable += amount
+    :lost => {
+      @lost += amount
+      if required { @required_lost += amount }
+    }
+  }
+}
+
+pub fn Node.new(plan: Plan, required: Bool) -> Node<Value, Error> {
+  body: Body<Value, Error> = match plan.shape {
+    :source => :source(none)
+    :branch(rule, plans) => {
+      children = plans.map(child => Node<Value, Error>.new(child, is_required(rule, child.mark)))
+      :branch(Branch<Value, Error>.new(rule, children))
+    }
+  }
+
+  Node { name: plan.name, is_required: required, body }
+}
+
+fn Branch.new(rule: Rule, take children: List<Node<Value, Error>>) -> Branch<Value, Error> {
+  var positions = Map<Text, Size>(), tally = Tally {}
+  for at, child in children {
+    positions[child.name] = at
+    tally.add(child.status(), child.is_required, 1)
+  }
+
+  Branch { rule, children, positions, tally }
+}
+
+pub fn Node.status(self) -> Status {
+  match @body {
+    :source(none) => :undecided
+    :source(some(:success(_))) => :usable
+    :source(some(:failure(_))) => :lost
+    :branch(branch) => branch.status()
+  }
+}
+
+pub fn Branch.status(self) -> Status {
+  if @tally.required_lost > 0 or @children.size - @tally.lost < @rule.minimum() { return :lost }
+  if @tally.required_undecided > 0 or @tally.usable < @rule.minimum() { return :undecided }
+  :usable
+}
+
+pub fn Node.find(self, path: [Text]) -> read Node<Value, Error>? {
+  from self
+
+  [name, ..] = path else return self
+  :branch(branch) = @body else return none
+  branch.children[try branch.positions.get(name)].find(path[1..])
+}
+
+pub table Refusal  | description: Str {
+  unknown_path     | "isn't in the plan"
+  not_a_source     | "isn't a source"
+  // Accepting a second outcome would let the order of the two decide the answer.
+  already_reported | "already has an outcome"
+}
+
+// Stores a source's outcome, or else changes nothing and returns the reason.
+pub fn Node.record(edit self, path: [Text], take outcome: Outcome<Value, Error>) -> Refusal? {
+  match edit @body {
+    :branch(branch) => branch.record(path, outcome)
+    :source(reported) => {
+      if not path.is_empty() { return :unknown_path }
+      if reported is not none { return :already_reported }
+      reported = outcome
+      none
+    }
+  }
+}
+
+fn Branch.record(edit self, path: [Text], take outcome: Outcome<Value, Error>) -> Refusal? {
+  [name, ..] = path else return :not_a_source
+  at = @positions.get(name) else return :unknown_path
+  edit child = @children[at]
+  before = child.status()
+  if child.record(path[1..], outcome) is some(refusal) { return refusal }
+  @tally.add(before, child.is_required, -1)
+  @tally.add(child.status(), child.is_required, 1)
+  none
+}

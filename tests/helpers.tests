@@ -1,0 +1,26 @@
+import bulkhead { Assembly, NodePath, Plan, fallback, group, quorum, source }
+
+pub type Page = Assembly<Text, Text>
+
+pub fn shop() -> Plan {
+  group("shop", [
+    source("product"),
+    group("reviews", [source("stars"), source("comments"), source("photos").optional()]).optional(),
+    fallback("tips", [source("personal"), source("popular"), source("default")]),
+    quorum("prices", 2, [source("a"), source("b"), source("c")]),
+  ])
+}
+
+// Reads a path such as "reviews/stars".
+pub fn at(text: Str) -> NodePath { text.split('/').map(name => copy name) }
+
+// Makes reports such as "+product -reviews/stars", where + is a success and - is a failure. Each
+// value or error is the word that reported it.
+pub fn after(plan: Plan, reports: Str) -> Page {
+  var page = Page.new(plan)
+  for word in reports.words() {
+    page.report(at(word[1..]), if word.starts_with("+") { :success(word) } else { :failure(word) })
+  }
+
+  page
+}
