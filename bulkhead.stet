@@ -6,6 +6,7 @@ pub module
 import ./core/node { Node }
 import ./core/path as paths
 import ./core/plan as plans
+import ./core/work
 
 pub type NodePath = paths.NodePath
 pub type Plan = plans.Plan
@@ -14,6 +15,7 @@ pub type Flaw = plans.Flaw
 pub type Outcome<Value: Owned, Error: Owned> = node.Outcome<Value, Error>
 pub type Status = node.Status
 pub type Refusal = node.Refusal
+pub type Demand = work.Demand
 
 // A piece of work, which succeeds with a value or fails with an error.
 pub fn source(name: Str) -> Plan { plans.source(name) }
@@ -58,3 +60,14 @@ pub fn Assembly.report(edit self, path: [Text], take outcome: Outcome<Value, Err
 // Says whether a node has what it needs, going by its own subtree alone. Returns none if the plan
 // has no such node. Once the root, `[]`, is usable, the answer is sure to have a tree.
 pub fn Assembly.status(self, path: [Text]) -> Status? { (try @root.find(path)).status() }
+
+// Says how much an unfinished source is wanted. Returns none for any other path.
+pub fn Assembly.demand(self, path: [Text]) -> Demand? { work.demand(@root, path) }
+
+// Lists the unfinished sources that are in this demand, in the plan's order.
+pub fn Assembly.sources(self, demand: Demand) -> List<NodePath> {
+  work.unfinished(@root, demand).filter(path => @demand(path) == demand)
+}
+
+// Whether the surviving tree is final, because any work that's left is pointless.
+pub fn Assembly.is_settled(self) -> Bool { @root.is_settled() }

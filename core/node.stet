@@ -21,19 +21,38 @@ pub type Branch<Value: Owned, Error: Owned> {
   pub readonly rule: Rule,
   pub readonly children: List<Node<Value, Error>>,
   pub readonly positions: Map<Text, Size>,
+  pub readonly contenders: Contenders,
   tally: Tally,
 }
 
-// Running counts of a branch's children, so that a report needn't look at its source's siblings.
-data Tally { usable: Int = 0, lost: Int = 0, required_undecided: Int = 0, required_lost: Int = 0 }
+// The children that a fallback could still choose: from the first that isn't lost to the first
+// that's usable. Where there's no such child, the position is one past the last.
+pub data Contenders { first: Size = 0, last: Size }
 
-fn Tally.add(edit self, status: Status, required: Bool, amount: Int) {
-  match status {
-    :undecided => if required { @required_undecided += amount }
+// Running counts of a branch's children, so that a report needn't look at its source's siblings.
+data Tally {
+  usable: Int = 0,
+  lost: Int = 0,
+  required_undecided: Int = 0,
+  required_lost: Int = 0,
+  unsettled: Int = 0,
+}
+
+// What a Tally counts of one child.
+data Standing { status: Status, is_required: Bool, is_settled: Bool }
+
+fn Node.standing(self) -> Standing {
+  Standing { status: @status(), is_required: @is_required, is_settled: @is_settled() }
+}
+
+fn Tally.add(edit self, child: Standing, amount: Int) {
+  if not child.is_settled { @unsettled += amount }
+  match child.status {
+    :undecided => if child.is_required { @required_undecided += amount }
     :usable => @usable += amount
     :lost => {
       @lost += amount
-      if required { @required_lost += amount }
+      if child.is_required { @required_lost += amount }
     }
   }
 }
@@ -54,10 +73,12 @@ fn Branch.new(rule: Rule, take children: List<Node<Value, Error>>) -> Branch<Val
   var positions = Map<Text, Size>(), tally = Tally {}
   for at, child in children {
     positions[child.name] = at
-    tally.add(child.status(), child.is_required, 1)
+    tally.add(child.standing(), 1)
   }
 
-  Branch { rule, children, positions, tally }
+  // Nothing is lost at first, since a valid plan has enough children for each of its rules.
+  last = children.find_where(child => child.status() is :usable) else children.size
+  Branch { rule, children, positions, contenders: Contenders { last }, tally }
 }
 
 pub fn Node.status(self) -> Status {
@@ -73,6 +94,17 @@ pub fn Branch.status(self) -> Status {
   if @tally.required_lost > 0 or @children.size - @tally.lost < @rule.minimum() { return :lost }
   if @tally.required_undecided > 0 or @tally.usable < @rule.minimum() { return :undecided }
   :usable
+}
+
+// Whether no later report can change what survives of this node.
+pub fn Node.is_settled(self) -> Bool {
+  match @body {
+    :source(outcome) => outcome is not none
+    :branch(branch) if branch.status() is :lost => true
+    :branch(branch) if branch.rule is :fallback =>
+      branch.children[branch.contenders.first].is_settled()
+    :branch(branch) => branch.tally.unsettled == 0
+  }
 }
 
 pub fn Node.find(self, path: [Text]) -> read Node<Value, Error>? {
@@ -107,9 +139,15 @@ fn Branch.record(edit self, path: [Text], take outcome: Outcome<Value, Error>) -
   [name, ..] = path else return :not_a_source
   at = @positions.get(name) else return :unknown_path
   edit child = @children[at]
-  before = child.status()
+  before = child.standing()
   if child.record(path[1..], outcome) is some(refusal) { return refusal }
-  @tally.add(before, child.is_required, -1)
-  @tally.add(child.status(), child.is_required, 1)
+  @tally.add(before, -1)
+  @tally.add(child.standing(), 1)
+
+  if child.status() is :usable { @contenders.last = min(@contenders.last, at) }
+  while @children.get(@contenders.first) is some(first) and first.status() is :lost {
+    @contenders.first += 1
+  }
+
   none
 }

@@ -1,6 +1,12 @@
 // The names that lead from the root down to a node. The root's own path is empty.
 pub type NodePath = List<Text>
 
+// Turns paths that start at a child into paths that start at its parent.
+pub fn under(child: Text, take paths: List<NodePath>) -> List<NodePath> {
+  for edit path in paths { path.insert(0, child) }
+  paths
+}
+
 // Writes a path for people to read, as in "/reviews/stars". Names aren't escaped.
 pub fn path_text(path: [Text]) -> Text { "/{path.join("/")}" }
 

@@ -14,6 +14,8 @@ pub fn shop() -> Plan {
 // Reads a path such as "reviews/stars".
 pub fn at(text: Str) -> NodePath { text.split('/').map(name => copy name) }
 
+pub fn paths(text: Str) -> List<NodePath> { text.words().map(at) }
+
 // Makes reports such as "+product -reviews/stars", where + is a success and - is a failure. Each
 // value or error is the word that reported it.
 pub fn after(plan: Plan, reports: Str) -> Page {
