@@ -6,6 +6,7 @@ pub module
 import ./core/node { Node }
 import ./core/path as paths
 import ./core/plan as plans
+import ./core/tree as trees
 import ./core/work
 
 pub type NodePath = paths.NodePath
@@ -16,6 +17,8 @@ pub type Outcome<Value: Owned, Error: Owned> = node.Outcome<Value, Error>
 pub type Status = node.Status
 pub type Refusal = node.Refusal
 pub type Demand = work.Demand
+pub type Tree<Value: Owned> = trees.Tree<Value>
+pub type Content<Value: Owned> = trees.Content<Value>
 
 // A piece of work, which succeeds with a value or fails with an error.
 pub fn source(name: Str) -> Plan { plans.source(name) }
@@ -71,3 +74,20 @@ pub fn Assembly.sources(self, demand: Demand) -> List<NodePath> {
 
 // Whether the surviving tree is final, because any work that's left is pointless.
 pub fn Assembly.is_settled(self) -> Bool { @root.is_settled() }
+
+pub data Answer<Value: Owned, Error: Owned> {
+  // This is none if a failure reached the root.
+  tree: Tree<Value>?,
+}
+
+pub data NotSettled {}
+
+NotSettled is Shown {
+  fn text(self) -> Text { "some work that could change the answer is unfinished" }
+}
+
+pub fn Assembly.answer<Value: Owned + Copy, Error: Owned + Copy>(self) -> Answer<Value, Error>
+    fails NotSettled {
+  if not @is_settled() { fail NotSettled {} }
+  Answer { tree: trees.surviving(@root) }
+}

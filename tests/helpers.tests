@@ -1,4 +1,4 @@
-import bulkhead { Assembly, NodePath, Plan, fallback, group, quorum, source }
+import bulkhead { Assembly, NodePath, Plan, Tree, fallback, group, quorum, source }
 
 pub type Page = Assembly<Text, Text>
 
@@ -12,7 +12,7 @@ pub fn shop() -> Plan {
 }
 
 // Reads a path such as "reviews/stars".
-pub fn at(text: Str) -> NodePath { text.split('/').map(name => copy name) }
+pub fn at(text: Str) -> NodePath { text.replace("/", " ").words().map(name => copy name) }
 
 pub fn paths(text: Str) -> List<NodePath> { text.words().map(at) }
 
@@ -25,4 +25,14 @@ pub fn after(plan: Plan, reports: Str) -> Page {
   }
 
   page
+}
+
+// Writes the names in a tree, as in "shop(product tips>popular)".
+pub fn outline(tree: Tree<Text>?) -> Text {
+  node = tree else return "nothing"
+  match node.content {
+    :value(_) => node.name
+    :parts(parts) => "{node.name}({parts.map(part => outline(part)).join(" ")})"
+    :choice(chosen) => "{node.name}>{outline(chosen)}"
+  }
 }

@@ -1,0 +1,50 @@
+// What survives of a plan.
+import ./node { Node }
+
+pub data Tree<Value: Owned> { name: Text, content: Content<Value> }
+
+pub type Content<Value: Owned> =
+  // What a source returned.
+  | value(Value)
+  // The surviving children of a group or a quorum, in the plan's order.
+  | parts(List<Tree<Value>>)
+  // The alternative that a fallback chose.
+  | choice(Tree<Value>)
+
+// Returns the node at a path, or none if it didn't survive.
+pub fn Tree.get(self, path: [Text]) -> read Tree<Value>? {
+  from self
+
+  [name, ..] = path else return self
+  match @content {
+    :value(_) => none
+    :parts(parts) => (try parts.first_where(part => part.name == name)).get(path[1..])
+    :choice(chosen) => if chosen.name == name { chosen.get(path[1..]) } else { none }
+  }
+}
+
+// Looks through any fallbacks to what they chose. Any other node returns itself.
+pub fn Tree.chosen(self) -> read Tree<Value> {
+  if @content is :choice(chosen) { chosen.chosen() } else { self }
+}
+
+// Returns the value of the source at a path, or of the source that a fallback there chose.
+pub fn Tree.value(self, path: [Text]) -> read Value? {
+  from self
+
+  if (try @get(path)).chosen().content is :value(value) { value } else { none }
+}
+
+// Returns what survives of a node if nothing more succeeds.
+pub fn surviving<Value: Owned + Copy, Error: Owned>(node: Node<Value, Error>) -> Tree<Value>? {
+  content: Content<Value> = match node.body {
+    :source(some(:success(value))) => :value(value)
+    :source(_) => return none
+    :branch(branch) if branch.status() is not :usable => return none
+    :branch(branch) if branch.rule is :fallback =>
+      :choice(try surviving(branch.children[branch.contenders.last]))
+    :branch(branch) => :parts(branch.children.filter_map(child => surviving(child)))
+  }
+
+  Tree { name: node.name, content }
+}

@@ -1,0 +1,49 @@
+import bulkhead { NotSettled, fallback, group, quorum, source }
+import ./helpers { after, at, outline, shop }
+
+const bad_day = "+product +reviews/stars -reviews/comments -tips/personal +tips/popular "
+  + "+prices/c -prices/b +prices/a"
+
+test "the tree keeps whatever no failure reached, in the plan's order" {
+  expect outline(after(shop(), bad_day).answer().tree) == "shop(product tips>popular prices(a c))"
+}
+
+test "there's no answer while it could still change" {
+  page = after(group("page", [source("title"), source("ad").optional()]), "+title")
+  expect page.status([]) == :usable
+  expect page.answer() fails NotSettled {}
+}
+
+test "a failure that reaches the root leaves no tree" {
+  expect after(shop(), "+prices/a -product").answer().tree is none
+  expect after(source("only"), "-").answer().tree is none
+}
+
+test "a fallback prefers the earlier alternative to the earlier arrival" {
+  plan = fallback("f", [source("live"), source("cached")])
+  expect outline(after(plan, each("+cached +live", "+live +cached")).answer().tree) == "f>live"
+}
+
+test "a quorum keeps more children than it needs" {
+  plan = quorum("q", 1, [source("a"), source("b")])
+  expect outline(after(plan, "+b +a").answer().tree) == "q(a b)"
+}
+
+test "a group survives the loss of all its optional children" {
+  expect outline(after(group("g", [source("a").optional()]), "-a").answer().tree) == "g()"
+}
+
+test "values are found by path, and a fallback gives the one that it chose" {
+  tree = try after(shop(), bad_day).answer().tree
+  expect tree.value(["prices", "c"]) == "+prices/c"
+  expect tree.value(["tips"]) == "+tips/popular"
+    and tree.value(["tips", "popular"]) == "+tips/popular"
+  expect tree.value(["prices"]) is none
+  expect tree.get(at(each("reviews/stars", "tips/default", "product/name", "other"))) is none
+}
+
+test "chosen looks through nested fallbacks" {
+  plan = fallback("outer", [fallback("inner", [group("live", [source("name")])])])
+  tree = try after(plan, "+inner/live/name").answer().tree
+  expect tree.chosen().value(["name"]) == "+inner/live/name"
+}
