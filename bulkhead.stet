@@ -3,6 +3,7 @@
 
 pub module
 
+import ./core/failure
 import ./core/node { Node }
 import ./core/path as paths
 import ./core/plan as plans
@@ -19,6 +20,9 @@ pub type Refusal = node.Refusal
 pub type Demand = work.Demand
 pub type Tree<Value: Owned> = trees.Tree<Value>
 pub type Content<Value: Owned> = trees.Content<Value>
+pub type Failure<Error: Owned> = failure.Failure<Error>
+pub type Stop = failure.Stop
+pub type Absorber = failure.Absorber
 
 // A piece of work, which succeeds with a value or fails with an error.
 pub fn source(name: Str) -> Plan { plans.source(name) }
@@ -78,6 +82,8 @@ pub fn Assembly.is_settled(self) -> Bool { @root.is_settled() }
 pub data Answer<Value: Owned, Error: Owned> {
   // This is none if a failure reached the root.
   tree: Tree<Value>?,
+  // Every failure that was reported, in the plan's order.
+  failures: List<Failure<Error>>,
 }
 
 pub data NotSettled {}
@@ -89,5 +95,5 @@ NotSettled is Shown {
 pub fn Assembly.answer<Value: Owned + Copy, Error: Owned + Copy>(self) -> Answer<Value, Error>
     fails NotSettled {
   if not @is_settled() { fail NotSettled {} }
-  Answer { tree: trees.surviving(@root) }
+  Answer { tree: trees.surviving(@root), failures: failure.failures(@root) }
 }

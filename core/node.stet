@@ -91,10 +91,13 @@ pub fn Node.status(self) -> Status {
 }
 
 pub fn Branch.status(self) -> Status {
-  if @tally.required_lost > 0 or @children.size - @tally.lost < @rule.minimum() { return :lost }
+  if @tally.required_lost > 0 or @falls_short() { return :lost }
   if @tally.required_undecided > 0 or @tally.usable < @rule.minimum() { return :undecided }
   :usable
 }
+
+// Whether too few children are left to meet the rule.
+pub fn Branch.falls_short(self) -> Bool { @children.size - @tally.lost < @rule.minimum() }
 
 // Whether no later report can change what survives of this node.
 pub fn Node.is_settled(self) -> Bool {

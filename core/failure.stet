@@ -1,0 +1,51 @@
+// Follows each failure upward to the place where it stopped.
+import ./node { Branch, Node }
+import ./path { NodePath }
+
+pub type Absorber = optional | fallback | quorum | nothing
+
+// The optional node, fallback or quorum that absorbed a failure, or the root if nothing did. An
+// optional node is itself removed, while a fallback or a quorum loses only one child.
+pub data Stop { path: NodePath, absorbed_by: Absorber }
+
+pub data Failure<Error: Owned> { path: NodePath, error: Error, stop: Stop }
+
+// Given where a failure stopped within a child, says where it stops within the child's parent.
+fn lift<Value: Owned, Error: Owned>(
+  parent: Branch<Value, Error>,
+  child: Node<Value, Error>,
+  take inner: Stop,
+) -> Stop {
+  if inner.absorbed_by is not :nothing {
+    inner.path.insert(0, child.name)
+    return inner
+  }
+
+  if child.is_required or parent.falls_short() { return Stop { path: [], absorbed_by: :nothing } }
+  match parent.rule {
+    :group => Stop { path: [child.name], absorbed_by: :optional }
+    :quorum(_) => Stop { path: [], absorbed_by: :quorum }
+    :fallback => Stop { path: [], absorbed_by: :fallback }
+  }
+}
+
+// Lists every failed source in the plan's order, including those inside nodes that were removed.
+pub fn failures<Value: Owned, Error: Owned + Copy>(
+  node: Node<Value, Error>,
+) -> List<Failure<Error>> {
+  var found = List<Failure<Error>>()
+  match node.body {
+    :source(some(:failure(error))) =>
+      found.push(Failure { path: [], error, stop: Stop { path: [], absorbed_by: :nothing } })
+    :source(_) => {}
+    :branch(branch) => for child in branch.children {
+      for inner in take failures(child) {
+        var path = take inner.path
+        path.insert(0, child.name)
+        found.push(Failure { path, error: inner.error, stop: lift(branch, child, inner.stop) })
+      }
+    }
+  }
+
+  found
+}
