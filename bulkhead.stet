@@ -58,10 +58,27 @@ InvalidReport is Shown {
   fn text(self) -> Text { "{path_text(@path)} {@reason.description}" }
 }
 
-// Records how a source ended. A report that's refused changes nothing.
-pub fn Assembly.report(edit self, path: [Text], take outcome: Outcome<Value, Error>)
+// What one report changed. A source is named at most once in each list, over all the reports.
+pub data Update {
+  // How far a failure has spread so far, or none for a success. It spreads further if the quorum or
+  // fallback that holds it runs out of children.
+  stop: Stop?,
+  // Sources that were on standby, and should now be started.
+  needed: List<NodePath>,
+  // Sources that can now be canceled, or never started.
+  pointless: List<NodePath>,
+}
+
+// Records how a source ended, whatever its demand. A report that's refused changes nothing.
+pub fn Assembly.report(edit self, path: [Text], take outcome: Outcome<Value, Error>) -> Update
     fails InvalidReport {
+  route = work.route_to(@root, path)
   if @root.record(path, outcome) is some(reason) { fail InvalidReport { path, reason } }
+  Update {
+    stop: failure.stop_of(@root, path),
+    needed: work.newly_needed(@root, route),
+    pointless: work.newly_pointless(@root, route),
+  }
 }
 
 // Says whether a node has what it needs, going by its own subtree alone. Returns none if the plan

@@ -10,6 +10,8 @@ pub data Stop { path: NodePath, absorbed_by: Absorber }
 
 pub data Failure<Error: Owned> { path: NodePath, error: Error, stop: Stop }
 
+const unabsorbed = Stop { path: [], absorbed_by: :nothing }
+
 // Given where a failure stopped within a child, says where it stops within the child's parent.
 fn lift<Value: Owned, Error: Owned>(
   parent: Branch<Value, Error>,
@@ -21,11 +23,23 @@ fn lift<Value: Owned, Error: Owned>(
     return inner
   }
 
-  if child.is_required or parent.falls_short() { return Stop { path: [], absorbed_by: :nothing } }
+  if child.is_required or parent.falls_short() { return unabsorbed }
   match parent.rule {
     :group => Stop { path: [child.name], absorbed_by: :optional }
     :quorum(_) => Stop { path: [], absorbed_by: :quorum }
     :fallback => Stop { path: [], absorbed_by: :fallback }
+  }
+}
+
+// Returns none unless the path leads to a source that failed.
+pub fn stop_of<Value: Owned, Error: Owned>(node: Node<Value, Error>, path: [Text]) -> Stop? {
+  match node.body {
+    :source(some(:failure(_))) if path.is_empty() => unabsorbed
+    :source(_) => none
+    :branch(branch) => {
+      child = branch.children[try branch.positions.get(try path.first())]
+      lift(branch, child, try stop_of(child, path[1..]))
+    }
   }
 }
 
@@ -35,8 +49,7 @@ pub fn failures<Value: Owned, Error: Owned + Copy>(
 ) -> List<Failure<Error>> {
   var found = List<Failure<Error>>()
   match node.body {
-    :source(some(:failure(error))) =>
-      found.push(Failure { path: [], error, stop: Stop { path: [], absorbed_by: :nothing } })
+    :source(some(:failure(error))) => found.push(Failure { path: [], error, stop: unabsorbed })
     :source(_) => {}
     :branch(branch) => for child in branch.children {
       for inner in take failures(child) {

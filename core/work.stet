@@ -10,12 +10,22 @@ pub table Demand | urgency: Int {
   needed         | 2
 }
 
-// The most that anything inside a child is wanted, as far as this branch is concerned.
-fn child_demand<Value: Owned, Error: Owned>(branch: Branch<Value, Error>, at: Int) -> Demand {
-  if branch.status() is :lost { return :pointless }
-  if branch.rule is not :fallback { return :needed }
-  if at > branch.contenders.last { return :pointless }
-  if at > branch.contenders.first { :standby } else { :needed }
+// A branch needs its children up to `standby_from`, and has no use for those from `pointless_from`.
+pub data Cutoffs { standby_from: Int, pointless_from: Int }
+
+fn cutoffs<Value: Owned, Error: Owned>(branch: Branch<Value, Error>) -> Cutoffs {
+  size = branch.children.size
+  if branch.status() is :lost { return Cutoffs { standby_from: 0, pointless_from: 0 } }
+  if branch.rule is not :fallback { return Cutoffs { standby_from: size, pointless_from: size } }
+  Cutoffs {
+    standby_from: min(branch.contenders.first + 1, size),
+    pointless_from: min(branch.contenders.last + 1, size),
+  }
+}
+
+// The most that anything inside a child is wanted, as far as its parent is concerned.
+fn Cutoffs.demand(self, at: Int) -> Demand {
+  if at >= @pointless_from { :pointless } else if at >= @standby_from { :standby } else { :needed }
 }
 
 // Returns none unless the path leads to an unfinished source.
@@ -25,7 +35,7 @@ pub fn demand<Value: Owned, Error: Owned>(node: Node<Value, Error>, path: [Text]
     :branch(branch) => {
       at = try branch.positions.get(try path.first())
       inner = try demand(branch.children[at], path[1..])
-      outer = child_demand(branch, at)
+      outer = cutoffs(branch).demand(at)
       if outer.urgency < inner.urgency { outer } else { inner }
     }
   }
@@ -40,10 +50,64 @@ pub fn unfinished<Value: Owned, Error: Owned>(
   match node.body {
     :source(outcome) => if outcome is none { found.push([]) }
     :branch(branch) => for at, child in branch.children {
-      if child_demand(branch, at).urgency >= least.urgency {
+      if cutoffs(branch).demand(at).urgency >= least.urgency {
         found.append(under(child.name, unfinished(child, least)))
       }
     }
+  }
+
+  found
+}
+
+// A branch on the way to a source: which child leads on, and its cutoffs before the report.
+pub data Waypoint { at: Size, before: Cutoffs }
+
+// Notes the cutoffs of each branch on the way to a source. Its report can move only these, so
+// comparing them afterward finds what changed without a walk of the whole tree.
+pub fn route_to<Value: Owned, Error: Owned>(
+  node: Node<Value, Error>,
+  path: [Text],
+) -> List<Waypoint> {
+  :branch(branch) = node.body else return []
+  [name, ..] = path else return []
+  at = branch.positions.get(name) else return []
+  var route = route_to(branch.children[at], path[1..])
+  route.insert(0, Waypoint { at, before: cutoffs(branch) })
+  route
+}
+
+// Lists the unfinished sources that have become pointless since the route was noted.
+pub fn newly_pointless<Value: Owned, Error: Owned>(
+  node: Node<Value, Error>,
+  route: [Waypoint],
+) -> List<NodePath> {
+  :branch(branch) = node.body else return []
+  Waypoint { at, before } = route[0]
+  if at >= before.pointless_from { return [] }
+
+  var found = under(branch.children[at].name, newly_pointless(branch.children[at], route[1..]))
+  for dropped in cutoffs(branch).pointless_from..before.pointless_from {
+    child = branch.children[dropped]
+    found.append(under(child.name, unfinished(child, :standby)))
+  }
+
+  found
+}
+
+// Lists the unfinished sources that have come off standby since the route was noted.
+pub fn newly_needed<Value: Owned, Error: Owned>(
+  node: Node<Value, Error>,
+  route: [Waypoint],
+) -> List<NodePath> {
+  :branch(branch) = node.body else return []
+  Waypoint { at, before } = route[0]
+  now = cutoffs(branch)
+  if at >= now.standby_from { return [] }
+
+  var found = under(branch.children[at].name, newly_needed(branch.children[at], route[1..]))
+  for promoted in before.standby_from..now.standby_from {
+    child = branch.children[promoted]
+    found.append(under(child.name, unfinished(child, :needed)))
   }
 
   found

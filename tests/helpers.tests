@@ -21,7 +21,10 @@ pub fn paths(text: Str) -> List<NodePath> { text.words().map(at) }
 pub fn after(plan: Plan, reports: Str) -> Page {
   var page = Page.new(plan)
   for word in reports.words() {
-    page.report(at(word[1..]), if word.starts_with("+") { :success(word) } else { :failure(word) })
+    _ = page.report(
+      at(word[1..]),
+      if word.starts_with("+") { :success(word) } else { :failure(word) },
+    )
   }
 
   page
