@@ -114,3 +114,19 @@ pub fn Assembly.answer<Value: Owned + Copy, Error: Owned + Copy>(self) -> Answer
   if not @is_settled() { fail NotSettled {} }
   Answer { tree: trees.surviving(@root), failures: failure.failures(@root) }
 }
+
+// Returns the answer as if every source that's needed or on standby had failed with `late`, as at a
+// deadline. The assembly is left as it was, so a fuller answer can follow.
+pub fn Assembly.answer_now<Value: Owned + Copy, Error: Owned + Copy>(
+  self,
+  late: Error,
+) -> Answer<Value, Error> {
+  var root = copy @root
+  for path in work.unfinished(@root, :standby) {
+    if root.record(path, :failure(late)) is not none {
+      panic("an unfinished source takes a report")
+    }
+  }
+
+  Answer { tree: trees.surviving(@root), failures: failure.failures(root) }
+}

@@ -1,0 +1,29 @@
+import bulkhead { path_text }
+import ./helpers { after, at, outline, shop }
+
+const so_far = "+product -reviews/stars +tips/default +prices/a +prices/b"
+
+test "at a deadline, work that mattered is late, and pointless work isn't blamed" {
+  answer = after(shop(), so_far).answer_now("late")
+  expect outline(answer.tree) == "shop(product tips>default prices(a b))"
+  expect answer.failures.map(failure => "{path_text(failure.path)} {failure.error}") == [
+    "/reviews/stars -reviews/stars",
+    "/tips/personal late",
+    "/tips/popular late",
+    "/prices/c late",
+  ]
+}
+
+test "a fuller answer can follow an early one" {
+  var page = after(shop(), so_far)
+  _ = page.answer_now("late")
+  for path in ["tips/personal", "prices/c"] { _ = page.report(at(path), :success("at last")) }
+  expect outline(page.answer().tree) == "shop(product tips>personal prices(a b c))"
+  expect page.answer_now("late") == page.answer()
+}
+
+test "a required source that's late leaves no tree" {
+  answer = after(shop(), "+tips/personal +prices/a +prices/b").answer_now("late")
+  expect answer.tree is none
+  expect answer.failures[0].path == ["product"] and answer.failures[0].stop.absorbed_by == :nothing
+}
