@@ -1,0 +1,134 @@
+// Runs random plans through the package and the model, and compares them after every report.
+import bulkhead { Answer, Demand, Failure, NodePath, Plan, fallback, group, quorum, source }
+import random
+import ./helpers { Page }
+import ./model { Kind, Part, Run }
+
+// Makes the same plan for the package and for the model, with at most `budget` sources.
+fn draw(edit rng: random.Rng, path: NodePath, budget: Int) -> (Plan, Part) {
+  name = name_at(path)
+  var part = Part { name, path, kind: :source, is_required: false, children: [] }
+  if path.size == 5 or (budget == 1 and rng.below(5) > 0) { return (source(name), part) }
+
+  count = if budget == 1 { rng.below(2) } else { 2 + rng.below(min(budget, 4) - 1) }
+  kinds: List<Kind> = [:group, :quorum(rng.below(count + 1)), :fallback]
+  part.kind = kinds[rng.below(if count == 0 { 2 } else { 3 })]
+
+  var shares = List.filled(count, 1), plans = List<Plan>()
+  if count > 0 {
+    for _ in count..budget { shares[rng.below(count)] += 1 }
+  }
+
+  for at, share in shares {
+    (plan, child) = draw(edit rng, path + ["n{at}"], share)
+    (marked, is_required) = match rng.below(4) {
+      0 => (plan.optional(), false)
+      1 if part.kind is not :fallback => (plan.required(), true)
+      else => (plan, part.kind is :group)
+    }
+
+    plans.push(marked)
+    part.children.push(Part { ..child, is_required })
+  }
+
+  match part.kind {
+    :quorum(minimum) => (quorum(name, minimum, plans), part)
+    :fallback => (fallback(name, plans), part)
+    else => (group(name, plans), part)
+  }
+}
+
+fn name_at(path: NodePath) -> Text { path.last() else "root" }
+
+fn demands(root: Part, run: Run) -> Map<NodePath, Demand> {
+  endings = root.endings(run)
+  Map.of(
+    root.sources().filter(path => not run.has(path)),
+    path => (path, root.demand(endings, path)),
+  )
+}
+
+fn having(demands: Map<NodePath, Demand>, wanted: Demand) -> List<NodePath> {
+  demands.keys().filter(path => demands.get(path) == wanted)
+}
+
+fn answer_at_deadline(root: Part, run: Run, late: [NodePath]) -> Answer<Text, Text> {
+  var cut_short = copy run
+  for path in late { cut_short[path] = false }
+  ending = root.endings(cut_short)[0]
+  failures = root.sources().filter(path => ending.get(path) == false).map(path => Failure<Text> {
+    path,
+    error: if late.has(path) { "late" } else { name_at(path) },
+    stop: root.stop(ending, path),
+  })
+
+  Answer { tree: root.tree(ending), failures }
+}
+
+fn compare(page: Page, root: Part, run: Run, wanted: Map<NodePath, Demand>) {
+  endings = root.endings(run)
+  for part in root.all() {
+    expect page.status(part.path) == part.status(endings)
+    expect page.demand(part.path) == wanted.get(part.path)
+  }
+
+  for demand in Demand.all { expect page.sources(demand) == having(wanted, demand) }
+
+  answer = answer_at_deadline(root, run, having(wanted, :needed) + having(wanted, :standby))
+  expect page.answer_now("late") == answer
+  expect page.is_settled() == endings.all(ending => root.tree(ending) == answer.tree)
+  if page.is_settled() { expect page.answer() == answer }
+}
+
+test "every step of a run agrees with the model" (seed: u64) {
+  var rng = random.new(seed)
+  budget = 1 + rng.below(7)
+  (plan, root) = draw(edit rng, [], budget)
+  var page = Page.new(plan), run = Run(), order = root.sources()
+  var before = demands(root, run)
+  compare(page, root, run, before)
+
+  rng.shuffle(edit order)
+  for path in order {
+    succeeded = rng.below(2) == 0
+    run[path] = succeeded
+    update =
+      page.report(path, if succeeded { :success(name_at(path)) } else { :failure(name_at(path)) })
+    now = demands(root, run)
+    compare(page, root, run, now)
+
+    var changed = copy now
+    changed.retain((other, demand) => before.get(other) != demand)
+    expect update.needed.sorted() == having(changed, :needed)
+    expect update.pointless.sorted() == having(changed, :pointless)
+    expect update.stop == if succeeded { none } else { root.stop(root.endings(run)[0], path) }
+    before = now
+  }
+}
+
+test "forty sources give the same answer in any order, and the same tree if pointless work is skipped" (
+  seed: u64,
+) {
+  var rng = random.new(seed)
+  (plan, root) = draw(edit rng, [], 40)
+  var order = root.sources(), run = Run()
+  for path in order { run[path] = rng.below(5) > 0 }
+
+  var answers = List<Answer<Text, Text>>()
+  for skips_pointless in [false, false, true] {
+    var page = Page.new(plan)
+    rng.shuffle(edit order)
+    for path in order {
+      if skips_pointless and page.demand(path) == :pointless { continue }
+      _ = page.report(
+        path,
+        if run.get(path) == true { :success(name_at(path)) } else { :failure("down") },
+      )
+    }
+
+    answers.push(page.answer())
+  }
+
+  expect answers[0] == answers[1]
+  expect answers.all(answer => answer.tree == root.tree(run))
+}

@@ -1,0 +1,89 @@
+// A slow model, written from SPEC.md. It only judges runs in which every source has ended, and
+// answers questions about other runs by trying each way that they could end.
+import bulkhead { Content, Demand, NodePath, Status, Stop, Tree }
+
+pub type Kind = source | group | quorum(Int) | fallback
+
+pub data Part { name: Text, path: NodePath, kind: Kind, is_required: Bool, children: List<Part> }
+
+// Whether each source that has ended succeeded.
+pub type Run = Map<NodePath, Bool>
+
+pub fn Part.all(self) -> List<Part> { [self] + @children.flat_map(child => child.all()) }
+
+pub fn Part.sources(self) -> List<NodePath> {
+  @all().filter(part => part.kind is :source).map(part => part.path)
+}
+
+fn Part.has_enough(self, run: Run) -> Bool {
+  match @kind {
+    :source => run.get(@path) == true
+    :group => true
+    :quorum(minimum) => @children.count(child => child.survives(run)) >= minimum
+    :fallback => @children.any(child => child.survives(run))
+  }
+}
+
+fn Part.survives(self, run: Run) -> Bool {
+  @has_enough(run) and @children.all(child => not child.is_required or child.survives(run))
+}
+
+// A source's value is its name.
+pub fn Part.tree(self, run: Run) -> Tree<Text>? {
+  if not @survives(run) { return none }
+  survivors = @children.filter_map(child => child.tree(run))
+  content: Content<Text> = match @kind {
+    :source => :value(@name)
+    :group | :quorum(_) => :parts(survivors)
+    :fallback => :choice(survivors[0])
+  }
+
+  Tree { name: @name, content }
+}
+
+// Climbs from a failed source to the first node that can do without it.
+pub fn Part.stop(self, run: Run, failed: NodePath) -> Stop {
+  line = @all().filter(part => part.path == failed.first_items(part.path.size))
+  for depth in reverse 1..line.size {
+    parent = line[depth - 1]
+    child = line[depth]
+    if child.is_required or not parent.has_enough(run) { continue }
+    if parent.kind is :group { return Stop { path: child.path, absorbed_by: :optional } }
+    return Stop {
+      path: parent.path,
+      absorbed_by: if parent.kind is :fallback { :fallback } else { :quorum },
+    }
+  }
+
+  Stop { path: [], absorbed_by: :nothing }
+}
+
+// Every way that a run could end. In the first, all its unfinished sources succeed.
+pub fn Part.endings(self, run: Run) -> List<Run> {
+  var endings: List<Run> = [run]
+  for path in @sources().filter(path => not run.has(path)) {
+    endings = endings.flat_map(ending => [ended(ending, path, true), ended(ending, path, false)])
+  }
+
+  endings
+}
+
+fn ended(take run: Run, path: NodePath, succeeded: Bool) -> Run {
+  run[path] = succeeded
+  run
+}
+
+pub fn Part.status(self, endings: [Run]) -> Status {
+  if endings.all(ending => @survives(ending)) { return :usable }
+  if endings.any(ending => @survives(ending)) { :undecided } else { :lost }
+}
+
+// A source is pointless if its outcome changes the tree in no ending, and needed if it does so
+// when nothing else fails.
+pub fn Part.demand(self, endings: [Run], path: NodePath) -> Demand {
+  match endings.find_where(run => @tree(ended(run, path, true)) != @tree(ended(run, path, false))) {
+    none => :pointless
+    some(0) => :needed
+    some(_) => :standby
+  }
+}
