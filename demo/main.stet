@@ -1,0 +1,94 @@
+// Assembles a shop's page on a bad day. Each source is fetched by a task of its own, which starts
+// when it's needed, and is canceled when it becomes pointless or the deadline passes.
+import bulkhead {
+  Answer, Assembly, NodePath, Outcome, Plan, Tree, fallback, group, path_text, quorum, source,
+}
+import tasks
+
+const deadline = 300ms
+
+fn shop_page() -> Plan {
+  group("page", [
+    source("product"),
+    group("reviews", [source("stars"), source("comments")]).optional(),
+    fallback("tips", [source("personal"), source("popular"), source("default")]),
+    quorum("prices", 2, [source("north"), source("south"), source("west")]),
+    source("ad").optional(),
+  ])
+}
+
+// Stands in for real services, with how long each takes and what it returns.
+table pretend_reply(path: Str) -> (Duration, Outcome<Text, Text>) {
+  "/product"          => (20ms, :success("Walking boots"))
+  "/reviews/stars"    => (40ms, :failure("connection refused"))
+  "/reviews/comments" => (200ms, :success("Dry feet at last"))
+  "/tips/personal"    => (80ms, :failure("no history"))
+  "/tips/popular"     => (20ms, :success("Wool socks"))
+  "/tips/default"     => (0ms, :success("Gift card"))
+  "/prices/north"     => (60ms, :success("$120"))
+  "/prices/south"     => (10ms, :failure("bad gateway"))
+  "/prices/west"      => (30ms, :success("$115"))
+  "/ad"               => (5s, :success("Buy a tent"))
+  else                => (0ms, :failure("no such service"))
+}
+
+// Returns none if it's canceled.
+fn fetch(path: NodePath) -> Outcome<Text, Text>? {
+  (delay, outcome) = pretend_reply(path_text(path))
+  if tasks.sleep(delay) is :woke { outcome } else { none }
+}
+
+shared port Page = Assembly<Text, Text> { demand, report, answer_now }
+
+const reported = tasks.Notify.new()
+
+fn run_source(path: NodePath) {
+  _ = reported.wait_until(forever, () => Page.demand(path) != :standby)
+  if Page.demand(path) != :needed { return }
+
+  fetched = tasks.cancel_when(
+    () => fetch(path),
+    () => {
+      _ = reported.wait_until(forever, () => Page.demand(path) == :pointless)
+    },
+  )
+
+  outcome = fetched else return
+  update = Page.report(path, outcome)
+  reported.wake_all()
+  for other in update.needed { Console.print("{path_text(other)} is now needed") }
+  for other in update.pointless { Console.print("{path_text(other)} is now pointless") }
+}
+
+fn assemble(plan: Plan) -> Answer<Text, Text> {
+  page = Assembly<Text, Text>.new(plan)
+  wanted = page.sources(:needed) + page.sources(:standby)
+  with Page = take page {
+    // If the deadline cuts this short, answer_now lists what's missing.
+    _ = tasks.within(deadline, () => tasks.each_index(wanted.size, at => run_source(wanted[at])))
+    Page.answer_now("too slow")
+  }
+}
+
+fn print_tree(tree: Tree<Text>, indent: Str) {
+  match tree.content {
+    :value(value) => Console.print("{indent}{tree.name}: {value}")
+    :parts(parts) => {
+      Console.print("{indent}{tree.name}")
+      for part in parts { print_tree(part, "{indent}  ") }
+    }
+    :choice(chosen) => {
+      Console.print("{indent}{tree.name}")
+      print_tree(chosen, "{indent}  ")
+    }
+  }
+}
+
+fn main() {
+  answer = assemble(shop_page())
+  if answer.tree is some(tree) { print_tree(tree, "") } else { Console.print("The page is lost") }
+  for failure in answer.failures {
+    stop = "{path_text(failure.stop.path)} ({failure.stop.absorbed_by.name})"
+    Console.print("{path_text(failure.path)}: {failure.error}, stopped at {stop}")
+  }
+}
