@@ -27,7 +27,7 @@ pub type Branch<Value: Owned, Error: Owned> {
 
 // The children that a fallback could still choose: from the first that isn't lost to the first
 // that's usable. Where there's no such child, the position is one past the last.
-pub data Contenders { first: Size = 0, last: Size }
+pub data Contenders { first: Size = 0, last: Size, is_first_settled: Bool }
 
 // Running counts of a branch's children, so that a report needn't look at its source's siblings.
 data Tally {
@@ -78,7 +78,8 @@ fn Branch.new(rule: Rule, take children: List<Node<Value, Error>>) -> Branch<Val
 
   // Nothing is lost at first, since a valid plan has enough children for each of its rules.
   last = children.find_where(child => child.status() is :usable) else children.size
-  Branch { rule, children, positions, contenders: Contenders { last }, tally }
+  contenders = Contenders { last, is_first_settled: children.first()?.is_settled() == true }
+  Branch { rule, children, positions, contenders, tally }
 }
 
 pub fn Node.status(self) -> Status {
@@ -104,8 +105,7 @@ pub fn Node.is_settled(self) -> Bool {
   match @body {
     :source(outcome) => outcome is not none
     :branch(branch) if branch.status() is :lost => true
-    :branch(branch) if branch.rule is :fallback =>
-      branch.children[branch.contenders.first].is_settled()
+    :branch(branch) if branch.rule is :fallback => branch.contenders.is_first_settled
     :branch(branch) => branch.tally.unsettled == 0
   }
 }
@@ -152,5 +152,6 @@ fn Branch.record(edit self, path: [Text], take outcome: Outcome<Value, Error>) -
     @contenders.first += 1
   }
 
+  @contenders.is_first_settled = @children.get(@contenders.first)?.is_settled() == true
   none
 }
