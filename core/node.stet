@@ -1,5 +1,5 @@
 // A plan together with the outcomes that have been reported for it. Only this module changes one.
-import ./plan { Plan, Rule, is_required }
+import ./plan { Plan, Rule, has_distinct_names, is_required }
 
 pub type Outcome<Value: Owned, Error: Owned> = success(Value) | failure(Error)
 
@@ -24,6 +24,22 @@ pub type Branch<Value: Owned, Error: Owned> {
   pub readonly contenders: Contenders,
   tally: Tally,
 }
+  // The last three fields follow from the children, so they hold no trace of the reports' order.
+  claim every name, at in @positions { at < @children.size and @children[at].name == name }
+  claim every at, child in @children { @positions.get(child.name) == at }
+  claim @contenders.first
+    == (@children.find_where(child => child.status() is not :lost) else @children.size)
+  claim @contenders.last
+    == (@children.find_where(child => child.status() is :usable) else @children.size)
+  claim @contenders.is_first_settled
+    == (@children.get(@contenders.first) is some(first) and first.is_settled())
+  claim @tally.usable == @children.count(child => child.status() is :usable)
+  claim @tally.lost == @children.count(child => child.status() is :lost)
+  claim @tally.required_undecided
+    == @children.count(child => child.is_required and child.status() is :undecided)
+  claim @tally.required_lost
+    == @children.count(child => child.is_required and child.status() is :lost)
+  claim @tally.unsettled == @children.count(child => not child.is_settled())
 
 // The children that a fallback could still choose: from the first that isn't lost to the first
 // that's usable. Where there's no such child, the position is one past the last.
@@ -31,11 +47,11 @@ pub data Contenders { first: Size = 0, last: Size, is_first_settled: Bool }
 
 // Running counts of a branch's children, so that a report needn't look at its source's siblings.
 data Tally {
-  usable: Int = 0,
-  lost: Int = 0,
-  required_undecided: Int = 0,
-  required_lost: Int = 0,
-  unsettled: Int = 0,
+  usable: Size = 0,
+  lost: Size = 0,
+  required_undecided: Size = 0,
+  required_lost: Size = 0,
+  unsettled: Size = 0,
 }
 
 // What a Tally counts of one child.
@@ -58,6 +74,9 @@ fn Tally.add(edit self, child: Standing, amount: Int) {
 }
 
 pub fn Node.new(plan: Plan, required: Bool) -> Node<Value, Error> {
+  proved require has_distinct_names(plan)
+  claim result.name == plan.name
+
   body: Body<Value, Error> = match plan.shape {
     :source => :source(none)
     :branch(rule, plans) => {
@@ -70,15 +89,26 @@ pub fn Node.new(plan: Plan, required: Bool) -> Node<Value, Error> {
 }
 
 fn Branch.new(rule: Rule, take children: List<Node<Value, Error>>) -> Branch<Value, Error> {
+  proved require every j in 0..children.size {
+    every i in 0..j { children[i].name != children[j].name }
+  }
+
   var positions = Map<Text, Size>(), tally = Tally {}
   for at, child in children {
+    invariant every i in 0..at { positions.get(children[i].name) == i }
+
     positions[child.name] = at
     tally.add(child.standing(), 1)
   }
 
-  // Nothing is lost at first, since a valid plan has enough children for each of its rules.
+  first = children.find_where(child => child.status() is not :lost) else children.size
   last = children.find_where(child => child.status() is :usable) else children.size
-  contenders = Contenders { last, is_first_settled: children.first()?.is_settled() == true }
+  contenders = Contenders {
+    first,
+    last,
+    is_first_settled: children.get(first)?.is_settled() == true,
+  }
+
   Branch { rule, children, positions, contenders, tally }
 }
 
@@ -127,6 +157,10 @@ pub table Refusal  | description: Str {
 
 // Stores a source's outcome, or else changes nothing and returns the reason.
 pub fn Node.record(edit self, path: [Text], take outcome: Outcome<Value, Error>) -> Refusal? {
+  claim if result is not none { identical(self, old self) }
+  claim @name == old @name and @is_required == old @is_required
+  claim (old self).status() is :undecided or @status() == (old self).status()
+
   match edit @body {
     :branch(branch) => branch.record(path, outcome)
     :source(reported) => {
@@ -139,6 +173,9 @@ pub fn Node.record(edit self, path: [Text], take outcome: Outcome<Value, Error>)
 }
 
 fn Branch.record(edit self, path: [Text], take outcome: Outcome<Value, Error>) -> Refusal? {
+  claim if result is not none { identical(self, old self) }
+  claim (old self).status() is :undecided or @status() == (old self).status()
+
   [name, ..] = path else return :not_a_source
   at = @positions.get(name) else return :unknown_path
   edit child = @children[at]
@@ -146,6 +183,9 @@ fn Branch.record(edit self, path: [Text], take outcome: Outcome<Value, Error>) -
   if child.record(path[1..], outcome) is some(refusal) { return refusal }
   @tally.add(before, -1)
   @tally.add(child.standing(), 1)
+  prove @children.count(each => each.status() is :usable)
+      + @children.count(each => each.status() is :lost)
+    <= @children.size
 
   if child.status() is :usable { @contenders.last = min(@contenders.last, at) }
   while @children.get(@contenders.first) is some(first) and first.status() is :lost {

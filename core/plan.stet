@@ -50,12 +50,22 @@ InvalidPlan is Shown {
 
 // Fails with the first flaw in the plan.
 pub fn validate(plan: Plan) fails InvalidPlan {
+  claim if succeeds { has_distinct_names(plan) }
+
   :branch(rule, children) = plan.shape else return
   if rule.minimum() < 0 { fail InvalidPlan { path: [], flaw: :negative_quorum } }
   if rule.minimum() > children.size { fail InvalidPlan { path: [], flaw: :too_few_children } }
 
   var names = Set<Text>()
-  for child in children {
+  for at, child in children {
+    invariant every i in 0..at {
+      names.has(children[i].name) and has_distinct_names(children[i])
+    }
+
+    invariant every j in 0..at {
+      every i in 0..j { children[i].name != children[j].name }
+    }
+
     if names.has(child.name) {
       fail InvalidPlan { path: [child.name], flaw: :duplicate_name }
     }
@@ -66,5 +76,12 @@ pub fn validate(plan: Plan) fails InvalidPlan {
     }
 
     validate(child) catch e { fail InvalidPlan { ..e, path: [child.name] + e.path } }
+  }
+}
+
+pub spec fn has_distinct_names(plan: Plan) -> Bool {
+  :branch(_, children) = plan.shape else return true
+  (every child in children { has_distinct_names(child) }) and every j in 0..children.size {
+    every i in 0..j { children[i].name != children[j].name }
   }
 }
