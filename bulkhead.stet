@@ -4,6 +4,8 @@
 pub module
 
 import ./core/failure
+import ./core/lemmas/survival { largest_tree_lacks_nothing }
+import ./core/meaning { lacks_nothing, largest_tree }
 import ./core/node { Node }
 import ./core/path as paths
 import ./core/plan as plans
@@ -111,6 +113,11 @@ NotSettled is Shown {
 
 pub fn Assembly.answer<Value: Owned + Copy, Error: Owned + Copy>(self) -> Answer<Value, Error>
     fails NotSettled {
+  claim succeeds == @is_settled()
+  claim if succeeds { identical(result.tree, largest_tree(@root)) }
+  claim if succeeds and result.tree is some(tree) { lacks_nothing(@root, tree) }
+
+  proof largest_tree_lacks_nothing(@root)
   if not @is_settled() { fail NotSettled {} }
   Answer { tree: trees.surviving(@root), failures: failure.failures(@root) }
 }
@@ -121,6 +128,10 @@ pub fn Assembly.answer_now<Value: Owned + Copy, Error: Owned + Copy>(
   self,
   late: Error,
 ) -> Answer<Value, Error> {
+  claim identical(result.tree, largest_tree(@root))
+  claim if result.tree is some(tree) { lacks_nothing(@root, tree) }
+
+  proof largest_tree_lacks_nothing(@root)
   var root = copy @root
   for path in work.unfinished(@root, :standby) {
     if root.record(path, :failure(late)) is not none {

@@ -1,5 +1,5 @@
 // A plan together with the outcomes that have been reported for it. Only this module changes one.
-import ./plan { Plan, Rule, has_distinct_names, is_required }
+import ./plan { Plan, Rule, is_required, is_well_formed }
 
 pub type Outcome<Value: Owned, Error: Owned> = success(Value) | failure(Error)
 
@@ -24,6 +24,7 @@ pub type Branch<Value: Owned, Error: Owned> {
   pub readonly contenders: Contenders,
   tally: Tally,
 }
+  claim @rule is not :fallback or every child in @children { not child.is_required }
   // The last three fields follow from the children, so they hold no trace of the reports' order.
   claim every name, at in @positions { at < @children.size and @children[at].name == name }
   claim every at, child in @children { @positions.get(child.name) == at }
@@ -74,8 +75,8 @@ fn Tally.add(edit self, child: Standing, amount: Int) {
 }
 
 pub fn Node.new(plan: Plan, required: Bool) -> Node<Value, Error> {
-  proved require has_distinct_names(plan)
-  claim result.name == plan.name
+  proved require is_well_formed(plan)
+  claim result.name == plan.name and result.is_required == required
 
   body: Body<Value, Error> = match plan.shape {
     :source => :source(none)
@@ -89,6 +90,7 @@ pub fn Node.new(plan: Plan, required: Bool) -> Node<Value, Error> {
 }
 
 fn Branch.new(rule: Rule, take children: List<Node<Value, Error>>) -> Branch<Value, Error> {
+  proved require rule is not :fallback or every child in children { not child.is_required }
   proved require every j in 0..children.size {
     every i in 0..j { children[i].name != children[j].name }
   }

@@ -50,7 +50,7 @@ InvalidPlan is Shown {
 
 // Fails with the first flaw in the plan.
 pub fn validate(plan: Plan) fails InvalidPlan {
-  claim if succeeds { has_distinct_names(plan) }
+  claim if succeeds { is_well_formed(plan) }
 
   :branch(rule, children) = plan.shape else return
   if rule.minimum() < 0 { fail InvalidPlan { path: [], flaw: :negative_quorum } }
@@ -58,10 +58,9 @@ pub fn validate(plan: Plan) fails InvalidPlan {
 
   var names = Set<Text>()
   for at, child in children {
-    invariant every i in 0..at {
-      names.has(children[i].name) and has_distinct_names(children[i])
-    }
+    invariant every i in 0..at { names.has(children[i].name) and is_well_formed(children[i]) }
 
+    invariant rule is not :fallback or every i in 0..at { children[i].mark is not :required }
     invariant every j in 0..at {
       every i in 0..j { children[i].name != children[j].name }
     }
@@ -79,9 +78,13 @@ pub fn validate(plan: Plan) fails InvalidPlan {
   }
 }
 
-pub spec fn has_distinct_names(plan: Plan) -> Bool {
-  :branch(_, children) = plan.shape else return true
-  (every child in children { has_distinct_names(child) }) and every j in 0..children.size {
-    every i in 0..j { children[i].name != children[j].name }
-  }
+// What the proofs need of a plan that has no flaw.
+pub spec fn is_well_formed(plan: Plan) -> Bool {
+  :branch(rule, children) = plan.shape else return true
+  (every child in children {
+    is_well_formed(child) and not (rule is :fallback and child.mark is :required)
+  })
+    and every j in 0..children.size {
+      every i in 0..j { children[i].name != children[j].name }
+    }
 }

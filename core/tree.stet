@@ -1,4 +1,6 @@
 // What survives of a plan.
+import ./lemmas/survival { status_is_exact }
+import ./meaning { largest_tree, largest_trees, survives }
 import ./node { Node }
 
 pub data Tree<Value: Owned> { name: Text, content: Content<Value> }
@@ -37,13 +39,26 @@ pub fn Tree.value(self, path: [Text]) -> read Value? {
 
 // Returns what survives of a node if nothing more succeeds.
 pub fn surviving<Value: Owned + Copy, Error: Owned>(node: Node<Value, Error>) -> Tree<Value>? {
+  claim identical(result, largest_tree(node))
+
+  proof status_is_exact(node)
+
   content: Content<Value> = match node.body {
     :source(some(:success(value))) => :value(value)
     :source(_) => return none
     :branch(branch) if branch.status() is not :usable => return none
     :branch(branch) if branch.rule is :fallback =>
       :choice(try surviving(branch.children[branch.contenders.last]))
-    :branch(branch) => :parts(branch.children.filter_map(child => surviving(child)))
+    :branch(branch) => {
+      var parts = List<Tree<Value>>()
+      for at, child in branch.children {
+        invariant identical(parts, largest_trees(branch.children, at))
+
+        if surviving(child) is some(part) { parts.push(part) }
+      }
+
+      :parts(parts)
+    }
   }
 
   Tree { name: node.name, content }

@@ -1,0 +1,81 @@
+// The terms that the claims are written in. They read only the plan and its outcomes, and none of
+// the counts that the code keeps. Nothing here is compiled.
+import ./node { Node }
+import ./plan { Rule }
+import ./tree { Tree }
+
+pub spec fn is_enough(rule: Rule, survivors: Int) -> Bool {
+  match rule {
+    :group => true
+    :quorum(minimum) => survivors >= minimum
+    :fallback => survivors >= 1
+  }
+}
+
+// Whether a node has what it needs if its unfinished sources all succeed, or else all fail.
+pub spec fn survives<Value: Owned, Error: Owned>(
+  node: Node<Value, Error>,
+  rest_succeed: Bool,
+) -> Bool {
+  match node.body {
+    :source(none) => rest_succeed
+    :source(some(outcome)) => outcome is :success(_)
+    :branch(branch) => is_enough(
+      branch.rule,
+      branch.children.count(child => survives(child, rest_succeed)),
+    ) and every child in branch.children { not child.is_required or survives(child, rest_succeed) }
+  }
+}
+
+// The tree that keeps every child that survives, apart from a fallback's later alternatives.
+pub spec fn largest_tree<Value: Owned, Error: Owned>(node: Node<Value, Error>) -> Tree<Value>? {
+  claim (result is not none) == survives(node, false)
+  claim if result is some(tree) { tree.name == node.name }
+
+  if not survives(node, false) { return none }
+  match node.body {
+    :source(some(:success(value))) => Tree { name: node.name, content: :value(value) }
+    :source(_) => none
+    :branch(branch) if branch.rule is :fallback => {
+      first = try branch.children.find_where(child => survives(child, false))
+      Tree { name: node.name, content: :choice(try largest_tree(branch.children[first])) }
+    }
+    :branch(branch) => Tree {
+      name: node.name,
+      content: :parts(largest_trees(branch.children, branch.children.size)),
+    }
+  }
+}
+
+// The trees of those that survive among the first `count` nodes.
+pub spec fn largest_trees<Value: Owned, Error: Owned>(
+  nodes: [Node<Value, Error>],
+  count: Int,
+) -> [Tree<Value>] {
+  claim result.size <= max(count, 0)
+
+  if not 0 < count <= nodes.size { return [] }
+  earlier = largest_trees(nodes, count - 1)
+  if largest_tree(nodes[count - 1]) is some(tree) { earlier + [tree] } else { earlier }
+}
+
+// Whether a tree, at every level, has each required child and enough children for its rule.
+pub spec fn lacks_nothing<Value: Owned, Error: Owned>(
+  node: Node<Value, Error>,
+  tree: Tree<Value>,
+) -> Bool {
+  :branch(branch) = node.body else return tree.content is :value(_)
+  parts = parts_of(tree)
+  is_enough(branch.rule, parts.size) and every child in branch.children {
+    (not child.is_required or any part in parts { part.name == child.name })
+      and every part in parts { part.name != child.name or lacks_nothing(child, part) }
+  }
+}
+
+pub spec fn parts_of<Value: Owned>(tree: Tree<Value>) -> [Tree<Value>] {
+  match tree.content {
+    :value(_) => []
+    :parts(parts) => parts
+    :choice(chosen) => [chosen]
+  }
+}
