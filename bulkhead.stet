@@ -5,7 +5,7 @@ pub module
 
 import ./core/failure
 import ./core/lemmas/survival { largest_tree_lacks_nothing }
-import ./core/meaning { lacks_nothing, largest_tree }
+import ./core/meaning { is_recorded, lacks_nothing, largest_tree }
 import ./core/node { Node }
 import ./core/path as paths
 import ./core/plan as plans
@@ -47,7 +47,7 @@ pub fn fallback(name: Str, take alternatives: List<Plan>) -> Plan {
 pub fn path_text(path: [Text]) -> Text { paths.path_text(path) }
 
 // One run of a plan, which collects the outcomes of its sources.
-pub type Assembly<Value: Owned, Error: Owned> { root: Node<Value, Error> }
+pub type Assembly<Value: Owned, Error: Owned> { internal root: Node<Value, Error> }
 
 pub fn Assembly.new(plan: Plan) -> Assembly<Value, Error> fails InvalidPlan {
   plans.validate(plan)
@@ -74,6 +74,9 @@ pub data Update {
 // Records how a source ended, whatever its demand. A report that's refused changes nothing.
 pub fn Assembly.report(edit self, path: [Text], take outcome: Outcome<Value, Error>) -> Update
     fails InvalidReport {
+  claim is_recorded(old @root, @root, path, old outcome, succeeds)
+  claim if fails { identical(self, old self) }
+
   route = work.route_to(@root, path)
   if @root.record(path, outcome) is some(reason) { fail InvalidReport { path, reason } }
   Update {

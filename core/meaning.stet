@@ -1,6 +1,6 @@
 // The terms that the claims are written in. They read only the plan and its outcomes, and none of
 // the counts that the code keeps. Nothing here is compiled.
-import ./node { Node }
+import ./node { Node, Outcome }
 import ./plan { Rule }
 import ./tree { Tree }
 
@@ -78,4 +78,70 @@ pub spec fn parts_of<Value: Owned>(tree: Tree<Value>) -> [Tree<Value>] {
     :parts(parts) => parts
     :choice(chosen) => [chosen]
   }
+}
+
+// A path of any length. `every path: [Text]` would leave out those too long for code to hold.
+pub spec data AnyPath { names: List<Text> }
+
+pub spec fn node_at<Value: Owned, Error: Owned>(
+  node: Node<Value, Error>,
+  path: [Text],
+) -> Node<Value, Error>? {
+  if path.size == 0 { return node }
+  :branch(branch) = node.body else return none
+  node_at(branch.children[try branch.positions.get(path[0])], path[1..])
+}
+
+pub spec fn is_unfinished<Value: Owned, Error: Owned>(
+  node: Node<Value, Error>,
+  path: [Text],
+) -> Bool {
+  node_at(node, path) is some(found) and found.body is :source(none)
+}
+
+pub spec fn outcome_at<Value: Owned, Error: Owned>(
+  node: Node<Value, Error>,
+  path: [Text],
+) -> Outcome<Value, Error>? {
+  match node.body {
+    :source(outcome) => if path.size == 0 { outcome } else { none }
+    :branch(branch) =>
+      outcome_at(branch.children[try branch.positions.get(try path.first())], path[1..])
+  }
+}
+
+// Whether `later` has the same plan as `node`, and all of its outcomes, perhaps with more.
+pub spec fn can_become<Value: Owned, Error: Owned>(
+  node: Node<Value, Error>,
+  later: Node<Value, Error>,
+) -> Bool {
+  later.name == node.name and later.is_required == node.is_required and match node.body {
+    :source(outcome) =>
+      later.body is :source(kept) and (outcome is none or identical(kept, outcome))
+    :branch(branch) => later.body is :branch(grown)
+      and grown.rule == branch.rule
+      and identical(grown.positions, branch.positions)
+      and grown.children.size == branch.children.size
+      and every at in 0..branch.children.size {
+        can_become(branch.children[at], grown.children[at])
+      }
+  }
+}
+
+// What a report does. It's accepted if its source is unfinished, and no other outcome changes.
+pub spec fn is_recorded<Value: Owned, Error: Owned>(
+  before: Node<Value, Error>,
+  after: Node<Value, Error>,
+  path: [Text],
+  outcome: Outcome<Value, Error>,
+  accepted: Bool,
+) -> Bool {
+  accepted == is_unfinished(before, path)
+    and can_become(before, after)
+    and (not accepted
+      or (outcome_at(before, path) is none and identical(outcome_at(after, path), some(outcome))))
+    and every other: AnyPath {
+      other.names == path
+        or identical(outcome_at(after, other.names), outcome_at(before, other.names))
+    }
 }

@@ -1,4 +1,6 @@
 // A plan together with the outcomes that have been reported for it. Only this module changes one.
+import ./lemmas/order { can_stay }
+import ./meaning { is_recorded }
 import ./plan { Plan, Rule, is_required, is_well_formed }
 
 pub type Outcome<Value: Owned, Error: Owned> = success(Value) | failure(Error)
@@ -160,9 +162,10 @@ pub table Refusal  | description: Str {
 // Stores a source's outcome, or else changes nothing and returns the reason.
 pub fn Node.record(edit self, path: [Text], take outcome: Outcome<Value, Error>) -> Refusal? {
   claim if result is not none { identical(self, old self) }
-  claim @name == old @name and @is_required == old @is_required
+  claim is_recorded(old self, self, path, old outcome, result is none)
   claim (old self).status() is :undecided or @status() == (old self).status()
 
+  proof can_stay(self)
   match edit @body {
     :branch(branch) => branch.record(path, outcome)
     :source(reported) => {
@@ -177,6 +180,17 @@ pub fn Node.record(edit self, path: [Text], take outcome: Outcome<Value, Error>)
 fn Branch.record(edit self, path: [Text], take outcome: Outcome<Value, Error>) -> Refusal? {
   claim if result is not none { identical(self, old self) }
   claim (old self).status() is :undecided or @status() == (old self).status()
+  claim @rule == old @rule
+    and identical(@positions, old @positions)
+    and @children.size == old @children.size
+  claim if path.first() is some(next) and @positions.get(next) is some(place) {
+    was = (old @children)[place]
+    now = @children[place]
+    identical(@children, (old @children).with_item_at(place, now))
+      and is_recorded(was, now, path[1..], old outcome, result is none)
+  } else {
+    result is not none
+  }
 
   [name, ..] = path else return :not_a_source
   at = @positions.get(name) else return :unknown_path

@@ -1,0 +1,48 @@
+// Laws about several calls. This file is only here for its proofs, and users can't import it.
+import ./bulkhead { Assembly, NodePath, Outcome }
+import ./core/lemmas/order { can_stay, changes_add_up, outcomes_decide_the_state }
+import ./core/meaning { AnyPath, can_become, outcome_at }
+
+pub type Run = Assembly<Text, Text>
+pub data Report { path: NodePath, outcome: Outcome<Text, Text> }
+
+// Two runs that accept the same set of reports end in the very same state, so every method gives
+// the same answer for both.
+pub fn order_is_ignored(start: Run, first: [Report], second: [Report]) -> ProofOnly<Bool> {
+  proved require every report in first { second.has(report) }
+  proved require every report in second { first.has(report) }
+  claim if succeeds { result }
+
+  a = replay(start, first)
+  b = replay(start, second)
+  proof outcomes_decide_the_state(start.root, a.root, b.root)
+  proof_only(identical(a, b))
+}
+
+fn replay(start: Run, reports: [Report]) -> Run {
+  claim if succeeds {
+    can_become(start.root, result.root) and has_just(start, result, reports)
+  }
+
+  var run = copy start
+  proof can_stay(start.root)
+  for at, report in reports {
+    invariant can_become(start.root, run.root)
+    invariant has_just(start, run, reports[..at])
+
+    spec before = run
+    _ = run.report(report.path, report.outcome)
+    proof changes_add_up(start.root, before.root, run.root)
+  }
+
+  run
+}
+
+// Whether a run has the outcomes that it started with, those in the reports, and no others.
+spec fn has_just(start: Run, run: Run, reports: [Report]) -> Bool {
+  (every report in reports { outcome_at(run.root, report.path) == report.outcome })
+    and every path: AnyPath {
+      outcome_at(run.root, path.names) == outcome_at(start.root, path.names)
+        or any report in reports { report.path == path.names }
+    }
+}
