@@ -5,7 +5,7 @@ pub module
 
 import ./core/failure
 import ./core/lemmas/survival { largest_tree_lacks_nothing }
-import ./core/meaning { is_recorded, lacks_nothing, largest_tree }
+import ./core/meaning { is_dropped, is_recorded, is_unfinished, lacks_nothing, largest_tree }
 import ./core/node { Node }
 import ./core/path as paths
 import ./core/plan as plans
@@ -76,6 +76,9 @@ pub fn Assembly.report(edit self, path: [Text], take outcome: Outcome<Value, Err
     fails InvalidReport {
   claim is_recorded(old @root, @root, path, old outcome, succeeds)
   claim if fails { identical(self, old self) }
+  claim if succeeds {
+    every other in result.pointless { is_dropped(@root, other) }
+  }
 
   route = work.route_to(@root, path)
   if @root.record(path, outcome) is some(reason) { fail InvalidReport { path, reason } }
@@ -91,10 +94,18 @@ pub fn Assembly.report(edit self, path: [Text], take outcome: Outcome<Value, Err
 pub fn Assembly.status(self, path: [Text]) -> Status? { (try @root.find(path)).status() }
 
 // Says how much an unfinished source is wanted. Returns none for any other path.
-pub fn Assembly.demand(self, path: [Text]) -> Demand? { work.demand(@root, path) }
+pub fn Assembly.demand(self, path: [Text]) -> Demand? {
+  claim (result == :pointless) == (is_unfinished(@root, path) and is_dropped(@root, path))
+
+  work.demand(@root, path)
+}
 
 // Lists the unfinished sources that are in this demand, in the plan's order.
 pub fn Assembly.sources(self, demand: Demand) -> List<NodePath> {
+  claim if demand is :pointless {
+    every path in result { is_dropped(@root, path) }
+  }
+
   work.unfinished(@root, demand).filter(path => @demand(path) == demand)
 }
 

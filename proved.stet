@@ -1,7 +1,8 @@
 // Laws about several calls. This file is only here for its proofs, and users can't import it.
 import ./bulkhead { Assembly, NodePath, Outcome }
 import ./core/lemmas/order { can_stay, changes_add_up, outcomes_decide_the_state }
-import ./core/meaning { AnyPath, can_become, outcome_at }
+import ./core/lemmas/pointless { dropped_work_is_ignored, settled_is_final }
+import ./core/meaning { AnyPath, can_become, is_dropped, outcome_at }
 
 pub type Run = Assembly<Text, Text>
 pub data Report { path: NodePath, outcome: Outcome<Text, Text> }
@@ -17,6 +18,29 @@ pub fn order_is_ignored(start: Run, first: [Report], second: [Report]) -> ProofO
   b = replay(start, second)
   proof outcomes_decide_the_state(start.root, a.root, b.root)
   proof_only(identical(a, b))
+}
+
+// Two runs that differ only in work that was dropped at the start end with the same tree. Such work
+// may succeed, fail or never be reported. Whatever the package calls pointless is dropped.
+pub fn pointless_work_is_ignored(start: Run, first: [Report], second: [Report]) -> Bool {
+  proved require every report in first { second.has(report) or is_dropped(start.root, report.path) }
+  proved require every report in second { first.has(report) or is_dropped(start.root, report.path) }
+  claim if succeeds { result }
+
+  a = replay(start, first)
+  b = replay(start, second)
+  proof dropped_work_is_ignored(start.root, a.root, b.root)
+  a.answer_now("late").tree == b.answer_now("late").tree
+}
+
+// Once there's an answer, no later reports change its tree.
+pub fn an_answer_is_final(start: Run, reports: [Report]) -> Bool {
+  claim if succeeds { result }
+
+  answer = start.answer()
+  later = replay(start, reports)
+  proof settled_is_final(start.root, later.root)
+  later.answer_now("late").tree == answer.tree
 }
 
 fn replay(start: Run, reports: [Report]) -> Run {

@@ -145,3 +145,21 @@ pub spec fn is_recorded<Value: Owned, Error: Owned>(
         or identical(outcome_at(after, other.names), outcome_at(before, other.names))
     }
 }
+
+// Whether a child is sure to be left out, because its parent can't survive or is a fallback with an
+// earlier alternative that can't fail.
+pub spec fn drops_child<Value: Owned, Error: Owned>(node: Node<Value, Error>, at: Int) -> Bool {
+  :branch(branch) = node.body else return false
+  not survives(node, true)
+    or (branch.rule is :fallback
+      and branch.children.find_where(child => survives(child, false)) is some(first)
+      and first < at)
+}
+
+// Whether a path leads through a child that's sure to be left out.
+pub spec fn is_dropped<Value: Owned, Error: Owned>(node: Node<Value, Error>, path: [Text]) -> Bool {
+  :branch(branch) = node.body else return false
+  if path.size == 0 { return false }
+  at = branch.positions.get(path[0]) else return false
+  drops_child(node, at) or is_dropped(branch.children[at], path[1..])
+}

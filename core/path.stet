@@ -3,6 +3,9 @@ pub type NodePath = List<Text>
 
 // Turns paths that start at a child into paths that start at its parent.
 pub fn under(child: Text, take paths: List<NodePath>) -> List<NodePath> {
+  claim result.size == old paths.size
+  claim every at, path in result { path == [child] + (old paths)[at] }
+
   for edit path in paths { path.insert(0, child) }
   paths
 }

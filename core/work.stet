@@ -1,4 +1,6 @@
 // Decides which unfinished sources could still change the surviving tree.
+import ./lemmas/survival { status_is_exact }
+import ./meaning { drops_child, is_dropped, is_unfinished }
 import ./node { Branch, Node }
 import ./path { NodePath, under }
 
@@ -30,6 +32,10 @@ fn Cutoffs.demand(self, at: Int) -> Demand {
 
 // Returns none unless the path leads to an unfinished source.
 pub fn demand<Value: Owned, Error: Owned>(node: Node<Value, Error>, path: [Text]) -> Demand? {
+  claim (result is not none) == is_unfinished(node, path)
+  claim (result == :pointless) == (is_unfinished(node, path) and is_dropped(node, path))
+
+  proof status_is_exact(node)
   match node.body {
     :source(outcome) => if path.is_empty() and outcome is none { :needed } else { none }
     :branch(branch) => {
@@ -81,13 +87,19 @@ pub fn newly_pointless<Value: Owned, Error: Owned>(
   node: Node<Value, Error>,
   route: [Waypoint],
 ) -> List<NodePath> {
+  claim every path in result { is_dropped(node, path) }
+
+  proof status_is_exact(node)
   :branch(branch) = node.body else return []
   Waypoint { at, before } = route[0]
   if at >= before.pointless_from { return [] }
 
   var found = under(branch.children[at].name, newly_pointless(branch.children[at], route[1..]))
   for dropped in cutoffs(branch).pointless_from..before.pointless_from {
+    invariant every path in found { is_dropped(node, path) }
+
     child = branch.children[dropped]
+    prove drops_child(node, dropped)
     found.append(under(child.name, unfinished(child, :standby)))
   }
 

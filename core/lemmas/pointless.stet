@@ -1,0 +1,187 @@
+// Work that's called pointless can't change the surviving tree.
+import ../meaning {
+  AnyPath, can_become, drops_child, is_dropped, largest_tree, largest_trees, outcome_at, survives,
+}
+import ../node { Node }
+import ./order { can_stay }
+import ./survival { status_is_exact }
+
+// Two futures that differ only in work that's been dropped have the same tree.
+pub proof fn dropped_work_is_ignored<Value: Owned, Error: Owned>(
+  now: Node<Value, Error>,
+  a: Node<Value, Error>,
+  b: Node<Value, Error>,
+) {
+  require can_become(now, a), can_become(now, b)
+  require every path: AnyPath {
+    is_dropped(now, path.names) or identical(outcome_at(a, path.names), outcome_at(b, path.names))
+  }
+
+  claim identical(largest_tree(a), largest_tree(b))
+
+  prove identical(outcome_at(a, []), outcome_at(b, []))
+
+  if now.body is :branch(branch) and a.body is :branch(left) and b.body is :branch(right) {
+    prove every at in 0..branch.children.size {
+      if not drops_child(now, at) {
+        identical(largest_tree(left.children[at]), largest_tree(right.children[at]))
+      }
+    } by {
+      spec child = branch.children[at]
+      prove can_become(child, left.children[at]) and can_become(child, right.children[at])
+      prove every path: AnyPath {
+        is_dropped(child, path.names)
+          or identical(
+            outcome_at(left.children[at], path.names),
+            outcome_at(right.children[at], path.names),
+          )
+      } by {
+        spec whole = [child.name] + path.names
+        prove is_dropped(now, whole) or identical(outcome_at(a, whole), outcome_at(b, whole))
+        prove is_dropped(now, whole) == is_dropped(child, path.names)
+        prove identical(outcome_at(a, whole), outcome_at(left.children[at], path.names))
+        prove identical(outcome_at(b, whole), outcome_at(right.children[at], path.names))
+      }
+
+      dropped_work_is_ignored(child, left.children[at], right.children[at])
+    }
+
+    dropped_children_are_ignored(now, a, b)
+  }
+}
+
+// A settled node has the same tree in every future.
+pub proof fn settled_is_final<Value: Owned, Error: Owned>(
+  now: Node<Value, Error>,
+  later: Node<Value, Error>,
+) {
+  require now.is_settled(), can_become(now, later)
+  claim identical(largest_tree(now), largest_tree(later))
+
+  if now.body is :branch(branch) and later.body is :branch(grown) {
+    status_is_exact(now)
+    prove every at in 0..branch.children.size {
+      drops_child(now, at) or branch.children[at].is_settled()
+    } by {
+      settled_children(now)
+    }
+
+    prove every at in 0..branch.children.size {
+      if not drops_child(now, at) {
+        identical(largest_tree(branch.children[at]), largest_tree(grown.children[at]))
+      }
+    } by {
+      settled_is_final(branch.children[at], grown.children[at])
+    }
+
+    can_stay(now)
+    dropped_children_are_ignored(now, now, later)
+  }
+}
+
+proof fn settled_children<Value: Owned, Error: Owned>(node: Node<Value, Error>) {
+  require node.is_settled()
+  claim node.status() is not :undecided
+  claim if node.body is :branch(branch) {
+    every at, child in branch.children { drops_child(node, at) or child.is_settled() }
+  }
+
+  status_is_exact(node)
+  if node.body is :branch(branch) {
+    prove every child in branch.children {
+      if child.is_settled() { child.status() is not :undecided }
+    } by {
+      settled_children(child)
+    }
+
+    prove branch.children.count(child => child.status() is :usable)
+        + branch.children.count(child => child.status() is :lost)
+        + branch.children.count(child => not child.is_settled())
+      >= branch.children.size
+  }
+}
+
+proof fn dropped_children_are_ignored<Value: Owned, Error: Owned>(
+  now: Node<Value, Error>,
+  a: Node<Value, Error>,
+  b: Node<Value, Error>,
+) {
+  require can_become(now, a), can_become(now, b)
+  require a.body is :branch(left)
+    and b.body is :branch(right)
+    and left.children.size == right.children.size
+    and every at in 0..left.children.size {
+      drops_child(now, at)
+        or identical(largest_tree(left.children[at]), largest_tree(right.children[at]))
+    }
+
+  claim identical(largest_tree(a), largest_tree(b))
+
+  decisions_last(now, a)
+  decisions_last(now, b)
+  if survives(now, true)
+      and now.body is :branch(branch)
+      and a.body is :branch(left)
+      and b.body is :branch(right) {
+    prove every at in 0..branch.children.size {
+      drops_child(now, at)
+        or survives(left.children[at], false) == survives(right.children[at], false)
+    }
+
+    if branch.rule is :fallback {
+      if branch.children.find_where(child => survives(child, false)) is some(first) {
+        decisions_last(branch.children[first], left.children[first])
+      }
+
+      prove left.children.find_where(child => survives(child, false))
+        == right.children.find_where(child => survives(child, false))
+    } else {
+      same_trees(left.children, right.children, branch.children.size)
+      prove every at in 0..branch.children.size {
+        left.children[at].is_required == right.children[at].is_required
+      }
+
+      prove left.children.count(child => survives(child, false))
+        == right.children.count(child => survives(child, false))
+    }
+
+    prove survives(a, false) == survives(b, false)
+  }
+}
+
+proof fn same_trees<Value: Owned, Error: Owned>(
+  a: [Node<Value, Error>],
+  b: [Node<Value, Error>],
+  count: Int,
+) {
+  require a.size == b.size,
+    every at in 0..a.size { identical(largest_tree(a[at]), largest_tree(b[at])) }
+  claim identical(largest_trees(a, count), largest_trees(b, count))
+
+  if count > 0 { same_trees(a, b, count - 1) }
+}
+
+// A node that can't fail survives in every future, and one that can't survive does so in none.
+pub proof fn decisions_last<Value: Owned, Error: Owned>(
+  now: Node<Value, Error>,
+  later: Node<Value, Error>,
+) {
+  require can_become(now, later)
+  claim if survives(now, false) { survives(later, false) }
+  claim if survives(later, false) { survives(now, true) }
+
+  if now.body is :branch(branch) and later.body is :branch(grown) {
+    prove every at, child in branch.children {
+      grown.children[at].is_required == child.is_required
+        and (not survives(child, false) or survives(grown.children[at], false))
+        and (not survives(grown.children[at], false) or survives(child, true))
+    } by {
+      decisions_last(child, grown.children[at])
+    }
+
+    prove branch.children.count(child => survives(child, false))
+      <= grown.children.count(child => survives(child, false))
+    prove grown.children.count(child => survives(child, false))
+      <= branch.children.count(child => survives(child, true))
+  }
+}
