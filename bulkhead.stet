@@ -5,7 +5,10 @@ pub module
 
 import ./core/failure
 import ./core/lemmas/survival { largest_tree_lacks_nothing }
-import ./core/meaning { is_dropped, is_recorded, is_unfinished, lacks_nothing, largest_tree }
+import ./core/meaning {
+  is_accurate, is_dropped, is_recorded, is_unfinished, lacks_nothing, largest_tree,
+  lists_every_failure, stops_at,
+}
 import ./core/node { Node }
 import ./core/path as paths
 import ./core/plan as plans
@@ -80,6 +83,10 @@ pub fn Assembly.report(edit self, path: [Text], take outcome: Outcome<Value, Err
     every other in result.pointless { is_dropped(@root, other) }
   }
 
+  claim if succeeds and result.stop is some(stop) {
+    stops_at(@root, path, stop.path, stop.absorbed_by)
+  }
+
   route = work.route_to(@root, path)
   if @root.record(path, outcome) is some(reason) { fail InvalidReport { path, reason } }
   Update {
@@ -130,6 +137,10 @@ pub fn Assembly.answer<Value: Owned + Copy, Error: Owned + Copy>(self) -> Answer
   claim succeeds == @is_settled()
   claim if succeeds { identical(result.tree, largest_tree(@root)) }
   claim if succeeds and result.tree is some(tree) { lacks_nothing(@root, tree) }
+  claim if succeeds { lists_every_failure(@root, result.failures) }
+  claim if succeeds {
+    every listed in result.failures { is_accurate(@root, listed) }
+  }
 
   proof largest_tree_lacks_nothing(@root)
   if not @is_settled() { fail NotSettled {} }

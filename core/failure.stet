@@ -1,4 +1,7 @@
 // Follows each failure upward to the place where it stopped.
+import ./lemmas/listing { covers_first_children, covers_one_more }
+import ./lemmas/survival { shortfall_is_exact }
+import ./meaning { is_accurate, lists_every_failure, outcome_at, stops_at }
 import ./node { Branch, Node }
 import ./path { NodePath }
 
@@ -33,10 +36,14 @@ fn lift<Value: Owned, Error: Owned>(
 
 // Returns none unless the path leads to a source that failed.
 pub fn stop_of<Value: Owned, Error: Owned>(node: Node<Value, Error>, path: [Text]) -> Stop? {
+  claim (result is not none) == (outcome_at(node, path) is some(:failure(_)))
+  claim if result is some(stop) { stops_at(node, path, stop.path, stop.absorbed_by) }
+
   match node.body {
     :source(some(:failure(_))) if path.is_empty() => unabsorbed
     :source(_) => none
     :branch(branch) => {
+      proof shortfall_is_exact(branch)
       child = branch.children[try branch.positions.get(try path.first())]
       lift(branch, child, try stop_of(child, path[1..]))
     }
@@ -47,16 +54,37 @@ pub fn stop_of<Value: Owned, Error: Owned>(node: Node<Value, Error>, path: [Text
 pub fn failures<Value: Owned, Error: Owned + Copy>(
   node: Node<Value, Error>,
 ) -> List<Failure<Error>> {
+  claim every failure in result { is_accurate(node, failure) }
+  claim lists_every_failure(node, result)
+
   var found = List<Failure<Error>>()
   match node.body {
     :source(some(:failure(error))) => found.push(Failure { path: [], error, stop: unabsorbed })
     :source(_) => {}
-    :branch(branch) => for child in branch.children {
-      for inner in take failures(child) {
+    :branch(branch) => for at, child in branch.children {
+      invariant every failure in found { is_accurate(node, failure) }
+      invariant covers_first_children(branch, found, at)
+
+      proof shortfall_is_exact(branch)
+      below = failures(child)
+      spec originals = below
+      var lifted = List<Failure<Error>>()
+      for count, inner in take below {
+        invariant lifted.size == count
+        invariant every failure in lifted { is_accurate(node, failure) }
+        invariant every i in 0..count { lifted[i].path == [child.name] + originals[i].path }
+
+        prove is_accurate(child, inner)
         var path = take inner.path
         path.insert(0, child.name)
-        found.push(Failure { path, error: inner.error, stop: lift(branch, child, inner.stop) })
+        prove path[1..] == originals[count].path
+        outer = Failure { path, error: inner.error, stop: lift(branch, child, inner.stop) }
+        prove is_accurate(node, outer)
+        lifted.push(outer)
       }
+
+      proof covers_one_more(branch, at, found, originals, lifted)
+      found.append(lifted)
     }
   }
 

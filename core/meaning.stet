@@ -1,6 +1,7 @@
 // The terms that the claims are written in. They read only the plan and its outcomes, and none of
 // the counts that the code keeps. Nothing here is compiled.
-import ./node { Node, Outcome }
+import ./failure { Absorber, Failure }
+import ./node { Branch, Node, Outcome }
 import ./plan { Rule }
 import ./tree { Tree }
 
@@ -162,4 +163,69 @@ pub spec fn is_dropped<Value: Owned, Error: Owned>(node: Node<Value, Error>, pat
   if path.size == 0 { return false }
   at = branch.positions.get(path[0]) else return false
   drops_child(node, at) or is_dropped(branch.children[at], path[1..])
+}
+
+pub spec fn can_spare<Value: Owned, Error: Owned>(
+  parent: Branch<Value, Error>,
+  child: Node<Value, Error>,
+) -> Bool {
+  not child.is_required
+    and is_enough(parent.rule, parent.children.count(other => survives(other, true)))
+}
+
+// Whether `place` is the node nearest to the end of `path` that can absorb a failure there.
+pub spec fn stops_at<Value: Owned, Error: Owned>(
+  node: Node<Value, Error>,
+  path: [Text],
+  place: [Text],
+  absorber: Absorber,
+) -> Bool {
+  claim if result { (absorber is not :nothing) == has_absorber(node, path) }
+
+  :branch(branch) = node.body else return place.size == 0 and absorber is :nothing
+  if path.size == 0 { return false }
+  at = branch.positions.get(path[0]) else return false
+  child = branch.children[at]
+  if has_absorber(child, path[1..]) {
+    return place.size > 0
+      and place[0] == child.name
+      and stops_at(child, path[1..], place[1..], absorber)
+  }
+
+  if not can_spare(branch, child) { return place.size == 0 and absorber is :nothing }
+  match branch.rule {
+    :group => place == [child.name] and absorber is :optional
+    :quorum(_) => place.size == 0 and absorber is :quorum
+    :fallback => place.size == 0 and absorber is :fallback
+  }
+}
+
+pub spec fn has_absorber<Value: Owned, Error: Owned>(
+  node: Node<Value, Error>,
+  path: [Text],
+) -> Bool {
+  :branch(branch) = node.body else return false
+  if path.size == 0 { return false }
+  at = branch.positions.get(path[0]) else return false
+  can_spare(branch, branch.children[at]) or has_absorber(branch.children[at], path[1..])
+}
+
+// Whether a failure was reported with this error, and stops where it says.
+pub spec fn is_accurate<Value: Owned, Error: Owned>(
+  node: Node<Value, Error>,
+  failure: Failure<Error>,
+) -> Bool {
+  outcome_at(node, failure.path) is some(:failure(error))
+    and identical(error, failure.error)
+    and stops_at(node, failure.path, failure.stop.path, failure.stop.absorbed_by)
+}
+
+pub spec fn lists_every_failure<Value: Owned, Error: Owned>(
+  node: Node<Value, Error>,
+  failures: [Failure<Error>],
+) -> Bool {
+  every path: AnyPath {
+    outcome_at(node, path.names) is not some(:failure(_))
+      or any failure in failures { failure.path == path.names }
+  }
 }

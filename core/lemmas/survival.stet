@@ -1,6 +1,6 @@
 // Ties the counts that the code keeps to what it means to survive.
 import ../meaning { is_enough, lacks_nothing, largest_tree, largest_trees, parts_of, survives }
-import ../node { Node }
+import ../node { Branch, Node }
 
 pub proof fn status_is_exact<Value: Owned, Error: Owned>(node: Node<Value, Error>) {
   claim (node.status() is :usable) == survives(node, false)
@@ -30,6 +30,21 @@ pub proof fn status_is_exact<Value: Owned, Error: Owned>(node: Node<Value, Error
         + branch.children.count(child => child.status() is :lost)
       == branch.children.size
   }
+}
+
+pub proof fn shortfall_is_exact<Value: Owned, Error: Owned>(branch: Branch<Value, Error>) {
+  claim branch.falls_short()
+    == not is_enough(branch.rule, branch.children.count(child => survives(child, true)))
+
+  prove every child in branch.children {
+    (child.status() is :lost) == not survives(child, true)
+  } by {
+    status_is_exact(child)
+  }
+
+  prove branch.children.count(child => survives(child, true))
+      + branch.children.count(child => child.status() is :lost)
+    == branch.children.size
 }
 
 pub proof fn largest_tree_lacks_nothing<Value: Owned, Error: Owned>(node: Node<Value, Error>) {

@@ -1,0 +1,51 @@
+// Gathering the failures of each child in turn leaves none out.
+import ../failure { Failure }
+import ../meaning { AnyPath, lists_every_failure, outcome_at }
+import ../node { Branch }
+
+pub spec fn covers_first_children<Value: Owned, Error: Owned>(
+  branch: Branch<Value, Error>,
+  found: [Failure<Error>],
+  count: Int,
+) -> Bool {
+  every path: AnyPath {
+    not failed_in_first_children(branch, path.names, count)
+      or any failure in found { failure.path == path.names }
+  }
+}
+
+spec fn failed_in_first_children<Value: Owned, Error: Owned>(
+  branch: Branch<Value, Error>,
+  path: [Text],
+  count: Int,
+) -> Bool {
+  path.size > 0
+    and branch.positions.get(path[0]) is some(at)
+    and at < count
+    and outcome_at(branch.children[at], path[1..]) is some(:failure(_))
+}
+
+pub proof fn covers_one_more<Value: Owned, Error: Owned>(
+  branch: Branch<Value, Error>,
+  at: Int,
+  found: [Failure<Error>],
+  inner: [Failure<Error>],
+  lifted: [Failure<Error>],
+) {
+  require 0 <= at < branch.children.size, covers_first_children(branch, found, at)
+  require lists_every_failure(branch.children[at], inner), lifted.size == inner.size
+  require every i in 0..inner.size { lifted[i].path == [branch.children[at].name] + inner[i].path }
+  claim covers_first_children(branch, found + lifted, at + 1)
+
+  prove every path: AnyPath {
+    if failed_in_first_children(branch, path.names, at + 1)
+        and not failed_in_first_children(branch, path.names, at) {
+      any failure in lifted { failure.path == path.names }
+    }
+  } by {
+    spec rest = AnyPath { names: path.names[1..] }
+    prove outcome_at(branch.children[at], rest.names) is some(:failure(_))
+    prove any failure in inner { failure.path == rest.names }
+    prove [branch.children[at].name] + rest.names == path.names
+  }
+}
