@@ -4,6 +4,7 @@
 pub module
 
 import ./core/failure
+import ./core/lemmas/containment { the_failures_explain_a_loss }
 import ./core/lemmas/survival { largest_tree_lacks_nothing }
 import ./core/meaning {
   is_accurate, is_dropped, is_recorded, is_unfinished, lacks_nothing, largest_tree,
@@ -142,9 +143,17 @@ pub fn Assembly.answer<Value: Owned + Copy, Error: Owned + Copy>(self) -> Answer
     every listed in result.failures { is_accurate(@root, listed) }
   }
 
+  // The whole tree is never lost to failures that were absorbed.
+  claim if succeeds {
+    (result.tree is not none)
+      == every listed in result.failures { listed.stop.absorbed_by is not :nothing }
+  }
+
   proof largest_tree_lacks_nothing(@root)
   if not @is_settled() { fail NotSettled {} }
-  Answer { tree: trees.surviving(@root), failures: failure.failures(@root) }
+  failures = failure.failures(@root)
+  proof the_failures_explain_a_loss(@root, failures)
+  Answer { tree: trees.surviving(@root), failures }
 }
 
 // Returns the answer as if every source that's needed or on standby had failed with `late`, as at a

@@ -26,6 +26,7 @@ pub type Branch<Value: Owned, Error: Owned> {
   pub readonly contenders: Contenders,
   tally: Tally,
 }
+  claim @rule.minimum() <= @children.size
   claim @rule is not :fallback or every child in @children { not child.is_required }
   // The last three fields follow from the children, so they hold no trace of the reports' order.
   claim every name, at in @positions { at < @children.size and @children[at].name == name }
@@ -92,6 +93,7 @@ pub fn Node.new(plan: Plan, required: Bool) -> Node<Value, Error> {
 }
 
 fn Branch.new(rule: Rule, take children: List<Node<Value, Error>>) -> Branch<Value, Error> {
+  proved require rule.minimum() <= children.size
   proved require rule is not :fallback or every child in children { not child.is_required }
   proved require every j in 0..children.size {
     every i in 0..j { children[i].name != children[j].name }

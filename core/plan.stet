@@ -81,6 +81,7 @@ pub fn validate(plan: Plan) fails InvalidPlan {
 // What the proofs need of a plan that has no flaw.
 pub spec fn is_well_formed(plan: Plan) -> Bool {
   :branch(rule, children) = plan.shape else return true
+  if rule.minimum() > children.size { return false }
   (every child in children {
     is_well_formed(child) and not (rule is :fallback and child.mark is :required)
   })

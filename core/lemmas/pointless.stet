@@ -79,7 +79,7 @@ pub proof fn settled_is_final<Value: Owned, Error: Owned>(
   }
 }
 
-proof fn settled_children<Value: Owned, Error: Owned>(node: Node<Value, Error>) {
+pub proof fn settled_children<Value: Owned, Error: Owned>(node: Node<Value, Error>) {
   require node.is_settled()
   claim node.status() is not :undecided
   claim if node.body is :branch(branch) {
@@ -135,12 +135,19 @@ proof fn dropped_children_are_ignored<Value: Owned, Error: Owned>(
 
       prove left.children.find_where(child => survives(child, false))
         == right.children.find_where(child => survives(child, false))
+
+      prove survives(a, false)
+        == (left.children.find_where(child => survives(child, false)) is not none)
+      prove survives(b, false)
+        == (right.children.find_where(child => survives(child, false)) is not none)
     } else {
       same_trees(left.children, right.children, branch.children.size)
       prove every at in 0..branch.children.size {
         left.children[at].is_required == right.children[at].is_required
       }
 
+      prove (every child in left.children { not child.is_required or survives(child, false) })
+        == every child in right.children { not child.is_required or survives(child, false) }
       prove left.children.count(child => survives(child, false))
         == right.children.count(child => survives(child, false))
     }
