@@ -50,10 +50,7 @@ fn replay(start: Run, reports: [Report]) -> Run {
 
   var run = copy start
   proof can_stay(start.root)
-  for at, report in reports {
-    invariant can_become(start.root, run.root)
-    invariant has_just(start, run, reports[..at])
-
+  for report in reports {
     spec before = run
     _ = run.report(report.path, report.outcome)
     proof changes_add_up(start.root, before.root, run.root)

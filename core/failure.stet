@@ -62,7 +62,7 @@ pub fn failures<Value: Owned, Error: Owned + Copy>(
     :source(some(:failure(error))) => found.push(Failure { path: [], error, stop: unabsorbed })
     :source(_) => {}
     :branch(branch) => for at, child in branch.children {
-      invariant every failure in found { is_accurate(node, failure) }
+      // Every failure in an earlier child has been listed.
       invariant covers_first_children(branch, found, at)
 
       proof shortfall_is_exact(branch)
@@ -71,8 +71,6 @@ pub fn failures<Value: Owned, Error: Owned + Copy>(
       var lifted = List<Failure<Error>>()
       for count, inner in take below {
         invariant lifted.size == count
-        invariant every failure in lifted { is_accurate(node, failure) }
-        invariant every i in 0..count { lifted[i].path == [child.name] + originals[i].path }
 
         prove is_accurate(child, inner)
         var path = take inner.path

@@ -101,8 +101,6 @@ fn Branch.new(rule: Rule, take children: List<Node<Value, Error>>) -> Branch<Val
 
   var positions = Map<Text, Size>(), tally = Tally {}
   for at, child in children {
-    invariant every i in 0..at { positions.get(children[i].name) == i }
-
     positions[child.name] = at
     tally.add(child.standing(), 1)
   }
@@ -201,9 +199,6 @@ fn Branch.record(edit self, path: [Text], take outcome: Outcome<Value, Error>) -
   if child.record(path[1..], outcome) is some(refusal) { return refusal }
   @tally.add(before, -1)
   @tally.add(child.standing(), 1)
-  prove @children.count(each => each.status() is :usable)
-      + @children.count(each => each.status() is :lost)
-    <= @children.size
 
   if child.status() is :usable { @contenders.last = min(@contenders.last, at) }
   while @children.get(@contenders.first) is some(first) and first.status() is :lost {

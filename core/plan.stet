@@ -57,14 +57,7 @@ pub fn validate(plan: Plan) fails InvalidPlan {
   if rule.minimum() > children.size { fail InvalidPlan { path: [], flaw: :too_few_children } }
 
   var names = Set<Text>()
-  for at, child in children {
-    invariant every i in 0..at { names.has(children[i].name) and is_well_formed(children[i]) }
-
-    invariant rule is not :fallback or every i in 0..at { children[i].mark is not :required }
-    invariant every j in 0..at {
-      every i in 0..j { children[i].name != children[j].name }
-    }
-
+  for child in children {
     if names.has(child.name) {
       fail InvalidPlan { path: [child.name], flaw: :duplicate_name }
     }

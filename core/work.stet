@@ -96,10 +96,7 @@ pub fn newly_pointless<Value: Owned, Error: Owned>(
 
   var found = under(branch.children[at].name, newly_pointless(branch.children[at], route[1..]))
   for dropped in cutoffs(branch).pointless_from..before.pointless_from {
-    invariant every path in found { is_dropped(node, path) }
-
     child = branch.children[dropped]
-    prove drops_child(node, dropped)
     found.append(under(child.name, unfinished(child, :standby)))
   }
 

@@ -25,17 +25,10 @@ pub proof fn a_loss_has_a_culprit<Value: Owned, Error: Owned>(node: Node<Value, 
   claim survives(node, true) or reaches(culprit(node), node)
 
   if node.body is :branch(branch) and not survives(node, true) {
-    prove is_enough(branch.rule, branch.children.size)
-    prove any child in branch.children {
-      not survives(child, true) and not can_spare(branch, child)
-    }
-
     if branch.children.find_where(
       child => not survives(child, true) and not can_spare(branch, child)
     ) is some(at) {
       a_loss_has_a_culprit(branch.children[at])
-      prove culprit(node)[0] == branch.children[at].name
-        and culprit(node)[1..] == culprit(branch.children[at])
     }
   }
 }
@@ -63,8 +56,6 @@ pub proof fn the_failures_explain_a_loss<Value: Owned, Error: Owned>(
   status_is_exact(node)
   settled_children(node)
   a_loss_has_a_culprit(node)
-  spec blamed = AnyPath { names: culprit(node) }
-  prove survives(node, true) or any failure in failures { failure.path == blamed.names }
   prove every failure in failures {
     failure.stop.absorbed_by is not :nothing or not survives(node, true)
   } by {

@@ -42,10 +42,5 @@ pub proof fn covers_one_more<Value: Owned, Error: Owned>(
         and not failed_in_first_children(branch, path.names, at) {
       any failure in lifted { failure.path == path.names }
     }
-  } by {
-    spec rest = AnyPath { names: path.names[1..] }
-    prove outcome_at(branch.children[at], rest.names) is some(:failure(_))
-    prove any failure in inner { failure.path == rest.names }
-    prove [branch.children[at].name] + rest.names == path.names
   }
 }

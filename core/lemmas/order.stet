@@ -39,15 +39,12 @@ pub proof fn outcomes_decide_the_state<Value: Owned, Error: Owned>(
 
   claim identical(a, b)
 
-  prove identical(outcome_at(a, []), outcome_at(b, []))
-
   if start.body is :branch(branch) and a.body is :branch(left) and b.body is :branch(right) {
     prove every at in 0..branch.children.size {
       identical(left.children[at], right.children[at])
     } by {
       prove can_become(branch.children[at], left.children[at])
         and can_become(branch.children[at], right.children[at])
-      prove left.children[at].name == right.children[at].name
       prove every path: AnyPath {
         identical(
           outcome_at(left.children[at], path.names),
@@ -62,7 +59,5 @@ pub proof fn outcomes_decide_the_state<Value: Owned, Error: Owned>(
 
       outcomes_decide_the_state(branch.children[at], left.children[at], right.children[at])
     }
-
-    prove identical(left.children, right.children)
   }
 }

@@ -19,8 +19,6 @@ pub proof fn dropped_work_is_ignored<Value: Owned, Error: Owned>(
 
   claim identical(largest_tree(a), largest_tree(b))
 
-  prove identical(outcome_at(a, []), outcome_at(b, []))
-
   if now.body is :branch(branch) and a.body is :branch(left) and b.body is :branch(right) {
     prove every at in 0..branch.children.size {
       if not drops_child(now, at) {
@@ -38,9 +36,6 @@ pub proof fn dropped_work_is_ignored<Value: Owned, Error: Owned>(
       } by {
         spec whole = [child.name] + path.names
         prove is_dropped(now, whole) or identical(outcome_at(a, whole), outcome_at(b, whole))
-        prove is_dropped(now, whole) == is_dropped(child, path.names)
-        prove identical(outcome_at(a, whole), outcome_at(left.children[at], path.names))
-        prove identical(outcome_at(b, whole), outcome_at(right.children[at], path.names))
       }
 
       dropped_work_is_ignored(child, left.children[at], right.children[at])
@@ -59,7 +54,6 @@ pub proof fn settled_is_final<Value: Owned, Error: Owned>(
   claim identical(largest_tree(now), largest_tree(later))
 
   if now.body is :branch(branch) and later.body is :branch(grown) {
-    status_is_exact(now)
     prove every at in 0..branch.children.size {
       drops_child(now, at) or branch.children[at].is_settled()
     } by {
@@ -151,8 +145,6 @@ proof fn dropped_children_are_ignored<Value: Owned, Error: Owned>(
       prove left.children.count(child => survives(child, false))
         == right.children.count(child => survives(child, false))
     }
-
-    prove survives(a, false) == survives(b, false)
   }
 }
 

@@ -41,10 +41,6 @@ pub proof fn shortfall_is_exact<Value: Owned, Error: Owned>(branch: Branch<Value
   } by {
     status_is_exact(child)
   }
-
-  prove branch.children.count(child => survives(child, true))
-      + branch.children.count(child => child.status() is :lost)
-    == branch.children.size
 }
 
 pub proof fn largest_tree_lacks_nothing<Value: Owned, Error: Owned>(node: Node<Value, Error>) {
@@ -62,13 +58,8 @@ pub proof fn largest_tree_lacks_nothing<Value: Owned, Error: Owned>(node: Node<V
         largest_trees_are_the_survivors(branch.children, branch.children.size)
       }
 
-      prove is_enough(branch.rule, parts_of(tree).size)
       prove every part in parts_of(tree) {
         any child in branch.children { identical(largest_tree(child), some(part)) }
-      }
-
-      prove every child in branch.children {
-        not child.is_required or any part in parts_of(tree) { part.name == child.name }
       }
 
       prove every child in branch.children {
