@@ -7,7 +7,7 @@ import ./core/failure
 import ./core/lemmas/containment { the_failures_explain_a_loss }
 import ./core/lemmas/survival { largest_tree_lacks_nothing }
 import ./core/meaning {
-  is_accurate, is_dropped, is_recorded, is_unfinished, lacks_nothing, largest_tree,
+  is_accurate, is_dropped, is_fresh, is_recorded, is_unfinished, lacks_nothing, largest_tree,
   lists_every_failure, stops_at,
 }
 import ./core/node { Node }
@@ -54,6 +54,8 @@ pub fn path_text(path: [Text]) -> Text { paths.path_text(path) }
 pub type Assembly<Value: Owned, Error: Owned> { internal root: Node<Value, Error> }
 
 pub fn Assembly.new(plan: Plan) -> Assembly<Value, Error> fails InvalidPlan {
+  claim if succeeds { is_fresh(result.root, plan) }
+
   plans.validate(plan)
   Assembly { root: Node<Value, Error>.new(plan, required: true) }
 }
@@ -133,6 +135,7 @@ NotSettled is Shown {
   fn text(self) -> Text { "some work that could change the answer is unfinished" }
 }
 
+// Returns the surviving tree and the failures, once no unfinished work can change that tree.
 pub fn Assembly.answer<Value: Owned + Copy, Error: Owned + Copy>(self) -> Answer<Value, Error>
     fails NotSettled {
   claim succeeds == @is_settled()

@@ -2,7 +2,7 @@
 // the counts that the code keeps. Nothing here is compiled.
 import ./failure { Absorber, Failure }
 import ./node { Branch, Node, Outcome }
-import ./plan { Rule }
+import ./plan { Plan, Rule }
 import ./tree { Tree }
 
 pub spec fn is_enough(rule: Rule, survivors: Int) -> Bool {
@@ -227,5 +227,25 @@ pub spec fn lists_every_failure<Value: Owned, Error: Owned>(
   every path: AnyPath {
     outcome_at(node, path.names) is not some(:failure(_))
       or any failure in failures { failure.path == path.names }
+  }
+}
+
+// Whether a node is this plan, with nothing reported yet.
+pub spec fn is_fresh<Value: Owned, Error: Owned>(node: Node<Value, Error>, plan: Plan) -> Bool {
+  if node.name != plan.name { return false }
+  :branch(rule, plans) = plan.shape else return node.body is :source(none)
+  :branch(branch) = node.body else return false
+  branch.rule == rule
+    and branch.children.size == plans.size
+    and every at, child in branch.children {
+      is_fresh(child, plans[at]) and child.is_required == needs_child(rule, plans[at])
+    }
+}
+
+pub spec fn needs_child(rule: Rule, child: Plan) -> Bool {
+  match rule {
+    :group => child.mark is not :optional
+    :quorum(_) => child.mark is :required
+    :fallback => false
   }
 }

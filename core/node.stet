@@ -1,6 +1,6 @@
 // A plan together with the outcomes that have been reported for it. Only this module changes one.
 import ./lemmas/order { can_stay }
-import ./meaning { is_recorded }
+import ./meaning { is_fresh, is_recorded, needs_child }
 import ./plan { Plan, Rule, is_required, is_well_formed }
 
 pub type Outcome<Value: Owned, Error: Owned> = success(Value) | failure(Error)
@@ -79,12 +79,16 @@ fn Tally.add(edit self, child: Standing, amount: Int) {
 
 pub fn Node.new(plan: Plan, required: Bool) -> Node<Value, Error> {
   proved require is_well_formed(plan)
-  claim result.name == plan.name and result.is_required == required
+  claim is_fresh(result, plan) and result.name == plan.name and result.is_required == required
 
   body: Body<Value, Error> = match plan.shape {
     :source => :source(none)
     :branch(rule, plans) => {
       children = plans.map(child => Node<Value, Error>.new(child, is_required(rule, child.mark)))
+      prove every at, child in children {
+        is_fresh(child, plans[at]) and child.is_required == needs_child(rule, plans[at])
+      }
+
       :branch(Branch<Value, Error>.new(rule, children))
     }
   }
@@ -98,6 +102,8 @@ fn Branch.new(rule: Rule, take children: List<Node<Value, Error>>) -> Branch<Val
   proved require every j in 0..children.size {
     every i in 0..j { children[i].name != children[j].name }
   }
+
+  claim result.rule == rule and identical(result.children, old children)
 
   var positions = Map<Text, Size>(), tally = Tally {}
   for at, child in children {
