@@ -2,7 +2,8 @@
 
 ## Open questions
 - **Does a quorum that has enough children still want the rest?** We say yes. SPEC.md asks for the largest answer, and keeping just the first to arrive would make the tree depend on their order. So the rest aren't pointless, though a caller may stop waiting for them.
-- **Does work "matter" if it can only add an error to the list?** We say no. Work matters if its outcome could change the surviving tree.
+- **Does work "matter" if it can only change the list of errors?** We say no. Work matters if its outcome could change the surviving tree. Pointless work that fails anyway is listed, and if it exhausts a quorum or a fallback that was already left out, the other errors in there stop higher up.
+- **Does an optional child of a quorum absorb its own failure?** We say no. A missing child never counts toward a quorum, so the quorum absorbs the failure if it can spare that child, and is lost if it can't. The same goes for a fallback's alternatives.
 
 ## Rules that must always hold
 1. A failure removes nothing above the nearest node that can absorb it.
@@ -10,3 +11,12 @@
 3. The same outcomes give the same answer, in whatever order they arrive.
 4. Work that could still change the surviving tree is never called pointless.
 5. No error is lost: each is listed once, with its path and the place where it stopped.
+
+## Other rules
+- A failure stops at its nearest absorber, even if another failure removes that absorber.
+- A quorum or a fallback that runs out passes on the failures of all its lost children, and not just the last. Unfinished children count as still there, even if they're pointless.
+- A mark on the root is ignored, and a node that's marked twice keeps the later mark.
+- A group with no required children, or a quorum of 0 with none, survives even if it ends up empty. As an alternative, it makes the later ones pointless from the start, and no update names them.
+- `answer_now` lists sources on standby as late too, though they may never have been started.
+- Trees, failures and `sources` are in the plan's order. An update's lists are in no promised order.
+- Any text can be a name, and names are compared byte for byte.

@@ -1,2 +1,84 @@
 # bulkhead
-A Stet package that turns a tree of partly failed results into the largest usable answer.
+A Stet package that turns a tree of partly failed results into the largest usable answer. Each failure passes upward until an optional part, a fallback or a quorum absorbs it.
+
+You describe the tree, run the work however you like, and report each outcome. The package says what to start, what to cancel and what survives. It does no I/O, and needs no permissions.
+
+Add it to your project with `stet add DIR acme/bulkhead`, where DIR is this folder.
+
+```stet
+import acme/bulkhead { Assembly, fallback, group, path_text, quorum, source }
+
+fn main() {
+  plan = group("page", [
+    source("product"),
+    group("reviews", [source("stars"), source("comments")]).optional(),
+    fallback("tips", [source("personal"), source("popular")]),
+    quorum("prices", 1, [source("north"), source("south")]),
+  ])
+
+  var page = Assembly<Text, Text>.new(plan)  // The types of your values and your errors.
+  Console.print("start {page.sources(:needed).size} sources")  // start 6 sources
+
+  stars = page.report(["reviews", "stars"], :failure("refused"))
+  Console.print("cancel {path_text(stars.pointless[0])}")  // cancel /reviews/comments
+
+  tips = page.report(["tips", "personal"], :failure("no history"))
+  Console.print("start {path_text(tips.needed[0])}")  // start /tips/popular
+
+  _ = page.report(["tips", "popular"], :success("Wool socks"))
+  _ = page.report(["product"], :success("Walking boots"))
+  _ = page.report(["prices", "north"], :success("$120"))
+
+  answer = page.answer_now("too slow")  // Stop waiting for /prices/south.
+  if answer.tree?.value(["tips"]) is some(tip) { Console.print(tip) }  // Wool socks
+
+  // /reviews/stars: refused, stopped at /reviews
+  // /tips/personal: no history, stopped at /tips
+  // /prices/south: too slow, stopped at /prices
+  for failure in answer.failures {
+    stop = path_text(failure.stop.path)
+    Console.print("{path_text(failure.path)}: {failure.error}, stopped at {stop}")
+  }
+}
+```
+
+demo/main.stet does this with real tasks, cancellation and a deadline. Build it with `stet build demo/main.stet -o tmp/demo`, and run `tmp/demo`.
+
+## Plans
+| Node | It survives if | It keeps |
+|-|-|-|
+| `source(name)` | it succeeds | its value |
+| `group(name, children)` | all its children do, apart from those marked `.optional()` | every child that survives |
+| `quorum(name, n, children)` | at least n do, including any marked `.required()` | every child that survives |
+| `fallback(name, alternatives)` | any of them does | the first in the list that survives |
+
+Nodes nest freely, and one plan can serve many assemblies. A path is the list of names below the root, so the root's is `[]`. To fall back on a constant, make it the last alternative and report it at once.
+
+`Assembly.new` fails with `InvalidPlan` if siblings share a name, a quorum's n is negative or more than its children, a fallback is empty, or an alternative is marked required.
+
+## An assembly
+| Call | What it does |
+|-|-|
+| `report(path, outcome)` | Records a `:success(value)` or a `:failure(error)`. Returns where a failure has stopped so far, and the sources that just became needed or pointless. Fails with `InvalidReport` unless the path is an unfinished source. |
+| `sources(demand)` | Lists the unfinished sources that are `:needed`, `:pointless`, or on `:standby` behind an earlier alternative. Start those on standby early to save time, or late to save work. |
+| `demand(path)` | Says the same of one source. |
+| `status(path)` | Says whether a node is `:usable`, `:lost` or `:undecided`, going by its own subtree. |
+| `is_settled()` | Says whether the tree is final, because any work that's left is pointless. |
+| `answer()` | Returns the tree and the failures, or fails with `NotSettled`. |
+| `answer_now(late)` | Answers as if the work that still matters had failed with `late`. You can go on reporting afterward. |
+
+An answer's `tree` is none if a failure reached the root. Read it with `get(path)`, `value(path)` and `chosen()`, or match on its `content`. Each of its `failures` has a `path`, an `error` and a `stop`, which has a `path` of its own and is `absorbed_by` `:optional`, `:fallback`, `:quorum` or `:nothing`.
+
+A report visits only its source's ancestors and the work whose demand it changes. A whole run of 200,000 sibling sources takes about 0.2 s, and one of 1,000 nested fallbacks that each fail over takes 0.6 s. The calls recurse, and a native stack held 50,000 levels but not 200,000, so limit the depth of a plan that you build from outside input. An answer copies its values, so put large ones in a `Frozen`.
+
+## What's proved
+These hold for every valid plan and any reports, of calls that return. The code is generic, and the proofs are checked for an `Assembly<Text, Text>`. Their terms are in core/meaning.stet, and the laws about several calls are in proved.stet.
+- **A failure is contained.** A node is lost only if a failure reaches it with nothing on the way that can absorb it. The tree keeps every surviving child of a node that's in it, apart from a fallback's later alternatives.
+- **No surviving node lacks a required child,** and no surviving quorum is short of children.
+- **Order doesn't matter.** The same set of accepted reports leaves an assembly in the very same state.
+- **Pointless work can't change the tree,** whether it succeeds, fails or never ends, and whatever else is reported later. Once `answer()` has returned a tree, no report changes it.
+- **No error is lost.** `answer()` lists every reported failure and no others, each with its own error and its nearest absorber.
+- A report is accepted exactly when its source is unfinished, and one that's refused changes nothing.
+
+## What's only tested
+Random runs are compared, after each report, with a model that tries every way that they could end. That tests that updates and `sources` name all the work that they should, that needed work is told from work on standby, that a run settles as early as it can, that failures are listed once and in order, what `status` returns, and the failures that `answer_now` lists. Examples test which plans are refused, the functions that build a plan, and lookups in a tree. Indexes and counts that aren't proved safe are checked at run time.
