@@ -72,10 +72,8 @@ pub fn failures<Value: Owned, Error: Owned + Copy>(
       for count, inner in take below {
         invariant lifted.size == count
 
-        prove is_accurate(child, inner)
         var path = take inner.path
         path.insert(0, child.name)
-        prove path[1..] == originals[count].path
         outer = Failure { path, error: inner.error, stop: lift(branch, child, inner.stop) }
         prove is_accurate(node, outer)
         lifted.push(outer)

@@ -136,9 +136,6 @@ proof fn dropped_children_are_ignored<Value: Owned, Error: Owned>(
         == (right.children.find_where(child => survives(child, false)) is not none)
     } else {
       same_trees(left.children, right.children, branch.children.size)
-      prove every at in 0..branch.children.size {
-        left.children[at].is_required == right.children[at].is_required
-      }
 
       prove (every child in left.children { not child.is_required or survives(child, false) })
         == every child in right.children { not child.is_required or survives(child, false) }
