@@ -1,12 +1,17 @@
 // Runs random plans through the package and the model, and compares them after every report.
-import bulkhead { Answer, Demand, Failure, NodePath, Plan, fallback, group, quorum, source }
+import bulkhead {
+  Answer, Demand, Failure, NodePath, Outcome, Plan, fallback, group, quorum, source,
+}
 import random
 import ./helpers { Page }
-import ./model { Kind, Part, Run }
+import ./model { Kind, Part, Run, error_of, value_of }
+
+// These are easily confused, and every branch gives them to its children in an order of its own.
+const odd_names: List<Text> = ["a", "A", "a ", "a/a", ""]
 
 // Makes the same plan for the package and for the model, with at most `budget` sources.
 fn draw(edit rng: random.Rng, path: NodePath, budget: Int) -> (Plan, Part) {
-  name = name_at(path)
+  name = path.last() else "a"
   var part = Part { name, path, kind: :source, is_required: false, children: [] }
   if path.size == 5 or (budget == 1 and rng.below(5) > 0) { return (source(name), part) }
 
@@ -19,8 +24,10 @@ fn draw(edit rng: random.Rng, path: NodePath, budget: Int) -> (Plan, Part) {
     for _ in count..budget { shares[rng.below(count)] += 1 }
   }
 
+  var names = copy odd_names
+  rng.shuffle(edit names)
   for at, share in shares {
-    (plan, child) = draw(edit rng, path + ["n{at}"], share)
+    (plan, child) = draw(edit rng, path + [names[at]], share)
     (marked, is_required) = match rng.below(4) {
       0 => (plan.optional(), false)
       1 if part.kind is not :fallback => (plan.required(), true)
@@ -38,7 +45,9 @@ fn draw(edit rng: random.Rng, path: NodePath, budget: Int) -> (Plan, Part) {
   }
 }
 
-fn name_at(path: NodePath) -> Text { path.last() else "root" }
+fn outcome_of(path: NodePath, succeeded: Bool) -> Outcome<Text, Text> {
+  if succeeded { :success(value_of(path)) } else { :failure(error_of(path)) }
+}
 
 fn demands(root: Part, run: Run) -> Map<NodePath, Demand> {
   endings = root.endings(run)
@@ -58,7 +67,7 @@ fn answer_at_deadline(root: Part, run: Run, late: [NodePath]) -> Answer<Text, Te
   ending = root.endings(cut_short)[0]
   failures = root.sources().filter(path => ending.get(path) == false).map(path => Failure<Text> {
     path,
-    error: if late.has(path) { "late" } else { name_at(path) },
+    error: if late.has(path) { "late" } else { error_of(path) },
     stop: root.stop(ending, path),
   })
 
@@ -92,15 +101,14 @@ test "every step of a run agrees with the model" (seed: u64) {
   for path in order {
     succeeded = rng.below(2) == 0
     run[path] = succeeded
-    update =
-      page.report(path, if succeeded { :success(name_at(path)) } else { :failure(name_at(path)) })
+    update = page.report(path, outcome_of(path, succeeded))
     now = demands(root, run)
     compare(page, root, run, now)
 
     var changed = copy now
     changed.retain((other, demand) => before.get(other) != demand)
-    expect update.needed.sorted() == having(changed, :needed)
-    expect update.pointless.sorted() == having(changed, :pointless)
+    expect update.needed.sorted() == having(changed, :needed).sorted()
+    expect update.pointless.sorted() == having(changed, :pointless).sorted()
     expect update.stop == if succeeded { none } else { root.stop(root.endings(run)[0], path) }
     before = now
   }
@@ -120,15 +128,12 @@ test "forty sources give the same answer in any order, and the same tree if poin
     rng.shuffle(edit order)
     for path in order {
       if skips_pointless and page.demand(path) == :pointless { continue }
-      _ = page.report(
-        path,
-        if run.get(path) == true { :success(name_at(path)) } else { :failure("down") },
-      )
+      _ = page.report(path, outcome_of(path, run.get(path) == true))
     }
 
     answers.push(page.answer())
   }
 
-  expect answers[0] == answers[1]
+  expect answers[0] == answers[1] and answers[0] == answer_at_deadline(root, run, [])
   expect answers.all(answer => answer.tree == root.tree(run))
 }

@@ -28,12 +28,17 @@ fn Part.survives(self, run: Run) -> Bool {
   @has_enough(run) and @children.all(child => not child.is_required or child.survives(run))
 }
 
-// A source's value is its name.
+// Cousins share names, so a source's value and its error are made from its whole path.
+pub fn value_of(path: NodePath) -> Text { "value of {path}" }
+pub fn error_of(path: NodePath) -> Text { "error of {path}" }
+
+expect value_of([]) != value_of([""]) and value_of(["a/a"]) != value_of(["a", "a"])
+
 pub fn Part.tree(self, run: Run) -> Tree<Text>? {
   if not @survives(run) { return none }
   survivors = @children.filter_map(child => child.tree(run))
   content: Content<Text> = match @kind {
-    :source => :value(@name)
+    :source => :value(value_of(@path))
     :group | :quorum(_) => :parts(survivors)
     :fallback => :choice(survivors[0])
   }
