@@ -137,3 +137,37 @@ test "forty sources give the same answer in any order, and the same tree if poin
   expect answers[0] == answers[1] and answers[0] == answer_at_deadline(root, run, [])
   expect answers.all(answer => answer.tree == root.tree(run))
 }
+
+// A node's path, and those that a caller might give by mistake: with a name added or left out.
+fn paths_near(path: NodePath) -> List<NodePath> {
+  [path]
+    + odd_names.map(name => path + [name])
+    + List.filled_by(path.size, at => path[..at] + path[at + 1..])
+}
+
+test "a lookup finds just what the model keeps at that path" (seed: u64) {
+  var rng = random.new(seed)
+  budget = 1 + rng.below(12)
+  (plan, root) = draw(edit rng, [], budget)
+  var page = Page.new(plan), run = Run()
+  for path in root.sources() {
+    succeeded = rng.below(4) > 0
+    run[path] = succeeded
+    _ = page.report(path, outcome_of(path, succeeded))
+  }
+
+  tree = page.answer().tree else return
+  kept = Map.of(root.kept(run), part => (part.path, part))
+  for path in root.all().flat_map(part => paths_near(part.path)) {
+    part = kept.get(path) else {
+      expect tree.get(path) is none and tree.value(path) is none
+      continue
+    }
+
+    chosen = part.chosen(run)
+    expect tree.get(path) == part.tree(run)
+    expect tree.get(path)?.chosen() == chosen.tree(run)
+    expect tree.value(path)
+      == if chosen.kind is :source { some(value_of(chosen.path)) } else { none }
+  }
+}

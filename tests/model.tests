@@ -46,6 +46,20 @@ pub fn Part.tree(self, run: Run) -> Tree<Text>? {
   Tree { name: @name, content }
 }
 
+// The parts that are in the tree.
+pub fn Part.kept(self, run: Run) -> List<Part> {
+  if not @survives(run) { return [] }
+  if @kind is :fallback { return [self] + @choice(run).kept(run) }
+  [self] + @children.flat_map(child => child.kept(run))
+}
+
+fn Part.choice(self, run: Run) -> Part { @children.filter(child => child.survives(run))[0] }
+
+// The part that stands in for a surviving one, once every fallback has chosen.
+pub fn Part.chosen(self, run: Run) -> Part {
+  if @kind is :fallback { @choice(run).chosen(run) } else { self }
+}
+
 // Climbs from a failed source to the first node that can do without it.
 pub fn Part.stop(self, run: Run, failed: NodePath) -> Stop {
   line = @all().filter(part => part.path == failed.first_items(part.path.size))
