@@ -1,8 +1,11 @@
 // Laws about several calls. This file is only here for its proofs, and users can't import it.
-import ./bulkhead { Assembly, NodePath, Outcome }
+import ./bulkhead { Assembly, NodePath, Outcome, Tree }
+import ./core/lemmas/lookup { choices_are_the_first_survivors, subtrees_are_the_kept_nodes }
 import ./core/lemmas/order { can_stay, changes_add_up, outcomes_decide_the_state }
 import ./core/lemmas/pointless { dropped_work_is_ignored, settled_is_final }
-import ./core/meaning { AnyPath, can_become, is_dropped, outcome_at }
+import ./core/meaning {
+  AnyPath, can_become, chosen_node, is_dropped, kept_at, largest_tree, node_at, outcome_at,
+}
 
 pub type Run = Assembly<Text, Text>
 pub data Report { path: NodePath, outcome: Outcome<Text, Text> }
@@ -41,6 +44,36 @@ pub fn an_answer_is_final(start: Run, reports: [Report]) -> Bool {
   later = replay(start, reports)
   proof settled_is_final(start.root, later.root)
   later.answer_now("late").tree == answer.tree
+}
+
+// In the tree of either kind of answer, `get` finds just the nodes that were kept, `chosen` follows
+// each fallback to its first survivor, and `value` gives what the source there reported.
+pub proof fn lookups_find_what_was_kept(run: Run, tree: Tree<Text>, path: [Text]) {
+  require identical(largest_tree(run.root), some(tree))
+  claim (tree.get(path) is none) == (kept_at(run.root, path) is none)
+  claim if tree.get(path) is some(found) and kept_at(run.root, path) is some(kept) {
+    identical(largest_tree(kept), some(found))
+      and identical(largest_tree(chosen_node(kept)), some(found.chosen()))
+  }
+
+  claim if kept_at(run.root, path) is some(kept)
+      and chosen_node(kept).body is :source(some(:success(value))) {
+    tree.value(path) == value
+  } else {
+    tree.value(path) is none
+  }
+
+  // No source's path ever gives a value that another source reported.
+  claim if node_at(run.root, path) is some(node)
+      and node.body is :source(outcome)
+      and tree.value(path) is some(value) {
+    outcome == :success(value)
+  }
+
+  subtrees_are_the_kept_nodes(run.root, tree, path)
+  if kept_at(run.root, path) is some(kept) and largest_tree(kept) is some(found) {
+    choices_are_the_first_survivors(kept, found)
+  }
 }
 
 fn replay(start: Run, reports: [Report]) -> Run {

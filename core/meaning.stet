@@ -81,6 +81,47 @@ pub spec fn parts_of<Value: Owned>(tree: Tree<Value>) -> [Tree<Value>] {
   }
 }
 
+pub spec fn subtree_at<Value: Owned>(tree: Tree<Value>, path: [Text]) -> Tree<Value>? {
+  if path.size == 0 { return tree }
+  parts = parts_of(tree)
+  subtree_at(parts[try parts.find_where(part => part.name == path[0])], path[1..])
+}
+
+pub spec fn chosen_subtree<Value: Owned>(tree: Tree<Value>) -> Tree<Value> {
+  if tree.content is :choice(chosen) { chosen_subtree(chosen) } else { tree }
+}
+
+// The node at a path, if it and all the nodes above it survive, and no fallback passes it over.
+pub spec fn kept_at<Value: Owned, Error: Owned>(
+  node: Node<Value, Error>,
+  path: [Text],
+) -> Node<Value, Error>? {
+  claim if result is some(kept) {
+    survives(kept, false) and identical(result, node_at(node, path))
+  }
+
+  if not survives(node, false) { return none }
+  if path.size == 0 { return node }
+  :branch(branch) = node.body else return none
+  at = try branch.positions.get(path[0])
+  if branch.rule is :fallback
+      and branch.children.find_where(child => survives(child, false)) != at {
+    return none
+  }
+
+  kept_at(branch.children[at], path[1..])
+}
+
+// The node that stands in for this one, once every fallback has taken its first survivor.
+pub spec fn chosen_node<Value: Owned, Error: Owned>(
+  node: Node<Value, Error>,
+) -> Node<Value, Error> {
+  :branch(branch) = node.body else return node
+  if branch.rule is not :fallback { return node }
+  first = branch.children.find_where(child => survives(child, false)) else return node
+  chosen_node(branch.children[first])
+}
+
 // A path of any length. `every path: [Text]` would leave out those too long for code to hold.
 pub spec data AnyPath { names: List<Text> }
 

@@ -1,6 +1,6 @@
 // What survives of a plan.
 import ./lemmas/survival { status_is_exact }
-import ./meaning { largest_tree, largest_trees, survives }
+import ./meaning { chosen_subtree, largest_tree, largest_trees, subtree_at, survives }
 import ./node { Node }
 
 pub data Tree<Value: Owned> { name: Text, content: Content<Value> }
@@ -16,6 +16,7 @@ pub type Content<Value: Owned> =
 // Returns the node at a path, or none if it didn't survive.
 pub fn Tree.get(self, path: [Text]) -> read Tree<Value>? {
   from self
+  claim identical(result, subtree_at(self, path))
 
   [name, ..] = path else return self
   match @content {
@@ -27,6 +28,8 @@ pub fn Tree.get(self, path: [Text]) -> read Tree<Value>? {
 
 // Looks through any fallbacks to what they chose. Any other node returns itself.
 pub fn Tree.chosen(self) -> read Tree<Value> {
+  claim identical(result, chosen_subtree(self))
+
   if @content is :choice(chosen) { chosen.chosen() } else { self }
 }
 

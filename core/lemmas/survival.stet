@@ -71,7 +71,7 @@ pub proof fn largest_tree_lacks_nothing<Value: Owned, Error: Owned>(node: Node<V
   }
 }
 
-proof fn largest_trees_are_the_survivors<Value: Owned, Error: Owned>(
+pub proof fn largest_trees_are_the_survivors<Value: Owned, Error: Owned>(
   nodes: [Node<Value, Error>],
   count: Int,
 ) {
