@@ -7,8 +7,8 @@ import ./core/failure
 import ./core/lemmas/containment { the_failures_explain_a_loss }
 import ./core/lemmas/survival { largest_tree_lacks_nothing }
 import ./core/meaning {
-  is_accurate, is_dropped, is_fresh, is_recorded, is_unfinished, lacks_nothing, largest_tree,
-  lists_every_failure, stops_at,
+  demand_at, lists_demand, is_accurate, is_dropped, is_fresh, is_recorded, is_unfinished,
+  lacks_nothing, largest_tree, lists_every_failure, stops_at,
 }
 import ./core/node { Node }
 import ./core/path as paths
@@ -105,6 +105,7 @@ pub fn Assembly.status(self, path: [Text]) -> Status? { (try @root.find(path)).s
 
 // Says how much an unfinished source is wanted. Returns none for any other path.
 pub fn Assembly.demand(self, path: [Text]) -> Demand? {
+  claim result == demand_at(@root, path)
   claim (result == :pointless) == (is_unfinished(@root, path) and is_dropped(@root, path))
 
   work.demand(@root, path)
@@ -112,6 +113,7 @@ pub fn Assembly.demand(self, path: [Text]) -> Demand? {
 
 // Lists the unfinished sources that are in this demand, in the plan's order.
 pub fn Assembly.sources(self, demand: Demand) -> List<NodePath> {
+  claim lists_demand(@root, demand, result)
   claim if demand is :pointless {
     every path in result { is_dropped(@root, path) }
   }

@@ -2,8 +2,10 @@
 // the counts that the code keeps. Nothing here is compiled.
 import ./failure { Absorber, Failure }
 import ./node { Branch, Node, Outcome }
+import ./path { NodePath }
 import ./plan { Plan, Rule }
 import ./tree { Tree }
+import ./work { Demand }
 
 pub spec fn is_enough(rule: Rule, survivors: Int) -> Bool {
   match rule {
@@ -204,6 +206,52 @@ pub spec fn is_dropped<Value: Owned, Error: Owned>(node: Node<Value, Error>, pat
   if path.size == 0 { return false }
   at = branch.positions.get(path[0]) else return false
   drops_child(node, at) or is_dropped(branch.children[at], path[1..])
+}
+
+// Whether a child is an alternative that comes after one that could still survive.
+pub spec fn holds_back_child<Value: Owned, Error: Owned>(
+  node: Node<Value, Error>,
+  at: Int,
+) -> Bool {
+  node.body is :branch(branch)
+    and branch.rule is :fallback
+    and branch.children.find_where(child => survives(child, true)) is some(first)
+    and first < at
+}
+
+// How much the source at a path is wanted, or none unless there's an unfinished source there.
+pub spec fn demand_at<Value: Owned, Error: Owned>(
+  node: Node<Value, Error>,
+  path: [Text],
+) -> Demand? {
+  claim (result is not none) == is_unfinished(node, path)
+  claim (result == :pointless) == (is_unfinished(node, path) and is_dropped(node, path))
+
+  :branch(branch) = node.body else {
+    return if path.size == 0 and node.body is :source(none) { :needed } else { none }
+  }
+
+  at = try branch.positions.get(try path.first())
+  inner = try demand_at(branch.children[at], path[1..])
+  if drops_child(node, at) { return :pointless }
+  if inner is :needed and holds_back_child(node, at) { :standby } else { inner }
+}
+
+pub spec fn has_no_repeats(paths: [NodePath]) -> Bool {
+  every j in 0..paths.size {
+    every i in 0..j { paths[i] != paths[j] }
+  }
+}
+
+// Whether a list has each source that's in this demand, once, and nothing else.
+pub spec fn lists_demand<Value: Owned, Error: Owned>(
+  node: Node<Value, Error>,
+  demand: Demand,
+  paths: [NodePath],
+) -> Bool {
+  has_no_repeats(paths) and every path: AnyPath {
+    paths.has(path.names) == (demand_at(node, path.names) == demand)
+  }
 }
 
 pub spec fn can_spare<Value: Owned, Error: Owned>(

@@ -1,3 +1,5 @@
+import ./lemmas/paths { prefixed }
+
 // The names that lead from the root down to a node. The root's own path is empty.
 pub type NodePath = List<Text>
 
@@ -5,6 +7,7 @@ pub type NodePath = List<Text>
 pub fn under(child: Text, take paths: List<NodePath>) -> List<NodePath> {
   claim result.size == old paths.size
   claim every at, path in result { path == [child] + (old paths)[at] }
+  claim result == prefixed(child, old paths)
 
   for edit path in paths { path.insert(0, child) }
   paths

@@ -1,6 +1,10 @@
 // Decides which unfinished sources could still change the surviving tree.
+import ./lemmas/wanted {
+  a_wanted_child_is_listed, an_unwanted_child_is_skipped, cutoffs_are_exact, lists_wanted,
+  lists_wanted_before,
+}
 import ./lemmas/survival { status_is_exact }
-import ./meaning { drops_child, is_dropped, is_unfinished }
+import ./meaning { demand_at, is_dropped, is_unfinished }
 import ./node { Branch, Node }
 import ./path { NodePath, under }
 
@@ -15,7 +19,7 @@ pub table Demand | urgency: Int {
 // A branch needs its children up to `standby_from`, and has no use for those from `pointless_from`.
 pub data Cutoffs { standby_from: Int, pointless_from: Int }
 
-fn cutoffs<Value: Owned, Error: Owned>(branch: Branch<Value, Error>) -> Cutoffs {
+internal fn cutoffs<Value: Owned, Error: Owned>(branch: Branch<Value, Error>) -> Cutoffs {
   size = branch.children.size
   if branch.status() is :lost { return Cutoffs { standby_from: 0, pointless_from: 0 } }
   if branch.rule is not :fallback { return Cutoffs { standby_from: size, pointless_from: size } }
@@ -26,16 +30,17 @@ fn cutoffs<Value: Owned, Error: Owned>(branch: Branch<Value, Error>) -> Cutoffs 
 }
 
 // The most that anything inside a child is wanted, as far as its parent is concerned.
-fn Cutoffs.demand(self, at: Int) -> Demand {
+internal fn Cutoffs.demand(self, at: Int) -> Demand {
   if at >= @pointless_from { :pointless } else if at >= @standby_from { :standby } else { :needed }
 }
 
 // Returns none unless the path leads to an unfinished source.
 pub fn demand<Value: Owned, Error: Owned>(node: Node<Value, Error>, path: [Text]) -> Demand? {
+  claim result == demand_at(node, path)
   claim (result is not none) == is_unfinished(node, path)
   claim (result == :pointless) == (is_unfinished(node, path) and is_dropped(node, path))
 
-  proof status_is_exact(node)
+  proof cutoffs_are_exact(node)
   match node.body {
     :source(outcome) => if path.is_empty() and outcome is none { :needed } else { none }
     :branch(branch) => {
@@ -52,12 +57,20 @@ pub fn unfinished<Value: Owned, Error: Owned>(
   node: Node<Value, Error>,
   least: Demand,
 ) -> List<NodePath> {
+  claim lists_wanted(node, least, result)
+
   var found = List<NodePath>()
   match node.body {
     :source(outcome) => if outcome is none { found.push([]) }
     :branch(branch) => for at, child in branch.children {
+      invariant lists_wanted_before(node, least, found, at)
+
       if cutoffs(branch).demand(at).urgency >= least.urgency {
-        found.append(under(child.name, unfinished(child, least)))
+        inner = unfinished(child, least)
+        proof a_wanted_child_is_listed(node, least, found, at, inner)
+        found.append(under(child.name, inner))
+      } else {
+        proof an_unwanted_child_is_skipped(node, least, found, at)
       }
     }
   }

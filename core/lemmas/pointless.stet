@@ -88,10 +88,23 @@ pub proof fn settled_children<Value: Owned, Error: Owned>(node: Node<Value, Erro
       settled_children(child)
     }
 
-    prove branch.children.count(child => child.status() is :usable)
-        + branch.children.count(child => child.status() is :lost)
-        + branch.children.count(child => not child.is_settled())
-      >= branch.children.size
+    if branch.status() is not :lost {
+      if branch.rule is :fallback {
+        spec first = branch.contenders.first
+        prove first < branch.children.size and branch.children[first].status() is :usable
+        prove branch.contenders.last == first
+        prove branch.children.count(child => child.status() is :usable) > 0
+        prove branch.children.count(child => child.is_required and child.status() is :undecided)
+          == 0
+      } else {
+        prove every child in branch.children { child.is_settled() }
+        prove branch.children.count(child => child.is_required and child.status() is :undecided)
+          == 0
+        prove branch.children.count(child => child.status() is :usable)
+            + branch.children.count(child => child.status() is :lost)
+          == branch.children.size
+      }
+    }
   }
 }
 

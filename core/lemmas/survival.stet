@@ -7,7 +7,9 @@ pub proof fn status_is_exact<Value: Owned, Error: Owned>(node: Node<Value, Error
   claim (node.status() is :lost) == not survives(node, true)
   claim if node.body is :branch(branch) {
     branch.contenders.last
-      == (branch.children.find_where(child => survives(child, false)) else branch.children.size)
+        == (branch.children.find_where(child => survives(child, false)) else branch.children.size)
+      and branch.contenders.first
+        == (branch.children.find_where(child => survives(child, true)) else branch.children.size)
   }
 
   if node.body is :branch(branch) {

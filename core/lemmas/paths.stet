@@ -1,0 +1,17 @@
+// Facts about lists of paths.
+import ../meaning { AnyPath, has_no_repeats }
+import ../path { NodePath }
+
+pub spec fn prefixed(name: Text, paths: [NodePath]) -> [NodePath] {
+  paths.map(path => [name] + path)
+}
+
+pub proof fn a_child_adds_its_own_paths(found: [NodePath], name: Text, inner: [NodePath]) {
+  require has_no_repeats(found), has_no_repeats(inner)
+  require every path in found { path.first() != name }
+  claim has_no_repeats(found + prefixed(name, inner))
+  claim every path: AnyPath {
+    (found + prefixed(name, inner)).has(path.names)
+      == (found.has(path.names) or (path.names.first() == name and inner.has(path.names[1..])))
+  }
+}
