@@ -5,10 +5,11 @@ pub module
 
 import ./core/failure
 import ./core/lemmas/containment { the_failures_explain_a_loss }
+import ./core/lemmas/route { a_report_follows_its_route }
 import ./core/lemmas/survival { largest_tree_lacks_nothing }
 import ./core/meaning {
-  demand_at, lists_demand, is_accurate, is_dropped, is_fresh, is_recorded, is_unfinished,
-  lacks_nothing, largest_tree, lists_every_failure, stops_at,
+  lists_changes, demand_at, lists_demand, is_accurate, is_dropped, is_fresh, is_recorded,
+  is_unfinished, lacks_nothing, largest_tree, lists_every_failure, stops_at,
 }
 import ./core/node { Node }
 import ./core/path as paths
@@ -82,6 +83,11 @@ pub fn Assembly.report(edit self, path: [Text], take outcome: Outcome<Value, Err
     fails InvalidReport {
   claim is_recorded(old @root, @root, path, old outcome, succeeds)
   claim if fails { identical(self, old self) }
+  claim if succeeds { lists_changes(old @root, @root, :needed, result.needed) }
+  claim if succeeds {
+    lists_changes(old @root, @root, :pointless, result.pointless)
+  }
+
   claim if succeeds {
     every other in result.pointless { is_dropped(@root, other) }
   }
@@ -90,12 +96,14 @@ pub fn Assembly.report(edit self, path: [Text], take outcome: Outcome<Value, Err
     stops_at(@root, path, stop.path, stop.absorbed_by)
   }
 
+  spec earlier = @root
   route = work.route_to(@root, path)
   if @root.record(path, outcome) is some(reason) { fail InvalidReport { path, reason } }
+  proof a_report_follows_its_route(earlier, @root, path, route)
   Update {
     stop: failure.stop_of(@root, path),
-    needed: work.newly_needed(@root, route),
-    pointless: work.newly_pointless(@root, route),
+    needed: work.newly_needed(@root, route, proof_only(earlier)),
+    pointless: work.newly_pointless(@root, route, proof_only(earlier)),
   }
 }
 

@@ -254,6 +254,27 @@ pub spec fn lists_demand<Value: Owned, Error: Owned>(
   }
 }
 
+pub spec fn comes_into<Value: Owned, Error: Owned>(
+  before: Node<Value, Error>,
+  after: Node<Value, Error>,
+  demand: Demand,
+  path: [Text],
+) -> Bool {
+  demand_at(after, path) == demand and demand_at(before, path) != demand
+}
+
+// Whether a list has each source that has come into this demand, once, and nothing else.
+pub spec fn lists_changes<Value: Owned, Error: Owned>(
+  before: Node<Value, Error>,
+  after: Node<Value, Error>,
+  demand: Demand,
+  paths: [NodePath],
+) -> Bool {
+  has_no_repeats(paths) and every path: AnyPath {
+    paths.has(path.names) == comes_into(before, after, demand, path.names)
+  }
+}
+
 pub spec fn can_spare<Value: Owned, Error: Owned>(
   parent: Branch<Value, Error>,
   child: Node<Value, Error>,

@@ -1,5 +1,6 @@
 // A plan together with the outcomes that have been reported for it. Only this module changes one.
 import ./lemmas/order { can_stay }
+import ./lemmas/route { changes_only }
 import ./meaning { is_fresh, is_recorded, needs_child }
 import ./plan { Plan, Rule, is_required, is_well_formed }
 
@@ -169,6 +170,7 @@ pub table Refusal  | description: Str {
 pub fn Node.record(edit self, path: [Text], take outcome: Outcome<Value, Error>) -> Refusal? {
   claim if result is not none { identical(self, old self) }
   claim is_recorded(old self, self, path, old outcome, result is none)
+  claim if result is none { changes_only(old self, self, path) }
   claim (old self).status() is :undecided or @status() == (old self).status()
 
   proof can_stay(self)
@@ -194,6 +196,7 @@ fn Branch.record(edit self, path: [Text], take outcome: Outcome<Value, Error>) -
     now = @children[place]
     identical(@children, (old @children).with_item_at(place, now))
       and is_recorded(was, now, path[1..], old outcome, result is none)
+      and (result is not none or changes_only(was, now, path[1..]))
   } else {
     result is not none
   }

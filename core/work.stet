@@ -3,8 +3,12 @@ import ./lemmas/wanted {
   a_wanted_child_is_listed, an_unwanted_child_is_skipped, cutoffs_are_exact, lists_wanted,
   lists_wanted_before,
 }
-import ./lemmas/survival { status_is_exact }
-import ./meaning { demand_at, is_dropped, is_unfinished }
+import ./lemmas/route { child_at, is_route_between, is_route_to }
+import ./lemmas/updates {
+  a_swept_child_is_listed, an_idle_report_changes_nothing, cutoffs_move_one_way,
+  lists_changes_before, the_reported_child_is_listed, the_sweep_misses_nothing,
+}
+import ./meaning { comes_into, demand_at, is_dropped, is_unfinished, lists_changes }
 import ./node { Branch, Node }
 import ./path { NodePath, under }
 
@@ -87,6 +91,8 @@ pub fn route_to<Value: Owned, Error: Owned>(
   node: Node<Value, Error>,
   path: [Text],
 ) -> List<Waypoint> {
+  claim is_route_to(node, path, result)
+
   :branch(branch) = node.body else return []
   [name, ..] = path else return []
   at = branch.positions.get(name) else return []
@@ -95,42 +101,69 @@ pub fn route_to<Value: Owned, Error: Owned>(
   route
 }
 
-// Lists the unfinished sources that have become pointless since the route was noted.
+// Lists the unfinished sources that have become pointless since the route was noted in `earlier`.
 pub fn newly_pointless<Value: Owned, Error: Owned>(
   node: Node<Value, Error>,
   route: [Waypoint],
+  earlier: ProofOnly<Node<Value, Error>>,
 ) -> List<NodePath> {
-  claim every path in result { is_dropped(node, path) }
+  proved require is_route_between(earlier, node, route)
+  claim lists_changes(earlier, node, :pointless, result)
+  claim every path in result { is_dropped(node, path) } by {
+    prove result.has(path)
+    prove comes_into(earlier, node, :pointless, path)
+  }
 
-  proof status_is_exact(node)
+  proof an_idle_report_changes_nothing(earlier, node, route, :pointless)
   :branch(branch) = node.body else return []
   Waypoint { at, before } = route[0]
   if at >= before.pointless_from { return [] }
 
-  var found = under(branch.children[at].name, newly_pointless(branch.children[at], route[1..]))
+  inside = newly_pointless(branch.children[at], route[1..], proof_only(child_at(earlier, at)))
+  proof the_reported_child_is_listed(earlier, node, route, :pointless, inside)
+  proof cutoffs_move_one_way(earlier, node, route)
+  var found = under(branch.children[at].name, inside)
   for dropped in cutoffs(branch).pointless_from..before.pointless_from {
+    invariant lists_changes_before(earlier, node, route, :pointless, dropped, found)
+
     child = branch.children[dropped]
-    found.append(under(child.name, unfinished(child, :standby)))
+    inner = unfinished(child, :standby)
+    proof a_swept_child_is_listed(earlier, node, route, :pointless, found, dropped, inner)
+    found.append(under(child.name, inner))
   }
 
+  proof the_sweep_misses_nothing(earlier, node, route, :pointless, found)
   found
 }
 
-// Lists the unfinished sources that have come off standby since the route was noted.
+// Lists the unfinished sources that have come off standby since the route was noted in `earlier`.
 pub fn newly_needed<Value: Owned, Error: Owned>(
   node: Node<Value, Error>,
   route: [Waypoint],
+  earlier: ProofOnly<Node<Value, Error>>,
 ) -> List<NodePath> {
+  proved require is_route_between(earlier, node, route)
+  claim lists_changes(earlier, node, :needed, result)
+
+  proof an_idle_report_changes_nothing(earlier, node, route, :needed)
   :branch(branch) = node.body else return []
   Waypoint { at, before } = route[0]
   now = cutoffs(branch)
   if at >= now.standby_from { return [] }
 
-  var found = under(branch.children[at].name, newly_needed(branch.children[at], route[1..]))
+  inside = newly_needed(branch.children[at], route[1..], proof_only(child_at(earlier, at)))
+  proof the_reported_child_is_listed(earlier, node, route, :needed, inside)
+  proof cutoffs_move_one_way(earlier, node, route)
+  var found = under(branch.children[at].name, inside)
   for promoted in before.standby_from..now.standby_from {
+    invariant lists_changes_before(earlier, node, route, :needed, promoted, found)
+
     child = branch.children[promoted]
-    found.append(under(child.name, unfinished(child, :needed)))
+    inner = unfinished(child, :needed)
+    proof a_swept_child_is_listed(earlier, node, route, :needed, found, promoted, inner)
+    found.append(under(child.name, inner))
   }
 
+  proof the_sweep_misses_nothing(earlier, node, route, :needed, found)
   found
 }

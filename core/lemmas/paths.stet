@@ -8,7 +8,7 @@ pub spec fn prefixed(name: Text, paths: [NodePath]) -> [NodePath] {
 
 pub proof fn a_child_adds_its_own_paths(found: [NodePath], name: Text, inner: [NodePath]) {
   require has_no_repeats(found), has_no_repeats(inner)
-  require every path in found { path.first() != name }
+  require every path in found { path.first() != name or not inner.has(path[1..]) }
   claim has_no_repeats(found + prefixed(name, inner))
   claim every path: AnyPath {
     (found + prefixed(name, inner)).has(path.names)

@@ -178,12 +178,14 @@ pub proof fn decisions_last<Value: Owned, Error: Owned>(
   require can_become(now, later)
   claim if survives(now, false) { survives(later, false) }
   claim if survives(later, false) { survives(now, true) }
+  claim if survives(later, true) { survives(now, true) }
 
   if now.body is :branch(branch) and later.body is :branch(grown) {
     prove every at, child in branch.children {
       grown.children[at].is_required == child.is_required
         and (not survives(child, false) or survives(grown.children[at], false))
         and (not survives(grown.children[at], false) or survives(child, true))
+        and (not survives(grown.children[at], true) or survives(child, true))
     } by {
       decisions_last(child, grown.children[at])
     }
@@ -191,6 +193,8 @@ pub proof fn decisions_last<Value: Owned, Error: Owned>(
     prove branch.children.count(child => survives(child, false))
       <= grown.children.count(child => survives(child, false))
     prove grown.children.count(child => survives(child, false))
+      <= branch.children.count(child => survives(child, true))
+    prove grown.children.count(child => survives(child, true))
       <= branch.children.count(child => survives(child, true))
   }
 }

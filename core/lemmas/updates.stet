@@ -1,0 +1,279 @@
+// Comparing the cutoffs along a report's route finds each source whose demand changed, once.
+import ../meaning { AnyPath, comes_into, demand_at, has_no_repeats, lists_changes }
+import ../node { Node }
+import ../path { NodePath }
+import ../work { Demand, Waypoint, cutoffs }
+import ./demand { demand_never_goes_back }
+import ./paths { a_child_adds_its_own_paths, prefixed }
+import ./pointless { decisions_last }
+import ./route { is_route_between }
+import ./survival { status_is_exact }
+import ./wanted { cutoffs_are_exact, first_step, is_wanted, lists_wanted }
+
+// The children that a report has moved into a demand, and whether it can have changed anything.
+pub spec data Sweep { from: Int, to: Int, is_idle: Bool }
+
+pub spec fn sweep<Value: Owned, Error: Owned>(
+  after: Node<Value, Error>,
+  route: [Waypoint],
+  demand: Demand,
+) -> Sweep {
+  :branch(branch) = after.body else return Sweep { from: 0, to: 0, is_idle: true }
+  Waypoint { at, before } = route.first() else return Sweep { from: 0, to: 0, is_idle: true }
+  now = cutoffs(branch)
+  if demand is :needed {
+    Sweep { from: before.standby_from, to: now.standby_from, is_idle: at >= now.standby_from }
+  } else {
+    Sweep {
+      from: now.pointless_from,
+      to: before.pointless_from,
+      is_idle: at >= before.pointless_from,
+    }
+  }
+}
+
+pub proof fn cutoffs_move_one_way<Value: Owned, Error: Owned>(
+  before: Node<Value, Error>,
+  after: Node<Value, Error>,
+  route: [Waypoint],
+) {
+  require is_route_between(before, after, route)
+
+  spec needed = sweep(after, route, :needed)
+  spec pointless = sweep(after, route, :pointless)
+
+  claim if needed.is_idle {
+    needed.to <= needed.from
+  } else {
+    route[0].at < needed.from <= needed.to
+  }
+
+  claim if pointless.is_idle {
+    pointless.from == pointless.to
+  } else {
+    pointless.from <= pointless.to
+  }
+
+  decisions_last(before, after)
+  status_is_exact(before)
+  status_is_exact(after)
+  if before.body is :branch(was) and after.body is :branch(now) {
+    spec at = route[0].at
+    decisions_last(was.children[at], now.children[at])
+    prove was.contenders.first <= now.contenders.first
+    prove was.contenders.first == at or was.contenders.first == now.contenders.first
+    prove now.contenders.last == was.contenders.last
+      or now.contenders.last == at < was.contenders.last
+    prove if was.status() is :lost { now.status() is :lost }
+    prove if was.rule is :fallback and was.contenders.last < at {
+      was.status() is :usable and now.status() is :usable
+    }
+  }
+}
+
+// Whether a path is one of the changes that start inside the reported child, or at a child before
+// `end`.
+spec fn is_change_before<Value: Owned, Error: Owned>(
+  before: Node<Value, Error>,
+  after: Node<Value, Error>,
+  route: [Waypoint],
+  demand: Demand,
+  end: Int,
+  path: [Text],
+) -> Bool {
+  comes_into(before, after, demand, path)
+    and after.body is :branch(now)
+    and first_step(after, path) is some(at)
+    and (at < end or (route.first()?.at == at and demand_at(now.children[at], path[1..]) == demand))
+}
+
+pub spec fn lists_changes_before<Value: Owned, Error: Owned>(
+  before: Node<Value, Error>,
+  after: Node<Value, Error>,
+  route: [Waypoint],
+  demand: Demand,
+  end: Int,
+  paths: [NodePath],
+) -> Bool {
+  has_no_repeats(paths) and every path: AnyPath {
+    paths.has(path.names) == is_change_before(before, after, route, demand, end, path.names)
+  }
+}
+
+// A source is wanted as much as its own branch and each of its ancestors allow.
+proof fn demand_through_a_child<Value: Owned, Error: Owned>(
+  node: Node<Value, Error>,
+  path: [Text],
+) {
+  claim if node.body is :branch(branch) {
+    if first_step(node, path) is some(at)
+        and demand_at(branch.children[at], path[1..]) is some(inner) {
+      if at >= cutoffs(branch).pointless_from or inner is :pointless {
+        demand_at(node, path) == :pointless
+      } else if at >= cutoffs(branch).standby_from {
+        demand_at(node, path) == :standby
+      } else {
+        demand_at(node, path) == inner
+      }
+    } else {
+      demand_at(node, path) is none
+    }
+  }
+
+  cutoffs_are_exact(node)
+}
+
+// Where a change of demand comes from: inside the reported child, or from a child that was swept.
+proof fn a_change_has_two_causes<Value: Owned, Error: Owned>(
+  before: Node<Value, Error>,
+  after: Node<Value, Error>,
+  route: [Waypoint],
+  demand: Demand,
+  path: [Text],
+) {
+  require is_route_between(before, after, route), demand is not :standby
+
+  spec swept = sweep(after, route, demand)
+
+  claim comes_into(before, after, demand, path)
+    == (not swept.is_idle
+      and before.body is :branch(was)
+      and after.body is :branch(now)
+      and first_step(after, path) is some(at)
+      and ((at == route[0].at and comes_into(was.children[at], now.children[at], demand, path[1..]))
+        or (swept.from <= at < swept.to
+          and is_wanted(now.children[at], path[1..], least_for(demand)))))
+
+  cutoffs_move_one_way(before, after, route)
+  demand_through_a_child(before, path)
+  demand_through_a_child(after, path)
+  if before.body is :branch(was)
+      and after.body is :branch(now)
+      and first_step(after, path) is some(at) {
+    prove first_step(before, path) == at
+    demand_never_goes_back(was.children[at], now.children[at], path[1..])
+    prove at == route[0].at or identical(was.children[at], now.children[at])
+  }
+}
+
+// How much a swept child has to want a source, for that source to come into this demand.
+spec fn least_for(demand: Demand) -> Demand {
+  if demand is :needed { :needed } else { :standby }
+}
+
+pub proof fn an_idle_report_changes_nothing<Value: Owned, Error: Owned>(
+  before: Node<Value, Error>,
+  after: Node<Value, Error>,
+  route: [Waypoint],
+  demand: Demand,
+) {
+  require is_route_between(before, after, route), demand is not :standby
+  claim if sweep(after, route, demand).is_idle { lists_changes(before, after, demand, []) }
+
+  prove every path: AnyPath {
+    if sweep(after, route, demand).is_idle { not comes_into(before, after, demand, path.names) }
+  } by {
+    a_change_has_two_causes(before, after, route, demand, path.names)
+  }
+}
+
+pub proof fn the_reported_child_is_listed<Value: Owned, Error: Owned>(
+  before: Node<Value, Error>,
+  after: Node<Value, Error>,
+  route: [Waypoint],
+  demand: Demand,
+  inner: [NodePath],
+) {
+  require is_route_between(before, after, route),
+    demand is not :standby,
+    not sweep(after, route, demand).is_idle
+  require before.body is :branch(was)
+    and after.body is :branch(now)
+    and lists_changes(was.children[route[0].at], now.children[route[0].at], demand, inner)
+  claim after.body is :branch(now)
+    and lists_changes_before(
+      before,
+      after,
+      route,
+      demand,
+      sweep(after, route, demand).from,
+      prefixed(now.children[route[0].at].name, inner),
+    )
+
+  if after.body is :branch(now) {
+    spec name = now.children[route[0].at].name
+    a_child_adds_its_own_paths([], name, inner)
+    prove every path: AnyPath {
+      is_change_before(before, after, route, demand, sweep(after, route, demand).from, path.names)
+        == (path.names.first() == name and inner.has(path.names[1..]))
+    } by {
+      a_change_has_two_causes(before, after, route, demand, path.names)
+      cutoffs_move_one_way(before, after, route)
+    }
+  }
+}
+
+pub proof fn a_swept_child_is_listed<Value: Owned, Error: Owned>(
+  before: Node<Value, Error>,
+  after: Node<Value, Error>,
+  route: [Waypoint],
+  demand: Demand,
+  found: [NodePath],
+  at: Int,
+  inner: [NodePath],
+) {
+  require is_route_between(before, after, route),
+    demand is not :standby,
+    not sweep(after, route, demand).is_idle
+  require sweep(after, route, demand).from <= at < sweep(after, route, demand).to
+  require lists_changes_before(before, after, route, demand, at, found)
+  require after.body is :branch(now) and lists_wanted(now.children[at], least_for(demand), inner)
+  claim after.body is :branch(now)
+    and lists_changes_before(
+      before,
+      after,
+      route,
+      demand,
+      at + 1,
+      found + prefixed(now.children[at].name, inner),
+    )
+
+  if after.body is :branch(now) {
+    spec name = now.children[at].name
+    cutoffs_move_one_way(before, after, route)
+    prove every path in found { path.first() != name or not inner.has(path[1..]) } by {
+      prove found.has(path)
+      prove is_change_before(before, after, route, demand, at, path)
+    }
+
+    a_child_adds_its_own_paths(found, name, inner)
+    prove every path: AnyPath {
+      is_change_before(before, after, route, demand, at + 1, path.names)
+        == (is_change_before(before, after, route, demand, at, path.names)
+          or (path.names.first() == name and inner.has(path.names[1..])))
+    } by {
+      a_change_has_two_causes(before, after, route, demand, path.names)
+    }
+  }
+}
+
+pub proof fn the_sweep_misses_nothing<Value: Owned, Error: Owned>(
+  before: Node<Value, Error>,
+  after: Node<Value, Error>,
+  route: [Waypoint],
+  demand: Demand,
+  found: [NodePath],
+) {
+  require is_route_between(before, after, route),
+    demand is not :standby,
+    not sweep(after, route, demand).is_idle
+  require lists_changes_before(before, after, route, demand, sweep(after, route, demand).to, found)
+  claim lists_changes(before, after, demand, found)
+
+  prove every path: AnyPath {
+    is_change_before(before, after, route, demand, sweep(after, route, demand).to, path.names)
+      == comes_into(before, after, demand, path.names)
+  } by {
+    a_change_has_two_causes(before, after, route, demand, path.names)
+  }
+}
