@@ -5,11 +5,16 @@ pub module
 
 import ./core/failure
 import ./core/lemmas/containment { the_failures_explain_a_loss }
+import ./core/lemmas/demand { a_report_moves_demands_on }
+import ./core/lemmas/progress {
+  a_report_finishes_one_source, a_settled_node_wants_nothing, an_unsettled_node_needs_a_source,
+  unfinished_count,
+}
 import ./core/lemmas/route { a_report_follows_its_route }
 import ./core/lemmas/survival { largest_tree_lacks_nothing }
 import ./core/meaning {
-  lists_changes, demand_at, lists_demand, is_accurate, is_dropped, is_fresh, is_recorded,
-  is_unfinished, lacks_nothing, largest_tree, lists_every_failure, stops_at,
+  AnyPath, demand_moves_on, lists_changes, demand_at, lists_demand, is_accurate, is_dropped,
+  is_fresh, is_recorded, is_unfinished, lacks_nothing, largest_tree, lists_every_failure, stops_at,
 }
 import ./core/node { Node }
 import ./core/path as paths
@@ -89,6 +94,11 @@ pub fn Assembly.report(edit self, path: [Text], take outcome: Outcome<Value, Err
   }
 
   claim if succeeds {
+    every other: AnyPath { demand_moves_on(old @root, @root, path, other.names) }
+  }
+
+  claim if succeeds { unfinished_count(@root) == unfinished_count(old @root) - 1 }
+  claim if succeeds {
     every other in result.pointless { is_dropped(@root, other) }
   }
 
@@ -100,6 +110,8 @@ pub fn Assembly.report(edit self, path: [Text], take outcome: Outcome<Value, Err
   route = work.route_to(@root, path)
   if @root.record(path, outcome) is some(reason) { fail InvalidReport { path, reason } }
   proof a_report_follows_its_route(earlier, @root, path, route)
+  proof a_report_moves_demands_on(earlier, @root, path, old outcome)
+  proof a_report_finishes_one_source(earlier, @root, path)
   Update {
     stop: failure.stop_of(@root, path),
     needed: work.newly_needed(@root, route, proof_only(earlier)),
@@ -130,7 +142,16 @@ pub fn Assembly.sources(self, demand: Demand) -> List<NodePath> {
 }
 
 // Whether the surviving tree is final, because any work that's left is pointless.
-pub fn Assembly.is_settled(self) -> Bool { @root.is_settled() }
+pub fn Assembly.is_settled(self) -> Bool {
+  claim result == every path: AnyPath { demand_at(@root, path.names) != :needed }
+  claim if result {
+    every path: AnyPath { demand_at(@root, path.names) != :standby }
+  }
+
+  proof an_unsettled_node_needs_a_source(@root)
+  proof a_settled_node_wants_nothing(@root)
+  @root.is_settled()
+}
 
 pub data Answer<Value: Owned, Error: Owned> {
   // This is none if a failure reached the root.

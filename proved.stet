@@ -3,6 +3,11 @@ import ./bulkhead { Assembly, NodePath, Outcome, Tree }
 import ./core/lemmas/lookup { choices_are_the_first_survivors, subtrees_are_the_kept_nodes }
 import ./core/lemmas/order { can_stay, changes_add_up, outcomes_decide_the_state }
 import ./core/lemmas/pointless { dropped_work_is_ignored, settled_is_final }
+import ./core/lemmas/progress { unfinished_count }
+import ./core/lemmas/running {
+  covers_the_needed, a_running_source_is_unfinished, starting_keeps_it_covered,
+  canceling_keeps_it_covered,
+}
 import ./core/meaning {
   AnyPath, can_become, chosen_node, is_dropped, kept_at, largest_tree, node_at, outcome_at,
 }
@@ -44,6 +49,42 @@ pub fn an_answer_is_final(start: Run, reports: [Report]) -> Bool {
   later = replay(start, reports)
   proof settled_is_final(start.root, later.root)
   later.answer_now("late").tree == answer.tree
+}
+
+// Which running source ends next and how, and whether the caller then cancels what it's told to.
+pub data Turn {
+  pick: Size = 0,
+  outcome: Outcome<Text, Text> = :failure("down"),
+  cancels: Bool = false,
+}
+
+// A caller who starts only what `sources(:needed)` and the updates name never waits for ever. None
+// of its reports is refused, its work runs out, and by then the run is settled. A run has only so
+// many turns, so `turns` can describe any run.
+pub fn the_needed_work_is_enough(start: Run, turns: [Turn]) -> Bool {
+  claim succeeds and result
+  claim terminates
+
+  var run = copy start, running = start.sources(:needed), rest = turns.reversed()
+  while not running.is_empty() {
+    invariant covers_the_needed(run.root, running)
+    decreases unfinished_count(run.root)
+
+    turn = rest.pop() else Turn {}
+    at = turn.pick % running.size
+    spec before = run.root
+    proof a_running_source_is_unfinished(before, running, at)
+    update = run.report(running[at], turn.outcome)
+    proof starting_keeps_it_covered(before, run.root, running, at, update.needed)
+    _ = running.remove(at)
+    running.extend(update.needed)
+    if turn.cancels {
+      proof canceling_keeps_it_covered(before, run.root, running, update.pointless)
+      running = running.filter(path => not update.pointless.has(path))
+    }
+  }
+
+  run.is_settled()
 }
 
 // In the tree of either kind of answer, `get` finds just the nodes that were kept, `chosen` follows

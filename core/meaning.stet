@@ -254,6 +254,19 @@ pub spec fn lists_demand<Value: Owned, Error: Owned>(
   }
 }
 
+// What a report does to a source's demand. Its own source has none left, and any other can only go
+// from standby to needed, or from either to pointless.
+pub spec fn demand_moves_on<Value: Owned, Error: Owned>(
+  before: Node<Value, Error>,
+  after: Node<Value, Error>,
+  reported: [Text],
+  path: [Text],
+) -> Bool {
+  earlier = demand_at(before, path) else return demand_at(after, path) is none
+  now = demand_at(after, path) else return path == reported
+  path != reported and (now == earlier or earlier is :standby or now is :pointless)
+}
+
 pub spec fn comes_into<Value: Owned, Error: Owned>(
   before: Node<Value, Error>,
   after: Node<Value, Error>,

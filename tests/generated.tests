@@ -138,6 +138,23 @@ test "forty sources give the same answer in any order, and the same tree if poin
   expect answers.all(answer => answer.tree == root.tree(run))
 }
 
+test "a caller who only follows the updates gets the whole tree" (seed: u64, cancels: Bool) {
+  var rng = random.new(seed)
+  (plan, root) = draw(edit rng, [], 40)
+  var page = Page.new(plan), run = Run()
+  for path in root.sources() { run[path] = rng.below(5) > 0 }
+
+  var running = page.sources(:needed)
+  while not running.is_empty() {
+    path = running.remove(rng.below(running.size))
+    update = page.report(path, outcome_of(path, run.get(path) == true))
+    running.extend(update.needed)
+    if cancels { running.retain(other => not update.pointless.has(other)) }
+  }
+
+  expect page.answer().tree == root.tree(run)
+}
+
 // A node's path, and those that a caller might give by mistake: with a name added or left out.
 fn paths_near(path: NodePath) -> List<NodePath> {
   [path]
