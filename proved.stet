@@ -1,5 +1,5 @@
 // Laws about several calls. This file is only here for its proofs, and users can't import it.
-import ./bulkhead { Assembly, NodePath, Outcome, Tree }
+import ./bulkhead { Assembly, NodePath, Outcome }
 import ./core/lemmas/lookup { choices_are_the_first_survivors, subtrees_are_the_kept_nodes }
 import ./core/lemmas/order { can_stay, changes_add_up, outcomes_decide_the_state }
 import ./core/lemmas/pointless { dropped_work_is_ignored, settled_is_final }
@@ -87,34 +87,44 @@ pub fn the_needed_work_is_enough(start: Run, turns: [Turn]) -> Bool {
   run.is_settled()
 }
 
-// In the tree of either kind of answer, `get` finds just the nodes that were kept, `chosen` follows
-// each fallback to its first survivor, and `value` gives what the source there reported.
-pub proof fn lookups_find_what_was_kept(run: Run, tree: Tree<Text>, path: [Text]) {
-  require identical(largest_tree(run.root), some(tree))
-  claim (tree.get(path) is none) == (kept_at(run.root, path) is none)
-  claim if tree.get(path) is some(found) and kept_at(run.root, path) is some(kept) {
-    identical(largest_tree(kept), some(found))
-      and identical(largest_tree(chosen_node(kept)), some(found.chosen()))
-  }
+// In an answer's tree, `get` finds just the nodes that were kept, and `chosen` follows each
+// fallback to its first survivor.
+pub fn get_finds_what_was_kept(run: Run, path: [Text]) -> ProofOnly<Bool> {
+  claim result
 
+  tree = run.answer_now("late").tree else return proof_only(kept_at(run.root, path) is none)
+  proof subtrees_are_the_kept_nodes(run.root, tree, path)
+  found = tree.get(path) else return proof_only(kept_at(run.root, path) is none)
+  chosen = found.chosen()
+  spec kept = kept_at(run.root, path) else run.root
+  proof choices_are_the_first_survivors(kept)
+  proof_only(
+    kept_at(run.root, path) is not none
+      and identical(largest_tree(kept), some(found))
+      and identical(largest_tree(chosen_node(kept)), some(chosen))
+  )
+}
+
+// `value` gives what was reported by the source that's kept or chosen at a path, or else none.
+pub fn value_is_what_was_reported(run: Run, path: [Text]) -> Text? {
   claim if kept_at(run.root, path) is some(kept)
       and chosen_node(kept).body is :source(some(:success(value))) {
-    tree.value(path) == value
+    result == value
   } else {
-    tree.value(path) is none
+    result is none
   }
 
-  // No source's path ever gives a value that another source reported.
+  // A source's path never gives a value that the source didn't report.
   claim if node_at(run.root, path) is some(node)
       and node.body is :source(outcome)
-      and tree.value(path) is some(value) {
+      and result is some(value) {
     outcome == :success(value)
   }
 
-  subtrees_are_the_kept_nodes(run.root, tree, path)
-  if kept_at(run.root, path) is some(kept) and largest_tree(kept) is some(found) {
-    choices_are_the_first_survivors(kept, found)
-  }
+  tree = try run.answer_now("late").tree
+  proof subtrees_are_the_kept_nodes(run.root, tree, path)
+  proof choices_are_the_first_survivors(kept_at(run.root, path) else run.root)
+  tree.value(path)
 }
 
 fn replay(start: Run, reports: [Report]) -> Run {

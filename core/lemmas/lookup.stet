@@ -35,16 +35,13 @@ pub proof fn subtrees_are_the_kept_nodes<Value: Owned, Error: Owned>(
   }
 }
 
-pub proof fn choices_are_the_first_survivors<Value: Owned, Error: Owned>(
-  node: Node<Value, Error>,
-  tree: Tree<Value>,
-) {
-  require identical(largest_tree(node), some(tree))
-  claim identical(largest_tree(chosen_node(node)), some(chosen_subtree(tree)))
+pub proof fn choices_are_the_first_survivors<Value: Owned, Error: Owned>(node: Node<Value, Error>) {
+  claim if largest_tree(node) is some(tree) {
+    identical(largest_tree(chosen_node(node)), some(chosen_subtree(tree)))
+  }
 
   if node.body is :branch(branch)
-      and tree.content is :choice(chosen)
       and branch.children.find_where(child => survives(child, false)) is some(first) {
-    choices_are_the_first_survivors(branch.children[first], chosen)
+    choices_are_the_first_survivors(branch.children[first])
   }
 }
