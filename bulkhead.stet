@@ -14,7 +14,8 @@ import ./core/lemmas/route { a_report_follows_its_route }
 import ./core/lemmas/survival { largest_tree_lacks_nothing }
 import ./core/meaning {
   AnyPath, demand_moves_on, lists_changes, demand_at, lists_demand, is_accurate, is_dropped,
-  is_fresh, is_recorded, is_unfinished, lacks_nothing, largest_tree, lists_every_failure, stops_at,
+  is_fresh, is_recorded, is_unfinished, lacks_nothing, largest_tree, lists_each_once,
+  lists_every_failure, stops_at,
 }
 import ./core/node { Node }
 import ./core/path as paths
@@ -172,7 +173,10 @@ pub fn Assembly.answer<Value: Owned + Copy, Error: Owned + Copy>(self) -> Answer
   claim succeeds == @is_settled()
   claim if succeeds { identical(result.tree, largest_tree(@root)) }
   claim if succeeds and result.tree is some(tree) { lacks_nothing(@root, tree) }
-  claim if succeeds { lists_every_failure(@root, result.failures) }
+  claim if succeeds {
+    lists_every_failure(@root, result.failures) and lists_each_once(result.failures)
+  }
+
   claim if succeeds {
     every listed in result.failures { is_accurate(@root, listed) }
   }

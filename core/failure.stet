@@ -1,7 +1,9 @@
 // Follows each failure upward to the place where it stopped.
-import ./lemmas/listing { covers_first_children, covers_one_more }
+import ./lemmas/listing {
+  is_from_first_children, repeats_nothing, covers_first_children, covers_one_more,
+}
 import ./lemmas/survival { shortfall_is_exact }
-import ./meaning { is_accurate, lists_every_failure, outcome_at, stops_at }
+import ./meaning { is_accurate, lists_each_once, lists_every_failure, outcome_at, stops_at }
 import ./node { Branch, Node }
 import ./path { NodePath }
 
@@ -56,6 +58,7 @@ pub fn failures<Value: Owned, Error: Owned + Copy>(
 ) -> List<Failure<Error>> {
   claim every failure in result { is_accurate(node, failure) }
   claim lists_every_failure(node, result)
+  claim lists_each_once(result)
 
   var found = List<Failure<Error>>()
   match node.body {
@@ -64,6 +67,7 @@ pub fn failures<Value: Owned, Error: Owned + Copy>(
     :branch(branch) => for at, child in branch.children {
       // Every failure in an earlier child has been listed.
       invariant covers_first_children(branch, found, at)
+      invariant lists_each_once(found) and is_from_first_children(branch, found, at)
 
       proof shortfall_is_exact(branch)
       below = failures(child)
@@ -80,6 +84,7 @@ pub fn failures<Value: Owned, Error: Owned + Copy>(
       }
 
       proof covers_one_more(branch, at, found, originals, lifted)
+      proof repeats_nothing(branch, at, found, originals, lifted)
       found.append(lifted)
     }
   }

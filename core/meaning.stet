@@ -353,6 +353,10 @@ pub spec fn lists_every_failure<Value: Owned, Error: Owned>(
   }
 }
 
+pub spec fn lists_each_once<Error: Owned>(failures: [Failure<Error>]) -> Bool {
+  failures.all_distinct(failure => failure.path)
+}
+
 // Whether a node is this plan, with nothing reported yet.
 pub spec fn is_fresh<Value: Owned, Error: Owned>(node: Node<Value, Error>, plan: Plan) -> Bool {
   if node.name != plan.name { return false }

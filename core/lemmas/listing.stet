@@ -1,6 +1,6 @@
-// Gathering the failures of each child in turn leaves none out.
+// Gathering the failures of each child in turn leaves none out, and lists none twice.
 import ../failure { Failure }
-import ../meaning { AnyPath, lists_every_failure, outcome_at }
+import ../meaning { AnyPath, lists_each_once, lists_every_failure, outcome_at }
 import ../node { Branch }
 
 pub spec fn covers_first_children<Value: Owned, Error: Owned>(
@@ -43,4 +43,29 @@ pub proof fn covers_one_more<Value: Owned, Error: Owned>(
       any failure in lifted { failure.path == path.names }
     }
   }
+}
+
+pub spec fn is_from_first_children<Value: Owned, Error: Owned>(
+  branch: Branch<Value, Error>,
+  found: [Failure<Error>],
+  count: Int,
+) -> Bool {
+  every failure in found {
+    failure.path.size > 0 and branch.positions.get(failure.path[0]) is some(at) and at < count
+  }
+}
+
+pub proof fn repeats_nothing<Value: Owned, Error: Owned>(
+  branch: Branch<Value, Error>,
+  at: Int,
+  found: [Failure<Error>],
+  inner: [Failure<Error>],
+  lifted: [Failure<Error>],
+) {
+  require 0 <= at < branch.children.size,
+    lists_each_once(found),
+    is_from_first_children(branch, found, at)
+  require lists_each_once(inner), lifted.size == inner.size
+  require every i in 0..inner.size { lifted[i].path == [branch.children[at].name] + inner[i].path }
+  claim lists_each_once(found + lifted) and is_from_first_children(branch, found + lifted, at + 1)
 }
