@@ -78,10 +78,10 @@ These hold for every valid plan and any reports, of calls that return. The code 
 - **Order doesn't matter.** The same set of accepted reports leaves an assembly in the very same state.
 - **Pointless work can't change the tree,** whether it succeeds, fails or never ends, and whatever else is reported later. Once `answer()` has returned a tree, no report changes it.
 - **A caller never waits for ever.** Start what `sources(:needed)` and each update's `needed` name, and report each when it ends, in any order. Whether or not you cancel pointless work, no report is refused, the work runs out, and by then `answer()` succeeds. A run is settled exactly when nothing is needed.
-- **No error is lost.** `answer()` lists every reported failure once, and no others, each with its own error and its nearest absorber.
+- **No error is lost.** `answer()` lists every reported failure once, and no others, each with its own error and its nearest absorber. So does `answer_now`, which adds each source that's needed or on standby as late, and gives the stops that they'd all have if those had really failed. Neither returns no tree without a failure that nothing absorbed.
 - **Lookups find what survived.** In an answer's tree, `get` finds just the nodes that were kept, `chosen` follows each fallback to its first survivor, and `value` gives what the source there reported.
 - `demand` and `sources` tell needed work from work that's on standby or pointless, and `sources` lists each such source once. An update names just the sources that its report made needed or pointless, each once.
 - A report is accepted exactly when its source is unfinished, and one that's refused changes nothing.
 
 ## What's only tested
-Random runs are compared, after each report, with a model that tries every way that they could end. That tests that a run settles as early as it can, that failures are listed in order, what `status` returns, and the failures that `answer_now` lists. Examples test which plans are refused, and the functions that build a plan. Indexes and counts that aren't proved safe are checked at run time.
+Random runs are compared, after each report, with a model that tries every way that they could end. That tests that a run settles as early as it can, that failures are listed in order, and what `status` returns. Examples test which plans are refused, and the functions that build a plan. Indexes and counts that aren't proved safe are checked at run time.

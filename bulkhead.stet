@@ -3,7 +3,9 @@
 
 pub module
 
+import ./core/deadline
 import ./core/failure
+import ./core/lemmas/lateness { a_deadline_settles_the_same_tree }
 import ./core/lemmas/containment { the_failures_explain_a_loss }
 import ./core/lemmas/demand { a_report_moves_demands_on }
 import ./core/lemmas/progress {
@@ -13,9 +15,9 @@ import ./core/lemmas/progress {
 import ./core/lemmas/route { a_report_follows_its_route }
 import ./core/lemmas/survival { largest_tree_lacks_nothing }
 import ./core/meaning {
-  AnyPath, demand_moves_on, lists_changes, demand_at, lists_demand, is_accurate, is_dropped,
-  is_fresh, is_recorded, is_unfinished, lacks_nothing, largest_tree, lists_each_once,
-  lists_every_failure, stops_at,
+  is_late, outcome_at, is_cut_short, is_error_at_deadline, AnyPath, demand_moves_on, lists_changes,
+  demand_at, lists_demand, is_accurate, is_dropped, is_fresh, is_recorded, is_unfinished,
+  lacks_nothing, largest_tree, lists_each_once, lists_every_failure, stops_at,
 }
 import ./core/node { Node }
 import ./core/path as paths
@@ -203,13 +205,31 @@ pub fn Assembly.answer_now<Value: Owned + Copy, Error: Owned + Copy>(
   claim identical(result.tree, largest_tree(@root))
   claim if result.tree is some(tree) { lacks_nothing(@root, tree) }
 
-  proof largest_tree_lacks_nothing(@root)
-  var root = copy @root
-  for path in work.unfinished(@root, :standby) {
-    if root.record(path, :failure(late)) is not none {
-      panic("an unfinished source takes a report")
-    }
+  // Each failure that was reported and each source that's late is listed once, with its own error.
+  claim every path: AnyPath {
+    (any listed in result.failures { listed.path == path.names })
+      == (is_late(@root, path.names) or outcome_at(@root, path.names) is some(:failure(_)))
   }
 
-  Answer { tree: trees.surviving(@root), failures: failure.failures(root) }
+  claim lists_each_once(result.failures)
+  claim every listed in result.failures {
+    is_error_at_deadline(@root, late, listed.path, listed.error)
+  }
+
+  // Each stops where it would have if the late sources had really failed.
+  claim any ended: Node<Value, Error> {
+    is_cut_short(@root, late, ended)
+      and every listed in result.failures { is_accurate(ended, listed) }
+  }
+
+  // The tree is never missing without a failure that says why.
+  claim (result.tree is not none)
+    == every listed in result.failures { listed.stop.absorbed_by is not :nothing }
+
+  proof largest_tree_lacks_nothing(@root)
+  cut = deadline.cut_short(@root, late)
+  failures = failure.failures(cut)
+  proof a_deadline_settles_the_same_tree(@root, late, cut)
+  proof the_failures_explain_a_loss(cut, failures)
+  Answer { tree: trees.surviving(@root), failures }
 }

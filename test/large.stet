@@ -7,10 +7,13 @@ const depth = 1000
 
 data WrongAnswer { plan: Text }
 
-// Reports each source as it becomes needed. Only those that are named "good" succeed.
+// Meets a deadline with every source late, and then reports each as it becomes needed. Only the one
+// that's named "good" succeeds.
 fn run(name: Str, plan: Plan, failures: Int) {
   started = Clock.monotonic()
   var assembly = Assembly<Int, Text>.new(plan)
+  if assembly.answer_now("late").failures.size != failures + 1 { fail WrongAnswer { plan: name } }
+
   var waiting = assembly.sources(:needed)
   while not assembly.is_settled() {
     path = waiting.pop() else fail WrongAnswer { plan: name }

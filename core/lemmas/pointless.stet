@@ -108,7 +108,7 @@ pub proof fn settled_children<Value: Owned, Error: Owned>(node: Node<Value, Erro
   }
 }
 
-proof fn dropped_children_are_ignored<Value: Owned, Error: Owned>(
+pub proof fn dropped_children_are_ignored<Value: Owned, Error: Owned>(
   now: Node<Value, Error>,
   a: Node<Value, Error>,
   b: Node<Value, Error>,
@@ -143,19 +143,34 @@ proof fn dropped_children_are_ignored<Value: Owned, Error: Owned>(
       prove left.children.find_where(child => survives(child, false))
         == right.children.find_where(child => survives(child, false))
 
-      prove survives(a, false)
-        == (left.children.find_where(child => survives(child, false)) is not none)
-      prove survives(b, false)
-        == (right.children.find_where(child => survives(child, false)) is not none)
+      a_fallback_needs_one_survivor(a)
+      a_fallback_needs_one_survivor(b)
     } else {
       same_trees(left.children, right.children, branch.children.size)
-
-      prove (every child in left.children { not child.is_required or survives(child, false) })
-        == every child in right.children { not child.is_required or survives(child, false) }
-      prove left.children.count(child => survives(child, false))
-        == right.children.count(child => survives(child, false))
+      same_survivors(left.children, right.children)
     }
   }
+}
+
+proof fn a_fallback_needs_one_survivor<Value: Owned, Error: Owned>(node: Node<Value, Error>) {
+  claim if node.body is :branch(branch) and branch.rule is :fallback {
+    survives(node, false)
+      == (branch.children.find_where(child => survives(child, false)) is not none)
+  }
+}
+
+proof fn same_survivors<Value: Owned, Error: Owned>(
+  a: [Node<Value, Error>],
+  b: [Node<Value, Error>],
+) {
+  require a.size == b.size,
+    every at in 0..a.size {
+      a[at].is_required == b[at].is_required and survives(a[at], false) == survives(b[at], false)
+    }
+
+  claim (every child in a { not child.is_required or survives(child, false) })
+    == every child in b { not child.is_required or survives(child, false) }
+  claim a.count(child => survives(child, false)) == b.count(child => survives(child, false))
 }
 
 proof fn same_trees<Value: Owned, Error: Owned>(

@@ -1,0 +1,33 @@
+// Ends a run early.
+import ./lemmas/order { can_stay, changes_add_up }
+import ./meaning { AnyPath, can_become, is_cut_short, outcome_at }
+import ./node { Node }
+import ./work
+
+// Fails every source that's needed or on standby with `late`.
+pub fn cut_short<Value: Owned + Copy, Error: Owned + Copy>(
+  node: Node<Value, Error>,
+  late: Error,
+) -> Node<Value, Error> {
+  claim is_cut_short(node, late, result)
+
+  var cut = copy node
+  paths = work.unfinished(node, :standby)
+  proof can_stay(node)
+  for at, path in paths {
+    invariant can_become(node, cut)
+    invariant every other: AnyPath {
+      if paths[..at].has(other.names) {
+        outcome_at(cut, other.names) is some(:failure(error)) and identical(error, late)
+      } else {
+        identical(outcome_at(cut, other.names), outcome_at(node, other.names))
+      }
+    }
+
+    spec before = cut
+    if cut.record(path, :failure(late)) is not none { panic("an unfinished source takes a report") }
+    proof changes_add_up(node, before, cut)
+  }
+
+  cut
+}
