@@ -72,7 +72,7 @@ An answer's `tree` is none if a failure reached the root. Read it with `get(path
 A report visits only its source's ancestors and the work whose demand it changes. A whole run of 200,000 sibling sources takes about 0.2 s, and one of 1,000 nested fallbacks that each fail over takes 0.6 s. The calls recurse, and a native stack held 50,000 levels but not 200,000, so limit the depth of a plan that you build from outside input. An answer copies its values, so put large ones in a `Frozen`.
 
 ## What's proved
-These hold for every valid plan and any reports, of calls that return. The code is generic, and the proofs are checked for an `Assembly<Text, Text>`. Their terms are in core/meaning.stet, and the laws about several calls are in proved.stet.
+These hold for every valid plan and any reports, of calls that don't run out of stack or memory. Nothing else can make an assembly's calls or a tree's lookups panic. The code is generic, and the proofs are checked for an `Assembly<Text, Text>`. Their terms are in core/meaning.stet, and the laws about several calls are in proved.stet.
 - **A failure is contained.** A node is lost only if a failure reaches it with nothing on the way that can absorb it. The tree keeps every surviving child of a node that's in it, apart from a fallback's later alternatives.
 - **No surviving node lacks a required child,** and no surviving quorum is short of children.
 - **Order doesn't matter.** The same set of accepted reports leaves an assembly in the very same state.
@@ -84,4 +84,4 @@ These hold for every valid plan and any reports, of calls that return. The code 
 - A report is accepted exactly when its source is unfinished, and one that's refused changes nothing.
 
 ## What's only tested
-Random runs are compared, after each report, with a model that tries every way that they could end. That tests that a run settles as early as it can, that failures are listed in order, and what `status` returns. Examples test which plans are refused, and the functions that build a plan. Indexes and counts that aren't proved safe are checked at run time.
+Random runs are compared, after each report, with a model that tries every way that they could end. That tests that a run settles as early as it can, that failures are listed in order, and what `status` returns. Examples test which plans are refused, and the functions that build a plan.

@@ -63,6 +63,7 @@ pub fn path_text(path: [Text]) -> Text { paths.path_text(path) }
 pub type Assembly<Value: Owned, Error: Owned> { internal root: Node<Value, Error> }
 
 pub fn Assembly.new(plan: Plan) -> Assembly<Value, Error> fails InvalidPlan {
+  claim never panics except ["deep recursion"]
   claim if succeeds { is_fresh(result.root, plan) }
 
   plans.validate(plan)
@@ -89,6 +90,7 @@ pub data Update {
 // Records how a source ended, whatever its demand. A report that's refused changes nothing.
 pub fn Assembly.report(edit self, path: [Text], take outcome: Outcome<Value, Error>) -> Update
     fails InvalidReport {
+  claim never panics except ["deep recursion"]
   claim is_recorded(old @root, @root, path, old outcome, succeeds)
   claim if fails { identical(self, old self) }
   claim if succeeds { lists_changes(old @root, @root, :needed, result.needed) }
@@ -124,10 +126,15 @@ pub fn Assembly.report(edit self, path: [Text], take outcome: Outcome<Value, Err
 
 // Says whether a node has what it needs, going by its own subtree alone. Returns none if the plan
 // has no such node. Once the root, `[]`, is usable, the answer is sure to have a tree.
-pub fn Assembly.status(self, path: [Text]) -> Status? { (try @root.find(path)).status() }
+pub fn Assembly.status(self, path: [Text]) -> Status? {
+  claim never panics except ["deep recursion"]
+
+  (try @root.find(path)).status()
+}
 
 // Says how much an unfinished source is wanted. Returns none for any other path.
 pub fn Assembly.demand(self, path: [Text]) -> Demand? {
+  claim never panics except ["deep recursion"]
   claim result == demand_at(@root, path)
   claim (result == :pointless) == (is_unfinished(@root, path) and is_dropped(@root, path))
 
@@ -136,6 +143,7 @@ pub fn Assembly.demand(self, path: [Text]) -> Demand? {
 
 // Lists the unfinished sources that are in this demand, in the plan's order.
 pub fn Assembly.sources(self, demand: Demand) -> List<NodePath> {
+  claim never panics except ["deep recursion"]
   claim lists_demand(@root, demand, result)
   claim if demand is :pointless {
     every path in result { is_dropped(@root, path) }
@@ -172,6 +180,7 @@ NotSettled is Shown {
 // Returns the surviving tree and the failures, once no unfinished work can change that tree.
 pub fn Assembly.answer<Value: Owned + Copy, Error: Owned + Copy>(self) -> Answer<Value, Error>
     fails NotSettled {
+  claim never panics except ["deep recursion"]
   claim succeeds == @is_settled()
   claim if succeeds { identical(result.tree, largest_tree(@root)) }
   claim if succeeds and result.tree is some(tree) { lacks_nothing(@root, tree) }
@@ -202,6 +211,7 @@ pub fn Assembly.answer_now<Value: Owned + Copy, Error: Owned + Copy>(
   self,
   late: Error,
 ) -> Answer<Value, Error> {
+  claim never panics except ["deep recursion"]
   claim identical(result.tree, largest_tree(@root))
   claim if result.tree is some(tree) { lacks_nothing(@root, tree) }
 

@@ -64,6 +64,7 @@ pub data Turn {
 pub fn the_needed_work_is_enough(start: Run, turns: [Turn]) -> Bool {
   claim succeeds and result
   claim terminates
+  claim never panics except ["deep recursion"]
 
   var run = copy start, running = start.sources(:needed), rest = turns.reversed()
   while not running.is_empty() {
@@ -91,6 +92,7 @@ pub fn the_needed_work_is_enough(start: Run, turns: [Turn]) -> Bool {
 // fallback to its first survivor.
 pub fn get_finds_what_was_kept(run: Run, path: [Text]) -> ProofOnly<Bool> {
   claim result
+  claim never panics except ["deep recursion"]
 
   tree = run.answer_now("late").tree else return proof_only(kept_at(run.root, path) is none)
   proof subtrees_are_the_kept_nodes(run.root, tree, path)
@@ -107,6 +109,7 @@ pub fn get_finds_what_was_kept(run: Run, path: [Text]) -> ProofOnly<Bool> {
 
 // `value` gives what was reported by the source that's kept or chosen at a path, or else none.
 pub fn value_is_what_was_reported(run: Run, path: [Text]) -> Text? {
+  claim never panics except ["deep recursion"]
   claim if kept_at(run.root, path) is some(kept)
       and chosen_node(kept).body is :source(some(:success(value))) {
     result == value

@@ -1,6 +1,7 @@
 // Ends a run early.
+import ./lemmas/demand { a_source_has_a_demand_until_it_ends }
 import ./lemmas/order { can_stay, changes_add_up }
-import ./meaning { AnyPath, can_become, is_cut_short, outcome_at }
+import ./meaning { AnyPath, can_become, is_cut_short, is_late, outcome_at }
 import ./node { Node }
 import ./work
 
@@ -25,6 +26,10 @@ pub fn cut_short<Value: Owned + Copy, Error: Owned + Copy>(
     }
 
     spec before = cut
+    prove paths.has(path) and not paths[..at].has(path)
+    prove is_late(node, path)
+    proof a_source_has_a_demand_until_it_ends(node, node, path)
+    proof a_source_has_a_demand_until_it_ends(node, cut, path)
     if cut.record(path, :failure(late)) is not none { panic("an unfinished source takes a report") }
     proof changes_add_up(node, before, cut)
   }
