@@ -81,7 +81,9 @@ These hold for every valid plan and any reports, of calls that don't run out of 
 - **No error is lost.** `answer()` lists every reported failure once, and no others, each with its own error and its nearest absorber. So does `answer_now`, which adds each source that's needed or on standby as late, and gives the stops that they'd all have if those had really failed. Neither returns no tree without a failure that nothing absorbed.
 - **Lookups find what survived.** In an answer's tree, `get` finds just the nodes that were kept, `chosen` follows each fallback to its first survivor, and `value` gives what the source there reported.
 - `demand` and `sources` tell needed work from work that's on standby or pointless, and `sources` lists each such source once. An update names just the sources that its report made needed or pointless, each once.
-- A report is accepted exactly when its source is unfinished, and one that's refused changes nothing.
+- A report is accepted exactly when its source is unfinished, and one that's refused changes nothing. Its update has a stop exactly when it's a failure, and that's the nearest absorber so far.
+- `status` says `:usable` exactly when a node would survive if all its unfinished sources failed, and `:lost` exactly when it wouldn't if they all succeeded.
+- `Assembly.new` refuses just the plans that are described above.
 
 ## What's only tested
-Random runs are compared, after each report, with a model that tries every way that they could end. That tests that a run settles as early as it can, that failures are listed in order, and what `status` returns. Examples test which plans are refused, and the functions that build a plan.
+Random runs are compared, after each report, with a model that tries every way that they could end. That tests that a run settles as early as it can, and that failures are listed in order. Examples test the reasons for a refusal, and the functions that build a plan.

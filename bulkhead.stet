@@ -13,11 +13,12 @@ import ./core/lemmas/progress {
   unfinished_count,
 }
 import ./core/lemmas/route { a_report_follows_its_route }
-import ./core/lemmas/survival { largest_tree_lacks_nothing }
+import ./core/lemmas/survival { largest_tree_lacks_nothing, status_is_exact }
 import ./core/meaning {
-  is_late, outcome_at, is_cut_short, is_error_at_deadline, AnyPath, demand_moves_on, lists_changes,
-  demand_at, lists_demand, is_accurate, is_dropped, is_fresh, is_recorded, is_unfinished,
-  lacks_nothing, largest_tree, lists_each_once, lists_every_failure, stops_at,
+  node_at, survives, is_late, outcome_at, is_cut_short, is_error_at_deadline, AnyPath,
+  demand_moves_on, lists_changes, demand_at, lists_demand, is_accurate, is_dropped, is_fresh,
+  is_recorded, is_unfinished, lacks_nothing, largest_tree, lists_each_once, lists_every_failure,
+  stops_at,
 }
 import ./core/node { Node }
 import ./core/path as paths
@@ -64,6 +65,7 @@ pub type Assembly<Value: Owned, Error: Owned> { internal root: Node<Value, Error
 
 pub fn Assembly.new(plan: Plan) -> Assembly<Value, Error> fails InvalidPlan {
   claim never panics except ["deep recursion"]
+  claim succeeds == plans.is_well_formed(plan)
   claim if succeeds { is_fresh(result.root, plan) }
 
   plans.validate(plan)
@@ -107,6 +109,7 @@ pub fn Assembly.report(edit self, path: [Text], take outcome: Outcome<Value, Err
     every other in result.pointless { is_dropped(@root, other) }
   }
 
+  claim if succeeds { (result.stop is not none) == (old outcome is :failure(_)) }
   claim if succeeds and result.stop is some(stop) {
     stops_at(@root, path, stop.path, stop.absorbed_by)
   }
@@ -128,7 +131,15 @@ pub fn Assembly.report(edit self, path: [Text], take outcome: Outcome<Value, Err
 // has no such node. Once the root, `[]`, is usable, the answer is sure to have a tree.
 pub fn Assembly.status(self, path: [Text]) -> Status? {
   claim never panics except ["deep recursion"]
+  claim if node_at(@root, path) is some(found) {
+    (result == :usable) == survives(found, false)
+      and (result == :lost) == not survives(found, true)
+      and result is not none
+  } else {
+    result is none
+  }
 
+  proof status_is_exact(node_at(@root, path) else @root)
   (try @root.find(path)).status()
 }
 

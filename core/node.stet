@@ -1,7 +1,7 @@
 // A plan together with the outcomes that have been reported for it. Only this module changes one.
 import ./lemmas/order { can_stay }
 import ./lemmas/route { changes_only }
-import ./meaning { is_fresh, is_recorded, needs_child }
+import ./meaning { is_fresh, is_recorded, needs_child, node_at }
 import ./plan { Plan, Rule, is_required, is_well_formed }
 
 pub type Outcome<Value: Owned, Error: Owned> = success(Value) | failure(Error)
@@ -153,6 +153,7 @@ pub fn Node.is_settled(self) -> Bool {
 
 pub fn Node.find(self, path: [Text]) -> read Node<Value, Error>? {
   from self
+  claim identical(result, node_at(self, path))
 
   [name, ..] = path else return self
   :branch(branch) = @body else return none

@@ -1,4 +1,5 @@
 // The shape of a result tree, and what each of its nodes needs in order to survive.
+import ./meaning { is_enough }
 import ./path { NodePath, path_text }
 
 pub type Rule = group | quorum(Int) | fallback
@@ -50,14 +51,18 @@ InvalidPlan is Shown {
 
 // Fails with the first flaw in the plan.
 pub fn validate(plan: Plan) fails InvalidPlan {
-  claim if succeeds { is_well_formed(plan) }
+  claim succeeds == is_well_formed(plan)
 
   :branch(rule, children) = plan.shape else return
   if rule.minimum() < 0 { fail InvalidPlan { path: [], flaw: :negative_quorum } }
   if rule.minimum() > children.size { fail InvalidPlan { path: [], flaw: :too_few_children } }
 
   var names = Set<Text>()
-  for child in children {
+  for at, child in children {
+    invariant every name in names {
+      any earlier in 0..at { children[earlier].name == name }
+    }
+
     if names.has(child.name) {
       fail InvalidPlan { path: [child.name], flaw: :duplicate_name }
     }
@@ -71,10 +76,11 @@ pub fn validate(plan: Plan) fails InvalidPlan {
   }
 }
 
-// What the proofs need of a plan that has no flaw.
+// Whether a plan has no flaw.
 pub spec fn is_well_formed(plan: Plan) -> Bool {
   :branch(rule, children) = plan.shape else return true
-  if rule.minimum() > children.size { return false }
+  if not is_enough(rule, children.size) { return false }
+  if rule is :quorum(minimum) and minimum < 0 { return false }
   (every child in children {
     is_well_formed(child) and not (rule is :fallback and child.mark is :required)
   })
