@@ -1,4 +1,4 @@
-import bulkhead { path_text }
+import bulkhead { group, path_text, quorum, source }
 import ./helpers { after, at, outline, shop }
 
 const so_far = "+product -reviews/stars +tips/default +prices/a +prices/b"
@@ -26,4 +26,17 @@ test "a required source that's late leaves no tree" {
   answer = after(shop(), "+tips/personal +prices/a +prices/b").answer_now("late")
   expect answer.tree is none
   expect answer.failures[0].path == ["product"] and answer.failures[0].stop.absorbed_by == :nothing
+}
+
+test "a late source can exhaust a quorum, and carry an earlier failure higher" {
+  plan = group("page", [quorum("prices", 1, [source("a"), source("b")]).optional()])
+  var page = after(plan, "")
+  expect page.report(at("prices/a"), :failure("down")).stop?.absorbed_by == :quorum
+  expect page.answer_now("late").failures.map(failure => failure.stop.absorbed_by)
+    == [:optional, :optional]
+}
+
+test "a plan that's a single source can be late" {
+  answer = after(source("only"), "").answer_now("late")
+  expect answer.tree is none and answer.failures.map(failure => failure.error) == ["late"]
 }

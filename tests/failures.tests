@@ -44,6 +44,10 @@ test "marking a quorum's child optional doesn't make it count when it fails" {
   expect stops(plan, "+a -b") == ["-b: nothing at /"]
 }
 
+test "an optional root doesn't absorb a failure" {
+  expect stops(group("page", [source("a")]).optional(), "-a") == ["-a: nothing at /"]
+}
+
 test "pointless work that fails anyway is listed" {
   plan = fallback("f", [source("live"), source("cached")])
   expect stops(plan, "+live -cached") == ["-cached: fallback at /"]

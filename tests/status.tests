@@ -36,6 +36,12 @@ test "a node that needs nothing is usable from the start" {
   expect after(plan, "").status([]) == :usable
 }
 
+test "a node that's marked twice keeps the later mark" {
+  expect after(group("g", [source("a").required().optional()]), "-a").status([]) == :usable
+  plan = quorum("q", 1, [source("a").optional().required(), source("b")])
+  expect after(plan, "+b -a").status([]) == :lost
+}
+
 test "a report is refused unless it's the first for a source" {
   var page = after(shop(), "+product")
   expect page.report(["product"], :failure("")) fails InvalidReport {
