@@ -16,7 +16,7 @@ pub fn cut_short<Value: Owned + Copy, Error: Owned + Copy>(
   paths = work.unfinished(node, :standby)
   proof can_stay(node)
   for at, path in paths {
-    invariant can_become(node, cut)
+    // The sources so far have failed, and every other outcome is as it was.
     invariant every other: AnyPath {
       if paths[..at].has(other.names) {
         outcome_at(cut, other.names) is some(:failure(error)) and identical(error, late)
@@ -27,7 +27,6 @@ pub fn cut_short<Value: Owned + Copy, Error: Owned + Copy>(
 
     spec before = cut
     prove paths.has(path) and not paths[..at].has(path)
-    prove is_late(node, path)
     proof a_source_has_a_demand_until_it_ends(node, node, path)
     proof a_source_has_a_demand_until_it_ends(node, cut, path)
     if cut.record(path, :failure(late)) is not none { panic("an unfinished source takes a report") }

@@ -67,6 +67,8 @@ pub fn failures<Value: Owned, Error: Owned + Copy>(
     :branch(branch) => for at, child in branch.children {
       // Every failure in an earlier child has been listed.
       invariant covers_first_children(branch, found, at)
+
+      // None has been listed twice, and none of them can come again from a later child.
       invariant lists_each_once(found) and is_from_first_children(branch, found, at)
 
       proof shortfall_is_exact(branch)

@@ -67,6 +67,7 @@ pub fn unfinished<Value: Owned, Error: Owned>(
   match node.body {
     :source(outcome) => if outcome is none { found.push([]) }
     :branch(branch) => for at, child in branch.children {
+      // Each wanted source of an earlier child has been listed once.
       invariant lists_wanted_before(node, least, found, at)
 
       if cutoffs(branch).demand(at).urgency >= least.urgency {
@@ -110,7 +111,6 @@ pub fn newly_pointless<Value: Owned, Error: Owned>(
   proved require is_route_between(earlier, node, route)
   claim lists_changes(earlier, node, :pointless, result)
   claim every path in result { is_dropped(node, path) } by {
-    prove result.has(path)
     prove comes_into(earlier, node, :pointless, path)
   }
 
@@ -124,6 +124,7 @@ pub fn newly_pointless<Value: Owned, Error: Owned>(
   proof cutoffs_move_one_way(earlier, node, route)
   var found = under(branch.children[at].name, inside)
   for dropped in cutoffs(branch).pointless_from..before.pointless_from {
+    // The changes inside the reported child and the earlier ones have each been listed once.
     invariant lists_changes_before(earlier, node, route, :pointless, dropped, found)
 
     child = branch.children[dropped]
@@ -156,6 +157,7 @@ pub fn newly_needed<Value: Owned, Error: Owned>(
   proof cutoffs_move_one_way(earlier, node, route)
   var found = under(branch.children[at].name, inside)
   for promoted in before.standby_from..now.standby_from {
+    // The changes inside the reported child and the earlier ones have each been listed once.
     invariant lists_changes_before(earlier, node, route, :needed, promoted, found)
 
     child = branch.children[promoted]

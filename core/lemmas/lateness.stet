@@ -37,7 +37,6 @@ proof fn failures_leave_the_tree<Value: Owned, Error: Owned>(
       identical(largest_tree(branch.children[at]), largest_tree(grown.children[at]))
     } by {
       spec child = branch.children[at]
-      prove can_become(child, grown.children[at])
       prove every path: AnyPath {
         outcome_at(grown.children[at], path.names) is not some(:success(_))
           or outcome_at(child, path.names) is not none
@@ -52,7 +51,5 @@ proof fn failures_leave_the_tree<Value: Owned, Error: Owned>(
 
     can_stay(now)
     dropped_children_are_ignored(now, now, later)
-  } else {
-    prove outcome_at(later, []) is not some(:success(_)) or outcome_at(now, []) is not none
   }
 }

@@ -140,9 +140,6 @@ pub proof fn dropped_children_are_ignored<Value: Owned, Error: Owned>(
         decisions_last(branch.children[first], left.children[first])
       }
 
-      prove left.children.find_where(child => survives(child, false))
-        == right.children.find_where(child => survives(child, false))
-
       a_fallback_needs_one_survivor(a)
       a_fallback_needs_one_survivor(b)
     } else {

@@ -34,8 +34,6 @@ pub proof fn an_unsettled_node_needs_a_source<Value: Owned, Error: Owned>(
       branch.children.find_where(child => not child.is_settled()) else branch.children.size
     }
 
-    prove at < branch.children.size
-    prove not drops_child(node, at) and not holds_back_child(node, at)
     an_unsettled_node_needs_a_source(branch.children[at])
   }
 }

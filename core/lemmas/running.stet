@@ -29,7 +29,6 @@ pub proof fn a_running_source_is_unfinished<Value: Owned, Error: Owned>(
   claim is_unfinished(node, running[at])
 
   prove running.has(running[at])
-  prove demand_at(node, running[at]) is not none
 }
 
 pub proof fn starting_keeps_it_covered<Value: Owned, Error: Owned>(
@@ -45,18 +44,11 @@ pub proof fn starting_keeps_it_covered<Value: Owned, Error: Owned>(
   claim covers_the_needed(after, running.without(at) + needed)
 
   spec others = running.without(at)
-  prove has_no_repeats(others)
   prove every path: AnyPath {
     others.has(path.names) == (running.has(path.names) and path.names != running[at])
   }
 
-  prove every path in needed { not others.has(path) } by {
-    prove needed.has(path)
-    prove demand_moves_on(before, after, running[at], path)
-    prove demand_at(before, path) == :standby
-  }
-
-  prove has_no_repeats(others + needed)
+  prove every path in needed { not others.has(path) }
 }
 
 pub proof fn canceling_keeps_it_covered<Value: Owned, Error: Owned>(

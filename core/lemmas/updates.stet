@@ -62,8 +62,6 @@ pub proof fn cutoffs_move_one_way<Value: Owned, Error: Owned>(
     decisions_last(was.children[at], now.children[at])
     prove was.contenders.first <= now.contenders.first
     prove was.contenders.first == at or was.contenders.first == now.contenders.first
-    prove now.contenders.last == was.contenders.last
-      or now.contenders.last == at < was.contenders.last
     prove if was.status() is :lost { now.status() is :lost }
     prove if was.rule is :fallback and was.contenders.last < at {
       was.status() is :usable and now.status() is :usable
@@ -243,7 +241,6 @@ pub proof fn a_swept_child_is_listed<Value: Owned, Error: Owned>(
     cutoffs_move_one_way(before, after, route)
     prove every path in found { path.first() != name or not inner.has(path[1..]) } by {
       prove found.has(path)
-      prove is_change_before(before, after, route, demand, at, path)
     }
 
     a_child_adds_its_own_paths(found, name, inner)

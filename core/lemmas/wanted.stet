@@ -73,17 +73,9 @@ pub proof fn a_wanted_child_is_listed<Value: Owned, Error: Owned>(
   if node.body is :branch(branch) {
     cutoffs_are_exact(node)
     spec child = branch.children[at]
-    prove every path in found { path.first() != child.name } by {
-      prove found.has(path)
-      prove first_step(node, path) is some(earlier) and earlier < at
-    }
+    prove every path in found { path.first() != child.name } by { prove found.has(path) }
 
     a_child_adds_its_own_paths(found, child.name, inner)
-    prove every path: AnyPath {
-      if path.names.first() == child.name {
-        is_wanted(node, path.names, least) == is_wanted(child, path.names[1..], least)
-      }
-    }
   }
 }
 
