@@ -5,9 +5,9 @@ pub module
 
 import ./core/deadline
 import ./core/failure
-import ./core/lemmas/lateness { a_deadline_settles_the_same_tree }
 import ./core/lemmas/containment { the_failures_explain_a_loss }
 import ./core/lemmas/demand { a_report_moves_demands_on }
+import ./core/lemmas/lateness { a_deadline_settles_the_same_tree }
 import ./core/lemmas/progress {
   a_report_finishes_one_source, a_settled_node_wants_nothing, an_unsettled_node_needs_a_source,
   unfinished_count,
@@ -15,10 +15,9 @@ import ./core/lemmas/progress {
 import ./core/lemmas/route { a_report_follows_its_route }
 import ./core/lemmas/survival { largest_tree_lacks_nothing, status_is_exact }
 import ./core/meaning {
-  node_at, survives, is_late, outcome_at, is_cut_short, is_error_at_deadline, AnyPath,
-  demand_moves_on, lists_changes, demand_at, lists_demand, is_accurate, is_dropped, is_fresh,
-  is_recorded, is_unfinished, lacks_nothing, largest_tree, lists_each_once, lists_every_failure,
-  stops_at,
+  AnyPath, demand_at, demand_moves_on, is_accurate, is_cut_short, is_dropped, is_error_at_deadline,
+  is_fresh, is_late, is_recorded, is_unfinished, lacks_nothing, largest_tree, lists_changes,
+  lists_demand, lists_each_once, lists_every_failure, node_at, outcome_at, stops_at, survives,
 }
 import ./core/node { Node }
 import ./core/path as paths
@@ -95,6 +94,8 @@ pub fn Assembly.report(edit self, path: [Text], take outcome: Outcome<Value, Err
   claim never panics except ["deep recursion"]
   claim is_recorded(old @root, @root, path, old outcome, succeeds)
   claim if fails { identical(self, old self) }
+
+  // The update names just the work whose demand changed, and no other work is forgotten.
   claim if succeeds { lists_changes(old @root, @root, :needed, result.needed) }
   claim if succeeds {
     lists_changes(old @root, @root, :pointless, result.pointless)
@@ -109,6 +110,7 @@ pub fn Assembly.report(edit self, path: [Text], take outcome: Outcome<Value, Err
     every other in result.pointless { is_dropped(@root, other) }
   }
 
+  // A failure, and only a failure, says where it has stopped.
   claim if succeeds { (result.stop is not none) == (old outcome is :failure(_)) }
   claim if succeeds and result.stop is some(stop) {
     stops_at(@root, path, stop.path, stop.absorbed_by)

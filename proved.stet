@@ -5,8 +5,8 @@ import ./core/lemmas/order { can_stay, changes_add_up, outcomes_decide_the_state
 import ./core/lemmas/pointless { dropped_work_is_ignored, settled_is_final }
 import ./core/lemmas/progress { unfinished_count }
 import ./core/lemmas/running {
-  covers_the_needed, a_running_source_is_unfinished, starting_keeps_it_covered,
-  canceling_keeps_it_covered,
+  a_running_source_is_unfinished, canceling_keeps_it_covered, covers_the_needed,
+  starting_keeps_it_covered,
 }
 import ./core/meaning {
   AnyPath, can_become, chosen_node, is_dropped, kept_at, largest_tree, node_at, outcome_at,

@@ -1,6 +1,6 @@
 // Follows each failure upward to the place where it stopped.
 import ./lemmas/listing {
-  is_from_first_children, repeats_nothing, covers_first_children, covers_one_more,
+  covers_first_children, covers_one_more, is_from_first_children, repeats_nothing,
 }
 import ./lemmas/survival { shortfall_is_exact }
 import ./meaning { is_accurate, lists_each_once, lists_every_failure, outcome_at, stops_at }

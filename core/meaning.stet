@@ -83,6 +83,7 @@ pub spec fn parts_of<Value: Owned>(tree: Tree<Value>) -> [Tree<Value>] {
   }
 }
 
+// The part of a tree that a path's names lead to.
 pub spec fn subtree_at<Value: Owned>(tree: Tree<Value>, path: [Text]) -> Tree<Value>? {
   if path.size == 0 { return tree }
   parts = parts_of(tree)

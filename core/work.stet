@@ -1,12 +1,12 @@
 // Decides which unfinished sources could still change the surviving tree.
-import ./lemmas/wanted {
-  a_wanted_child_is_listed, an_unwanted_child_is_skipped, cutoffs_are_exact, lists_wanted,
-  lists_wanted_before,
-}
 import ./lemmas/route { child_at, is_route_between, is_route_to }
 import ./lemmas/updates {
   a_swept_child_is_listed, an_idle_report_changes_nothing, cutoffs_move_one_way,
   lists_changes_before, the_reported_child_is_listed, the_sweep_misses_nothing,
+}
+import ./lemmas/wanted {
+  a_wanted_child_is_listed, an_unwanted_child_is_skipped, cutoffs_are_exact, lists_wanted,
+  lists_wanted_before,
 }
 import ./meaning { comes_into, demand_at, is_dropped, is_unfinished, lists_changes }
 import ./node { Branch, Node }

@@ -1,7 +1,7 @@
 // A source's demand only moves one way: from standby to needed, and from either to pointless.
 import ../meaning {
-  AnyPath, demand_moves_on, is_recorded, is_unfinished, outcome_at, can_become, demand_at,
-  drops_child, holds_back_child, survives,
+  AnyPath, can_become, demand_at, demand_moves_on, drops_child, holds_back_child, is_recorded,
+  is_unfinished, outcome_at, survives,
 }
 import ../node { Node, Outcome }
 import ./order { can_stay }
