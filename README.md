@@ -77,13 +77,21 @@ These hold for every valid plan and any reports, of calls that don't run out of 
 - **No surviving node lacks a required child,** and no surviving quorum is short of children.
 - **Order doesn't matter.** The same set of accepted reports leaves an assembly in the very same state.
 - **Pointless work can't change the tree,** whether it succeeds, fails or never ends, and whatever else is reported later. Once `answer()` has returned a tree, no report changes it.
-- **A caller never waits for ever.** Start what `sources(:needed)` and each update's `needed` name, and report each when it ends, in any order. Whether or not you cancel pointless work, no report is refused, the work runs out, and by then `answer()` succeeds. A run is settled exactly when nothing is needed.
-- **No error is lost.** `answer()` lists every reported failure once, and no others, each with its own error and its nearest absorber. So does `answer_now`, which adds each source that's needed or on standby as late, and gives the stops that they'd all have if those had really failed. Neither returns no tree without a failure that nothing absorbed.
+- **A caller never waits for work that it wasn't told to start.** Start what `sources(:needed)` and each update's `needed` name, and report each when it ends, in any order. That each one does end is up to you. Whether or not you cancel pointless work, no report is refused, the work runs out, and by then `answer()` succeeds. A run is settled exactly when nothing is needed.
+- **No error is lost.** `answer()` lists every reported failure once, and no others, each with its own error and its nearest absorber. So does `answer_now`, which adds each source that's needed or on standby as late, and gives the stops that they'd all have if those had really failed. In both, the tree is missing exactly when some listed failure was absorbed by nothing.
 - **Lookups find what survived.** In an answer's tree, `get` finds just the nodes that were kept, `chosen` follows each fallback to its first survivor, and `value` gives what the source there reported.
 - `demand` and `sources` tell needed work from work that's on standby or pointless, and `sources` lists each such source once. An update names just the sources that its report made needed or pointless, each once.
 - A report is accepted exactly when its source is unfinished, and one that's refused changes nothing. Its update has a stop exactly when it's a failure, and that's the nearest absorber so far.
 - `status` says `:usable` exactly when a node would survive if all its unfinished sources failed, and `:lost` exactly when it wouldn't if they all succeeded.
 - `Assembly.new` refuses just the plans that are described above.
 
+The proofs start from a `Plan` value, and stop at what the calls return. A program that imports the package has some of them checked again for its own types, which takes about 20 s the first time.
+
 ## What's only tested
-Random runs are compared, after each report, with a model that tries every way that they could end. That tests that a run settles as early as it can, and that failures are listed in order. Examples test the reasons for a refusal, and the functions that build a plan.
+- That `source`, `group`, `quorum`, `fallback`, `optional` and `required` build the plan that they describe.
+- That a run settles as early as it can: each source that's needed or on standby really could change the tree.
+- That failures and `sources` are in the plan's order.
+- The reason and the path in a refusal, and the text of messages and paths.
+- Speed, and the demo with its tasks.
+
+The first three are tested by random runs, which are compared after each report with a model that tries every way that they could end. Each source there has its own value and error, though cousins share names. The stack's depth is checked at run time.

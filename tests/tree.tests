@@ -12,6 +12,7 @@ test "there's no answer while it could still change" {
   page = after(group("page", [source("title"), source("ad").optional()]), "+title")
   expect page.status([]) == :usable
   expect page.answer() fails NotSettled {}
+  expect "{NotSettled {}}" == "some work that could change the answer is unfinished"
 }
 
 test "a failure that reaches the root leaves no tree" {
