@@ -11,6 +11,8 @@
 3. The same outcomes give the same answer, in whatever order they arrive.
 4. Work that could still change the surviving tree is never called pointless.
 5. No error is lost: each is listed once, with its path and the place where it stopped.
+6. A caller who starts what `sources(:needed)` and each update's `needed` name, and reports how each ends, reaches a settled answer.
+7. A lookup in an answer gives only what survived at that path, and never another source's value.
 
 ## Other rules
 - A failure stops at its nearest absorber, even if another failure removes that absorber.
