@@ -1,5 +1,5 @@
 // A test measures CPU time in steps, so these limits don't depend on the machine.
-import bulkhead { fallback, source }
+import bulkhead { Demand, NodePath, Outcome, Plan, fallback, group, quorum, source }
 import tasks
 import ./helpers { Page }
 
@@ -12,4 +12,75 @@ test "a long chain of fallbacks meets a deadline promptly" {
   for _ in 0..2000 { chain = fallback("next", [source("first"), chain]) }
   page = Page.new(chain)
   expect_within(2s, () => page.answer_now("late").failures.size == 2001)
+}
+
+// A line of nested branches, each of which has the next as its only child. The last has the
+// sources.
+data Shape { depth: Int, width: Int }
+
+const shapes: List<Shape> = [
+  Shape { depth: 1, width: 5000 },
+  Shape { depth: 1000, width: 5 },
+  Shape { depth: 10_000, width: 2 },
+]
+
+type Rule = group | optional_group | quorum | fallback
+
+fn Rule.branch(self, take children: List<Plan>) -> Plan {
+  match self {
+    :group => group("next", children)
+    :optional_group => group("next", children.map(child => child.optional()))
+    :quorum => quorum("next", 1, children)
+    :fallback => fallback("next", children)
+  }
+}
+
+fn Shape.around(self, rule: Rule, take children: List<Plan>) -> Plan {
+  var plan = rule.branch(children)
+  for _ in 1..@depth { plan = rule.branch([plan]) }
+  plan
+}
+
+// A fixed amount of work for each name in each source's path.
+fn Shape.budget(self) -> Duration { 4us * (@depth * @width) }
+
+// Reports the same outcome for each source, whether or not it's needed.
+fn ended(take page: Page, paths: [NodePath], outcome: Outcome<Text, Text>) -> Page {
+  for path in paths { _ = page.report(path, outcome) }
+  page
+}
+
+test "each call's work is in proportion to the plan's paths, whatever their length" {
+  shape = each(shapes)
+  rule = each(Rule.all)
+  budget = shape.budget()
+  plan = shape.around(rule, List.filled_by(shape.width, at => source("{at}")))
+  expect_within(budget, () => not Page.new(plan).is_settled())
+
+  page = Page.new(plan)
+  paths = page.sources(:needed) + page.sources(:standby)
+  expect paths.size == shape.width
+  for demand in Demand.all {
+    count = paths.count(path => page.demand(path) == demand)
+    expect_within(budget, () => page.sources(demand).size == count)
+  }
+
+  expect_within(budget, () => paths.all(path => page.demand(path) is not none))
+  expect_within(budget, () => paths.all(path => page.status(path) == :undecided))
+  expect_within(budget, () => page.answer_now("late").failures.size == shape.width)
+  expect_within(budget, () => ended(page, paths, :success("up")).answer().tree is not none)
+  expect_within(
+    budget,
+    () => ended(page, paths, :failure("down")).answer().failures.size == shape.width,
+  )
+}
+
+test "the work of refusing a plan is in proportion to its paths too" {
+  shape = each(shapes)
+  sources = List.filled_by(shape.width, at => source("{at}"))
+  plan = shape.around(each(Rule.all), sources + [source("0")])
+  expect_within(shape.budget(), () => {
+    _ = Page.new(plan) catch e { return e.path.size == shape.depth }
+    false
+  })
 }
