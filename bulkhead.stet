@@ -124,8 +124,8 @@ pub fn Assembly.report(edit self, path: [Text], take outcome: Outcome<Value, Err
   proof a_report_finishes_one_source(earlier, @root, path)
   Update {
     stop: failure.stop_of(@root, path),
-    needed: work.newly_needed(@root, route, proof_only(earlier)),
-    pointless: work.newly_pointless(@root, route, proof_only(earlier)),
+    needed: paths.into_paths(work.newly_needed(@root, route, proof_only(earlier))),
+    pointless: paths.into_paths(work.newly_pointless(@root, route, proof_only(earlier))),
   }
 }
 
@@ -162,7 +162,7 @@ pub fn Assembly.sources(self, demand: Demand) -> List<NodePath> {
     every path in result { is_dropped(@root, path) }
   }
 
-  work.unfinished(@root, demand).filter(path => @demand(path) == demand)
+  paths.into_paths(work.unfinished(@root, demand)).filter(path => @demand(path) == demand)
 }
 
 // Whether the surviving tree is final, because any work that's left is pointless.

@@ -3,6 +3,7 @@ import ./lemmas/demand { a_source_has_a_demand_until_it_ends }
 import ./lemmas/order { can_stay, changes_add_up }
 import ./meaning { AnyPath, can_become, is_cut_short, is_late, outcome_at }
 import ./node { Node }
+import ./path { into_paths }
 import ./work
 
 // Fails every source that's needed or on standby with `late`.
@@ -13,7 +14,7 @@ pub fn cut_short<Value: Owned + Copy, Error: Owned + Copy>(
   claim is_cut_short(node, late, result)
 
   var cut = copy node
-  paths = work.unfinished(node, :standby)
+  paths = into_paths(work.unfinished(node, :standby))
   proof can_stay(node)
   for at, path in paths {
     // The sources so far have failed, and every other outcome is as it was.

@@ -1,11 +1,12 @@
 // Follows each failure upward to the place where it stopped.
 import ./lemmas/listing {
-  covers_first_children, covers_one_more, is_from_first_children, repeats_nothing,
+  a_child_adds_its_failures, an_outcome_is_at_its_node, lists_failed, lists_failed_before,
 }
+import ./lemmas/paths { paths_of }
 import ./lemmas/survival { shortfall_is_exact }
 import ./meaning { is_accurate, lists_each_once, lists_every_failure, outcome_at, stops_at }
 import ./node { Branch, Node }
-import ./path { NodePath }
+import ./path { NodePath, Trail, into_paths, under }
 
 pub type Absorber = optional | fallback | quorum | nothing
 
@@ -15,24 +16,40 @@ pub data Stop { path: NodePath, absorbed_by: Absorber }
 
 pub data Failure<Error: Owned> { path: NodePath, error: Error, stop: Stop }
 
-const unabsorbed = Stop { path: [], absorbed_by: :nothing }
+// A Stop, as a number of steps along the path to the source that failed.
+data Reach { depth: Size, absorbed_by: Absorber }
+
+const unabsorbed = Reach { depth: 0, absorbed_by: :nothing }
 
 // Given where a failure stopped within a child, says where it stops within the child's parent.
 fn lift<Value: Owned, Error: Owned>(
   parent: Branch<Value, Error>,
   child: Node<Value, Error>,
-  take inner: Stop,
-) -> Stop {
-  if inner.absorbed_by is not :nothing {
-    inner.path.insert(0, child.name)
-    return inner
-  }
-
+  inner: Reach,
+) -> Reach {
+  if inner.absorbed_by is not :nothing { return Reach { ..inner, depth: inner.depth + 1 } }
   if child.is_required or parent.falls_short() { return unabsorbed }
   match parent.rule {
-    :group => Stop { path: [child.name], absorbed_by: :optional }
-    :quorum(_) => Stop { path: [], absorbed_by: :quorum }
-    :fallback => Stop { path: [], absorbed_by: :fallback }
+    :group => Reach { depth: 1, absorbed_by: :optional }
+    :quorum(_) => Reach { depth: 0, absorbed_by: :quorum }
+    :fallback => Reach { depth: 0, absorbed_by: :fallback }
+  }
+}
+
+fn reach_of<Value: Owned, Error: Owned>(node: Node<Value, Error>, path: [Text]) -> Reach? {
+  claim (result is not none) == (outcome_at(node, path) is some(:failure(_)))
+  claim if result is some(reach) {
+    reach.depth <= path.size and stops_at(node, path, path[..reach.depth], reach.absorbed_by)
+  }
+
+  match node.body {
+    :source(some(:failure(_))) if path.is_empty() => unabsorbed
+    :source(_) => none
+    :branch(branch) => {
+      proof shortfall_is_exact(branch)
+      child = branch.children[try branch.positions.get(try path.first())]
+      lift(branch, child, try reach_of(child, path[1..]))
+    }
   }
 }
 
@@ -41,15 +58,8 @@ pub fn stop_of<Value: Owned, Error: Owned>(node: Node<Value, Error>, path: [Text
   claim (result is not none) == (outcome_at(node, path) is some(:failure(_)))
   claim if result is some(stop) { stops_at(node, path, stop.path, stop.absorbed_by) }
 
-  match node.body {
-    :source(some(:failure(_))) if path.is_empty() => unabsorbed
-    :source(_) => none
-    :branch(branch) => {
-      proof shortfall_is_exact(branch)
-      child = branch.children[try branch.positions.get(try path.first())]
-      lift(branch, child, try stop_of(child, path[1..]))
-    }
-  }
+  Reach { depth, absorbed_by } = try reach_of(node, path)
+  Stop { path: path[..depth], absorbed_by }
 }
 
 // Lists every failed source in the plan's order, including those inside nodes that were removed.
@@ -61,33 +71,39 @@ pub fn failures<Value: Owned, Error: Owned + Copy>(
   claim lists_each_once(result)
 
   var found = List<Failure<Error>>()
+  for path in take into_paths(failed_sources(node)) {
+    found.push(failure_at(node, path) else panic("the path leads to a source that failed"))
+  }
+
+  found
+}
+
+fn failure_at<Value: Owned, Error: Owned + Copy>(
+  node: Node<Value, Error>,
+  take path: NodePath,
+) -> Failure<Error>? {
+  claim (result is not none) == (outcome_at(node, old path) is some(:failure(_)))
+  claim if result is some(failure) { failure.path == old path and is_accurate(node, failure) }
+
+  proof an_outcome_is_at_its_node(node, path)
+  stop = try stop_of(node, path)
+  :source(some(:failure(error))) = (try node.find(path)).body else return none
+  Failure { error, stop, path }
+}
+
+fn failed_sources<Value: Owned, Error: Owned>(node: Node<Value, Error>) -> List<Trail> {
+  claim lists_failed(node, paths_of(result))
+
+  var found = List<Trail>()
   match node.body {
-    :source(some(:failure(error))) => found.push(Failure { path: [], error, stop: unabsorbed })
-    :source(_) => {}
+    :source(outcome) => if outcome is some(:failure(_)) { found.push(Trail()) }
     :branch(branch) => for at, child in branch.children {
-      // Every failure in an earlier child has been listed.
-      invariant covers_first_children(branch, found, at)
+      // Each failed source of an earlier child has been listed once.
+      invariant lists_failed_before(node, paths_of(found), at)
 
-      // None has been listed twice, and none of them can come again from a later child.
-      invariant lists_each_once(found) and is_from_first_children(branch, found, at)
-
-      proof shortfall_is_exact(branch)
-      below = failures(child)
-      spec originals = below
-      var lifted = List<Failure<Error>>()
-      for count, inner in take below {
-        invariant lifted.size == count
-
-        var path = take inner.path
-        path.insert(0, child.name)
-        outer = Failure { path, error: inner.error, stop: lift(branch, child, inner.stop) }
-        prove is_accurate(node, outer)
-        lifted.push(outer)
-      }
-
-      proof covers_one_more(branch, at, found, originals, lifted)
-      proof repeats_nothing(branch, at, found, originals, lifted)
-      found.append(lifted)
+      inner = failed_sources(child)
+      proof a_child_adds_its_failures(node, paths_of(found), at, paths_of(inner))
+      found.append(under(child.name, inner))
     }
   }
 

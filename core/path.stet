@@ -1,15 +1,25 @@
-import ./lemmas/paths { prefixed }
+import ./lemmas/paths { paths_of, prefixed }
 
 // The names that lead from the root down to a node. The root's own path is empty.
 pub type NodePath = List<Text>
 
-// Turns paths that start at a child into paths that start at its parent.
-pub fn under(child: Text, take paths: List<NodePath>) -> List<NodePath> {
-  claim result.size == old paths.size
-  claim every at, path in result { path == [child] + (old paths)[at] }
-  claim result == prefixed(child, old paths)
+// A path that's still being built, from a source up to the root. Adding each name to the front of a
+// List would move all the others, which takes minutes in a deep plan.
+pub type Trail = Deque<Text>
 
-  for edit path in paths { path.insert(0, child) }
+// Turns trails that start at a child into trails that start at its parent.
+pub fn under(child: Text, take trails: List<Trail>) -> List<Trail> {
+  claim paths_of(result) == prefixed(child, paths_of(old trails))
+
+  for edit trail in trails { trail.push_front(child) }
+  trails
+}
+
+pub fn into_paths(take trails: List<Trail>) -> List<NodePath> {
+  claim result == paths_of(old trails)
+
+  var paths = List<NodePath>()
+  for trail in take trails { paths.push(trail.into_list()) }
   paths
 }
 

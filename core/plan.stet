@@ -53,9 +53,17 @@ InvalidPlan is Shown {
 pub fn validate(plan: Plan) fails InvalidPlan {
   claim succeeds == is_well_formed(plan)
 
-  :branch(rule, children) = plan.shape else return
-  if rule.minimum() < 0 { fail InvalidPlan { path: [], flaw: :negative_quorum } }
-  if rule.minimum() > children.size { fail InvalidPlan { path: [], flaw: :too_few_children } }
+  var path = NodePath()
+  if first_flaw(plan, edit path) is some(flaw) { fail InvalidPlan { path, flaw } }
+}
+
+// If there's a flaw, this also extends `path` to the node that has it.
+fn first_flaw(plan: Plan, edit path: NodePath) -> Flaw? {
+  claim (result is none) == is_well_formed(plan)
+
+  :branch(rule, children) = plan.shape else return none
+  if rule.minimum() < 0 { return :negative_quorum }
+  if rule.minimum() > children.size { return :too_few_children }
 
   var names = Set<Text>()
   for at, child in children {
@@ -63,17 +71,15 @@ pub fn validate(plan: Plan) fails InvalidPlan {
       any earlier in 0..at { children[earlier].name == name }
     }
 
-    if names.has(child.name) {
-      fail InvalidPlan { path: [child.name], flaw: :duplicate_name }
-    }
-
+    path.push(child.name)
+    if names.has(child.name) { return :duplicate_name }
     names.add(child.name)
-    if rule is :fallback and child.mark is :required {
-      fail InvalidPlan { path: [child.name], flaw: :required_alternative }
-    }
-
-    validate(child) catch e { fail InvalidPlan { ..e, path: [child.name] + e.path } }
+    if rule is :fallback and child.mark is :required { return :required_alternative }
+    if first_flaw(child, edit path) is some(flaw) { return flaw }
+    _ = path.pop()
   }
+
+  none
 }
 
 // Whether a plan has no flaw.

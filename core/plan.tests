@@ -33,6 +33,15 @@ test "an alternative can't be required" {
   }
 }
 
+test "a flaw's path has nothing of the valid nodes that came before it" {
+  valid = group("head", [group("menu", [source("links")])])
+  flawed = group("side", [source("ad"), quorum("prices", 2, [source("a")]), fallback("f", [])])
+  expect validate(group("page", [valid, flawed])) fails InvalidPlan {
+    path: ["side", "prices"],
+    flaw: :too_few_children,
+  }
+}
+
 test "a flaw says where it is" {
   invalid = InvalidPlan { path: ["side", "prices"], flaw: :too_few_children }
   expect "{invalid}" == "/side/prices needs more children than it has"

@@ -1,4 +1,5 @@
 // Decides which unfinished sources could still change the surviving tree.
+import ./lemmas/paths { paths_of }
 import ./lemmas/route { child_at, is_route_between, is_route_to }
 import ./lemmas/updates {
   a_swept_child_is_listed, an_idle_report_changes_nothing, cutoffs_move_one_way,
@@ -10,7 +11,7 @@ import ./lemmas/wanted {
 }
 import ./meaning { comes_into, demand_at, is_dropped, is_unfinished, lists_changes }
 import ./node { Branch, Node }
-import ./path { NodePath, under }
+import ./path { Trail, under }
 
 pub table Demand | urgency: Int {
   // Its outcome can't change the surviving tree, whatever else is reported.
@@ -60,22 +61,22 @@ pub fn demand<Value: Owned, Error: Owned>(node: Node<Value, Error>, path: [Text]
 pub fn unfinished<Value: Owned, Error: Owned>(
   node: Node<Value, Error>,
   least: Demand,
-) -> List<NodePath> {
-  claim lists_wanted(node, least, result)
+) -> List<Trail> {
+  claim lists_wanted(node, least, paths_of(result))
 
-  var found = List<NodePath>()
+  var found = List<Trail>()
   match node.body {
-    :source(outcome) => if outcome is none { found.push([]) }
+    :source(outcome) => if outcome is none { found.push(Trail()) }
     :branch(branch) => for at, child in branch.children {
       // Each wanted source of an earlier child has been listed once.
-      invariant lists_wanted_before(node, least, found, at)
+      invariant lists_wanted_before(node, least, paths_of(found), at)
 
       if cutoffs(branch).demand(at).urgency >= least.urgency {
         inner = unfinished(child, least)
-        proof a_wanted_child_is_listed(node, least, found, at, inner)
+        proof a_wanted_child_is_listed(node, least, paths_of(found), at, paths_of(inner))
         found.append(under(child.name, inner))
       } else {
-        proof an_unwanted_child_is_skipped(node, least, found, at)
+        proof an_unwanted_child_is_skipped(node, least, paths_of(found), at)
       }
     }
   }
@@ -94,12 +95,26 @@ pub fn route_to<Value: Owned, Error: Owned>(
 ) -> List<Waypoint> {
   claim is_route_to(node, path, result)
 
-  :branch(branch) = node.body else return []
-  [name, ..] = path else return []
-  at = branch.positions.get(name) else return []
-  var route = route_to(branch.children[at], path[1..])
-  route.insert(0, Waypoint { at, before: cutoffs(branch) })
+  var route = List<Waypoint>()
+  extend_route(edit route, node, path)
   route
+}
+
+fn extend_route<Value: Owned, Error: Owned>(
+  edit route: List<Waypoint>,
+  node: Node<Value, Error>,
+  path: [Text],
+) {
+  spec start = old route.size
+
+  claim route.size >= start and route[..start] == old route
+  claim is_route_to(node, path, route[start..])
+
+  :branch(branch) = node.body else return
+  [name, ..] = path else return
+  at = branch.positions.get(name) else return
+  route.push(Waypoint { at, before: cutoffs(branch) })
+  extend_route(edit route, branch.children[at], path[1..])
 }
 
 // Lists the unfinished sources that have become pointless since the route was noted in `earlier`.
@@ -107,10 +122,10 @@ pub fn newly_pointless<Value: Owned, Error: Owned>(
   node: Node<Value, Error>,
   route: [Waypoint],
   earlier: ProofOnly<Node<Value, Error>>,
-) -> List<NodePath> {
+) -> List<Trail> {
   proved require is_route_between(earlier, node, route)
-  claim lists_changes(earlier, node, :pointless, result)
-  claim every path in result { is_dropped(node, path) } by {
+  claim lists_changes(earlier, node, :pointless, paths_of(result))
+  claim every path in paths_of(result) { is_dropped(node, path) } by {
     prove comes_into(earlier, node, :pointless, path)
   }
 
@@ -120,20 +135,28 @@ pub fn newly_pointless<Value: Owned, Error: Owned>(
   if at >= before.pointless_from { return [] }
 
   inside = newly_pointless(branch.children[at], route[1..], proof_only(child_at(earlier, at)))
-  proof the_reported_child_is_listed(earlier, node, route, :pointless, inside)
+  proof the_reported_child_is_listed(earlier, node, route, :pointless, paths_of(inside))
   proof cutoffs_move_one_way(earlier, node, route)
   var found = under(branch.children[at].name, inside)
   for dropped in cutoffs(branch).pointless_from..before.pointless_from {
     // The changes inside the reported child and the earlier ones have each been listed once.
-    invariant lists_changes_before(earlier, node, route, :pointless, dropped, found)
+    invariant lists_changes_before(earlier, node, route, :pointless, dropped, paths_of(found))
 
     child = branch.children[dropped]
     inner = unfinished(child, :standby)
-    proof a_swept_child_is_listed(earlier, node, route, :pointless, found, dropped, inner)
+    proof a_swept_child_is_listed(
+      earlier,
+      node,
+      route,
+      :pointless,
+      paths_of(found),
+      dropped,
+      paths_of(inner),
+    )
     found.append(under(child.name, inner))
   }
 
-  proof the_sweep_misses_nothing(earlier, node, route, :pointless, found)
+  proof the_sweep_misses_nothing(earlier, node, route, :pointless, paths_of(found))
   found
 }
 
@@ -142,9 +165,9 @@ pub fn newly_needed<Value: Owned, Error: Owned>(
   node: Node<Value, Error>,
   route: [Waypoint],
   earlier: ProofOnly<Node<Value, Error>>,
-) -> List<NodePath> {
+) -> List<Trail> {
   proved require is_route_between(earlier, node, route)
-  claim lists_changes(earlier, node, :needed, result)
+  claim lists_changes(earlier, node, :needed, paths_of(result))
 
   proof an_idle_report_changes_nothing(earlier, node, route, :needed)
   :branch(branch) = node.body else return []
@@ -153,19 +176,27 @@ pub fn newly_needed<Value: Owned, Error: Owned>(
   if at >= now.standby_from { return [] }
 
   inside = newly_needed(branch.children[at], route[1..], proof_only(child_at(earlier, at)))
-  proof the_reported_child_is_listed(earlier, node, route, :needed, inside)
+  proof the_reported_child_is_listed(earlier, node, route, :needed, paths_of(inside))
   proof cutoffs_move_one_way(earlier, node, route)
   var found = under(branch.children[at].name, inside)
   for promoted in before.standby_from..now.standby_from {
     // The changes inside the reported child and the earlier ones have each been listed once.
-    invariant lists_changes_before(earlier, node, route, :needed, promoted, found)
+    invariant lists_changes_before(earlier, node, route, :needed, promoted, paths_of(found))
 
     child = branch.children[promoted]
     inner = unfinished(child, :needed)
-    proof a_swept_child_is_listed(earlier, node, route, :needed, found, promoted, inner)
+    proof a_swept_child_is_listed(
+      earlier,
+      node,
+      route,
+      :needed,
+      paths_of(found),
+      promoted,
+      paths_of(inner),
+    )
     found.append(under(child.name, inner))
   }
 
-  proof the_sweep_misses_nothing(earlier, node, route, :needed, found)
+  proof the_sweep_misses_nothing(earlier, node, route, :needed, paths_of(found))
   found
 }

@@ -1,71 +1,62 @@
-// Gathering the failures of each child in turn leaves none out, and lists none twice.
-import ../failure { Failure }
-import ../meaning { AnyPath, lists_each_once, lists_every_failure, outcome_at }
-import ../node { Branch }
+// Gathering the failed sources of each child in turn leaves none out, and lists none twice.
+import ../meaning { AnyPath, has_no_repeats, node_at, outcome_at }
+import ../node { Node }
+import ../path { NodePath }
+import ./paths { a_child_adds_its_own_paths, prefixed }
+import ./wanted { first_step }
 
-pub spec fn covers_first_children<Value: Owned, Error: Owned>(
-  branch: Branch<Value, Error>,
-  found: [Failure<Error>],
-  count: Int,
+pub spec fn lists_failed<Value: Owned, Error: Owned>(
+  node: Node<Value, Error>,
+  paths: [NodePath],
 ) -> Bool {
-  every path: AnyPath {
-    not failed_in_first_children(branch, path.names, count)
-      or any failure in found { failure.path == path.names }
+  has_no_repeats(paths) and every path: AnyPath {
+    paths.has(path.names) == (outcome_at(node, path.names) is some(:failure(_)))
   }
 }
 
-spec fn failed_in_first_children<Value: Owned, Error: Owned>(
-  branch: Branch<Value, Error>,
+pub spec fn lists_failed_before<Value: Owned, Error: Owned>(
+  node: Node<Value, Error>,
+  paths: [NodePath],
+  end: Int,
+) -> Bool {
+  has_no_repeats(paths) and every path: AnyPath {
+    paths.has(path.names)
+      == (outcome_at(node, path.names) is some(:failure(_))
+        and first_step(node, path.names) is some(at)
+        and at < end)
+  }
+}
+
+pub proof fn a_child_adds_its_failures<Value: Owned, Error: Owned>(
+  node: Node<Value, Error>,
+  found: [NodePath],
+  at: Int,
+  inner: [NodePath],
+) {
+  require lists_failed_before(node, found, at)
+  require node.body is :branch(branch)
+    and 0 <= at < branch.children.size
+    and lists_failed(branch.children[at], inner)
+  claim node.body is :branch(branch)
+    and lists_failed_before(node, found + prefixed(branch.children[at].name, inner), at + 1)
+
+  if node.body is :branch(branch) {
+    spec child = branch.children[at]
+    prove every path in found { path.first() != child.name } by { prove found.has(path) }
+
+    a_child_adds_its_own_paths(found, child.name, inner)
+  }
+}
+
+pub proof fn an_outcome_is_at_its_node<Value: Owned, Error: Owned>(
+  node: Node<Value, Error>,
   path: [Text],
-  count: Int,
-) -> Bool {
-  path.size > 0
-    and branch.positions.get(path[0]) is some(at)
-    and at < count
-    and outcome_at(branch.children[at], path[1..]) is some(:failure(_))
-}
-
-pub proof fn covers_one_more<Value: Owned, Error: Owned>(
-  branch: Branch<Value, Error>,
-  at: Int,
-  found: [Failure<Error>],
-  inner: [Failure<Error>],
-  lifted: [Failure<Error>],
 ) {
-  require 0 <= at < branch.children.size, covers_first_children(branch, found, at)
-  require lists_every_failure(branch.children[at], inner), lifted.size == inner.size
-  require every i in 0..inner.size { lifted[i].path == [branch.children[at].name] + inner[i].path }
-  claim covers_first_children(branch, found + lifted, at + 1)
-
-  prove every path: AnyPath {
-    if failed_in_first_children(branch, path.names, at + 1)
-        and not failed_in_first_children(branch, path.names, at) {
-      any failure in lifted { failure.path == path.names }
-    }
+  claim if outcome_at(node, path) is some(outcome) {
+    node_at(node, path) is some(found) and identical(found.body, :source(outcome))
   }
-}
 
-pub spec fn is_from_first_children<Value: Owned, Error: Owned>(
-  branch: Branch<Value, Error>,
-  found: [Failure<Error>],
-  count: Int,
-) -> Bool {
-  every failure in found {
-    failure.path.size > 0 and branch.positions.get(failure.path[0]) is some(at) and at < count
+  if node.body is :branch(branch) and first_step(node, path) is some(at) {
+    an_outcome_is_at_its_node(branch.children[at], path[1..])
   }
-}
-
-pub proof fn repeats_nothing<Value: Owned, Error: Owned>(
-  branch: Branch<Value, Error>,
-  at: Int,
-  found: [Failure<Error>],
-  inner: [Failure<Error>],
-  lifted: [Failure<Error>],
-) {
-  require 0 <= at < branch.children.size,
-    lists_each_once(found),
-    is_from_first_children(branch, found, at)
-  require lists_each_once(inner), lifted.size == inner.size
-  require every i in 0..inner.size { lifted[i].path == [branch.children[at].name] + inner[i].path }
-  claim lists_each_once(found + lifted) and is_from_first_children(branch, found + lifted, at + 1)
 }

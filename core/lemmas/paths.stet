@@ -1,6 +1,8 @@
 // Facts about lists of paths.
 import ../meaning { AnyPath, has_no_repeats }
-import ../path { NodePath }
+import ../path { NodePath, Trail }
+
+pub spec fn paths_of(trails: [Trail]) -> [NodePath] { trails.map(trail => trail.items()) }
 
 pub spec fn prefixed(name: Text, paths: [NodePath]) -> [NodePath] {
   paths.map(path => [name] + path)
