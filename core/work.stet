@@ -177,7 +177,6 @@ pub fn newly_needed<Value: Owned, Error: Owned>(
 
   inside = newly_needed(branch.children[at], route[1..], proof_only(child_at(earlier, at)))
   proof the_reported_child_is_listed(earlier, node, route, :needed, paths_of(inside))
-  proof cutoffs_move_one_way(earlier, node, route)
   var found = under(branch.children[at].name, inside)
   for promoted in before.standby_from..now.standby_from {
     // The changes inside the reported child and the earlier ones have each been listed once.
@@ -197,6 +196,7 @@ pub fn newly_needed<Value: Owned, Error: Owned>(
     found.append(under(child.name, inner))
   }
 
+  // Nothing outside the reported child and the promoted ones has become needed.
   proof the_sweep_misses_nothing(earlier, node, route, :needed, paths_of(found))
   found
 }
