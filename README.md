@@ -52,6 +52,8 @@ demo/main.stet does this with real tasks, cancellation and a deadline. Build it 
 | `quorum(name, n, children)` | at least n do, including any marked `.required()` | every child that survives |
 | `fallback(name, alternatives)` | any of them does | the first in the list that survives |
 
+`.optional()` only helps in a group. A quorum or a fallback is lost if too few of its children survive, even if they're marked optional. A group of optional children never fails, so a fallback never moves past one. To move on when they all fail, use a quorum of 1.
+
 Nodes nest freely, and one plan can serve many assemblies. A path is the list of names below the root, so the root's is `[]`. To fall back on a constant, make it the last alternative and report it at once.
 
 `Assembly.new` fails with `InvalidPlan` if siblings share a name, a quorum's n is negative or more than its children, a fallback is empty, or an alternative is marked required.
@@ -60,7 +62,7 @@ Nodes nest freely, and one plan can serve many assemblies. A path is the list of
 | Call | What it does |
 |-|-|
 | `report(path, outcome)` | Records a `:success(value)` or a `:failure(error)`. Returns where a failure has stopped so far, and the sources that just became needed or pointless. Fails with `InvalidReport` unless the path is an unfinished source. |
-| `sources(demand)` | Lists the unfinished sources that are `:needed`, `:pointless`, or on `:standby` behind an earlier alternative. Start those on standby early to save time, or late to save work. |
+| `sources(demand)` | Lists the unfinished sources that are `:needed`, `:pointless`, or on `:standby` behind an earlier alternative. Start those on standby early to save time, or late to save work. If you start one early, don't start it again when an update names it as needed. |
 | `demand(path)` | Says the same of one source. |
 | `status(path)` | Says whether a node is `:usable`, `:lost` or `:undecided`, going by its own subtree. |
 | `is_settled()` | Says whether the tree is final, because any work that's left is pointless. |
@@ -69,10 +71,14 @@ Nodes nest freely, and one plan can serve many assemblies. A path is the list of
 
 An answer's `tree` is none if a failure reached the root. Read it with `get(path)`, `value(path)` and `chosen()`, or match on its `content`. Each of its `failures` has a `path`, an `error` and a `stop`, which has a `path` of its own and is `absorbed_by` `:optional`, `:fallback`, `:quorum` or `:nothing`.
 
-A report visits only its source's ancestors and the work whose demand it changes. A whole run of 200,000 sibling sources takes about 0.2 s, and one of 1,000 nested fallbacks that each fail over takes 0.6 s. The calls recurse, and a native stack held 50,000 levels but not 200,000, so limit the depth of a plan that you build from outside input. An answer copies its values, so put large ones in a `Frozen`.
+## Large plans
+A whole run of 200,000 sibling sources takes about 0.2 s, since a report visits only its source's ancestors and the subtrees whose demand it changes.
+- **Limit the depth of a plan that you build from outside input.** Time and memory grow with the total length of the sources' paths. A run of 1,000 nested fallbacks that each fail over takes 0.15 s, but one of 6,000 takes about 10 s and over a gigabyte. The calls also recurse, and a native stack held 50,000 levels but not 150,000.
+- **To read all of a wide node, loop over the parts in its `content`.** `get` and `value` search a node's children in order, so looking up all of 20,000 siblings takes 0.1 s, but all of 200,000 takes 14 s.
+- **Put large values in a `Frozen`,** since an answer copies them.
 
 ## What's proved
-These hold for every valid plan and any reports, of calls that don't run out of stack or memory. Nothing else can make an assembly's calls or a tree's lookups panic. The code is generic, and the proofs are checked for an `Assembly<Text, Text>`. Their terms are in core/meaning.stet, and the laws about several calls are in proved.stet.
+These hold for every valid plan and any reports, of calls that don't run out of stack or memory. Nothing else can make an assembly's calls or a tree's lookups panic. The code is generic, and the proofs are checked with Text or Int for its values and errors. Their terms are in core/meaning.stet, and the laws about several calls are in proved.stet.
 - **A failure is contained.** A node is lost only if a failure reaches it with nothing on the way that can absorb it. The tree keeps every surviving child of a node that's in it, apart from a fallback's later alternatives.
 - **No surviving node lacks a required child,** and no surviving quorum is short of children.
 - **Order doesn't matter.** The same set of accepted reports leaves an assembly in the very same state.
@@ -92,6 +98,7 @@ The proofs start from a `Plan` value, and stop at what the calls return. A progr
 - That a run settles as early as it can: each source that's needed or on standby really could change the tree.
 - That failures and `sources` are in the plan's order.
 - The reason and the path in a refusal, and the text of messages and paths.
-- Speed, and the demo with its tasks.
+- That an assembly's work stays in proportion to the length of its paths, in plans up to 5,000 wide or 10,000 deep.
+- The demo with its tasks.
 
 The first three are tested by random runs, which are compared after each report with a model that tries every way that they could end. Each source there has its own value and error, though cousins share names. The stack's depth is checked at run time.

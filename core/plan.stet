@@ -14,7 +14,7 @@ pub fn branch(name: Str, rule: Rule, take children: List<Plan>) -> Plan {
   Plan { name, shape: :branch(rule, children) }
 }
 
-// Lets the parent survive without this node. Only a group's children need this mark.
+// Lets a group survive without this node. A quorum or a fallback still needs enough survivors.
 pub fn Plan.optional(take self) -> Plan { Plan { ..self, mark: :optional } }
 
 // Makes the parent fail without this node. Only a quorum's children need this mark.
