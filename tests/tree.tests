@@ -1,5 +1,5 @@
-import bulkhead { NotSettled, fallback, group, quorum, source }
-import ./helpers { after, at, outline, shop }
+import bulkhead { InvalidPlan, NotSettled, fallback, group, quorum, source }
+import ./helpers { Page, after, at, outline, shop }
 
 const bad_day = "+product +reviews/stars -reviews/comments -tips/personal +tips/popular "
   + "+prices/c -prices/b +prices/a"
@@ -23,6 +23,12 @@ test "a failure that reaches the root leaves no tree" {
 test "a fallback prefers the earlier alternative to the earlier arrival" {
   plan = fallback("f", [source("live"), source("cached")])
   expect outline(after(plan, each("+cached +live", "+live +cached")).answer().tree) == "f>live"
+}
+
+test "a plan is refused if an empty section could hide its backup" {
+  live = group("live", [source("a").optional(), source("b").optional()])
+  plan = group("page", [fallback("tips", [live, source("cached")])])
+  expect Page.new(plan) fails InvalidPlan { path: ["tips", "live"], .. }
 }
 
 test "a quorum keeps more children than it needs" {
