@@ -1,5 +1,5 @@
 // Laws about several calls. This file is only here for its proofs, and users can't import it.
-import ./bulkhead { Assembly, NodePath, Outcome }
+import ./bulkhead { Assembly, NodePath, Outcome, Plan }
 import ./core/lemmas/lookup { choices_are_the_first_survivors, subtrees_are_the_kept_nodes }
 import ./core/lemmas/order { can_stay, changes_add_up, outcomes_decide_the_state }
 import ./core/lemmas/pointless { dropped_work_is_ignored, settled_is_final }
@@ -9,7 +9,8 @@ import ./core/lemmas/running {
   starting_keeps_it_covered,
 }
 import ./core/meaning {
-  AnyPath, can_become, chosen_node, is_dropped, kept_at, largest_tree, node_at, outcome_at,
+  AnyPath, can_become, chosen_node, is_dropped, keeps_no_empty_alternative, kept_at, largest_tree,
+  node_at, outcome_at,
 }
 
 pub type Run = Assembly<Text, Text>
@@ -49,6 +50,17 @@ pub fn an_answer_is_final(start: Run, reports: [Report]) -> Bool {
   later = replay(start, reports)
   proof settled_is_final(start.root, later.root)
   later.answer_now("late").tree == answer.tree
+}
+
+// In any run of a plan that's accepted, a fallback never keeps an alternative that has sources but
+// gave no value, unless it's the last.
+pub fn no_empty_alternative_hides_a_backup(plan: Plan, reports: [Report]) -> ProofOnly<Bool> {
+  claim if succeeds { result }
+
+  start = Run.new(plan)
+  run = replay(start, reports)
+  tree = run.answer_now("late").tree else return proof_only(true)
+  proof_only(keeps_no_empty_alternative(plan, tree))
 }
 
 // Which running source ends next and how, and whether the caller then cancels what it's told to.

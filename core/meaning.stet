@@ -75,6 +75,36 @@ pub spec fn lacks_nothing<Value: Owned, Error: Owned>(
   }
 }
 
+// Whether each alternative that's kept in a tree, at any level, has a value somewhere inside it,
+// unless it has no source or is the last in its fallback.
+pub spec fn keeps_no_empty_alternative<Value: Owned>(plan: Plan, tree: Tree<Value>) -> Bool {
+  :branch(rule, children) = plan.shape else return true
+  every at, child in children {
+    every part in parts_of(tree) {
+      if part.name == child.name {
+        keeps_no_empty_alternative(child, part)
+          and (has_value(part)
+            or not has_source(child)
+            or rule is not :fallback
+            or at == children.size - 1)
+      }
+    }
+  }
+}
+
+pub spec fn has_source(plan: Plan) -> Bool {
+  :branch(_, children) = plan.shape else return true
+  any child in children { has_source(child) }
+}
+
+pub spec fn has_value<Value: Owned>(tree: Tree<Value>) -> Bool {
+  match tree.content {
+    :value(_) => true
+    :parts(parts) => any part in parts { has_value(part) }
+    :choice(chosen) => has_value(chosen)
+  }
+}
+
 pub spec fn parts_of<Value: Owned>(tree: Tree<Value>) -> [Tree<Value>] {
   match tree.content {
     :value(_) => []

@@ -155,6 +155,25 @@ test "a caller who only follows the updates gets the whole tree" (seed: u64, can
   expect page.answer().tree == root.tree(run)
 }
 
+test "a fallback keeps an alternative whose sources gave nothing only if it's the last" (
+  seed: u64,
+) {
+  var rng = random.new(seed)
+  budget = 1 + rng.below(12)
+  (plan, root) = draw(edit rng, [], budget)
+  var page = Page.new(plan) catch _ { return }
+  for path in root.sources() { _ = page.report(path, outcome_of(path, rng.below(2) == 0)) }
+
+  tree = page.answer().tree else return
+  for part in root.all().filter(part => part.kind is :fallback) {
+    for alternative in part.children[..part.children.size - 1] {
+      sources = alternative.sources()
+      if tree.get(alternative.path) is none or sources.is_empty() { continue }
+      expect sources.any(path => tree.value(path) is not none)
+    }
+  }
+}
+
 // A node's path, and those that a caller might give by mistake: with a name added or left out.
 fn paths_near(path: NodePath) -> List<NodePath> {
   [path]
