@@ -4,7 +4,6 @@
 - **Does a quorum that has enough children still want the rest?** We say yes. SPEC.md asks for the largest answer, and keeping just the first to arrive would make the tree depend on their order. So the rest aren't pointless, though a caller may stop waiting for them.
 - **Does work "matter" if it can only change the list of errors?** We say no. Work matters if its outcome could change the surviving tree. Pointless work that fails anyway is listed, and if it exhausts a quorum or a fallback that was already left out, the other errors in there stop higher up.
 - **Does an optional child of a quorum absorb its own failure?** We say no. A missing child never counts toward a quorum, so the quorum absorbs the failure if it can spare that child, and is lost if it can't. The same goes for a fallback's alternatives. So `quorum("q", 2, [a, b.optional()])` is lost with b, and the mark is accepted but does nothing. We could refuse such a plan instead.
-- **Should a fallback choose an alternative that survived with nothing in it?** We say yes. A group with no required children, or a quorum of 0 with none, survives even if it ends up empty. As an alternative, it makes the later ones pointless from the start, and no update names them. So if all of its sources fail, the answer has the empty group, even where a later alternative has succeeded. That's arguably not the largest answer. We could refuse such an alternative unless it's the last, or count an empty one as lost.
 - **Is a source on standby late at a deadline?** We say yes, so `answer_now` gives it the `late` error though it may never have been started. A caller who counts errors by service will blame it. If it were left out, a fallback could be missing though not all of its alternatives had a listed failure.
 - **Should a tree have an index of its children?** We say no, so that a `Tree` stays plain data, which callers can build, print and encode. But looking up every child of a node by its path takes time in the square of their number, which is 3 minutes for 500,000. An index would mean a private field in `Tree` or a Map in `parts`, and either would break some callers.
 - **Should `path_text` escape names?** We say no, since it's for people to read. So `["a/b"]` and `["a", "b"]` have the same text, as do `[""]` and the root, and a name's line break is printed as it is.
@@ -17,11 +16,13 @@
 5. No error is lost: each is listed once, with its path and the place where it stopped.
 6. A caller who starts what `sources(:needed)` and each update's `needed` name, and reports how each ends, reaches a settled answer.
 7. A lookup in an answer gives only what survived at that path, and never another source's value.
+8. A fallback never keeps an alternative that has sources but gave no value, unless it's the last.
 
 ## Other rules
 - A failure stops at its nearest absorber, even if another failure removes that absorber.
 - A quorum or a fallback that runs out passes on the failures of all its lost children, and not just the last. Unfinished children count as still there, even if they're pointless.
 - A source has one outcome, so retry it before you report it.
+- Of several flaws in a plan, the first in the plan's order is named. Whether an alternative can fail is judged after all that's inside it, and even if no run could reach it.
 - A mark on the root is ignored, and a node that's marked twice keeps the later mark.
 - Trees, failures and `sources` are in the plan's order. An update's lists are in no promised order.
 - Any text can be a name, and names are compared byte for byte.

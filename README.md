@@ -52,11 +52,19 @@ demo/main.stet does this with real tasks, cancellation and a deadline. Build it 
 | `quorum(name, n, children)` | at least n do, including any marked `.required()` | every child that survives |
 | `fallback(name, alternatives)` | any of them does | the first in the list that survives |
 
-`.optional()` only helps in a group. A quorum or a fallback is lost if too few of its children survive, even if they're marked optional. A group of optional children never fails, so a fallback never moves past one. To move on when they all fail, use a quorum of 1.
+`.optional()` only helps in a group. A quorum or a fallback is lost if too few of its children survive, even if they're marked optional.
 
 Nodes nest freely, and one plan can serve many assemblies. A path is the list of names below the root, so the root's is `[]`. To fall back on a constant, make it the last alternative and report it at once.
 
 `Assembly.new` fails with `InvalidPlan` if siblings share a name, a quorum's n is negative or more than its children, a fallback is empty, or an alternative is marked required.
+
+It also refuses an alternative that has a source somewhere inside it, would survive even if all of its sources failed, and isn't the last in its fallback. The alternatives after it would never be used. That's usually a group of optional children or a quorum of 0, and the flaw is `:infallible_alternative`. Write a quorum of 1 instead, which keeps each child that survives and gives way when none does:
+
+```stet
+fallback("tips", [quorum("live", 1, [source("a"), source("b")]), source("cached")])
+```
+
+If you'd rather have an empty section than lose it, add an empty group as the last alternative. An alternative with no source at all, such as a group that's built from an empty list, is allowed anywhere. It's an answer, so those after it are pointless.
 
 ## An assembly
 | Call | What it does |
@@ -81,6 +89,7 @@ A whole run of 200,000 sibling sources takes about 0.2 s, since a report visits 
 These hold for every valid plan and any reports, of calls that don't run out of stack or memory. Nothing else can make an assembly's calls or a tree's lookups panic. The code is generic, and the proofs are checked with Text or Int for its values and errors. Their terms are in core/meaning.stet, and the laws about several calls are in proved.stet.
 - **A failure is contained.** A node is lost only if a failure reaches it with nothing on the way that can absorb it. The tree keeps every surviving child of a node that's in it, apart from a fallback's later alternatives.
 - **No surviving node lacks a required child,** and no surviving quorum is short of children.
+- **An empty alternative never hides a backup.** A fallback never keeps an alternative that has sources but gave no value, unless it's the last.
 - **Order doesn't matter.** The same set of accepted reports leaves an assembly in the very same state.
 - **Pointless work can't change the tree,** whether it succeeds, fails or never ends, and whatever else is reported later. Once `answer()` has returned a tree, no report changes it.
 - **A caller never waits for work that it wasn't told to start.** Start what `sources(:needed)` and each update's `needed` name, and report each when it ends, in any order. That each one does end is up to you. Whether or not you cancel pointless work, no report is refused, the work runs out, and by then `answer()` succeeds. A run is settled exactly when nothing is needed.

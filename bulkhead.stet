@@ -51,7 +51,8 @@ pub fn quorum(name: Str, minimum: Int, take children: List<Plan>) -> Plan {
   plans.branch(name, :quorum(minimum), children)
 }
 
-// A node that keeps the first alternative in the list that survives, however late it arrives.
+// A node that keeps the first alternative in the list that survives, however late it arrives. Each
+// alternative that has a source must be able to fail, apart from the last.
 pub fn fallback(name: Str, take alternatives: List<Plan>) -> Plan {
   plans.branch(name, :fallback, alternatives)
 }

@@ -1,5 +1,6 @@
 // Laws about several calls. This file is only here for its proofs, and users can't import it.
 import ./bulkhead { Assembly, NodePath, Outcome, Plan }
+import ./core/lemmas/alternatives { kept_alternatives_have_values }
 import ./core/lemmas/lookup { choices_are_the_first_survivors, subtrees_are_the_kept_nodes }
 import ./core/lemmas/order { can_stay, changes_add_up, outcomes_decide_the_state }
 import ./core/lemmas/pointless { dropped_work_is_ignored, settled_is_final }
@@ -60,6 +61,7 @@ pub fn no_empty_alternative_hides_a_backup(plan: Plan, reports: [Report]) -> Pro
   start = Run.new(plan)
   run = replay(start, reports)
   tree = run.answer_now("late").tree else return proof_only(true)
+  proof kept_alternatives_have_values(plan, start.root, run.root, tree)
   proof_only(keeps_no_empty_alternative(plan, tree))
 }
 

@@ -439,3 +439,10 @@ pub spec fn needs_child(rule: Rule, child: Plan) -> Bool {
     :fallback => false
   }
 }
+
+// Whether a plan would survive even if all of its sources failed.
+pub spec fn always_survives(plan: Plan) -> Bool {
+  :branch(rule, children) = plan.shape else return false
+  is_enough(rule, children.count(child => always_survives(child)))
+    and every child in children { not needs_child(rule, child) or always_survives(child) }
+}

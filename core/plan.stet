@@ -1,5 +1,5 @@
 // The shape of a result tree, and what each of its nodes needs in order to survive.
-import ./meaning { is_enough }
+import ./meaning { always_survives, has_source, is_enough, needs_child }
 import ./path { NodePath, path_text }
 
 pub type Rule = group | quorum(Int) | fallback
@@ -35,12 +35,14 @@ internal fn Rule.minimum(self) -> Int {
   }
 }
 
-pub table Flaw         | description: Str {
-  duplicate_name       | "has the same name as a sibling"
-  negative_quorum      | "needs a negative number of children"
+pub table Flaw           | description: Str {
+  duplicate_name         | "has the same name as a sibling"
+  negative_quorum        | "needs a negative number of children"
   // Such a node would be missing from every answer, with no error to say why.
-  too_few_children     | "needs more children than it has"
-  required_alternative | "is required, but a fallback may leave any alternative out"
+  too_few_children       | "needs more children than it has"
+  required_alternative   | "is required, but a fallback may leave any alternative out"
+  // If its sources failed, the answer would keep it empty, even where a backup had succeeded.
+  infallible_alternative | "can't fail, so the alternatives after it would never be used"
 }
 
 pub data InvalidPlan { path: NodePath, flaw: Flaw }
@@ -54,32 +56,55 @@ pub fn validate(plan: Plan) fails InvalidPlan {
   claim succeeds == is_well_formed(plan)
 
   var path = NodePath()
-  if first_flaw(plan, edit path) is some(flaw) { fail InvalidPlan { path, flaw } }
+  _ = inspect(plan, edit path) catch flaw { fail InvalidPlan { path, flaw } }
 }
 
-// If there's a flaw, this also extends `path` to the node that has it.
-fn first_flaw(plan: Plan, edit path: NodePath) -> Flaw? {
-  claim (result is none) == is_well_formed(plan)
+// What a parent needs to know of a valid child. It's passed up so that no node is visited twice.
+data Summary { has_source: Bool, can_fail: Bool }
 
-  :branch(rule, children) = plan.shape else return none
-  if rule.minimum() < 0 { return :negative_quorum }
-  if rule.minimum() > children.size { return :too_few_children }
+// If there's a flaw, this fails with the first, and extends `path` to the node that has it.
+fn inspect(plan: Plan, edit path: NodePath) -> Summary fails Flaw {
+  claim succeeds == is_well_formed(plan)
+  claim if succeeds {
+    result.has_source == has_source(plan) and result.can_fail == not always_survives(plan)
+  }
 
-  var names = Set<Text>()
+  :branch(rule, children) = plan.shape else return Summary { has_source: true, can_fail: true }
+  if rule.minimum() < 0 { fail :negative_quorum }
+  if rule.minimum() > children.size { fail :too_few_children }
+
+  var names = Set<Text>(), found_source = false, required_can_fail = false, sure_survivors = 0
   for at, child in children {
     invariant every name in names {
       any earlier in 0..at { children[earlier].name == name }
     }
 
+    invariant sure_survivors == children[..at].count(earlier => always_survives(earlier))
+    invariant required_can_fail == any earlier in children[..at] {
+      needs_child(rule, earlier) and not always_survives(earlier)
+    }
+
+    invariant found_source == any earlier in children[..at] { has_source(earlier) }
+
     path.push(child.name)
-    if names.has(child.name) { return :duplicate_name }
+    if names.has(child.name) { fail :duplicate_name }
     names.add(child.name)
-    if rule is :fallback and child.mark is :required { return :required_alternative }
-    if first_flaw(child, edit path) is some(flaw) { return flaw }
+    if rule is :fallback and child.mark is :required { fail :required_alternative }
+
+    inner = inspect(child, edit path)
+    has_backup = rule is :fallback and at < children.size - 1
+    if has_backup and inner.has_source and not inner.can_fail { fail :infallible_alternative }
     _ = path.pop()
+
+    if inner.has_source { found_source = true }
+    if inner.can_fail and is_required(rule, child.mark) { required_can_fail = true }
+    if not inner.can_fail { sure_survivors += 1 }
   }
 
-  none
+  Summary {
+    has_source: found_source,
+    can_fail: required_can_fail or sure_survivors < rule.minimum(),
+  }
 }
 
 // Whether a plan has no flaw.
@@ -90,6 +115,9 @@ pub spec fn is_well_formed(plan: Plan) -> Bool {
   (every child in children {
     is_well_formed(child) and not (rule is :fallback and child.mark is :required)
   })
+    and (rule is not :fallback or every at in 0..children.size - 1 {
+      not (has_source(children[at]) and always_survives(children[at]))
+    })
     and every j in 0..children.size {
       every i in 0..j { children[i].name != children[j].name }
     }

@@ -33,6 +33,69 @@ test "an alternative can't be required" {
   }
 }
 
+fn before_cached(take live: Plan) -> Plan { fallback("tips", [live, source("cached")]) }
+
+test "an alternative with sources has to be able to fail" {
+  a = source("a")
+  b = source("b")
+  live = each(
+    group("live", [a.optional(), b.optional()]),
+    quorum("live", 0, [a, b]),
+    quorum("live", 1, [a, group("none", [])]),
+    group("live", [group("inner", [a]).optional(), group("none", [])]),
+  )
+
+  expect validate(group("page", [before_cached(live)])) fails InvalidPlan {
+    path: ["tips", "live"],
+    flaw: :infallible_alternative,
+  }
+}
+
+test "an alternative may have no source, or fail only through a required one" {
+  validate(
+    before_cached(
+      each(group("live", [group("none", [])]), quorum("live", 0, [source("a").required()]))
+    )
+  )
+}
+
+test "an alternative has to be able to fail even if it could never be reached" {
+  plan = fallback("f", [group("none", []), quorum("live", 0, [source("a")]), source("cached")])
+  expect validate(plan) fails InvalidPlan { path: ["live"], flaw: :infallible_alternative }
+}
+
+test "an alternative that can't fail is named after the flaws inside it, and before later ones" {
+  mix = group("mix", [source("a").optional()])
+  expect validate(before_cached(fallback("live", [mix, source("b")]))) fails InvalidPlan {
+    path: ["live", "mix"],
+    flaw: :infallible_alternative,
+  }
+
+  expect validate(before_cached(group("live", [mix, mix]))) fails InvalidPlan {
+    path: ["live", "mix"],
+    flaw: :duplicate_name,
+  }
+
+  expect validate(before_cached(mix.required())) fails InvalidPlan {
+    path: ["mix"],
+    flaw: :required_alternative,
+  }
+
+  expect validate(fallback("f", [mix, mix])) fails InvalidPlan {
+    path: ["mix"],
+    flaw: :infallible_alternative,
+  }
+}
+
+test "a fallback that ends with an empty group can't fail either" {
+  live = fallback("live", [source("a"), group("none", [])])
+  validate(live)
+  expect validate(before_cached(live)) fails InvalidPlan {
+    path: ["live"],
+    flaw: :infallible_alternative,
+  }
+}
+
 test "a flaw's path has nothing of the valid nodes that came before it" {
   valid = group("head", [group("menu", [source("links")])])
   flawed = group("side", [source("ad"), quorum("prices", 2, [source("a")]), fallback("f", [])])
@@ -45,4 +108,6 @@ test "a flaw's path has nothing of the valid nodes that came before it" {
 test "a flaw says where it is" {
   invalid = InvalidPlan { path: ["side", "prices"], flaw: :too_few_children }
   expect "{invalid}" == "/side/prices needs more children than it has"
+  expect "{InvalidPlan { path: ["live"], flaw: :infallible_alternative }}"
+    == "/live can't fail, so the alternatives after it would never be used"
 }

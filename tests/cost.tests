@@ -84,3 +84,9 @@ test "the work of refusing a plan is in proportion to its paths too" {
     false
   })
 }
+
+test "nested first alternatives are judged without looking through each one again" {
+  var chain = source("first")
+  for _ in 0..10_000 { chain = fallback("next", [chain, source("backup")]) }
+  expect_within(4us * 20_000, () => not Page.new(chain).is_settled())
+}

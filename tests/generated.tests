@@ -9,8 +9,14 @@ import ./model { Kind, Part, Run, error_of, value_of }
 // These are easily confused, and every branch gives them to its children in an order of its own.
 const odd_names: List<Text> = ["a", "A", "a ", "a/a", ""]
 
-// Makes the same plan for the package and for the model, with at most `budget` sources.
-fn draw(edit rng: random.Rng, path: NodePath, budget: Int) -> (Plan, Part) {
+// Makes the same plan for the package and for the model, with at most `budget` sources. It's
+// valid, unless `any_alternative` lets it have some that can't fail.
+fn draw(
+  edit rng: random.Rng,
+  path: NodePath,
+  budget: Int,
+  any_alternative: Bool = false,
+) -> (Plan, Part) {
   name = path.last() else "a"
   var part = Part { name, path, kind: :source, is_required: false, children: [] }
   if path.size == 5 or (budget == 1 and rng.below(5) > 0) { return (source(name), part) }
@@ -27,7 +33,13 @@ fn draw(edit rng: random.Rng, path: NodePath, budget: Int) -> (Plan, Part) {
   var names = copy odd_names
   rng.shuffle(edit names)
   for at, share in shares {
-    (plan, child) = draw(edit rng, path + [names[at]], share)
+    must_be_fallible = not any_alternative and part.kind is :fallback and at < count - 1
+    var drawn = draw(edit rng, path + [names[at]], share, any_alternative)
+    while must_be_fallible and drawn.1.survives_an_outage() {
+      drawn = draw(edit rng, path + [names[at]], share)
+    }
+
+    (plan, child) = drawn
     (marked, is_required) = match rng.below(4) {
       0 => (plan.optional(), false)
       1 if part.kind is not :fallback => (plan.required(), true)
@@ -155,12 +167,25 @@ test "a caller who only follows the updates gets the whole tree" (seed: u64, can
   expect page.answer().tree == root.tree(run)
 }
 
+test "a plan is refused at the first alternative that the model refuses" (seed: u64) {
+  var rng = random.new(seed)
+  budget = 1 + rng.below(40)
+  (plan, root) = draw(edit rng, [], budget, any_alternative: true)
+  refused = root.refused_alternatives().first()
+  _ = Page.new(plan) catch e {
+    expect e.path == refused and e.flaw == :infallible_alternative
+    return
+  }
+
+  expect refused is none
+}
+
 test "a fallback keeps an alternative whose sources gave nothing only if it's the last" (
   seed: u64,
 ) {
   var rng = random.new(seed)
   budget = 1 + rng.below(12)
-  (plan, root) = draw(edit rng, [], budget)
+  (plan, root) = draw(edit rng, [], budget, any_alternative: true)
   var page = Page.new(plan) catch _ { return }
   for path in root.sources() { _ = page.report(path, outcome_of(path, rng.below(2) == 0)) }
 

@@ -28,6 +28,25 @@ fn Part.survives(self, run: Run) -> Bool {
   @has_enough(run) and @children.all(child => not child.is_required or child.survives(run))
 }
 
+// Whether this has sources, and would survive even if all of them failed.
+pub fn Part.survives_an_outage(self) -> Bool {
+  sources = @sources()
+  not sources.is_empty() and @survives(Map.of(sources, path => (path, false)))
+}
+
+// The alternatives that a plan is refused for, each after those that are inside it.
+pub fn Part.refused_alternatives(self) -> List<NodePath> {
+  var refused = List<NodePath>()
+  for at, child in @children {
+    refused.append(child.refused_alternatives())
+    if @kind is :fallback and at < @children.size - 1 and child.survives_an_outage() {
+      refused.push(child.path)
+    }
+  }
+
+  refused
+}
+
 // Cousins share names, so a source's value and its error are made from its whole path.
 pub fn value_of(path: NodePath) -> Text { "value of {path}" }
 pub fn error_of(path: NodePath) -> Text { "error of {path}" }

@@ -31,6 +31,24 @@ test "a plan is refused if an empty section could hide its backup" {
   expect Page.new(plan) fails InvalidPlan { path: ["tips", "live"], .. }
 }
 
+test "a quorum of 1 gives way to its backup when all of its sources fail" {
+  live = quorum("live", 1, [source("a"), source("b")])
+  plan = group("page", [fallback("tips", [live, source("cached")])])
+  tree = try after(plan, "-tips/live/a -tips/live/b +tips/cached").answer().tree
+  expect tree.value(["tips"]) == "+tips/cached"
+}
+
+test "the last alternative may be kept with nothing in it" {
+  plan = fallback("f", [source("cached"), group("live", [source("a").optional()])])
+  expect outline(after(plan, "-cached -live/a").answer().tree) == "f>live()"
+}
+
+test "an alternative with no source is an answer at once" {
+  page = after(fallback("f", [group("items", []), source("cached")]), "")
+  expect page.is_settled() and outline(page.answer().tree) == "f>items()"
+  expect page.demand(["cached"]) == :pointless
+}
+
 test "a quorum keeps more children than it needs" {
   plan = quorum("q", 1, [source("a"), source("b")])
   expect outline(after(plan, "+b +a").answer().tree) == "q(a b)"

@@ -43,7 +43,7 @@ test "a fallback isn't settled until the alternative that it chose is" {
 }
 
 test "work is pointless from the start if it's behind an alternative that can't fail" {
-  plan = fallback("f", [group("live", [source("photo").optional()]), source("old")])
+  plan = fallback("f", [group("live", []), source("old")])
   expect after(plan, "").sources(:pointless) == paths("old")
 }
 

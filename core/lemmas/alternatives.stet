@@ -1,0 +1,101 @@
+// A node that can fail survives only with a value, so a valid plan's fallbacks hide no backup.
+import ../meaning {
+  always_survives, can_become, has_source, has_value, is_fresh, keeps_no_empty_alternative,
+  largest_tree, largest_trees, needs_child, parts_of, survives,
+}
+import ../node { Node }
+import ../plan { Plan, is_well_formed }
+import ../tree { Tree }
+import ./survival { largest_trees_are_the_survivors }
+
+pub proof fn kept_alternatives_have_values<Value: Owned, Error: Owned>(
+  plan: Plan,
+  start: Node<Value, Error>,
+  node: Node<Value, Error>,
+  tree: Tree<Value>,
+) {
+  require is_well_formed(plan), is_fresh(start, plan), can_become(start, node)
+  require identical(largest_tree(node), some(tree))
+  claim keeps_no_empty_alternative(plan, tree)
+
+  if plan.shape is :branch(rule, plans)
+      and start.body is :branch(fresh)
+      and node.body is :branch(branch) {
+    if rule is not :fallback {
+      largest_trees_are_the_survivors(branch.children, branch.children.size)
+    }
+
+    prove every part in parts_of(tree) {
+      any child in branch.children { identical(largest_tree(child), some(part)) }
+    }
+
+    prove every at in 0..plans.size {
+      every part in parts_of(tree) {
+        if part.name == plans[at].name {
+          keeps_no_empty_alternative(plans[at], part)
+            and (has_value(part) or always_survives(plans[at]))
+        }
+      }
+    } by {
+      prove is_fresh(fresh.children[at], plans[at])
+        and can_become(fresh.children[at], branch.children[at])
+      prove branch.children[at].name == plans[at].name
+      if largest_tree(branch.children[at]) is some(kept) {
+        kept_alternatives_have_values(plans[at], fresh.children[at], branch.children[at], kept)
+        an_empty_survivor_always_survives(plans[at], fresh.children[at], branch.children[at], kept)
+      }
+
+      prove identical(largest_tree(branch.children[at]), some(part))
+    }
+  }
+}
+
+proof fn an_empty_survivor_always_survives<Value: Owned, Error: Owned>(
+  plan: Plan,
+  start: Node<Value, Error>,
+  node: Node<Value, Error>,
+  tree: Tree<Value>,
+) {
+  require is_well_formed(plan), is_fresh(start, plan), can_become(start, node)
+  require identical(largest_tree(node), some(tree))
+  claim has_value(tree) or always_survives(plan)
+
+  if plan.shape is :branch(rule, plans)
+      and start.body is :branch(fresh)
+      and node.body is :branch(branch)
+      and not has_value(tree) {
+    prove every at in 0..plans.size {
+      if largest_tree(branch.children[at]) is some(part) {
+        has_value(part) or always_survives(plans[at])
+      }
+    } by {
+      if largest_tree(branch.children[at]) is some(part) {
+        an_empty_survivor_always_survives(plans[at], fresh.children[at], branch.children[at], part)
+      }
+    }
+
+    if rule is :fallback {
+      if branch.children.find_where(child => survives(child, false)) is some(first) {
+        prove always_survives(plans[first])
+      }
+    } else {
+      no_value_is_left_out(branch.children, branch.children.size)
+      prove every at in 0..plans.size {
+        not survives(branch.children[at], false) or always_survives(plans[at])
+      }
+
+      prove branch.children.count(child => survives(child, false))
+        <= plans.count(child => always_survives(child))
+    }
+  }
+}
+
+proof fn no_value_is_left_out<Value: Owned, Error: Owned>(nodes: [Node<Value, Error>], count: Int) {
+  require 0 <= count <= nodes.size
+  require every tree in largest_trees(nodes, count) { not has_value(tree) }
+  claim every at in 0..count {
+    if largest_tree(nodes[at]) is some(tree) { not has_value(tree) }
+  }
+
+  if count > 0 { no_value_is_left_out(nodes, count - 1) }
+}
