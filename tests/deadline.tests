@@ -1,4 +1,4 @@
-import bulkhead { group, path_text, quorum, source }
+import bulkhead { Plan, fallback, group, path_text, quorum, source }
 import ./helpers { after, at, outline, shop }
 
 const so_far = "+product -reviews/stars +tips/default +prices/a +prices/b"
@@ -39,4 +39,14 @@ test "a late source can exhaust a quorum, and carry an earlier failure higher" {
 test "a plan that's a single source can be late" {
   answer = after(source("only"), "").answer_now("late")
   expect answer.tree is none and answer.failures.map(failure => failure.error) == ["late"]
+}
+
+fn tips() -> Plan {
+  group("page", [fallback("tips", [source("personal"), source("popular")]).optional()])
+}
+
+test "a backup that was never called can be told from one that was too slow" {
+  never_called = after(tips(), "").answer_now("too slow").failures[1]
+  too_slow = after(tips(), "-tips/personal").answer_now("too slow").failures[1]
+  expect never_called != too_slow
 }
