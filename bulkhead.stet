@@ -15,9 +15,10 @@ import ./core/lemmas/progress {
 import ./core/lemmas/route { a_report_follows_its_route }
 import ./core/lemmas/survival { largest_tree_lacks_nothing, status_is_exact }
 import ./core/meaning {
-  AnyPath, demand_at, demand_moves_on, is_accurate, is_cut_short, is_dropped, is_error_at_deadline,
-  is_fresh, is_late, is_recorded, is_unfinished, lacks_nothing, largest_tree, lists_changes,
-  lists_demand, lists_each_once, lists_every_failure, node_at, outcome_at, stops_at, survives,
+  AnyPath, demand_at, demand_moves_on, has_true_kind, is_accurate, is_cut_short, is_dropped,
+  is_error_at_deadline, is_fresh, is_late, is_recorded, is_unfinished, lacks_nothing, largest_tree,
+  lists_changes, lists_demand, lists_each_once, lists_every_failure, node_at, outcome_at, stops_at,
+  survives,
 }
 import ./core/node { Node }
 import ./core/path as paths
@@ -36,6 +37,7 @@ pub type Demand = work.Demand
 pub type Tree<Value: Owned> = trees.Tree<Value>
 pub type Content<Value: Owned> = trees.Content<Value>
 pub type Failure<Error: Owned> = failure.Failure<Error>
+pub type FailureKind = failure.FailureKind
 pub type Stop = failure.Stop
 pub type Absorber = failure.Absorber
 
@@ -203,7 +205,7 @@ pub fn Assembly.answer<Value: Owned + Copy, Error: Owned + Copy>(self) -> Answer
   }
 
   claim if succeeds {
-    every listed in result.failures { is_accurate(@root, listed) }
+    every listed in result.failures { is_accurate(@root, listed) and listed.kind is :reported }
   }
 
   // The whole tree is never lost to failures that were absorbed.
@@ -239,6 +241,9 @@ pub fn Assembly.answer_now<Value: Owned + Copy, Error: Owned + Copy>(
   claim every listed in result.failures {
     is_error_at_deadline(@root, late, listed.path, listed.error)
   }
+
+  // No source is blamed for more or less than it did.
+  claim every listed in result.failures { has_true_kind(@root, listed) }
 
   // Each stops where it would have if the late sources had really failed.
   claim any ended: Node<Value, Error> {

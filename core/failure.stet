@@ -14,7 +14,15 @@ pub type Absorber = optional | fallback | quorum | nothing
 // optional node is itself removed, while a fallback or a quorum loses only one child.
 pub data Stop { path: NodePath, absorbed_by: Absorber }
 
-pub data Failure<Error: Owned> { path: NodePath, error: Error, stop: Stop }
+pub type FailureKind =
+  // The caller reported this failure, whatever its error is.
+  | reported
+  // The source was unfinished and needed when `answer_now` was called.
+  | late
+  // The source was unfinished and on standby then, so it may never have been started.
+  | standby
+
+pub data Failure<Error: Owned> { path: NodePath, error: Error, kind: FailureKind, stop: Stop }
 
 // A Stop, as a number of steps along the path to the source that failed.
 data Reach { depth: Size, absorbed_by: Absorber }
@@ -66,7 +74,7 @@ pub fn stop_of<Value: Owned, Error: Owned>(node: Node<Value, Error>, path: [Text
 pub fn failures<Value: Owned, Error: Owned + Copy>(
   node: Node<Value, Error>,
 ) -> List<Failure<Error>> {
-  claim every failure in result { is_accurate(node, failure) }
+  claim every failure in result { is_accurate(node, failure) and failure.kind is :reported }
   claim lists_every_failure(node, result)
   claim lists_each_once(result)
 
@@ -83,12 +91,14 @@ fn failure_at<Value: Owned, Error: Owned + Copy>(
   take path: NodePath,
 ) -> Failure<Error>? {
   claim (result is not none) == (outcome_at(node, old path) is some(:failure(_)))
-  claim if result is some(failure) { failure.path == old path and is_accurate(node, failure) }
+  claim if result is some(failure) {
+    failure.path == old path and is_accurate(node, failure) and failure.kind is :reported
+  }
 
   proof an_outcome_is_at_its_node(node, path)
   stop = try stop_of(node, path)
   :source(some(:failure(error))) = (try node.find(path)).body else return none
-  Failure { error, stop, path }
+  Failure { error, kind: :reported, stop, path }
 }
 
 fn failed_sources<Value: Owned, Error: Owned>(node: Node<Value, Error>) -> List<Trail> {

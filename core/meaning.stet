@@ -399,6 +399,16 @@ pub spec fn is_error_at_deadline<Value: Owned, Error: Owned>(
   outcome_at(node, path) is some(:failure(reported)) and identical(error, reported)
 }
 
+// Whether a failure's kind says how things stand with its source in this node.
+pub spec fn has_true_kind<Value: Owned, Error: Owned>(
+  node: Node<Value, Error>,
+  failure: Failure<Error>,
+) -> Bool {
+  (failure.kind is :reported) == (outcome_at(node, failure.path) is some(:failure(_)))
+    and (failure.kind is :late) == (demand_at(node, failure.path) == :needed)
+    and (failure.kind is :standby) == (demand_at(node, failure.path) == :standby)
+}
+
 // Whether a deadline would catch this source unfinished, while it still matters.
 pub spec fn is_late<Value: Owned, Error: Owned>(node: Node<Value, Error>, path: [Text]) -> Bool {
   is_unfinished(node, path) and not is_dropped(node, path)

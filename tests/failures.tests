@@ -7,12 +7,13 @@ fn stops(plan: Plan, reports: Str) -> List<Text> {
   })
 }
 
-test "a failure has its source's path, its error and its stop" {
+test "a failure has its source's path, its error, its kind and its stop" {
   plan = group("page", [group("side", [group("ad", [source("image")]).optional()])])
   expect after(plan, "-side/ad/image").answer().failures == [
     Failure<Text> {
       path: ["side", "ad", "image"],
       error: "-side/ad/image",
+      kind: :reported,
       stop: Stop { path: ["side", "ad"], absorbed_by: :optional },
     },
   ]

@@ -73,13 +73,19 @@ fn having(demands: Map<NodePath, Demand>, wanted: Demand) -> List<NodePath> {
   demands.keys().filter(path => demands.get(path) == wanted)
 }
 
-fn answer_at_deadline(root: Part, run: Run, late: [NodePath]) -> Answer<Text, Text> {
+fn answer_at_deadline(
+  root: Part,
+  run: Run,
+  needed: [NodePath],
+  standby: [NodePath],
+) -> Answer<Text, Text> {
   var cut_short = copy run
-  for path in late { cut_short[path] = false }
+  for path in needed + standby { cut_short[path] = false }
   ending = root.endings(cut_short)[0]
   failures = root.sources().filter(path => ending.get(path) == false).map(path => Failure<Text> {
     path,
-    error: if late.has(path) { "late" } else { error_of(path) },
+    error: if run.has(path) { error_of(path) } else { "late" },
+    kind: if run.has(path) { :reported } else if needed.has(path) { :late } else { :standby },
     stop: root.stop(ending, path),
   })
 
@@ -95,7 +101,7 @@ fn compare(page: Page, root: Part, run: Run, wanted: Map<NodePath, Demand>) {
 
   for demand in Demand.all { expect page.sources(demand) == having(wanted, demand) }
 
-  answer = answer_at_deadline(root, run, having(wanted, :needed) + having(wanted, :standby))
+  answer = answer_at_deadline(root, run, having(wanted, :needed), having(wanted, :standby))
   expect page.answer_now("late") == answer
   expect page.is_settled() == endings.all(ending => root.tree(ending) == answer.tree)
   if page.is_settled() { expect page.answer() == answer }
@@ -146,7 +152,7 @@ test "forty sources give the same answer in any order, and the same tree if poin
     answers.push(page.answer())
   }
 
-  expect answers[0] == answers[1] and answers[0] == answer_at_deadline(root, run, [])
+  expect answers[0] == answers[1] and answers[0] == answer_at_deadline(root, run, [], [])
   expect answers.all(answer => answer.tree == root.tree(run))
 }
 
