@@ -183,7 +183,7 @@ pub fn Assembly.is_settled(self) -> Bool {
 pub data Answer<Value: Owned, Error: Owned> {
   // This is none if a failure reached the root.
   tree: Tree<Value>?,
-  // Every failure that was reported, in the plan's order.
+  // Every failure that was reported or that a deadline added, in the plan's order.
   failures: List<Failure<Error>>,
 }
 
@@ -216,13 +216,14 @@ pub fn Assembly.answer<Value: Owned + Copy, Error: Owned + Copy>(self) -> Answer
 
   proof largest_tree_lacks_nothing(@root)
   if not @is_settled() { fail NotSettled {} }
-  failures = failure.failures(@root)
+  failures = failure.failures(@root, _ => :reported)
   proof the_failures_explain_a_loss(@root, failures)
   Answer { tree: trees.surviving(@root), failures }
 }
 
 // Returns the answer as if every source that's needed or on standby had failed with `late`, as at a
-// deadline. The assembly is left as it was, so a fuller answer can follow.
+// deadline. Their failures' kinds are `:late` and `:standby`. The assembly is left as it was, so a
+// fuller answer can follow.
 pub fn Assembly.answer_now<Value: Owned + Copy, Error: Owned + Copy>(
   self,
   late: Error,
@@ -242,7 +243,7 @@ pub fn Assembly.answer_now<Value: Owned + Copy, Error: Owned + Copy>(
     is_error_at_deadline(@root, late, listed.path, listed.error)
   }
 
-  // No source is blamed for more or less than it did.
+  // A failure is called reported, late or standby exactly when its source was so at this call.
   claim every listed in result.failures { has_true_kind(@root, listed) }
 
   // Each stops where it would have if the late sources had really failed.
@@ -257,7 +258,7 @@ pub fn Assembly.answer_now<Value: Owned + Copy, Error: Owned + Copy>(
 
   proof largest_tree_lacks_nothing(@root)
   cut = deadline.cut_short(@root, late)
-  failures = failure.failures(cut)
+  failures = failure.failures(cut, path => deadline.kind_of(@root, path))
   proof a_deadline_settles_the_same_tree(@root, late, cut)
   proof the_failures_explain_a_loss(cut, failures)
   Answer { tree: trees.surviving(@root), failures }

@@ -1,4 +1,5 @@
 // Ends a run early.
+import ./failure { FailureKind }
 import ./lemmas/demand { a_source_has_a_demand_until_it_ends }
 import ./lemmas/order { can_stay, changes_add_up }
 import ./meaning { AnyPath, can_become, is_cut_short, is_late, outcome_at }
@@ -35,4 +36,14 @@ pub fn cut_short<Value: Owned + Copy, Error: Owned + Copy>(
   }
 
   cut
+}
+
+// The kind of a failure at a deadline, going by the node as it was before it was cut short.
+pub fn kind_of<Value: Owned, Error: Owned>(node: Node<Value, Error>, path: [Text]) -> FailureKind {
+  match work.demand(node, path) {
+    some(:needed) => :late
+    some(:standby) => :standby
+    // A deadline leaves pointless work unfinished, so only a report can have failed it.
+    some(:pointless) | none => :reported
+  }
 }

@@ -1,7 +1,5 @@
 // Follows each failure upward to the place where it stopped.
-import ./lemmas/listing {
-  a_child_adds_its_failures, an_outcome_is_at_its_node, lists_failed, lists_failed_before,
-}
+import ./lemmas/listing { a_child_adds_its_failures, lists_failed, lists_failed_before }
 import ./lemmas/paths { paths_of }
 import ./lemmas/survival { shortfall_is_exact }
 import ./meaning { is_accurate, lists_each_once, lists_every_failure, outcome_at, stops_at }
@@ -27,6 +25,10 @@ pub data Failure<Error: Owned> { path: NodePath, error: Error, kind: FailureKind
 // A Stop, as a number of steps along the path to the source that failed.
 data Reach { depth: Size, absorbed_by: Absorber }
 
+fn Reach.stop(self, path: [Text]) -> Stop {
+  Stop { path: path[..@depth], absorbed_by: @absorbed_by }
+}
+
 const unabsorbed = Reach { depth: 0, absorbed_by: :nothing }
 
 // Given where a failure stopped within a child, says where it stops within the child's parent.
@@ -44,19 +46,28 @@ fn lift<Value: Owned, Error: Owned>(
   }
 }
 
-fn reach_of<Value: Owned, Error: Owned>(node: Node<Value, Error>, path: [Text]) -> Reach? {
+// Finds a failure's error on the way down, and its reach on the way back up.
+fn follow<Value: Owned, Error: Owned>(
+  node: Node<Value, Error>,
+  path: [Text],
+) -> (read Error, Reach)? {
+  from node
   claim (result is not none) == (outcome_at(node, path) is some(:failure(_)))
-  claim if result is some(reach) {
-    reach.depth <= path.size and stops_at(node, path, path[..reach.depth], reach.absorbed_by)
+  claim if result is some((error, reach)) {
+    outcome_at(node, path) is some(:failure(reported))
+      and identical(error, reported)
+      and reach.depth <= path.size
+      and stops_at(node, path, path[..reach.depth], reach.absorbed_by)
   }
 
   match node.body {
-    :source(some(:failure(_))) if path.is_empty() => unabsorbed
+    :source(some(:failure(error))) if path.is_empty() => (error, unabsorbed)
     :source(_) => none
     :branch(branch) => {
       proof shortfall_is_exact(branch)
       child = branch.children[try branch.positions.get(try path.first())]
-      lift(branch, child, try reach_of(child, path[1..]))
+      (error, inner) = try follow(child, path[1..])
+      (error, lift(branch, child, inner))
     }
   }
 }
@@ -66,21 +77,26 @@ pub fn stop_of<Value: Owned, Error: Owned>(node: Node<Value, Error>, path: [Text
   claim (result is not none) == (outcome_at(node, path) is some(:failure(_)))
   claim if result is some(stop) { stops_at(node, path, stop.path, stop.absorbed_by) }
 
-  Reach { depth, absorbed_by } = try reach_of(node, path)
-  Stop { path: path[..depth], absorbed_by }
+  (_, reach) = try follow(node, path)
+  reach.stop(path)
 }
 
 // Lists every failed source in the plan's order, including those inside nodes that were removed.
 pub fn failures<Value: Owned, Error: Owned + Copy>(
   node: Node<Value, Error>,
+  kind_of: pure fn([Text]) -> FailureKind,
 ) -> List<Failure<Error>> {
-  claim every failure in result { is_accurate(node, failure) and failure.kind is :reported }
+  claim every failure in result {
+    is_accurate(node, failure) and failure.kind == kind_of(failure.path)
+  }
+
   claim lists_every_failure(node, result)
   claim lists_each_once(result)
 
   var found = List<Failure<Error>>()
   for path in take into_paths(failed_sources(node)) {
-    found.push(failure_at(node, path) else panic("the path leads to a source that failed"))
+    kind = kind_of(path)
+    found.push(failure_at(node, path, kind) else panic("the path leads to a source that failed"))
   }
 
   found
@@ -89,16 +105,15 @@ pub fn failures<Value: Owned, Error: Owned + Copy>(
 fn failure_at<Value: Owned, Error: Owned + Copy>(
   node: Node<Value, Error>,
   take path: NodePath,
+  kind: FailureKind,
 ) -> Failure<Error>? {
   claim (result is not none) == (outcome_at(node, old path) is some(:failure(_)))
   claim if result is some(failure) {
-    failure.path == old path and is_accurate(node, failure) and failure.kind is :reported
+    failure.path == old path and is_accurate(node, failure) and failure.kind == kind
   }
 
-  proof an_outcome_is_at_its_node(node, path)
-  stop = try stop_of(node, path)
-  :source(some(:failure(error))) = (try node.find(path)).body else return none
-  Failure { error, kind: :reported, stop, path }
+  (error, reach) = try follow(node, path)
+  Failure { error, kind, stop: reach.stop(path), path }
 }
 
 fn failed_sources<Value: Owned, Error: Owned>(node: Node<Value, Error>) -> List<Trail> {

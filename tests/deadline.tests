@@ -1,4 +1,4 @@
-import bulkhead { Plan, fallback, group, path_text, quorum, source }
+import bulkhead { Answer, Plan, fallback, group, path_text, quorum, source }
 import ./helpers { after, at, outline, shop }
 
 const so_far = "+product -reviews/stars +tips/default +prices/a +prices/b"
@@ -49,4 +49,51 @@ test "a backup that was never called can be told from one that was too slow" {
   never_called = after(tips(), "").answer_now("too slow").failures[1]
   too_slow = after(tips(), "-tips/personal").answer_now("too slow").failures[1]
   expect never_called != too_slow
+}
+
+fn blame(answer: Answer<Text, Text>) -> List<Text> {
+  answer.failures.map(failure => {
+    stop = "{failure.stop.absorbed_by.name} at {path_text(failure.stop.path)}"
+    "{path_text(failure.path)} {failure.kind.name}: {failure.error}, {stop}"
+  })
+}
+
+test "a backup is on standby until it's needed, and late after that" {
+  var page = after(tips(), "")
+  expect blame(page.answer_now("too slow")) == [
+    "/tips/personal late: too slow, optional at /tips",
+    "/tips/popular standby: too slow, optional at /tips",
+  ]
+
+  _ = page.report(at("tips/personal"), :failure("no history"))
+  expect blame(page.answer_now("too slow")) == [
+    "/tips/personal reported: no history, optional at /tips",
+    "/tips/popular late: too slow, optional at /tips",
+  ]
+}
+
+test "a failure is reported even if its error is the same as the deadline's" {
+  var page = after(fallback("f", [source("a"), source("b"), source("c"), source("d")]), "+d")
+  _ = page.report(["a"], :failure("too slow"))
+  answer = page.answer_now("too slow")
+  expect outline(answer.tree) == "f>d"
+  expect blame(answer) == [
+    "/a reported: too slow, fallback at /",
+    "/b late: too slow, fallback at /",
+    "/c standby: too slow, fallback at /",
+  ]
+}
+
+test "a source that fails while it's on standby is reported" {
+  var page = after(fallback("f", [source("a"), source("b"), source("c")]), "-b")
+  answer = page.answer_now("too slow")
+  expect answer.tree is none
+  expect blame(answer) == [
+    "/a late: too slow, nothing at /",
+    "/b reported: -b, nothing at /",
+    "/c standby: too slow, nothing at /",
+  ]
+
+  _ = page.report(["a"], :success("at last"))
+  expect blame(page.answer()) == ["/b reported: -b, fallback at /"]
 }

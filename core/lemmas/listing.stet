@@ -1,5 +1,5 @@
 // Gathering the failed sources of each child in turn leaves none out, and lists none twice.
-import ../meaning { AnyPath, has_no_repeats, node_at, outcome_at }
+import ../meaning { AnyPath, has_no_repeats, outcome_at }
 import ../node { Node }
 import ../path { NodePath }
 import ./paths { a_child_adds_its_own_paths, prefixed }
@@ -45,18 +45,5 @@ pub proof fn a_child_adds_its_failures<Value: Owned, Error: Owned>(
     prove every path in found { path.first() != child.name } by { prove found.has(path) }
 
     a_child_adds_its_own_paths(found, child.name, inner)
-  }
-}
-
-pub proof fn an_outcome_is_at_its_node<Value: Owned, Error: Owned>(
-  node: Node<Value, Error>,
-  path: [Text],
-) {
-  claim if outcome_at(node, path) is some(outcome) {
-    node_at(node, path) is some(found) and identical(found.body, :source(outcome))
-  }
-
-  if node.body is :branch(branch) and first_step(node, path) is some(at) {
-    an_outcome_is_at_its_node(branch.children[at], path[1..])
   }
 }
