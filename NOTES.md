@@ -4,7 +4,6 @@
 - **Does a quorum that has enough children still want the rest?** We say yes. SPEC.md asks for the largest answer, and keeping just the first to arrive would make the tree depend on their order. So the rest aren't pointless, though a caller may stop waiting for them.
 - **Does work "matter" if it can only change the list of errors?** We say no. Work matters if its outcome could change the surviving tree. Pointless work that fails anyway is listed, and if it exhausts a quorum or a fallback that was already left out, the other errors in there stop higher up.
 - **Does an optional child of a quorum absorb its own failure?** We say no. A missing child never counts toward a quorum, so the quorum absorbs the failure if it can spare that child, and is lost if it can't. The same goes for a fallback's alternatives. So `quorum("q", 2, [a, b.optional()])` is lost with b, and the mark is accepted but does nothing. We could refuse such a plan instead.
-- **Is a source on standby late at a deadline?** We say yes, so `answer_now` gives it the `late` error though it may never have been started. A caller who counts errors by service will blame it. If it were left out, a fallback could be missing though not all of its alternatives had a listed failure.
 - **Should a tree have an index of its children?** We say no, so that a `Tree` stays plain data, which callers can build, print and encode. But looking up every child of a node by its path takes time in the square of their number, which is 3 minutes for 500,000. An index would mean a private field in `Tree` or a Map in `parts`, and either would break some callers.
 - **Should `path_text` escape names?** We say no, since it's for people to read. So `["a/b"]` and `["a", "b"]` have the same text, as do `[""]` and the root, and a name's line break is printed as it is.
 
@@ -17,6 +16,7 @@
 6. A caller who starts what `sources(:needed)` and each update's `needed` name, and reports how each ends, reaches a settled answer.
 7. A lookup in an answer gives only what survived at that path, and never another source's value.
 8. A fallback never keeps an alternative that has sources but gave no value, unless it's the last.
+9. A failure is called reported exactly when the caller reported it, and late exactly when its source was needed at the deadline.
 
 ## Other rules
 - A failure stops at its nearest absorber, even if another failure removes that absorber.

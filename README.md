@@ -32,12 +32,12 @@ fn main() {
   answer = page.answer_now("too slow")  // Stop waiting for /prices/south.
   if answer.tree?.value(["tips"]) is some(tip) { Console.print(tip) }  // Wool socks
 
-  // /reviews/stars: refused, stopped at /reviews
-  // /tips/personal: no history, stopped at /tips
-  // /prices/south: too slow, stopped at /prices
+  // /reviews/stars: refused (reported), stopped at /reviews
+  // /tips/personal: no history (reported), stopped at /tips
+  // /prices/south: too slow (late), stopped at /prices
   for failure in answer.failures {
     stop = path_text(failure.stop.path)
-    Console.print("{path_text(failure.path)}: {failure.error}, stopped at {stop}")
+    Console.print("{path_text(failure.path)}: {failure.error} ({failure.kind.name}), stopped at {stop}")
   }
 }
 ```
@@ -75,9 +75,15 @@ If you'd rather have an empty section than lose it, add an empty group as the la
 | `status(path)` | Says whether a node is `:usable`, `:lost` or `:undecided`, going by its own subtree. |
 | `is_settled()` | Says whether the tree is final, because any work that's left is pointless. |
 | `answer()` | Returns the tree and the failures, or fails with `NotSettled`. |
-| `answer_now(late)` | Answers as if the work that still matters had failed with `late`. You can go on reporting afterward. |
+| `answer_now(late)` | Answers as if the work that's needed or on standby had failed with the error `late`. You can go on reporting afterward. |
 
-An answer's `tree` is none if a failure reached the root. Read it with `get(path)`, `value(path)` and `chosen()`, or match on its `content`. Each of its `failures` has a `path`, an `error` and a `stop`, which has a `path` of its own and is `absorbed_by` `:optional`, `:fallback`, `:quorum` or `:nothing`.
+An answer's `tree` is none if a failure reached the root. Read it with `get(path)`, `value(path)` and `chosen()`, or match on its `content`. Each of its `failures` has a `path`, an `error`, a `kind` and a `stop`, which has a `path` of its own and is `absorbed_by` `:optional`, `:fallback`, `:quorum` or `:nothing`.
+
+| Kind | What it means |
+|-|-|
+| `:reported` | You reported this failure, whatever its error is. Every failure from `answer()` is of this kind. |
+| `:late` | The source was unfinished and needed when you called `answer_now`. |
+| `:standby` | The source was unfinished and on standby then. It has the same error as a late one, but don't count it against its service unless you started it early. |
 
 ## Large plans
 A whole run of 200,000 sibling sources takes about 0.2 s, since a report visits only its source's ancestors and the subtrees whose demand it changes.
@@ -93,7 +99,8 @@ These hold for every valid plan and any reports, of calls that don't run out of 
 - **Order doesn't matter.** The same set of accepted reports leaves an assembly in the very same state.
 - **Pointless work can't change the tree,** whether it succeeds, fails or never ends, and whatever else is reported later. Once `answer()` has returned a tree, no report changes it.
 - **A caller never waits for work that it wasn't told to start.** Start what `sources(:needed)` and each update's `needed` name, and report each when it ends, in any order. That each one does end is up to you. Whether or not you cancel pointless work, no report is refused, the work runs out, and by then `answer()` succeeds. A run is settled exactly when nothing is needed.
-- **No error is lost.** `answer()` lists every reported failure once, and no others, each with its own error and its nearest absorber. So does `answer_now`, which adds each source that's needed or on standby as late, and gives the stops that they'd all have if those had really failed. In both, the tree is missing exactly when some listed failure was absorbed by nothing.
+- **No error is lost.** `answer()` lists every reported failure once, and no others, each with its own error and its nearest absorber. So does `answer_now`, which adds each source that's needed or on standby with the error that you give it, and gives the stops that they'd all have if those had really failed. In both, the tree is missing exactly when some listed failure was absorbed by nothing.
+- **A failure's kind is true.** It's `:reported` exactly when you reported it, `:late` exactly when its source was needed as you called `answer_now`, and `:standby` exactly when it was on standby then.
 - **Lookups find what survived.** In an answer's tree, `get` finds just the nodes that were kept, `chosen` follows each fallback to its first survivor, and `value` gives what the source there reported.
 - `demand` and `sources` tell needed work from work that's on standby or pointless, and `sources` lists each such source once. An update names just the sources that its report made needed or pointless, each once.
 - A report is accepted exactly when its source is unfinished, and one that's refused changes nothing. Its update has a stop exactly when it's a failure, and that's the nearest absorber so far.

@@ -89,6 +89,8 @@ fn main() {
   if answer.tree is some(tree) { print_tree(tree, "") } else { Console.print("The page is lost") }
   for failure in answer.failures {
     stop = "{path_text(failure.stop.path)} ({failure.stop.absorbed_by.name})"
-    Console.print("{path_text(failure.path)}: {failure.error}, stopped at {stop}")
+    Console.print(
+      "{path_text(failure.path)}: {failure.error} ({failure.kind.name}), stopped at {stop}"
+    )
   }
 }

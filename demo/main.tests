@@ -17,10 +17,10 @@ test "the page survives its bad day" {
       prices
         north: $120
         west: $115
-    /reviews/stars: connection refused, stopped at /reviews (optional)
-    /tips/personal: no history, stopped at /tips (fallback)
-    /prices/south: bad gateway, stopped at /prices (quorum)
-    /ad: too slow, stopped at /ad (optional)
+    /reviews/stars: connection refused (reported), stopped at /reviews (optional)
+    /tips/personal: no history (reported), stopped at /tips (fallback)
+    /prices/south: bad gateway (reported), stopped at /prices (quorum)
+    /ad: too slow (late), stopped at /ad (optional)
 
     """
 }
