@@ -16,9 +16,9 @@ import ./core/lemmas/route { a_report_follows_its_route }
 import ./core/lemmas/survival { largest_tree_lacks_nothing, status_is_exact }
 import ./core/meaning {
   AnyPath, demand_at, demand_moves_on, has_true_kind, is_accurate, is_cut_short, is_dropped,
-  is_error_at_deadline, is_fresh, is_late, is_recorded, is_unfinished, lacks_nothing, largest_tree,
-  lists_changes, lists_demand, lists_each_once, lists_every_failure, node_at, outcome_at, stops_at,
-  survives,
+  is_error_at_deadline, is_fresh, still_matters, is_recorded, is_unfinished, lacks_nothing,
+  largest_tree, lists_changes, lists_demand, lists_each_once, lists_every_failure, node_at,
+  outcome_at, stops_at, survives,
 }
 import ./core/node { Node }
 import ./core/path as paths
@@ -232,10 +232,10 @@ pub fn Assembly.answer_now<Value: Owned + Copy, Error: Owned + Copy>(
   claim identical(result.tree, largest_tree(@root))
   claim if result.tree is some(tree) { lacks_nothing(@root, tree) }
 
-  // Each failure that was reported and each source that's late is listed once, with its own error.
+  // Each reported failure and each source that still matters is listed once, with its own error.
   claim every path: AnyPath {
     (any listed in result.failures { listed.path == path.names })
-      == (is_late(@root, path.names) or outcome_at(@root, path.names) is some(:failure(_)))
+      == (still_matters(@root, path.names) or outcome_at(@root, path.names) is some(:failure(_)))
   }
 
   claim lists_each_once(result.failures)
@@ -246,7 +246,7 @@ pub fn Assembly.answer_now<Value: Owned + Copy, Error: Owned + Copy>(
   // A failure is called reported, late or standby exactly when its source was so at this call.
   claim every listed in result.failures { has_true_kind(@root, listed) }
 
-  // Each stops where it would have if the late sources had really failed.
+  // Each stops where it would have if those sources had really failed.
   claim any ended: Node<Value, Error> {
     is_cut_short(@root, late, ended)
       and every listed in result.failures { is_accurate(ended, listed) }

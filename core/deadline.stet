@@ -2,7 +2,7 @@
 import ./failure { FailureKind }
 import ./lemmas/demand { a_source_has_a_demand_until_it_ends }
 import ./lemmas/order { can_stay, changes_add_up }
-import ./meaning { AnyPath, can_become, is_cut_short, is_late, outcome_at }
+import ./meaning { AnyPath, can_become, is_cut_short, still_matters, outcome_at }
 import ./node { Node }
 import ./path { into_paths }
 import ./work

@@ -388,14 +388,15 @@ pub spec fn lists_each_once<Error: Owned>(failures: [Failure<Error>]) -> Bool {
   failures.all_distinct(failure => failure.path)
 }
 
-// Whether this is a source's error at a deadline: `late` if it's late, or else the one it reported.
+// Whether this is a source's error at a deadline: `late` if it still matters, or else the one that
+// it reported.
 pub spec fn is_error_at_deadline<Value: Owned, Error: Owned>(
   node: Node<Value, Error>,
   late: Error,
   path: [Text],
   error: Error,
 ) -> Bool {
-  if is_late(node, path) { return identical(error, late) }
+  if still_matters(node, path) { return identical(error, late) }
   outcome_at(node, path) is some(:failure(reported)) and identical(error, reported)
 }
 
@@ -410,19 +411,22 @@ pub spec fn has_true_kind<Value: Owned, Error: Owned>(
 }
 
 // Whether a deadline would catch this source unfinished, while it still matters.
-pub spec fn is_late<Value: Owned, Error: Owned>(node: Node<Value, Error>, path: [Text]) -> Bool {
+pub spec fn still_matters<Value: Owned, Error: Owned>(
+  node: Node<Value, Error>,
+  path: [Text],
+) -> Bool {
   is_unfinished(node, path) and not is_dropped(node, path)
 }
 
-// Whether `cut` is `node` after each late source has failed with `late`, and nothing else has
-// ended.
+// Whether `cut` is `node` after each source that still matters has failed with `late`, and nothing
+// else has ended.
 pub spec fn is_cut_short<Value: Owned, Error: Owned>(
   node: Node<Value, Error>,
   late: Error,
   cut: Node<Value, Error>,
 ) -> Bool {
   can_become(node, cut) and every path: AnyPath {
-    if is_late(node, path.names) {
+    if still_matters(node, path.names) {
       outcome_at(cut, path.names) is some(:failure(error)) and identical(error, late)
     } else {
       identical(outcome_at(cut, path.names), outcome_at(node, path.names))

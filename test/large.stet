@@ -7,8 +7,8 @@ const depth = 1000
 
 data WrongAnswer { plan: Text }
 
-// Meets a deadline with every source late, and then reports each as it becomes needed. Only the one
-// that's named "good" succeeds.
+// Meets a deadline with nothing reported, and then reports each source as it becomes needed. Only
+// the one that's named "good" succeeds.
 fn run(name: Str, plan: Plan, failures: Int) {
   started = Clock.monotonic()
   var assembly = Assembly<Int, Text>.new(plan)

@@ -3,7 +3,7 @@ import ./helpers { after, at, outline, shop }
 
 const so_far = "+product -reviews/stars +tips/default +prices/a +prices/b"
 
-test "at a deadline, work that mattered is late, and pointless work isn't blamed" {
+test "at a deadline, work that mattered is listed, and pointless work isn't blamed" {
   answer = after(shop(), so_far).answer_now("late")
   expect outline(answer.tree) == "shop(product tips>default prices(a b))"
   expect answer.failures.map(failure => "{path_text(failure.path)} {failure.error}") == [

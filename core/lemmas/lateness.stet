@@ -1,4 +1,4 @@
-// Failing the work that's late settles a run, and takes nothing from its tree.
+// Failing the work that still matters settles a run, and takes nothing from its tree.
 import ../meaning { AnyPath, can_become, is_cut_short, largest_tree, outcome_at }
 import ../node { Node }
 import ./demand { a_source_has_a_demand_until_it_ends, demand_never_goes_back }
