@@ -1,11 +1,7 @@
 # Notes
 
 ## Open questions
-- **Does a quorum that has enough children still want the rest?** We say yes. SPEC.md asks for the largest answer, and keeping just the first to arrive would make the tree depend on their order. So the rest aren't pointless, though a caller may stop waiting for them.
-- **Does work "matter" if it can only change the list of errors?** We say no. Work matters if its outcome could change the surviving tree. Pointless work that fails anyway is listed, and if it exhausts a quorum or a fallback that was already left out, the other errors in there stop higher up.
-- **Does an optional child of a quorum absorb its own failure?** We say no. A missing child never counts toward a quorum, so the quorum absorbs the failure if it can spare that child, and is lost if it can't. The same goes for a fallback's alternatives. So `quorum("q", 2, [a, b.optional()])` is lost with b, and the mark is accepted but does nothing. We could refuse such a plan instead.
-- **Should a tree have an index of its children?** We say no, so that a `Tree` stays plain data, which callers can build, print and encode. But looking up every child of a node by its path takes time in the square of their number, which is 3 minutes for 500,000. An index would mean a private field in `Tree` or a Map in `parts`, and either would break some callers.
-- **Should `path_text` escape names?** We say no, since it's for people to read. So `["a/b"]` and `["a", "b"]` have the same text, as do `[""]` and the root, and a name's line break is printed as it is.
+None.
 
 ## Rules that must always hold
 1. A failure removes nothing above the nearest node that can absorb it.
@@ -19,6 +15,9 @@
 9. A failure is called reported exactly when the caller reported it, and late exactly when its source was needed at the deadline.
 
 ## Other rules
+- A quorum that has enough children still wants the rest, so they aren't pointless.
+- Work matters only if its outcome could change the surviving tree. Pointless work that fails anyway is listed, and if it exhausts a quorum or a fallback that was already left out, the other errors in there stop higher up.
+- An optional mark is accepted on a quorum's or a fallback's child, and doesn't save the parent. So `quorum("q", 2, [a, b.optional()])` is lost with b.
 - A failure stops at its nearest absorber, even if another failure removes that absorber.
 - A quorum or a fallback that runs out passes on the failures of all its lost children, and not just the last. Unfinished children count as still there, even if they're pointless.
 - A source has one outcome, so retry it before you report it.
@@ -26,3 +25,5 @@
 - A mark on the root is ignored, and a node that's marked twice keeps the later mark.
 - Trees, failures and `sources` are in the plan's order. An update's lists are in no promised order.
 - Any text can be a name, and names are compared byte for byte.
+- A `Tree` is plain data with no index, so a lookup searches a node's children in order.
+- `path_text` doesn't escape names. So `["a/b"]` and `["a", "b"]` have the same text, as do `[""]` and the root.
