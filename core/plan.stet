@@ -79,6 +79,7 @@ fn inspect(plan: Plan, edit path: NodePath) -> Summary fails Flaw {
       any earlier in 0..at { children[earlier].name == name }
     }
 
+    // What's known of the earlier children, if all of their sources were to fail.
     invariant sure_survivors == children[..at].count(earlier => always_survives(earlier))
     invariant required_can_fail == any earlier in children[..at] {
       needs_child(rule, earlier) and not always_survives(earlier)

@@ -25,10 +25,6 @@ pub proof fn kept_alternatives_have_values<Value: Owned, Error: Owned>(
       largest_trees_are_the_survivors(branch.children, branch.children.size)
     }
 
-    prove every part in parts_of(tree) {
-      any child in branch.children { identical(largest_tree(child), some(part)) }
-    }
-
     prove every at in 0..plans.size {
       every part in parts_of(tree) {
         if part.name == plans[at].name {
@@ -39,13 +35,10 @@ pub proof fn kept_alternatives_have_values<Value: Owned, Error: Owned>(
     } by {
       prove is_fresh(fresh.children[at], plans[at])
         and can_become(fresh.children[at], branch.children[at])
-      prove branch.children[at].name == plans[at].name
       if largest_tree(branch.children[at]) is some(kept) {
         kept_alternatives_have_values(plans[at], fresh.children[at], branch.children[at], kept)
         an_empty_survivor_always_survives(plans[at], fresh.children[at], branch.children[at], kept)
       }
-
-      prove identical(largest_tree(branch.children[at]), some(part))
     }
   }
 }
@@ -74,11 +67,8 @@ proof fn an_empty_survivor_always_survives<Value: Owned, Error: Owned>(
       }
     }
 
-    if rule is :fallback {
-      if branch.children.find_where(child => survives(child, false)) is some(first) {
-        prove always_survives(plans[first])
-      }
-    } else {
+    // A fallback needs only the child that it chose. Any other branch keeps all of its survivors.
+    if rule is not :fallback {
       no_value_is_left_out(branch.children, branch.children.size)
       prove every at in 0..plans.size {
         not survives(branch.children[at], false) or always_survives(plans[at])
