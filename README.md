@@ -95,7 +95,7 @@ A whole run of 200,000 sibling sources takes about 0.2 s, since a report visits 
 These hold for every valid plan and any reports, of calls that don't run out of stack or memory. Nothing else can make an assembly's calls or a tree's lookups panic. The code is generic, and the proofs are checked with Text or Int for its values and errors. Their terms are in core/meaning.stet, and the laws about several calls are in proved.stet.
 - **A failure is contained.** A node is lost only if a failure reaches it with nothing on the way that can absorb it. The tree keeps every surviving child of a node that's in it, apart from a fallback's later alternatives.
 - **No surviving node lacks a required child,** and no surviving quorum is short of children.
-- **An empty alternative never hides a backup.** A fallback never keeps an alternative that has sources but gave no value, unless it's the last.
+- **A fallback never keeps an alternative that has sources but gave no value,** unless it's the last.
 - **Order doesn't matter.** The same set of accepted reports leaves an assembly in the very same state.
 - **Pointless work can't change the tree,** whether it succeeds, fails or never ends, and whatever else is reported later. Once `answer()` has returned a tree, no report changes it.
 - **A caller never waits for work that it wasn't told to start.** Start what `sources(:needed)` and each update's `needed` name, and report each when it ends, in any order. That each one does end is up to you. Whether or not you cancel pointless work, no report is refused, the work runs out, and by then `answer()` succeeds. A run is settled exactly when nothing is needed.
