@@ -6,13 +6,15 @@ None.
 ## Rules that must always hold
 1. A failure removes nothing above the nearest node that can absorb it.
 2. No surviving node lacks a required child, and no surviving quorum is short of children.
-3. The same outcomes give the same answer, in whatever order they arrive.
+3. The same accepted reports give the same answer, in any order in which they're accepted.
 4. Work that could still change the surviving tree is never called pointless.
 5. No error is lost: each is listed once, with its path and the place where it stopped.
-6. A caller who starts what `sources(:needed)` and each update's `needed` name, and reports how each ends, reaches a settled answer.
+6. A caller who starts what `sources(:needed)` and each update's `needed` name, and reports how each ends, reaches a settled answer, unless it adds follow-ups without end.
 7. A lookup in an answer gives only what survived at that path, and never another source's value.
-8. A fallback never keeps an alternative that has sources but gave no value, unless it's the last.
+8. A fallback never keeps an alternative that has sources but gave no value, unless it's the last. The value of a source with follow-ups counts, even if none of them survives.
 9. A failure is called reported exactly when the caller reported it, and late exactly when its source was needed at the deadline.
+10. A run keeps and loses just what it would if each source with follow-ups had been planned from the start as a group of its own result and those follow-ups.
+11. Whatever follow-ups come later, pointless work stays pointless, and a settled tree stays as it is.
 
 ## Other rules
 - A quorum that has enough children still wants the rest, so they aren't pointless.
@@ -20,10 +22,10 @@ None.
 - An optional mark is accepted on a quorum's or a fallback's child, and doesn't save the parent. So `quorum("q", 2, [a, b.optional()])` is lost with b.
 - A failure stops at its nearest absorber, even if another failure removes that absorber.
 - A quorum or a fallback that runs out passes on the failures of all its lost children, and not just the last. Unfinished children count as still there, even if they're pointless.
-- A source has one outcome, so retry it before you report it.
+- A source has one outcome, so retry it before you report it. Its follow-ups all come with that outcome, and none can be added later.
 - Of several flaws in a plan, the first in the plan's order is named. Whether an alternative can fail is judged after all that's inside it, and even if no run could reach it.
 - A mark on the root is ignored, and a node that's marked twice keeps the later mark.
-- Trees, failures and `sources` are in the plan's order. An update's lists are in no promised order.
+- Trees, failures and `sources` are in the plan's order, with follow-ups at their source's place, in the order given. An update's lists are in no promised order.
 - Any text can be a name, and names are compared byte for byte.
 - A `Tree` is plain data with no index, so a lookup searches a node's children in order.
 - `path_text` doesn't escape names. So `["a/b"]` and `["a", "b"]` have the same text, as do `[""]` and the root.
