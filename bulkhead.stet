@@ -8,11 +8,12 @@ import ./core/failure
 import ./core/lemmas/containment { the_failures_explain_a_loss }
 import ./core/lemmas/demand { a_report_moves_demands_on }
 import ./core/lemmas/lateness { a_deadline_settles_the_same_tree }
+import ./core/lemmas/order { can_stay }
 import ./core/lemmas/progress {
   a_report_finishes_one_source, a_settled_node_wants_nothing, an_unsettled_node_needs_a_source,
   unfinished_count,
 }
-import ./core/lemmas/route { a_report_follows_its_route }
+import ./core/lemmas/route { a_change_is_recorded, a_report_follows_its_route }
 import ./core/lemmas/survival { largest_tree_lacks_nothing, status_is_exact }
 import ./core/meaning {
   AnyPath, demand_at, demand_moves_on, has_true_kind, is_accurate, is_cut_short, is_dropped,
@@ -121,10 +122,15 @@ pub fn Assembly.report(edit self, path: [Text], take outcome: Outcome<Value, Err
 
   spec earlier = @root
   route = work.route_to(@root, path)
-  if @root.record(path, outcome) is some(reason) { fail InvalidReport { path, reason } }
-  proof a_report_follows_its_route(earlier, @root, path, route)
+  proof can_stay(@root)
+  if not @root.record(path, :source(outcome)) {
+    fail InvalidReport { path, reason: @root.refusal(path) }
+  }
+
+  proof a_change_is_recorded(earlier, @root, path, old outcome)
+  proof a_report_follows_its_route(earlier, @root, path, :source(old outcome), route)
   proof a_report_moves_demands_on(earlier, @root, path, old outcome)
-  proof a_report_finishes_one_source(earlier, @root, path)
+  proof a_report_finishes_one_source(earlier, @root, path, old outcome)
   Update {
     stop: failure.stop_of(@root, path),
     needed: paths.into_paths(work.newly_needed(@root, route, proof_only(earlier))),

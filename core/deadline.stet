@@ -2,6 +2,7 @@
 import ./failure { FailureKind }
 import ./lemmas/demand { a_source_has_a_demand_until_it_ends }
 import ./lemmas/order { can_stay, changes_add_up }
+import ./lemmas/route { a_change_is_recorded }
 import ./meaning { AnyPath, can_become, is_cut_short, still_matters, outcome_at }
 import ./node { Node }
 import ./path { into_paths }
@@ -31,7 +32,11 @@ pub fn cut_short<Value: Owned + Copy, Error: Owned + Copy>(
     prove paths.has(path) and not paths[..at].has(path)
     proof a_source_has_a_demand_until_it_ends(node, node, path)
     proof a_source_has_a_demand_until_it_ends(node, cut, path)
-    if cut.record(path, :failure(late)) is not none { panic("an unfinished source takes a report") }
+    if not cut.record(path, :source(:failure(late))) {
+      panic("an unfinished source takes a report")
+    }
+
+    proof a_change_is_recorded(before, cut, path, :failure(late))
     proof changes_add_up(node, before, cut)
   }
 

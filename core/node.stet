@@ -1,7 +1,6 @@
 // A plan together with the outcomes that have been reported for it. Only this module changes one.
-import ./lemmas/order { can_stay }
 import ./lemmas/route { changes_only }
-import ./meaning { is_fresh, is_recorded, needs_child, node_at }
+import ./meaning { is_fresh, is_unfinished, needs_child, node_at }
 import ./plan { Plan, Rule, is_required, is_well_formed }
 
 pub type Outcome<Value: Owned, Error: Owned> = success(Value) | failure(Error)
@@ -167,27 +166,34 @@ pub table Refusal  | description: Str {
   already_reported | "already has an outcome"
 }
 
-// Stores a source's outcome, or else changes nothing and returns the reason.
-pub fn Node.record(edit self, path: [Text], take outcome: Outcome<Value, Error>) -> Refusal? {
-  claim if result is not none { identical(self, old self) }
-  claim is_recorded(old self, self, path, old outcome, result is none)
-  claim if result is none { changes_only(old self, self, path) }
-  claim (old self).status() is :undecided or @status() == (old self).status()
-
-  proof can_stay(self)
-  match edit @body {
-    :branch(branch) => branch.record(path, outcome)
-    :source(reported) => {
-      if not path.is_empty() { return :unknown_path }
-      if reported is not none { return :already_reported }
-      reported = outcome
-      none
-    }
-  }
+// Says why a report is refused, given that its path isn't an unfinished source's.
+pub fn Node.refusal(self, path: [Text]) -> Refusal {
+  found = @find(path) else return :unknown_path
+  if found.body is :branch(_) { :not_a_source } else { :already_reported }
 }
 
-fn Branch.record(edit self, path: [Text], take outcome: Outcome<Value, Error>) -> Refusal? {
-  claim if result is not none { identical(self, old self) }
+// Gives the unfinished source at a path the body that it ended with. If there's no such source,
+// this changes nothing and returns false.
+pub fn Node.record(edit self, path: [Text], take ended: Body<Value, Error>) -> Bool {
+  proved require ended is :source(some(_))
+  claim result == is_unfinished(old self, path)
+  claim if result {
+    changes_only(old self, self, path, old ended)
+  } else {
+    identical(self, old self)
+  }
+
+  claim (old self).status() is :undecided or @status() == (old self).status()
+
+  if edit @body is :branch(branch) { return branch.record(path, ended) }
+  if not path.is_empty() or @body is not :source(none) { return false }
+  @body = ended
+  true
+}
+
+fn Branch.record(edit self, path: [Text], take ended: Body<Value, Error>) -> Bool {
+  proved require ended is :source(some(_))
+  claim if not result { identical(self, old self) }
   claim (old self).status() is :undecided or @status() == (old self).status()
   claim @rule == old @rule
     and identical(@positions, old @positions)
@@ -196,17 +202,17 @@ fn Branch.record(edit self, path: [Text], take outcome: Outcome<Value, Error>) -
     was = (old @children)[place]
     now = @children[place]
     identical(@children, (old @children).with_item_at(place, now))
-      and is_recorded(was, now, path[1..], old outcome, result is none)
-      and (result is not none or changes_only(was, now, path[1..]))
+      and result == is_unfinished(was, path[1..])
+      and (not result or changes_only(was, now, path[1..], old ended))
   } else {
-    result is not none
+    not result
   }
 
-  [name, ..] = path else return :not_a_source
-  at = @positions.get(name) else return :unknown_path
+  [name, ..] = path else return false
+  at = @positions.get(name) else return false
   edit child = @children[at]
   before = child.standing()
-  if child.record(path[1..], outcome) is some(refusal) { return refusal }
+  if not child.record(path[1..], ended) { return false }
   @tally.add(before, -1)
   @tally.add(child.standing(), 1)
 
@@ -216,5 +222,5 @@ fn Branch.record(edit self, path: [Text], take outcome: Outcome<Value, Error>) -
   }
 
   @contenders.is_first_settled = @children.get(@contenders.first)?.is_settled() == true
-  none
+  true
 }

@@ -2,7 +2,7 @@
 import ../meaning {
   AnyPath, can_become, demand_at, drops_child, holds_back_child, is_unfinished, outcome_at,
 }
-import ../node { Node }
+import ../node { Node, Outcome }
 import ./pointless { settled_children }
 import ./route { changes_only }
 import ./survival { status_is_exact }
@@ -76,13 +76,14 @@ pub proof fn a_report_finishes_one_source<Value: Owned, Error: Owned>(
   before: Node<Value, Error>,
   after: Node<Value, Error>,
   path: [Text],
+  outcome: Outcome<Value, Error>,
 ) {
-  require changes_only(before, after, path), is_unfinished(before, path)
+  require changes_only(before, after, path, :source(outcome))
   claim unfinished_count(after) == unfinished_count(before) - 1
 
   if before.body is :branch(was)
       and after.body is :branch(now)
       and was.positions.get(path[0]) is some(at) {
-    a_report_finishes_one_source(was.children[at], now.children[at], path[1..])
+    a_report_finishes_one_source(was.children[at], now.children[at], path[1..], outcome)
   }
 }

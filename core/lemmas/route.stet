@@ -1,20 +1,45 @@
 // A report changes only the nodes on the route to its source, and moves cutoffs only one way.
-import ../meaning { can_become }
-import ../node { Node }
+import ../meaning { can_become, is_recorded }
+import ../node { Body, Node, Outcome }
 import ../work { Waypoint, cutoffs }
+import ./order { can_stay }
 
+// Whether the unfinished source at a path has been given this body, and all else is as it was.
 pub spec fn changes_only<Value: Owned, Error: Owned>(
   before: Node<Value, Error>,
   after: Node<Value, Error>,
   path: [Text],
+  ended: Body<Value, Error>,
 ) -> Bool {
-  :branch(was) = before.body else return after.body is :source(some(_))
+  if after.name != before.name or after.is_required != before.is_required { return false }
+  :branch(was) = before.body
+    else return path.size == 0 and before.body is :source(none) and identical(after.body, ended)
+
   after.body is :branch(now)
+    and now.rule == was.rule
+    and identical(now.positions, was.positions)
     and path.size > 0
     and was.positions.get(path[0]) is some(at)
     and now.children.size == was.children.size
     and identical(now.children, was.children.with_item_at(at, now.children[at]))
-    and changes_only(was.children[at], now.children[at], path[1..])
+    and changes_only(was.children[at], now.children[at], path[1..], ended)
+}
+
+pub proof fn a_change_is_recorded<Value: Owned, Error: Owned>(
+  before: Node<Value, Error>,
+  after: Node<Value, Error>,
+  path: [Text],
+  outcome: Outcome<Value, Error>,
+) {
+  require changes_only(before, after, path, :source(outcome))
+  claim is_recorded(before, after, path, outcome, true)
+
+  if before.body is :branch(was)
+      and after.body is :branch(now)
+      and was.positions.get(path[0]) is some(at) {
+    a_change_is_recorded(was.children[at], now.children[at], path[1..], outcome)
+    can_stay(before)
+  }
 }
 
 pub spec fn is_route_to<Value: Owned, Error: Owned>(
@@ -54,16 +79,18 @@ pub proof fn a_report_follows_its_route<Value: Owned, Error: Owned>(
   before: Node<Value, Error>,
   after: Node<Value, Error>,
   path: [Text],
+  ended: Body<Value, Error>,
   route: [Waypoint],
 ) {
   require can_become(before, after),
-    changes_only(before, after, path),
+    ended is :source(some(_)),
+    changes_only(before, after, path, ended),
     is_route_to(before, path, route)
   claim is_route_between(before, after, route)
 
   if before.body is :branch(was) and after.body is :branch(now) {
     spec at = route[0].at
-    a_report_follows_its_route(was.children[at], now.children[at], path[1..], route[1..])
+    a_report_follows_its_route(was.children[at], now.children[at], path[1..], ended, route[1..])
   }
 }
 
