@@ -99,7 +99,7 @@ pub spec fn has_source(plan: Plan) -> Bool {
 
 pub spec fn has_value<Value: Owned>(tree: Tree<Value>) -> Bool {
   match tree.content {
-    :value(_) => true
+    :value(_) | :with_follow_ups(_, _) => true
     :parts(parts) => any part in parts { has_value(part) }
     :choice(chosen) => has_value(chosen)
   }
@@ -108,7 +108,7 @@ pub spec fn has_value<Value: Owned>(tree: Tree<Value>) -> Bool {
 pub spec fn parts_of<Value: Owned>(tree: Tree<Value>) -> [Tree<Value>] {
   match tree.content {
     :value(_) => []
-    :parts(parts) => parts
+    :parts(parts) | :with_follow_ups(_, parts) => parts
     :choice(chosen) => [chosen]
   }
 }

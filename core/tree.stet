@@ -8,6 +8,8 @@ pub data Tree<Value: Owned> { name: Text, content: Content<Value> }
 pub type Content<Value: Owned> =
   // What a source returned.
   | value(Value)
+  // What a source returned, and those of its follow-ups that survive, in the order given.
+  | with_follow_ups(Value, List<Tree<Value>>)
   // The surviving children of a group or a quorum, in the plan's order.
   | parts(List<Tree<Value>>)
   // The alternative that a fallback chose.
@@ -21,7 +23,8 @@ pub fn Tree.get(self, path: [Text]) -> read Tree<Value>? {
   [name, ..] = path else return self
   match @content {
     :value(_) => none
-    :parts(parts) => (try parts.first_where(part => part.name == name)).get(path[1..])
+    :parts(parts) | :with_follow_ups(_, parts) =>
+      (try parts.first_where(part => part.name == name)).get(path[1..])
     :choice(chosen) => if chosen.name == name { chosen.get(path[1..]) } else { none }
   }
 }
@@ -37,7 +40,10 @@ pub fn Tree.chosen(self) -> read Tree<Value> {
 pub fn Tree.value(self, path: [Text]) -> read Value? {
   from self
 
-  if (try @get(path)).chosen().content is :value(value) { value } else { none }
+  match (try @get(path)).chosen().content {
+    :value(value) | :with_follow_ups(value, _) => value
+    :parts(_) | :choice(_) => none
+  }
 }
 
 // Returns what survives of a node if nothing more succeeds.

@@ -73,6 +73,10 @@ fn assemble(plan: Plan) -> Answer<Text, Text> {
 fn print_tree(tree: Tree<Text>, indent: Str) {
   match tree.content {
     :value(value) => Console.print("{indent}{tree.name}: {value}")
+    :with_follow_ups(value, follow_ups) => {
+      Console.print("{indent}{tree.name}: {value}")
+      for follow_up in follow_ups { print_tree(follow_up, "{indent}  ") }
+    }
     :parts(parts) => {
       Console.print("{indent}{tree.name}")
       for part in parts { print_tree(part, "{indent}  ") }

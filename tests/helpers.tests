@@ -30,11 +30,12 @@ pub fn after(plan: Plan, reports: Str) -> Page {
   page
 }
 
-// Writes the names in a tree, as in "shop(product tips>popular)".
+// Writes the names in a tree, as in "shop(product tips>popular search+(hit))".
 pub fn outline(tree: Tree<Text>?) -> Text {
   node = tree else return "nothing"
   match node.content {
     :value(_) => node.name
+    :with_follow_ups(_, parts) => "{node.name}+({parts.map(part => outline(part)).join(" ")})"
     :parts(parts) => "{node.name}({parts.map(part => outline(part)).join(" ")})"
     :choice(chosen) => "{node.name}>{outline(chosen)}"
   }

@@ -1,4 +1,4 @@
-import bulkhead { InvalidPlan, NotSettled, fallback, group, quorum, source }
+import bulkhead { InvalidPlan, NotSettled, Tree, fallback, group, quorum, source }
 import ./helpers { Page, after, at, outline, shop }
 
 const bad_day = "+product +reviews/stars -reviews/comments -tips/personal +tips/popular "
@@ -71,4 +71,14 @@ test "chosen looks through nested fallbacks" {
   plan = fallback("outer", [fallback("inner", [group("live", [source("name")])])])
   tree = try after(plan, "+inner/live/name").answer().tree
   expect tree.chosen().value(["name"]) == "+inner/live/name"
+}
+
+test "a source with follow-ups gives its own value, and longer paths lead into them" {
+  hit = Tree<Text> { name: "hit", content: :value("boots") }
+  live = Tree<Text> { name: "live", content: :with_follow_ups("ids", [hit]) }
+  tree = Tree<Text> { name: "f", content: :choice(live) }
+  expect tree.value([]) == "ids" and tree.value(["live"]) == "ids"
+  expect tree.chosen() == live and tree.get(["live", "hit"]) == hit
+  expect tree.value(["live", "hit"]) == "boots"
+  expect tree.get(at(each("hit", "live/other", "live/hit/hit"))) is none
 }
