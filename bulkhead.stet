@@ -86,10 +86,12 @@ pub data Update {
   // How far a failure has spread so far, or none for a success. It spreads further if the quorum or
   // fallback that holds it runs out of children.
   stop: Stop?,
-  // Sources that were on standby, and should now be started.
+  // Sources that should now be started, which are new or were on standby.
   needed: List<NodePath>,
   // Sources that can now be canceled, or never started.
   pointless: List<NodePath>,
+  // New sources that are on standby. Only a report with follow-ups has any.
+  standby: List<NodePath> = [],
 }
 
 // Records how a source ended, whatever its demand. A report that's refused changes nothing.
@@ -135,6 +137,37 @@ pub fn Assembly.report(edit self, path: [Text], take outcome: Outcome<Value, Err
     stop: failure.stop_of(@root, path),
     needed: paths.into_paths(work.newly_needed(@root, route, proof_only(earlier))),
     pointless: paths.into_paths(work.newly_pointless(@root, route, proof_only(earlier))),
+  }
+}
+
+// Records that a source succeeded with a value and more work, whatever its demand. The follow-ups
+// become its children, and it survives as a group of them would. The update names each new source.
+// The path is checked before the follow-ups, and a report that's refused changes nothing.
+pub fn Assembly.report_with_follow_ups(
+  edit self,
+  path: [Text],
+  take value: Value,
+  take follow_ups: List<Plan>,
+) -> Update fails InvalidReport | InvalidPlan {
+  if @demand(path) is none { fail InvalidReport { path, reason: @root.refusal(path) } }
+  plans.validate(group("", follow_ups)) catch invalid {
+    fail InvalidPlan { ..invalid, path: path + invalid.path }
+  }
+
+  spec earlier = @root
+  route = work.route_to(@root, path)
+  if not @root.record(path, node.with_follow_ups<Value, Error>(value, follow_ups)) {
+    panic("an unfinished source takes a report")
+  }
+
+  // A success never takes old work off standby, so all that it needs is new.
+  added = work.unfinished_below(@root, path)
+  Update {
+    stop: none,
+    needed: added.filter(new => @demand(new) == :needed),
+    pointless: paths.into_paths(work.newly_pointless(@root, route, proof_only(earlier)))
+      + added.filter(new => @demand(new) == :pointless),
+    standby: added.filter(new => @demand(new) == :standby),
   }
 }
 

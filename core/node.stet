@@ -19,14 +19,18 @@ pub type Body<Value: Owned, Error: Owned> =
   | source(Outcome<Value, Error>?)
   | branch(Branch<Value, Error>)
 
+// A group, a quorum or a fallback. A source that succeeds with follow-ups becomes a group of them.
 pub type Branch<Value: Owned, Error: Owned> {
   pub readonly rule: Rule,
+  // What the source returned, if that's what this branch was.
+  pub readonly own_value: Value?,
   pub readonly children: List<Node<Value, Error>>,
   pub readonly positions: Map<Text, Size>,
   pub readonly contenders: Contenders,
   tally: Tally,
 }
   claim @rule.minimum() <= @children.size
+  claim @own_value is none or @rule is :group
   claim @rule is not :fallback or every child in @children { not child.is_required }
   // The last three fields follow from the children, so they hold no trace of the reports' order.
   claim every name, at in @positions { at < @children.size and @children[at].name == name }
@@ -83,20 +87,29 @@ pub fn Node.new(plan: Plan, required: Bool) -> Node<Value, Error> {
 
   body: Body<Value, Error> = match plan.shape {
     :source => :source(none)
-    :branch(rule, plans) => {
-      children = plans.map(child => Node<Value, Error>.new(child, is_required(rule, child.mark)))
-      prove every at, child in children {
-        is_fresh(child, plans[at]) and child.is_required == needs_child(rule, plans[at])
-      }
-
-      :branch(Branch<Value, Error>.new(rule, children))
-    }
+    :branch(rule, plans) => :branch(Branch<Value, Error>.new(rule, none, new_children(rule, plans)))
   }
 
   Node { name: plan.name, is_required: required, body }
 }
 
-fn Branch.new(rule: Rule, take children: List<Node<Value, Error>>) -> Branch<Value, Error> {
+// The body of a source that has just succeeded with follow-ups.
+pub fn with_follow_ups<Value: Owned, Error: Owned>(
+  take value: Value,
+  follow_ups: [Plan],
+) -> Body<Value, Error> {
+  :branch(Branch<Value, Error>.new(:group, value, new_children(:group, follow_ups)))
+}
+
+fn new_children<Value: Owned, Error: Owned>(rule: Rule, plans: [Plan]) -> List<Node<Value, Error>> {
+  plans.map(plan => Node<Value, Error>.new(plan, is_required(rule, plan.mark)))
+}
+
+fn Branch.new(
+  rule: Rule,
+  take own_value: Value?,
+  take children: List<Node<Value, Error>>,
+) -> Branch<Value, Error> {
   proved require rule.minimum() <= children.size
   proved require rule is not :fallback or every child in children { not child.is_required }
   proved require every j in 0..children.size {
@@ -119,7 +132,7 @@ fn Branch.new(rule: Rule, take children: List<Node<Value, Error>>) -> Branch<Val
     is_first_settled: children.get(first)?.is_settled() == true,
   }
 
-  Branch { rule, children, positions, contenders, tally }
+  Branch { rule, own_value, children, positions, contenders, tally }
 }
 
 pub fn Node.status(self) -> Status {
@@ -169,13 +182,16 @@ pub table Refusal  | description: Str {
 // Says why a report is refused, given that its path isn't an unfinished source's.
 pub fn Node.refusal(self, path: [Text]) -> Refusal {
   found = @find(path) else return :unknown_path
-  if found.body is :branch(_) { :not_a_source } else { :already_reported }
+  if found.body is :branch(branch) and branch.own_value is none {
+    :not_a_source
+  } else {
+    :already_reported
+  }
 }
 
 // Gives the unfinished source at a path the body that it ended with. If there's no such source,
 // this changes nothing and returns false.
 pub fn Node.record(edit self, path: [Text], take ended: Body<Value, Error>) -> Bool {
-  proved require ended is :source(some(_))
   claim result == is_unfinished(old self, path)
   claim if result {
     changes_only(old self, self, path, old ended)
@@ -192,7 +208,6 @@ pub fn Node.record(edit self, path: [Text], take ended: Body<Value, Error>) -> B
 }
 
 fn Branch.record(edit self, path: [Text], take ended: Body<Value, Error>) -> Bool {
-  proved require ended is :source(some(_))
   claim if not result { identical(self, old self) }
   claim (old self).status() is :undecided or @status() == (old self).status()
   claim @rule == old @rule

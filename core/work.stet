@@ -11,7 +11,7 @@ import ./lemmas/wanted {
 }
 import ./meaning { comes_into, demand_at, is_dropped, is_unfinished, lists_changes }
 import ./node { Branch, Node }
-import ./path { Trail, under }
+import ./path { NodePath, Trail, into_paths, under }
 
 pub table Demand | urgency: Int {
   // Its outcome can't change the surviving tree, whatever else is reported.
@@ -84,6 +84,15 @@ pub fn unfinished<Value: Owned, Error: Owned>(
   found
 }
 
+// Lists the unfinished sources at or below a path, whatever their demand.
+pub fn unfinished_below<Value: Owned, Error: Owned>(
+  node: Node<Value, Error>,
+  path: [Text],
+) -> List<NodePath> {
+  found = node.find(path) else return []
+  into_paths(unfinished(found, :pointless)).map(rest => path + rest)
+}
+
 // A branch on the way to a source: which child leads on, and its cutoffs before the report.
 pub data Waypoint { at: Size, before: Cutoffs }
 
@@ -117,7 +126,7 @@ fn extend_route<Value: Owned, Error: Owned>(
   extend_route(edit route, branch.children[at], path[1..])
 }
 
-// Lists the unfinished sources that have become pointless since the route was noted in `earlier`.
+// Lists the sources of `earlier`, where the route was noted, that have become pointless since.
 pub fn newly_pointless<Value: Owned, Error: Owned>(
   node: Node<Value, Error>,
   route: [Waypoint],
@@ -131,7 +140,7 @@ pub fn newly_pointless<Value: Owned, Error: Owned>(
 
   proof an_idle_report_changes_nothing(earlier, node, route, :pointless)
   :branch(branch) = node.body else return []
-  Waypoint { at, before } = route[0]
+  Waypoint { at, before } = route.first() else return []
   if at >= before.pointless_from { return [] }
 
   inside = newly_pointless(branch.children[at], route[1..], proof_only(child_at(earlier, at)))
@@ -160,7 +169,7 @@ pub fn newly_pointless<Value: Owned, Error: Owned>(
   found
 }
 
-// Lists the unfinished sources that have come off standby since the route was noted in `earlier`.
+// Lists the sources of `earlier`, where the route was noted, that have come off standby since.
 pub fn newly_needed<Value: Owned, Error: Owned>(
   node: Node<Value, Error>,
   route: [Waypoint],
@@ -171,7 +180,7 @@ pub fn newly_needed<Value: Owned, Error: Owned>(
 
   proof an_idle_report_changes_nothing(earlier, node, route, :needed)
   :branch(branch) = node.body else return []
-  Waypoint { at, before } = route[0]
+  Waypoint { at, before } = route.first() else return []
   now = cutoffs(branch)
   if at >= now.standby_from { return [] }
 
