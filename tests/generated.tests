@@ -1,6 +1,7 @@
 // Runs random plans through the package and the model, and compares them after every report.
 import bulkhead {
-  Answer, Demand, Failure, NodePath, Outcome, Plan, fallback, group, quorum, source,
+  Answer, Demand, Failure, InvalidPlan, NodePath, Outcome, Plan, Update, fallback, group, quorum,
+  source,
 }
 import random
 import ./helpers { Page }
@@ -10,11 +11,13 @@ import ./model { Kind, Part, Run, error_of, value_of }
 const odd_names: List<Text> = ["a", "A", "a ", "a/a", ""]
 
 // Makes the same plan for the package and for the model, with at most `budget` sources. It's
-// valid, unless `any_alternative` lets it have some that can't fail.
+// valid, unless `any_alternative` lets it have some that can't fail. With `grows`, some sources
+// have follow-ups, which only the model knows of until they're reported.
 fn draw(
   edit rng: random.Rng,
   path: NodePath,
   budget: Int,
+  grows: Bool,
   any_alternative: Bool = false,
 ) -> (Plan, Part) {
   name = path.last() else "a"
@@ -23,7 +26,12 @@ fn draw(
 
   count = if budget == 1 { rng.below(2) } else { 2 + rng.below(min(budget, 4) - 1) }
   kinds: List<Kind> = [:group, :quorum(rng.below(count + 1)), :fallback]
-  part.kind = kinds[rng.below(if count == 0 { 2 } else { 3 })]
+  has_follow_ups = grows and rng.below(3) == 0
+  part.kind = if has_follow_ups {
+    :group
+  } else {
+    kinds[rng.below(if count == 0 { 2 } else { 3 })]
+  }
 
   var shares = List.filled(count, 1), plans = List<Plan>()
   if count > 0 {
@@ -34,9 +42,9 @@ fn draw(
   rng.shuffle(edit names)
   for at, share in shares {
     must_be_fallible = not any_alternative and part.kind is :fallback and at < count - 1
-    var drawn = draw(edit rng, path + [names[at]], share, any_alternative)
+    var drawn = draw(edit rng, path + [names[at]], share, grows, any_alternative)
     while must_be_fallible and drawn.1.survives_an_outage() {
-      drawn = draw(edit rng, path + [names[at]], share)
+      drawn = draw(edit rng, path + [names[at]], share, grows)
     }
 
     (plan, child) = drawn
@@ -50,6 +58,10 @@ fn draw(
     part.children.push(Part { ..child, is_required })
   }
 
+  if has_follow_ups {
+    return (source(name), Part { ..part, kind: :with_follow_ups(plans) })
+  }
+
   match part.kind {
     :quorum(minimum) => (quorum(name, minimum, plans), part)
     :fallback => (fallback(name, plans), part)
@@ -59,6 +71,47 @@ fn draw(
 
 fn outcome_of(path: NodePath, succeeded: Bool) -> Outcome<Text, Text> {
   if succeeded { :success(value_of(path)) } else { :failure(error_of(path)) }
+}
+
+// Reports a source, with any follow-ups that the model has for it.
+fn report(edit page: Page, whole: Part, path: NodePath, succeeded: Bool) -> Update {
+  if succeeded and whole.find(path).kind is :with_follow_ups(plans) {
+    return page.report_with_follow_ups(path, value_of(path), plans)
+  }
+
+  page.report(path, outcome_of(path, succeeded))
+}
+
+// Decides how every source will end, if it's ever reported. One in `odds` fails.
+fn draw_run(edit rng: random.Rng, whole: Part, odds: Int) -> Run {
+  var run = Run()
+  for part in whole.all() {
+    if part.is_source() { run[part.path] = rng.below(odds) > 0 }
+  }
+
+  run
+}
+
+// Reports all of a run in a random order, in which each follow-up comes after its source.
+fn play(
+  edit rng: random.Rng,
+  plan: Plan,
+  whole: Part,
+  run: Run,
+  skips_pointless: Bool = false,
+) -> Page {
+  var page = Page.new(plan), waiting = whole.unfinished(Run())
+  while not waiting.is_empty() {
+    path = waiting.remove(rng.below(waiting.size))
+    if skips_pointless and page.demand(path) == :pointless { continue }
+    succeeded = run.get(path) == true
+    _ = report(edit page, whole, path, succeeded)
+    if succeeded {
+      waiting.append(whole.find(path).children.flat_map(child => child.unfinished(Run())))
+    }
+  }
+
+  page
 }
 
 fn demands(root: Part, run: Run) -> Map<NodePath, Demand> {
@@ -110,16 +163,19 @@ fn compare(page: Page, root: Part, run: Run, wanted: Map<NodePath, Demand>) {
 test "every step of a run agrees with the model" (seed: u64) {
   var rng = random.new(seed)
   budget = 1 + rng.below(7)
-  (plan, root) = draw(edit rng, [], budget)
-  var page = Page.new(plan), run = Run(), order = root.sources()
-  var before = demands(root, run)
-  compare(page, root, run, before)
+  (plan, whole) = draw(edit rng, [], budget, grows: each(false, true))
+  var page = Page.new(plan), run = Run()
+  var before = demands(whole.so_far(run), run)
+  compare(page, whole.so_far(run), run, before)
 
-  rng.shuffle(edit order)
-  for path in order {
-    succeeded = rng.below(2) == 0
+  while not before.is_empty() {
+    path = before.keys()[rng.below(before.size)]
+
+    // A source with follow-ups mostly succeeds, or few runs would get far into them.
+    succeeded = rng.below(if whole.find(path).kind is :source { 2 } else { 5 }) > 0
     run[path] = succeeded
-    update = page.report(path, outcome_of(path, succeeded))
+    update = report(edit page, whole, path, succeeded)
+    root = whole.so_far(run)
     now = demands(root, run)
     compare(page, root, run, now)
 
@@ -127,6 +183,7 @@ test "every step of a run agrees with the model" (seed: u64) {
     changed.retain((other, demand) => before.get(other) != demand)
     expect update.needed.sorted() == having(changed, :needed).sorted()
     expect update.pointless.sorted() == having(changed, :pointless).sorted()
+    expect update.standby.sorted() == having(changed, :standby).sorted()
     expect update.stop == if succeeded { none } else { root.stop(root.endings(run)[0], path) }
     before = now
   }
@@ -136,20 +193,13 @@ test "forty sources give the same answer in any order, and the same tree if poin
   seed: u64,
 ) {
   var rng = random.new(seed)
-  (plan, root) = draw(edit rng, [], 40)
-  var order = root.sources(), run = Run()
-  for path in order { run[path] = rng.below(5) > 0 }
+  (plan, whole) = draw(edit rng, [], 40, grows: each(false, true))
+  run = draw_run(edit rng, whole, 5)
+  root = whole.so_far(run)
 
   var answers = List<Answer<Text, Text>>()
   for skips_pointless in [false, false, true] {
-    var page = Page.new(plan)
-    rng.shuffle(edit order)
-    for path in order {
-      if skips_pointless and page.demand(path) == :pointless { continue }
-      _ = page.report(path, outcome_of(path, run.get(path) == true))
-    }
-
-    answers.push(page.answer())
+    answers.push(play(edit rng, plan, whole, run, skips_pointless).answer())
   }
 
   expect answers[0] == answers[1] and answers[0] == answer_at_deadline(root, run, [], [])
@@ -158,25 +208,25 @@ test "forty sources give the same answer in any order, and the same tree if poin
 
 test "a caller who only follows the updates gets the whole tree" (seed: u64, cancels: Bool) {
   var rng = random.new(seed)
-  (plan, root) = draw(edit rng, [], 40)
-  var page = Page.new(plan), run = Run()
-  for path in root.sources() { run[path] = rng.below(5) > 0 }
+  (plan, whole) = draw(edit rng, [], 40, grows: each(false, true))
+  run = draw_run(edit rng, whole, 5)
+  var page = Page.new(plan)
 
   var running = page.sources(:needed)
   while not running.is_empty() {
     path = running.remove(rng.below(running.size))
-    update = page.report(path, outcome_of(path, run.get(path) == true))
+    update = report(edit page, whole, path, run.get(path) == true)
     running.extend(update.needed)
     if cancels { running.retain(other => not update.pointless.has(other)) }
   }
 
-  expect page.answer().tree == root.tree(run)
+  expect page.answer().tree == whole.tree(run)
 }
 
 test "a plan is refused at the first alternative that the model refuses" (seed: u64) {
   var rng = random.new(seed)
   budget = 1 + rng.below(40)
-  (plan, root) = draw(edit rng, [], budget, any_alternative: true)
+  (plan, root) = draw(edit rng, [], budget, grows: false, any_alternative: true)
   refused = root.refused_alternatives().first()
   _ = Page.new(plan) catch e {
     expect e.path == refused and e.flaw == :infallible_alternative
@@ -191,14 +241,14 @@ test "a fallback keeps an alternative whose sources gave nothing only if it's th
 ) {
   var rng = random.new(seed)
   budget = 1 + rng.below(12)
-  (plan, root) = draw(edit rng, [], budget, any_alternative: true)
-  var page = Page.new(plan) catch _ { return }
-  for path in root.sources() { _ = page.report(path, outcome_of(path, rng.below(2) == 0)) }
+  (plan, whole) = draw(edit rng, [], budget, grows: each(false, true), any_alternative: true)
+  run = draw_run(edit rng, whole, 2)
+  page = play(edit rng, plan, whole, run) catch InvalidPlan(_) { return }
 
   tree = page.answer().tree else return
-  for part in root.all().filter(part => part.kind is :fallback) {
+  for part in whole.all().filter(part => part.kind is :fallback) {
     for alternative in part.children[..part.children.size - 1] {
-      sources = alternative.sources()
+      sources = alternative.unfinished(Run())
       if tree.get(alternative.path) is none or sources.is_empty() { continue }
       expect sources.any(path => tree.value(path) is not none)
     }
@@ -215,15 +265,9 @@ fn paths_near(path: NodePath) -> List<NodePath> {
 test "a lookup finds just what the model keeps at that path" (seed: u64) {
   var rng = random.new(seed)
   budget = 1 + rng.below(12)
-  (plan, root) = draw(edit rng, [], budget)
-  var page = Page.new(plan), run = Run()
-  for path in root.sources() {
-    succeeded = rng.below(4) > 0
-    run[path] = succeeded
-    _ = page.report(path, outcome_of(path, succeeded))
-  }
-
-  tree = page.answer().tree else return
+  (plan, root) = draw(edit rng, [], budget, grows: each(false, true))
+  run = draw_run(edit rng, root, 4)
+  tree = play(edit rng, plan, root, run).answer().tree else return
   kept = Map.of(root.kept(run), part => (part.path, part))
   for path in root.all().flat_map(part => paths_near(part.path)) {
     part = kept.get(path) else {
@@ -234,7 +278,6 @@ test "a lookup finds just what the model keeps at that path" (seed: u64) {
     chosen = part.chosen(run)
     expect tree.get(path) == part.tree(run)
     expect tree.get(path)?.chosen() == chosen.tree(run)
-    expect tree.value(path)
-      == if chosen.kind is :source { some(value_of(chosen.path)) } else { none }
+    expect tree.value(path) == if chosen.is_source() { some(value_of(chosen.path)) } else { none }
   }
 }

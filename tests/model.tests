@@ -1,8 +1,9 @@
-// A slow model, written from SPEC.md. It only judges runs in which every source has ended, and
-// answers questions about other runs by trying each way that they could end.
-import bulkhead { Content, Demand, NodePath, Status, Stop, Tree }
+// A slow model, written from SPEC.md and the tickets. It only judges runs in which every source has
+// ended, and answers questions about other runs by trying each way that they could end.
+import bulkhead { Content, Demand, NodePath, Plan, Status, Stop, Tree }
 
-pub type Kind = source | group | quorum(Int) | fallback
+// A source that has follow-ups holds the plans that it's reported with, and has them as children.
+pub type Kind = source | with_follow_ups(List<Plan>) | group | quorum(Int) | fallback
 
 pub data Part { name: Text, path: NodePath, kind: Kind, is_required: Bool, children: List<Part> }
 
@@ -11,13 +12,34 @@ pub type Run = Map<NodePath, Bool>
 
 pub fn Part.all(self) -> List<Part> { [self] + @children.flat_map(child => child.all()) }
 
+pub fn Part.find(self, path: NodePath) -> read Part {
+  child =
+    @children.first_where(child => child.path == path.first_items(child.path.size)) else return self
+  child.find(path)
+}
+
 pub fn Part.sources(self) -> List<NodePath> {
   @all().filter(part => part.kind is :source).map(part => part.path)
 }
 
+// What a run knows of a part. Until a source has succeeded, nothing tells of its follow-ups.
+pub fn Part.so_far(self, run: Run) -> Part {
+  if @kind is :with_follow_ups(_) and run.get(@path) != true {
+    return Part { ..self, kind: :source, children: [] }
+  }
+
+  Part { ..self, children: @children.map(child => child.so_far(run)) }
+}
+
+pub fn Part.unfinished(self, run: Run) -> List<NodePath> {
+  @so_far(run).sources().filter(path => not run.has(path))
+}
+
+pub fn Part.is_source(self) -> Bool { @kind is :source | :with_follow_ups(_) }
+
 fn Part.has_enough(self, run: Run) -> Bool {
   match @kind {
-    :source => run.get(@path) == true
+    :source | :with_follow_ups(_) => run.get(@path) == true
     :group => true
     :quorum(minimum) => @children.count(child => child.survives(run)) >= minimum
     :fallback => @children.any(child => child.survives(run))
@@ -30,7 +52,7 @@ fn Part.survives(self, run: Run) -> Bool {
 
 // Whether this has sources, and would survive even if all of them failed.
 pub fn Part.survives_an_outage(self) -> Bool {
-  sources = @sources()
+  sources = @unfinished(Run())
   not sources.is_empty() and @survives(Map.of(sources, path => (path, false)))
 }
 
@@ -58,6 +80,7 @@ pub fn Part.tree(self, run: Run) -> Tree<Text>? {
   survivors = @children.filter_map(child => child.tree(run))
   content: Content<Text> = match @kind {
     :source => :value(value_of(@path))
+    :with_follow_ups(_) => :with_follow_ups(value_of(@path), survivors)
     :group | :quorum(_) => :parts(survivors)
     :fallback => :choice(survivors[0])
   }
@@ -86,7 +109,10 @@ pub fn Part.stop(self, run: Run, failed: NodePath) -> Stop {
     parent = line[depth - 1]
     child = line[depth]
     if child.is_required or not parent.has_enough(run) { continue }
-    if parent.kind is :group { return Stop { path: child.path, absorbed_by: :optional } }
+    if parent.kind is :group | :with_follow_ups(_) {
+      return Stop { path: child.path, absorbed_by: :optional }
+    }
+
     return Stop {
       path: parent.path,
       absorbed_by: if parent.kind is :fallback { :fallback } else { :quorum },
