@@ -1,7 +1,7 @@
 // Runs random plans through the package and the model, and compares them after every report.
 import bulkhead {
-  Answer, Demand, Failure, InvalidPlan, NodePath, Outcome, Plan, Update, fallback, group, quorum,
-  source,
+  Answer, Content, Demand, Failure, InvalidPlan, NodePath, Outcome, Plan, Tree, Update, fallback,
+  group, quorum, source,
 }
 import random
 import ./helpers { Page }
@@ -253,6 +253,119 @@ test "a fallback keeps an alternative whose sources gave nothing only if it's th
       expect sources.any(path => tree.value(path) is not none)
     }
   }
+}
+
+// No drawn node has this name.
+const own: Text = "own result"
+
+// The plan in which each source that has follow-ups is a group of its own result and those.
+fn planned_ahead(part: Part) -> Plan {
+  children = part.children.map(child => {
+    if child.is_required {
+      planned_ahead(child).required()
+    } else {
+      planned_ahead(child).optional()
+    }
+  })
+
+  match part.kind {
+    :source => source(part.name)
+    :with_follow_ups(_) => group(part.name, [source(own)] + children)
+    :group => group(part.name, children)
+    :quorum(minimum) => quorum(part.name, minimum, children)
+    :fallback => fallback(part.name, children)
+  }
+}
+
+// Turns each group that has its own result back into a source with follow-ups.
+fn without_own_results(tree: Tree<Text>) -> Tree<Text> {
+  content: Content<Text> = match tree.content {
+    :parts(parts)
+      if parts.first() is some(first) and first.name == own and first.content is :value(value) =>
+        :with_follow_ups(value, parts[1..].map(without_own_results))
+    :parts(parts) => :parts(parts.map(without_own_results))
+    :choice(chosen) => :choice(without_own_results(chosen))
+    :value(_) | :with_follow_ups(_, _) => tree.content
+  }
+
+  Tree { name: tree.name, content }
+}
+
+test "a run keeps and loses what it would if its follow-ups had been planned from the start" (
+  seed: u64,
+) {
+  var rng = random.new(seed)
+  budget = 1 + rng.below(40)
+  (plan, whole) = draw(edit rng, [], budget, grows: true)
+
+  // Some sources are left unfinished, for the deadline.
+  var page = Page.new(plan), run = Run()
+  for _ in 0..rng.below(2 * budget) {
+    waiting = whole.unfinished(run)
+    path = rng.choice(waiting) else break
+    succeeded = rng.below(5) > 0
+    run[path] = succeeded
+    _ = report(edit page, whole, path, succeeded)
+  }
+
+  root = whole.so_far(run)
+  var planned = Page.new(planned_ahead(root))
+  for path, succeeded in run {
+    place = if root.find(path).kind is :source { path } else { path + [own] }
+    _ = planned.report(place, outcome_of(path, succeeded))
+  }
+
+  for demand in Demand.all { expect page.sources(demand) == planned.sources(demand) }
+  for part in root.all() { expect page.status(part.path) == planned.status(part.path) }
+  expected = planned.answer_now("late")
+  expect page.answer_now("late")
+    == Answer { ..expected, tree: expected.tree.map(without_own_results) }
+}
+
+test "whatever follow-ups come, pointless work stays pointless and a settled tree stays" (
+  seed: u64,
+) {
+  var rng = random.new(seed)
+  (plan, whole) = draw(edit rng, [], 20, grows: true)
+  var page = Page.new(plan), run = Run(), dropped = List<NodePath>()
+  while rng.choice(whole.unfinished(run)) is some(path) {
+    settled = if page.is_settled() { some(page.answer()) } else { none }
+    dropped.append(page.sources(:pointless))
+    succeeded = rng.below(3) > 0
+    run[path] = succeeded
+    _ = report(edit page, whole, path, succeeded)
+
+    for wanted in page.sources(:needed) + page.sources(:standby) {
+      expect dropped.all(place => place != wanted.first_items(place.size))
+    }
+
+    if settled is some(answer) { expect page.answer().tree == answer.tree }
+  }
+}
+
+test "follow-ups are refused just as a group's children are, and a refusal changes nothing" (
+  seed: u64,
+) {
+  var rng = random.new(seed)
+  follow_ups = List.filled_by(rng.below(4), _ => {
+    name = odd_names[rng.below(odd_names.size)]
+    budget = 1 + rng.below(6)
+    draw(edit rng, [name], budget, grows: false, any_alternative: true).0
+  })
+
+  var page = Page.new(group("page", [fallback("f", [source("live"), source("cached")])]))
+  before = page.answer_now("late")
+  _ = Page.new(group("live", follow_ups)) catch expected {
+    _ = page.report_with_follow_ups(["f", "live"], "ids", follow_ups) catch InvalidPlan(e) {
+      expect e.path == ["f", "live"] + expected.path and e.flaw == expected.flaw
+      Update { stop: none, needed: [], pointless: [] }
+    }
+
+    expect page.answer_now("late") == before
+    return
+  }
+
+  expect page.report_with_follow_ups(["f", "live"], "ids", follow_ups).stop is none
 }
 
 // A node's path, and those that a caller might give by mistake: with a name added or left out.
