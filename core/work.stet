@@ -67,6 +67,8 @@ pub fn unfinished<Value: Owned, Error: Owned>(
   var found = List<Trail>()
   match node.body {
     :source(outcome) => if outcome is none { found.push(Trail()) }
+    // Whatever is unfinished in a settled node is pointless.
+    :branch(_) if least is not :pointless and node.is_settled() => {}
     :branch(branch) => for at, child in branch.children {
       // Each wanted source of an earlier child has been listed once.
       invariant lists_wanted_before(node, least, paths_of(found), at)

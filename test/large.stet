@@ -1,6 +1,6 @@
 // Runs trees that are far wider and deeper than any page. A report that looked at all of its
 // source's siblings would make this take minutes.
-import bulkhead { Answer, Assembly, NodePath, Plan, fallback, group, quorum, source }
+import bulkhead { Answer, Assembly, NodePath, Plan, Tree, fallback, group, quorum, source }
 
 const width = 200_000
 const depth = 1000
@@ -27,6 +27,53 @@ fn run(name: Str, plan: Plan, failures: Int) {
   Console.print("{name}: {(Clock.monotonic() - started).ms()} ms")
 }
 
+// Each source succeeds with two optional follow-ups, of which the second fails.
+fn run_follow_ups(count: Int) {
+  started = Clock.monotonic()
+  var assembly = Assembly<Int, Text>.new(group("root", List.filled_by(count, at => source("{at}"))))
+  for path in assembly.sources(:needed) {
+    update = assembly.report_with_follow_ups(path, 1, [
+      source("good").optional(),
+      source("bad").optional(),
+    ])
+    for next in update.needed {
+      _ = assembly.report(next, if next.last() == "good" { :success(1) } else { :failure("down") })
+    }
+  }
+
+  answer = assembly.answer()
+  if answer.tree.map(count_values) != 2 * count or answer.failures.size != count {
+    fail WrongAnswer { plan: "wide follow-ups" }
+  }
+
+  Console.print("wide follow-ups: {(Clock.monotonic() - started).ms()} ms")
+}
+
+// Each page of a feed names the next, until a deadline.
+fn run_feed(pages: Int) {
+  started = Clock.monotonic()
+  var assembly = Assembly<Int, Text>.new(source("feed")), path = NodePath()
+  for page in 0..pages {
+    path = assembly.report_with_follow_ups(path, page, [source("next").optional()]).needed[0]
+  }
+
+  answer = assembly.answer_now("late")
+  if answer.tree.map(count_values) != pages or answer.failures.map(late => late.path) != [path] {
+    fail WrongAnswer { plan: "deep follow-ups" }
+  }
+
+  Console.print("deep follow-ups: {(Clock.monotonic() - started).ms()} ms")
+}
+
+fn count_values(tree: Tree<Int>) -> Int {
+  match tree.content {
+    :value(_) => 1
+    :with_follow_ups(_, parts) => 1 + parts.sum(count_values)
+    :parts(parts) => parts.sum(count_values)
+    :choice(chosen) => count_values(chosen)
+  }
+}
+
 fn main() {
   sources = List.filled_by(width, at => source("bad {at}")) + [source("good")]
   run("wide group", group("root", sources.map(plan => plan.optional())), width)
@@ -36,4 +83,7 @@ fn main() {
   var chain = source("good")
   for _ in 0..depth { chain = fallback("next", [source("bad"), chain]) }
   run("deep fallbacks", chain, depth)
+
+  run_follow_ups(50_000)
+  run_feed(depth)
 }

@@ -1,5 +1,5 @@
 // A test measures CPU time in steps, so these limits don't depend on the machine.
-import bulkhead { Demand, NodePath, Outcome, Plan, fallback, group, quorum, source }
+import bulkhead { Demand, NodePath, Outcome, Plan, Update, fallback, group, quorum, source }
 import tasks
 import ./helpers { Page }
 
@@ -89,4 +89,36 @@ test "nested first alternatives are judged without looking through each one agai
   var chain = source("first")
   for _ in 0..10_000 { chain = fallback("next", [chain, source("backup")]) }
   expect_within(4us * 20_000, () => not Page.new(chain).is_settled())
+}
+
+test "follow-ups take time for their own paths, and not for the rest of the tree" {
+  shape = each(shapes)
+  page = Page.new(shape.around(each(Rule.all), List.filled_by(shape.width, at => source("{at}"))))
+  paths = page.sources(:needed) + page.sources(:standby)
+  follow_ups: List<Plan> = [source("a"), source("b").optional()]
+
+  // Each source brings two more paths, which are a name longer than its own.
+  expect_within(Shape { depth: shape.depth + 1, width: shape.width * 3 }.budget(), () => {
+    var grown = copy page
+    paths.all(path => named(grown.report_with_follow_ups(path, "ids", follow_ups)) == 2)
+  })
+}
+
+fn named(update: Update) -> Int {
+  update.needed.size + update.pointless.size + update.standby.size
+}
+
+shared port Run = Page { report_with_follow_ups }
+
+test "a backup that has finished isn't looked through when it's passed over" {
+  backup = group("cached", List.filled_by(20_000, at => source("{at}")))
+  page = Page.new(fallback("f", [source("live"), backup]))
+  with Run = ended(page, page.sources(:standby), :success("up")) {
+    expect_within(200us, () => {
+      update = Run.report_with_follow_ups(["live"], "ids", [])
+
+      // A shared edit can't be stopped, so the limit is only noticed by work that comes after it.
+      named(update) == 0 and List.filled_by(100, at => "{at}").has("99")
+    })
+  }
 }
