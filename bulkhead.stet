@@ -123,6 +123,7 @@ pub fn Assembly.report(edit self, path: [Text], take outcome: Outcome<Value, Err
   }
 
   spec earlier = @root
+  has_failed = outcome is :failure(_)
   route = work.route_to(@root, path)
   proof can_stay(@root)
   if not @root.record(path, :source(outcome)) {
@@ -134,7 +135,7 @@ pub fn Assembly.report(edit self, path: [Text], take outcome: Outcome<Value, Err
   proof a_report_moves_demands_on(earlier, @root, path, old outcome)
   proof a_report_finishes_one_source(earlier, @root, path, old outcome)
   Update {
-    stop: failure.stop_of(@root, path),
+    stop: if has_failed { failure.stop_of(@root, path) } else { none },
     needed: paths.into_paths(work.newly_needed(@root, route, proof_only(earlier))),
     pointless: paths.into_paths(work.newly_pointless(@root, route, proof_only(earlier))),
   }

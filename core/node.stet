@@ -22,8 +22,8 @@ pub type Body<Value: Owned, Error: Owned> =
 // A group, a quorum or a fallback. A source that succeeds with follow-ups becomes a group of them.
 pub type Branch<Value: Owned, Error: Owned> {
   pub readonly rule: Rule,
-  // What the source returned, if that's what this branch was.
-  pub readonly own_value: Value?,
+  // What the source returned, if that's what this branch was. The box keeps other nodes small.
+  pub readonly own_value: Box<Value>?,
   pub readonly children: List<Node<Value, Error>>,
   pub readonly positions: Map<Text, Size>,
   pub readonly contenders: Contenders,
@@ -98,7 +98,7 @@ pub fn with_follow_ups<Value: Owned, Error: Owned>(
   take value: Value,
   follow_ups: [Plan],
 ) -> Body<Value, Error> {
-  :branch(Branch<Value, Error>.new(:group, value, new_children(:group, follow_ups)))
+  :branch(Branch<Value, Error>.new(:group, Box.of(value), new_children(:group, follow_ups)))
 }
 
 fn new_children<Value: Owned, Error: Owned>(rule: Rule, plans: [Plan]) -> List<Node<Value, Error>> {
@@ -107,7 +107,7 @@ fn new_children<Value: Owned, Error: Owned>(rule: Rule, plans: [Plan]) -> List<N
 
 fn Branch.new(
   rule: Rule,
-  take own_value: Value?,
+  take own_value: Box<Value>?,
   take children: List<Node<Value, Error>>,
 ) -> Branch<Value, Error> {
   proved require rule.minimum() <= children.size

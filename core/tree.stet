@@ -66,7 +66,7 @@ pub fn surviving<Value: Owned + Copy, Error: Owned>(node: Node<Value, Error>) ->
         if surviving(child) is some(part) { parts.push(part) }
       }
 
-      if branch.own_value is some(value) { :with_follow_ups(value, parts) } else { :parts(parts) }
+      if branch.own_value is some(own) { :with_follow_ups(own.value, parts) } else { :parts(parts) }
     }
   }
 

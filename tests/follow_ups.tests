@@ -1,6 +1,6 @@
 import bulkhead {
-  Answer, InvalidPlan, InvalidReport, Plan, Refusal, Stop, Tree, Update, fallback, group, path_text,
-  quorum, source,
+  Answer, Assembly, InvalidPlan, InvalidReport, Plan, Refusal, Stop, Tree, Update, fallback, group,
+  path_text, quorum, source,
 }
 import ./helpers { Page, after, at, outline, paths }
 
@@ -187,4 +187,12 @@ test "follow-ups are listed at their source's place, in the order given" {
   _ = page.report_with_follow_ups(["y"], "ids", [source("b"), source("a")])
   expect page.sources(:needed) == paths("x y/b y/a z")
   expect page.answer_now("too slow").failures.map(failure => failure.path) == paths("x y/b y/a z")
+}
+
+data Reading { value: Int }
+
+test "a source with follow-ups can return a record of the caller's" {
+  var run = Assembly<Reading, Text>.new(source("meter"))
+  _ = run.report_with_follow_ups([], Reading { value: 7 }, [])
+  expect run.answer().tree?.value([]) == Reading { value: 7 }
 }
