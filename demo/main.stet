@@ -1,7 +1,9 @@
 // Assembles a shop's page on a bad day. Each source is fetched by a task of its own, which starts
-// when it's needed, and is canceled when it becomes pointless or the deadline passes.
+// when it's needed, and is canceled when it becomes pointless or the deadline passes. The search
+// adds follow-ups for its hits, which get tasks too.
 import bulkhead {
-  Answer, Assembly, NodePath, Outcome, Plan, Tree, fallback, group, path_text, quorum, source,
+  Answer, Assembly, NodePath, Outcome, Plan, Tree, Update, fallback, group, path_text, quorum,
+  source,
 }
 import tasks
 
@@ -14,7 +16,13 @@ fn shop_page() -> Plan {
     fallback("tips", [source("personal"), source("popular"), source("default")]),
     quorum("prices", 2, [source("north"), source("south"), source("west")]),
     source("ad").optional(),
+    source("search").optional(),
   ])
+}
+
+// A search returns the ids of its hits. Only then is it known which names and prices to fetch.
+fn hits(ids: Str) -> List<Plan> {
+  ids.words().map(id => group(id, [source("name"), source("price")]).optional())
 }
 
 // Stands in for real services, with how long each takes and what it returns.
@@ -29,6 +37,11 @@ table pretend_reply(path: Str) -> (Duration, Outcome<Text, Text>) {
   "/prices/south"     => (10ms, :failure("bad gateway"))
   "/prices/west"      => (30ms, :success("$115"))
   "/ad"               => (5s, :success("Buy a tent"))
+  "/search"           => (110ms, :success("p1 p2"))
+  "/search/p1/name"   => (20ms, :failure("not found"))
+  "/search/p1/price"  => (90ms, :success("$15"))
+  "/search/p2/name"   => (30ms, :success("Boot wax"))
+  "/search/p2/price"  => (40ms, :success("$8"))
   else                => (0ms, :failure("no such service"))
 }
 
@@ -38,7 +51,7 @@ fn fetch(path: NodePath) -> Outcome<Text, Text>? {
   if tasks.sleep(delay) is :woke { outcome } else { none }
 }
 
-shared port Page = Assembly<Text, Text> { demand, report, answer_now }
+shared port Page = Assembly<Text, Text> { demand, report, report_with_follow_ups, answer_now }
 
 const reported = tasks.Notify.new()
 
@@ -54,7 +67,18 @@ fn run_source(path: NodePath) {
   )
 
   outcome = fetched else return
-  update = Page.report(path, outcome)
+  if path == ["search"] and outcome is :success(ids) {
+    update = Page.report_with_follow_ups(path, ids, hits(ids))
+    announce(update)
+    run_sources(update.needed + update.standby)  // These are all new, so they have no tasks yet.
+  } else {
+    announce(Page.report(path, outcome))
+  }
+}
+
+fn run_sources(paths: [NodePath]) { tasks.each_index(paths.size, at => run_source(paths[at])) }
+
+fn announce(update: Update) {
   reported.wake_all()
   for other in update.needed { Console.print("{path_text(other)} is now needed") }
   for other in update.pointless { Console.print("{path_text(other)} is now pointless") }
@@ -65,7 +89,7 @@ fn assemble(plan: Plan) -> Answer<Text, Text> {
   wanted = page.sources(:needed) + page.sources(:standby)
   with Page = take page {
     // If the deadline cuts this short, answer_now lists what's missing.
-    _ = tasks.within(deadline, () => tasks.each_index(wanted.size, at => run_source(wanted[at])))
+    _ = tasks.within(deadline, () => run_sources(wanted))
     Page.answer_now("too slow")
   }
 }

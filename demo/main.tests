@@ -10,6 +10,11 @@ test "the page survives its bad day" {
     /reviews/comments is now pointless
     /tips/popular is now needed
     /tips/default is now pointless
+    /search/p1/name is now needed
+    /search/p1/price is now needed
+    /search/p2/name is now needed
+    /search/p2/price is now needed
+    /search/p1/price is now pointless
     page
       product: Walking boots
       tips
@@ -17,10 +22,15 @@ test "the page survives its bad day" {
       prices
         north: $120
         west: $115
+      search: p1 p2
+        p2
+          name: Boot wax
+          price: $8
     /reviews/stars: connection refused (reported), stopped at /reviews (optional)
     /tips/personal: no history (reported), stopped at /tips (fallback)
     /prices/south: bad gateway (reported), stopped at /prices (quorum)
     /ad: too slow (late), stopped at /ad (optional)
+    /search/p1/name: not found (reported), stopped at /search/p1 (optional)
 
     """
 }
