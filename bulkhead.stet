@@ -7,8 +7,8 @@ import ./core/deadline
 import ./core/failure
 import ./core/lemmas/containment { the_failures_explain_a_loss }
 import ./core/lemmas/demand { a_report_moves_demands_on }
+import ./core/lemmas/growth { new_sources_complete_the_list }
 import ./core/lemmas/lateness { a_deadline_settles_the_same_tree }
-import ./core/lemmas/order { can_stay }
 import ./core/lemmas/progress {
   a_report_finishes_one_source, a_settled_node_wants_nothing, an_unsettled_node_needs_a_source,
   unfinished_count,
@@ -98,7 +98,8 @@ pub data Update {
 pub fn Assembly.report(edit self, path: [Text], take outcome: Outcome<Value, Error>) -> Update
     fails InvalidReport {
   claim never panics except ["deep recursion"]
-  claim is_recorded(old @root, @root, path, old outcome, succeeds)
+  claim succeeds == is_unfinished(old @root, path)
+  claim if succeeds { is_recorded(old @root, @root, path, old outcome, none) }
   claim if fails { identical(self, old self) }
 
   // The update names just the work whose demand changed, and no other work is forgotten.
@@ -111,6 +112,7 @@ pub fn Assembly.report(edit self, path: [Text], take outcome: Outcome<Value, Err
     every other: AnyPath { demand_moves_on(old @root, @root, path, other.names) }
   }
 
+  claim if succeeds { result.standby.is_empty() }
   claim if succeeds { unfinished_count(@root) == unfinished_count(old @root) - 1 }
   claim if succeeds {
     every other in result.pointless { is_dropped(@root, other) }
@@ -125,14 +127,14 @@ pub fn Assembly.report(edit self, path: [Text], take outcome: Outcome<Value, Err
   spec earlier = @root
   has_failed = outcome is :failure(_)
   route = work.route_to(@root, path)
-  proof can_stay(@root)
+  spec ended: node.Body<Value, Error> = :source(outcome)
   if not @root.record(path, :source(outcome)) {
     fail InvalidReport { path, reason: @root.refusal(path) }
   }
 
-  proof a_change_is_recorded(earlier, @root, path, old outcome)
-  proof a_report_follows_its_route(earlier, @root, path, :source(old outcome), route)
-  proof a_report_moves_demands_on(earlier, @root, path, old outcome)
+  proof a_change_is_recorded(earlier, @root, path, ended, old outcome, none)
+  proof a_report_follows_its_route(earlier, @root, path, ended, old outcome, none, route)
+  proof a_report_moves_demands_on(earlier, @root, path, old outcome, none)
   proof a_report_finishes_one_source(earlier, @root, path, old outcome)
   Update {
     stop: if has_failed { failure.stop_of(@root, path) } else { none },
@@ -150,24 +152,55 @@ pub fn Assembly.report_with_follow_ups(
   take value: Value,
   take follow_ups: List<Plan>,
 ) -> Update fails InvalidReport | InvalidPlan {
+  claim never panics except ["deep recursion"]
+  claim succeeds == (is_unfinished(old @root, path) and plans.are_well_formed(old follow_ups))
+  claim if succeeds {
+    is_recorded(old @root, @root, path, :success(old value), old follow_ups)
+  }
+
+  claim if fails { identical(self, old self) }
+
+  // The update names each new source, and just the old ones whose demand changed.
+  claim if succeeds { lists_changes(old @root, @root, :needed, result.needed) }
+  claim if succeeds {
+    lists_changes(old @root, @root, :pointless, result.pointless)
+  }
+
+  claim if succeeds { lists_changes(old @root, @root, :standby, result.standby) }
+  claim if succeeds {
+    every other: AnyPath {
+      demand_at(old @root, other.names) is none
+        or demand_moves_on(old @root, @root, path, other.names)
+    }
+  }
+
+  claim if succeeds { result.stop is none }
+
   if @demand(path) is none { fail InvalidReport { path, reason: @root.refusal(path) } }
   plans.validate(group("", follow_ups)) catch invalid {
     fail InvalidPlan { ..invalid, path: path + invalid.path }
   }
 
   spec earlier = @root
+  spec outcome: Outcome<Value, Error> = :success(value)
   route = work.route_to(@root, path)
-  if not @root.record(path, node.with_follow_ups<Value, Error>(value, follow_ups)) {
-    panic("an unfinished source takes a report")
-  }
+  body = node.with_follow_ups<Value, Error>(value, follow_ups)
+  spec ended = body
+  if not @root.record(path, body) { panic("an unfinished source takes a report") }
+  proof a_change_is_recorded(earlier, @root, path, ended, outcome, follow_ups)
+  proof a_report_follows_its_route(earlier, @root, path, ended, outcome, follow_ups, route)
+  proof a_report_moves_demands_on(earlier, @root, path, outcome, follow_ups)
 
   // A success never takes old work off standby, so all that it needs is new.
   added = work.unfinished_below(@root, path)
+  dropped = paths.into_paths(work.newly_pointless(@root, route, proof_only(earlier)))
+  proof new_sources_complete_the_list(earlier, @root, path, ended, added, :needed, [])
+  proof new_sources_complete_the_list(earlier, @root, path, ended, added, :pointless, dropped)
+  proof new_sources_complete_the_list(earlier, @root, path, ended, added, :standby, [])
   Update {
     stop: none,
     needed: added.filter(new => @demand(new) == :needed),
-    pointless: paths.into_paths(work.newly_pointless(@root, route, proof_only(earlier)))
-      + added.filter(new => @demand(new) == :pointless),
+    pointless: dropped + added.filter(new => @demand(new) == :pointless),
     standby: added.filter(new => @demand(new) == :standby),
   }
 }

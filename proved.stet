@@ -1,8 +1,9 @@
 // Laws about several calls. This file is only here for its proofs, and users can't import it.
 import ./bulkhead { Assembly, NodePath, Outcome, Plan }
 import ./core/lemmas/alternatives { kept_alternatives_have_values }
+import ./core/lemmas/layout { layouts_last }
 import ./core/lemmas/lookup { choices_are_the_first_survivors, subtrees_are_the_kept_nodes }
-import ./core/lemmas/order { can_stay, changes_add_up, outcomes_decide_the_state }
+import ./core/lemmas/order { can_stay, changes_add_up, reports_decide_the_state }
 import ./core/lemmas/pointless { dropped_work_is_ignored, settled_is_final }
 import ./core/lemmas/progress { unfinished_count }
 import ./core/lemmas/running {
@@ -10,8 +11,8 @@ import ./core/lemmas/running {
   starting_keeps_it_covered,
 }
 import ./core/meaning {
-  AnyPath, can_become, chosen_node, is_dropped, keeps_no_empty_alternative, kept_at, largest_tree,
-  node_at, outcome_at,
+  AnyPath, can_become, chosen_node, ends_alike, has_ended, is_dropped, is_source,
+  keeps_no_empty_alternative, kept_at, largest_tree, node_at, outcome_at,
 }
 
 pub type Run = Assembly<Text, Text>
@@ -26,7 +27,9 @@ pub fn order_is_ignored(start: Run, first: [Report], second: [Report]) -> ProofO
 
   a = replay(start, first)
   b = replay(start, second)
-  proof outcomes_decide_the_state(start.root, a.root, b.root)
+  proof layouts_last(start.root, a.root)
+  proof layouts_last(start.root, b.root)
+  proof reports_decide_the_state(a.root, b.root)
   proof_only(identical(a, b))
 }
 
@@ -125,17 +128,15 @@ pub fn get_finds_what_was_kept(run: Run, path: [Text]) -> ProofOnly<Bool> {
 pub fn value_is_what_was_reported(run: Run, path: [Text]) -> Text? {
   claim never panics except ["deep recursion"]
   claim if kept_at(run.root, path) is some(kept)
-      and chosen_node(kept).body is :source(some(:success(value))) {
+      and outcome_at(chosen_node(kept), []) is some(:success(value)) {
     result == value
   } else {
     result is none
   }
 
   // A source's path never gives a value that the source didn't report.
-  claim if node_at(run.root, path) is some(node)
-      and node.body is :source(outcome)
-      and result is some(value) {
-    outcome == :success(value)
+  claim if node_at(run.root, path) is some(node) and is_source(node) and result is some(value) {
+    outcome_at(node, []) == :success(value)
   }
 
   tree = try run.answer_now("late").tree
@@ -162,9 +163,9 @@ fn replay(start: Run, reports: [Report]) -> Run {
 
 // Whether a run has the outcomes that it started with, those in the reports, and no others.
 spec fn has_just(start: Run, run: Run, reports: [Report]) -> Bool {
-  (every report in reports { outcome_at(run.root, report.path) == report.outcome })
+  (every report in reports { has_ended(run.root, report.path, report.outcome, none) })
     and every path: AnyPath {
-      outcome_at(run.root, path.names) == outcome_at(start.root, path.names)
+      ends_alike(start.root, run.root, path.names)
         or any report in reports { report.path == path.names }
     }
 }

@@ -36,7 +36,7 @@ pub fn cut_short<Value: Owned + Copy, Error: Owned + Copy>(
       panic("an unfinished source takes a report")
     }
 
-    proof a_change_is_recorded(before, cut, path, :failure(late))
+    proof a_change_is_recorded(before, cut, path, :source(:failure(late)), :failure(late), none)
     proof changes_add_up(node, before, cut)
   }
 

@@ -43,6 +43,10 @@ pub spec fn largest_tree<Value: Owned, Error: Owned>(node: Node<Value, Error>) -
       first = try branch.children.find_where(child => survives(child, false))
       Tree { name: node.name, content: :choice(try largest_tree(branch.children[first])) }
     }
+    :branch(branch) if branch.own_value is some(own) => Tree {
+      name: node.name,
+      content: :with_follow_ups(own.value, largest_trees(branch.children, branch.children.size)),
+    }
     :branch(branch) => Tree {
       name: node.name,
       content: :parts(largest_trees(branch.children, branch.children.size)),
@@ -178,23 +182,93 @@ pub spec fn outcome_at<Value: Owned, Error: Owned>(
   node: Node<Value, Error>,
   path: [Text],
 ) -> Outcome<Value, Error>? {
+  claim result is none or not is_unfinished(node, path)
+
   match node.body {
     :source(outcome) => if path.size == 0 { outcome } else { none }
+    :branch(branch) if path.size == 0 => :success((try branch.own_value).value)
     :branch(branch) =>
       outcome_at(branch.children[try branch.positions.get(try path.first())], path[1..])
   }
 }
 
-// Whether `later` has the same plan as `node`, and all of its outcomes, perhaps with more.
+// Whether a node was planned as a source, whatever has been reported of it.
+pub spec fn is_source<Value: Owned, Error: Owned>(node: Node<Value, Error>) -> Bool {
+  :branch(branch) = node.body else return true
+  branch.own_value is not none
+}
+
+// All that a run keeps of a plan. A source has no rule, and its follow-ups aren't part of it.
+pub spec data Layout { name: Text, is_required: Bool, rule: Rule?, children: List<Layout> }
+
+pub spec fn layout_of<Value: Owned, Error: Owned>(node: Node<Value, Error>) -> Layout {
+  if node.body is :branch(branch) and branch.own_value is none {
+    children = branch.children.map(child => layout_of(child))
+    return Layout { name: node.name, is_required: node.is_required, rule: branch.rule, children }
+  }
+
+  Layout { name: node.name, is_required: node.is_required, rule: none, children: [] }
+}
+
+pub spec fn planned_layout(plan: Plan, is_required: Bool) -> Layout {
+  :branch(rule, plans) = plan.shape
+    else return Layout { name: plan.name, is_required, rule: none, children: [] }
+
+  children = plans.map(child => planned_layout(child, needs_child(rule, child)))
+  Layout { name: plan.name, is_required, rule, children }
+}
+
+// The follow-ups that the source at a path was reported with, or none if it wasn't given a list.
+pub spec fn follow_ups_at<Value: Owned, Error: Owned>(
+  node: Node<Value, Error>,
+  path: [Text],
+) -> [Layout]? {
+  :branch(branch) = node.body else return none
+  if path.size > 0 {
+    return follow_ups_at(branch.children[try branch.positions.get(path[0])], path[1..])
+  }
+
+  if branch.own_value is none { none } else { branch.children.map(child => layout_of(child)) }
+}
+
+// Whether the source at a path has been reported with this outcome and these follow-ups.
+pub spec fn has_ended<Value: Owned, Error: Owned>(
+  node: Node<Value, Error>,
+  path: [Text],
+  outcome: Outcome<Value, Error>,
+  follow_ups: [Plan]?,
+) -> Bool {
+  identical(outcome_at(node, path), some(outcome))
+    and if follow_ups is some(plans) {
+      follow_ups_at(node, path)
+        == plans.map(plan => planned_layout(plan, needs_child(:group, plan)))
+    } else {
+      follow_ups_at(node, path) is none
+    }
+}
+
+// Whether two nodes have the same report at a path, or neither has one.
+pub spec fn ends_alike<Value: Owned, Error: Owned>(
+  a: Node<Value, Error>,
+  b: Node<Value, Error>,
+  path: [Text],
+) -> Bool {
+  identical(outcome_at(a, path), outcome_at(b, path))
+    and follow_ups_at(a, path) == follow_ups_at(b, path)
+}
+
+// Whether `later` has the same plan as `node`, and all of its outcomes and follow-ups, perhaps with
+// more.
 pub spec fn can_become<Value: Owned, Error: Owned>(
   node: Node<Value, Error>,
   later: Node<Value, Error>,
 ) -> Bool {
   later.name == node.name and later.is_required == node.is_required and match node.body {
-    :source(outcome) =>
-      later.body is :source(kept) and (outcome is none or identical(kept, outcome))
+    :source(none) => is_source(later)
+    :source(outcome) => later.body is :source(kept) and identical(kept, outcome)
     :branch(branch) => later.body is :branch(grown)
       and grown.rule == branch.rule
+      and identical(grown.own_value, branch.own_value)
       and identical(grown.positions, branch.positions)
       and grown.children.size == branch.children.size
       and every at in 0..branch.children.size {
@@ -203,21 +277,20 @@ pub spec fn can_become<Value: Owned, Error: Owned>(
   }
 }
 
-// What a report does. It's accepted if its source is unfinished, and no other outcome changes.
+// What a report does if it's accepted. Its source has ended as it says, and no other has changed.
 pub spec fn is_recorded<Value: Owned, Error: Owned>(
   before: Node<Value, Error>,
   after: Node<Value, Error>,
   path: [Text],
   outcome: Outcome<Value, Error>,
-  accepted: Bool,
+  follow_ups: [Plan]?,
 ) -> Bool {
-  accepted == is_unfinished(before, path)
+  is_unfinished(before, path)
+    and outcome_at(before, path) is none
     and can_become(before, after)
-    and (not accepted
-      or (outcome_at(before, path) is none and identical(outcome_at(after, path), some(outcome))))
+    and has_ended(after, path, outcome, follow_ups)
     and every other: AnyPath {
-      other.names == path
-        or identical(outcome_at(after, other.names), outcome_at(before, other.names))
+      other.names == path or ends_alike(before, after, other.names)
     }
 }
 
@@ -439,11 +512,17 @@ pub spec fn is_fresh<Value: Owned, Error: Owned>(node: Node<Value, Error>, plan:
   if node.name != plan.name { return false }
   :branch(rule, plans) = plan.shape else return node.body is :source(none)
   :branch(branch) = node.body else return false
-  branch.rule == rule
-    and branch.children.size == plans.size
-    and every at, child in branch.children {
-      is_fresh(child, plans[at]) and child.is_required == needs_child(rule, plans[at])
-    }
+  branch.rule == rule and branch.own_value is none and are_fresh(branch.children, rule, plans)
+}
+
+pub spec fn are_fresh<Value: Owned, Error: Owned>(
+  nodes: [Node<Value, Error>],
+  rule: Rule,
+  plans: [Plan],
+) -> Bool {
+  nodes.size == plans.size and every at, node in nodes {
+    is_fresh(node, plans[at]) and node.is_required == needs_child(rule, plans[at])
+  }
 }
 
 pub spec fn needs_child(rule: Rule, child: Plan) -> Bool {

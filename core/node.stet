@@ -1,7 +1,7 @@
 // A plan together with the outcomes that have been reported for it. Only this module changes one.
-import ./lemmas/route { changes_only }
-import ./meaning { is_fresh, is_unfinished, needs_child, node_at }
-import ./plan { Plan, Rule, is_required, is_well_formed }
+import ./lemmas/route { changes_only, is_ending }
+import ./meaning { are_fresh, is_fresh, is_unfinished, node_at }
+import ./plan { Plan, Rule, are_well_formed, is_required, is_well_formed }
 
 pub type Outcome<Value: Owned, Error: Owned> = success(Value) | failure(Error)
 
@@ -35,6 +35,7 @@ pub type Branch<Value: Owned, Error: Owned> {
   // The last three fields follow from the children, so they hold no trace of the reports' order.
   claim every name, at in @positions { at < @children.size and @children[at].name == name }
   claim every at, child in @children { @positions.get(child.name) == at }
+  claim @positions.keys() == @children.map(child => child.name)
   claim @contenders.first
     == (@children.find_where(child => child.status() is not :lost) else @children.size)
   claim @contenders.last
@@ -98,10 +99,17 @@ pub fn with_follow_ups<Value: Owned, Error: Owned>(
   take value: Value,
   follow_ups: [Plan],
 ) -> Body<Value, Error> {
+  proved require are_well_formed(follow_ups)
+  claim is_ending(result, :success(old value), follow_ups)
+
   :branch(Branch<Value, Error>.new(:group, Box.of(value), new_children(:group, follow_ups)))
 }
 
 fn new_children<Value: Owned, Error: Owned>(rule: Rule, plans: [Plan]) -> List<Node<Value, Error>> {
+  proved require every plan in plans { is_well_formed(plan) }
+  proved require rule is not :fallback or every plan in plans { plan.mark is not :required }
+  claim are_fresh(result, rule, plans)
+
   plans.map(plan => Node<Value, Error>.new(plan, is_required(rule, plan.mark)))
 }
 
@@ -111,15 +119,19 @@ fn Branch.new(
   take children: List<Node<Value, Error>>,
 ) -> Branch<Value, Error> {
   proved require rule.minimum() <= children.size
+  proved require own_value is none or rule is :group
   proved require rule is not :fallback or every child in children { not child.is_required }
   proved require every j in 0..children.size {
     every i in 0..j { children[i].name != children[j].name }
   }
 
   claim result.rule == rule and identical(result.children, old children)
+  claim identical(result.own_value, old own_value)
 
   var positions = Map<Text, Size>(), tally = Tally {}
   for at, child in children {
+    invariant positions.keys() == children[..at].map(earlier => earlier.name)
+
     positions[child.name] = at
     tally.add(child.standing(), 1)
   }
@@ -192,6 +204,7 @@ pub fn Node.refusal(self, path: [Text]) -> Refusal {
 // Gives the unfinished source at a path the body that it ended with. If there's no such source,
 // this changes nothing and returns false.
 pub fn Node.record(edit self, path: [Text], take ended: Body<Value, Error>) -> Bool {
+  decreases (path.size, 1)
   claim result == is_unfinished(old self, path)
   claim if result {
     changes_only(old self, self, path, old ended)
@@ -208,9 +221,11 @@ pub fn Node.record(edit self, path: [Text], take ended: Body<Value, Error>) -> B
 }
 
 fn Branch.record(edit self, path: [Text], take ended: Body<Value, Error>) -> Bool {
+  decreases (path.size, 0)
   claim if not result { identical(self, old self) }
   claim (old self).status() is :undecided or @status() == (old self).status()
   claim @rule == old @rule
+    and identical(@own_value, old @own_value)
     and identical(@positions, old @positions)
     and @children.size == old @children.size
   claim if path.first() is some(next) and @positions.get(next) is some(place) {

@@ -123,3 +123,10 @@ pub spec fn is_well_formed(plan: Plan) -> Bool {
       every i in 0..j { children[i].name != children[j].name }
     }
 }
+
+// Whether some plans would have no flaw as a group's children.
+pub spec fn are_well_formed(plans: [Plan]) -> Bool {
+  (every plan in plans { is_well_formed(plan) }) and every j in 0..plans.size {
+    every i in 0..j { plans[i].name != plans[j].name }
+  }
+}

@@ -1,15 +1,18 @@
 // Decides which unfinished sources could still change the surviving tree.
+import ./lemmas/growth { lists_below, paths_go_through }
 import ./lemmas/paths { paths_of }
+import ./lemmas/progress { a_settled_node_wants_nothing }
 import ./lemmas/route { child_at, is_route_between, is_route_to }
 import ./lemmas/updates {
   a_swept_child_is_listed, an_idle_report_changes_nothing, cutoffs_move_one_way,
-  lists_changes_before, the_reported_child_is_listed, the_sweep_misses_nothing,
+  lists_changes_before, lists_moves, moves_into, the_reported_child_is_listed,
+  the_sweep_misses_nothing,
 }
 import ./lemmas/wanted {
   a_wanted_child_is_listed, an_unwanted_child_is_skipped, cutoffs_are_exact, lists_wanted,
   lists_wanted_before,
 }
-import ./meaning { comes_into, demand_at, is_dropped, is_unfinished, lists_changes }
+import ./meaning { demand_at, is_dropped, is_unfinished }
 import ./node { Branch, Node }
 import ./path { NodePath, Trail, into_paths, under }
 
@@ -64,6 +67,7 @@ pub fn unfinished<Value: Owned, Error: Owned>(
 ) -> List<Trail> {
   claim lists_wanted(node, least, paths_of(result))
 
+  proof a_settled_node_wants_nothing(node)
   var found = List<Trail>()
   match node.body {
     :source(outcome) => if outcome is none { found.push(Trail()) }
@@ -91,8 +95,16 @@ pub fn unfinished_below<Value: Owned, Error: Owned>(
   node: Node<Value, Error>,
   path: [Text],
 ) -> List<NodePath> {
-  found = node.find(path) else return []
-  into_paths(unfinished(found, :pointless)).map(rest => path + rest)
+  claim lists_below(node, path, result)
+
+  inner = if node.find(path) is some(found) {
+    into_paths(unfinished(found, :pointless))
+  } else {
+    []
+  }
+
+  proof paths_go_through(node, path, inner)
+  inner.map(rest => path + rest)
 }
 
 // A branch on the way to a source: which child leads on, and its cutoffs before the report.
@@ -135,9 +147,9 @@ pub fn newly_pointless<Value: Owned, Error: Owned>(
   earlier: ProofOnly<Node<Value, Error>>,
 ) -> List<Trail> {
   proved require is_route_between(earlier, node, route)
-  claim lists_changes(earlier, node, :pointless, paths_of(result))
+  claim lists_moves(earlier, node, :pointless, paths_of(result))
   claim every path in paths_of(result) { is_dropped(node, path) } by {
-    prove comes_into(earlier, node, :pointless, path)
+    prove moves_into(earlier, node, :pointless, path)
   }
 
   proof an_idle_report_changes_nothing(earlier, node, route, :pointless)
@@ -178,7 +190,7 @@ pub fn newly_needed<Value: Owned, Error: Owned>(
   earlier: ProofOnly<Node<Value, Error>>,
 ) -> List<Trail> {
   proved require is_route_between(earlier, node, route)
-  claim lists_changes(earlier, node, :needed, paths_of(result))
+  claim lists_moves(earlier, node, :needed, paths_of(result))
 
   proof an_idle_report_changes_nothing(earlier, node, route, :needed)
   :branch(branch) = node.body else return []

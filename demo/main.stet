@@ -55,6 +55,7 @@ shared port Page = Assembly<Text, Text> { demand, report, report_with_follow_ups
 
 const reported = tasks.Notify.new()
 
+// allow(may-not-terminate): only the search has follow-ups, so this recurses once.
 fn run_source(path: NodePath) {
   _ = reported.wait_until(forever, () => Page.demand(path) != :standby)
   if Page.demand(path) != :needed { return }

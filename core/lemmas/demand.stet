@@ -1,9 +1,10 @@
 // A source's demand only moves one way: from standby to needed, and from either to pointless.
 import ../meaning {
-  AnyPath, can_become, demand_at, demand_moves_on, drops_child, holds_back_child, is_recorded,
-  is_unfinished, outcome_at, survives,
+  AnyPath, can_become, demand_at, demand_moves_on, drops_child, ends_alike, follow_ups_at,
+  holds_back_child, is_recorded, is_unfinished, outcome_at, survives,
 }
 import ../node { Node, Outcome }
+import ../plan { Plan }
 import ./order { can_stay }
 import ./pointless { decisions_last }
 
@@ -12,7 +13,7 @@ pub proof fn verdicts_on_a_child_last<Value: Owned, Error: Owned>(
   later: Node<Value, Error>,
   at: Int,
 ) {
-  require can_become(now, later)
+  require can_become(now, later), now.body is :branch(_)
   claim if drops_child(now, at) { drops_child(later, at) }
   claim if holds_back_child(later, at) { holds_back_child(now, at) }
 
@@ -34,9 +35,8 @@ pub proof fn demand_never_goes_back<Value: Owned, Error: Owned>(
   path: [Text],
 ) {
   require can_become(now, later)
-  claim if demand_at(later, path) is some(demand) {
-    demand_at(now, path) is some(earlier)
-      and (earlier == demand or earlier is :standby or demand is :pointless)
+  claim if demand_at(now, path) is some(earlier) and demand_at(later, path) is some(demand) {
+    earlier == demand or earlier is :standby or demand is :pointless
   }
 
   if now.body is :branch(branch)
@@ -48,13 +48,34 @@ pub proof fn demand_never_goes_back<Value: Owned, Error: Owned>(
   }
 }
 
+// The start of a path, as far as the first node that has no children.
+pub spec fn source_on<Value: Owned, Error: Owned>(
+  node: Node<Value, Error>,
+  path: [Text],
+) -> [Text] {
+  :branch(branch) = node.body else return []
+  if path.size == 0 { return [] }
+  at = branch.positions.get(path[0]) else return []
+  [path[0]] + source_on(branch.children[at], path[1..])
+}
+
 pub proof fn a_source_has_a_demand_until_it_ends<Value: Owned, Error: Owned>(
   now: Node<Value, Error>,
   later: Node<Value, Error>,
   path: [Text],
 ) {
   require can_become(now, later)
-  claim is_unfinished(later, path) == (is_unfinished(now, path) and outcome_at(later, path) is none)
+  claim if is_unfinished(now, path) {
+    is_unfinished(later, path) == (outcome_at(later, path) is none)
+  }
+
+  // Any other unfinished source came with the follow-ups of one that was unfinished.
+  claim if is_unfinished(later, path) and not is_unfinished(now, path) {
+    parent = source_on(now, path)
+    is_unfinished(now, parent)
+      and outcome_at(later, parent) is some(:success(_))
+      and follow_ups_at(later, parent) is not none
+  }
 
   if now.body is :branch(branch)
       and later.body is :branch(grown)
@@ -69,14 +90,19 @@ pub proof fn a_report_moves_demands_on<Value: Owned, Error: Owned>(
   after: Node<Value, Error>,
   path: [Text],
   outcome: Outcome<Value, Error>,
+  follow_ups: [Plan]?,
 ) {
-  require is_recorded(before, after, path, outcome, true)
-  claim every other: AnyPath { demand_moves_on(before, after, path, other.names) }
-
-  prove every other: AnyPath { demand_moves_on(before, after, path, other.names) } by {
+  require is_recorded(before, after, path, outcome, follow_ups)
+  claim every other: AnyPath {
+    demand_moves_on(before, after, path, other.names)
+      or (follow_ups is not none and demand_at(before, other.names) is none)
+  } by {
+    spec parent = source_on(before, other.names)
     demand_never_goes_back(before, after, other.names)
     a_source_has_a_demand_until_it_ends(before, after, other.names)
     can_stay(before)
     a_source_has_a_demand_until_it_ends(before, before, other.names)
+    a_source_has_a_demand_until_it_ends(before, before, parent)
+    prove parent == path or ends_alike(before, after, parent)
   }
 }

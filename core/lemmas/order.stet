@@ -1,5 +1,5 @@
-// A node's state follows from its plan and its outcomes, and not from the order of the reports.
-import ../meaning { AnyPath, can_become, outcome_at }
+// A node's state follows from its plan and its reports, and not from their order.
+import ../meaning { AnyPath, can_become, ends_alike, follow_ups_at, layout_of, outcome_at }
 import ../node { Node }
 
 pub proof fn can_stay<Value: Owned, Error: Owned>(node: Node<Value, Error>) {
@@ -27,37 +27,43 @@ pub proof fn changes_add_up<Value: Owned, Error: Owned>(
   }
 }
 
-pub proof fn outcomes_decide_the_state<Value: Owned, Error: Owned>(
-  start: Node<Value, Error>,
+pub proof fn reports_decide_the_state<Value: Owned, Error: Owned>(
   a: Node<Value, Error>,
   b: Node<Value, Error>,
 ) {
-  require can_become(start, a), can_become(start, b)
-  require every path: AnyPath {
-    identical(outcome_at(a, path.names), outcome_at(b, path.names))
-  }
-
+  require layout_of(a) == layout_of(b)
+  require every path: AnyPath { ends_alike(a, b, path.names) }
   claim identical(a, b)
 
-  if start.body is :branch(branch) and a.body is :branch(left) and b.body is :branch(right) {
-    prove every at in 0..branch.children.size {
+  maps_go_by_entries()
+  prove ends_alike(a, b, [])
+
+  if a.body is :branch(left) and b.body is :branch(right) {
+    prove left.children.map(child => layout_of(child))
+      == right.children.map(child => layout_of(child))
+    prove left.children.size == right.children.size
+    prove every at in 0..left.children.size {
       identical(left.children[at], right.children[at])
     } by {
-      prove can_become(branch.children[at], left.children[at])
-        and can_become(branch.children[at], right.children[at])
+      prove layout_of(left.children[at]) == layout_of(right.children[at])
+      prove left.children[at].name == right.children[at].name
       prove every path: AnyPath {
-        identical(
-          outcome_at(left.children[at], path.names),
-          outcome_at(right.children[at], path.names),
-        )
+        ends_alike(left.children[at], right.children[at], path.names)
       } by {
         spec whole = [left.children[at].name] + path.names
-        prove identical(outcome_at(a, whole), outcome_at(b, whole))
+        prove ends_alike(a, b, whole)
         prove identical(outcome_at(a, whole), outcome_at(left.children[at], path.names))
         prove identical(outcome_at(b, whole), outcome_at(right.children[at], path.names))
+        prove follow_ups_at(a, whole) == follow_ups_at(left.children[at], path.names)
+        prove follow_ups_at(b, whole) == follow_ups_at(right.children[at], path.names)
       }
 
-      outcomes_decide_the_state(branch.children[at], left.children[at], right.children[at])
+      reports_decide_the_state(left.children[at], right.children[at])
     }
+
+    prove identical(left.children, right.children)
+    prove left.positions.keys() == right.positions.keys()
+    prove identical(left.positions, right.positions)
+    prove identical(left.own_value, right.own_value)
   }
 }

@@ -1,9 +1,10 @@
 // Work that's called pointless can't change the surviving tree.
 import ../meaning {
-  AnyPath, can_become, drops_child, is_dropped, largest_tree, largest_trees, outcome_at, survives,
+  AnyPath, can_become, drops_child, ends_alike, is_dropped, largest_tree, largest_trees, survives,
 }
 import ../node { Node }
-import ./order { can_stay }
+import ./layout { layouts_last }
+import ./order { can_stay, reports_decide_the_state }
 import ./survival { status_is_exact }
 
 // Two futures that differ only in work that's been dropped have the same tree.
@@ -13,9 +14,7 @@ pub proof fn dropped_work_is_ignored<Value: Owned, Error: Owned>(
   b: Node<Value, Error>,
 ) {
   require can_become(now, a), can_become(now, b)
-  require every path: AnyPath {
-    is_dropped(now, path.names) or identical(outcome_at(a, path.names), outcome_at(b, path.names))
-  }
+  require every path: AnyPath { is_dropped(now, path.names) or ends_alike(a, b, path.names) }
 
   claim identical(largest_tree(a), largest_tree(b))
 
@@ -29,19 +28,20 @@ pub proof fn dropped_work_is_ignored<Value: Owned, Error: Owned>(
       prove can_become(child, left.children[at]) and can_become(child, right.children[at])
       prove every path: AnyPath {
         is_dropped(child, path.names)
-          or identical(
-            outcome_at(left.children[at], path.names),
-            outcome_at(right.children[at], path.names),
-          )
+          or ends_alike(left.children[at], right.children[at], path.names)
       } by {
         spec whole = [child.name] + path.names
-        prove is_dropped(now, whole) or identical(outcome_at(a, whole), outcome_at(b, whole))
+        prove is_dropped(now, whole) or ends_alike(a, b, whole)
       }
 
       dropped_work_is_ignored(child, left.children[at], right.children[at])
     }
 
     dropped_children_are_ignored(now, a, b)
+  } else {
+    layouts_last(now, a)
+    layouts_last(now, b)
+    reports_decide_the_state(a, b)
   }
 }
 
@@ -114,6 +114,7 @@ pub proof fn dropped_children_are_ignored<Value: Owned, Error: Owned>(
   b: Node<Value, Error>,
 ) {
   require can_become(now, a), can_become(now, b)
+  require now.body is :branch(_)
   require a.body is :branch(left)
     and b.body is :branch(right)
     and left.children.size == right.children.size
@@ -144,7 +145,7 @@ pub proof fn dropped_children_are_ignored<Value: Owned, Error: Owned>(
       a_fallback_needs_one_survivor(b)
     } else {
       same_trees(left.children, right.children, branch.children.size)
-      same_survivors(left.children, right.children)
+      same_survivors(left.children, right.children, false)
     }
   }
 }
@@ -156,18 +157,21 @@ proof fn a_fallback_needs_one_survivor<Value: Owned, Error: Owned>(node: Node<Va
   }
 }
 
-proof fn same_survivors<Value: Owned, Error: Owned>(
+pub proof fn same_survivors<Value: Owned, Error: Owned>(
   a: [Node<Value, Error>],
   b: [Node<Value, Error>],
+  rest_succeed: Bool,
 ) {
   require a.size == b.size,
     every at in 0..a.size {
-      a[at].is_required == b[at].is_required and survives(a[at], false) == survives(b[at], false)
+      a[at].is_required == b[at].is_required
+        and survives(a[at], rest_succeed) == survives(b[at], rest_succeed)
     }
 
-  claim (every child in a { not child.is_required or survives(child, false) })
-    == every child in b { not child.is_required or survives(child, false) }
-  claim a.count(child => survives(child, false)) == b.count(child => survives(child, false))
+  claim (every child in a { not child.is_required or survives(child, rest_succeed) })
+    == every child in b { not child.is_required or survives(child, rest_succeed) }
+  claim a.count(child => survives(child, rest_succeed))
+    == b.count(child => survives(child, rest_succeed))
 }
 
 proof fn same_trees<Value: Owned, Error: Owned>(

@@ -1,8 +1,31 @@
 // A report changes only the nodes on the route to its source, and moves cutoffs only one way.
-import ../meaning { can_become, is_recorded }
+import ../meaning {
+  AnyPath, are_fresh, can_become, ends_alike, follow_ups_at, has_ended, is_recorded, is_unfinished,
+  layout_of, needs_child, node_at, outcome_at, planned_layout, survives,
+}
 import ../node { Body, Node, Outcome }
+import ../plan { Plan }
 import ../work { Waypoint, cutoffs }
+import ./layout { a_fresh_node_has_its_layout, a_fresh_node_has_no_reports, layouts_last }
 import ./order { can_stay }
+import ./pointless { same_survivors }
+
+// Whether this is the body of a source that has just been reported with this outcome and these
+// follow-ups.
+pub spec fn is_ending<Value: Owned, Error: Owned>(
+  body: Body<Value, Error>,
+  outcome: Outcome<Value, Error>,
+  follow_ups: [Plan]?,
+) -> Bool {
+  match body {
+    :source(reported) => identical(reported, some(outcome)) and follow_ups is none
+    :branch(branch) => branch.own_value is some(own)
+      and outcome is :success(value)
+      and identical(own.value, value)
+      and follow_ups is some(plans)
+      and are_fresh(branch.children, :group, plans)
+  }
+}
 
 // Whether the unfinished source at a path has been given this body, and all else is as it was.
 pub spec fn changes_only<Value: Owned, Error: Owned>(
@@ -17,6 +40,7 @@ pub spec fn changes_only<Value: Owned, Error: Owned>(
 
   after.body is :branch(now)
     and now.rule == was.rule
+    and identical(now.own_value, was.own_value)
     and identical(now.positions, was.positions)
     and path.size > 0
     and was.positions.get(path[0]) is some(at)
@@ -29,16 +53,63 @@ pub proof fn a_change_is_recorded<Value: Owned, Error: Owned>(
   before: Node<Value, Error>,
   after: Node<Value, Error>,
   path: [Text],
+  ended: Body<Value, Error>,
   outcome: Outcome<Value, Error>,
+  follow_ups: [Plan]?,
 ) {
-  require changes_only(before, after, path, :source(outcome))
-  claim is_recorded(before, after, path, outcome, true)
+  require changes_only(before, after, path, ended), is_ending(ended, outcome, follow_ups)
+  claim is_recorded(before, after, path, outcome, follow_ups)
 
   if before.body is :branch(was)
       and after.body is :branch(now)
       and was.positions.get(path[0]) is some(at) {
-    a_change_is_recorded(was.children[at], now.children[at], path[1..], outcome)
+    a_change_is_recorded(was.children[at], now.children[at], path[1..], ended, outcome, follow_ups)
     can_stay(before)
+    prove can_become(before, after)
+    prove every other: AnyPath {
+      other.names == path or ends_alike(before, after, other.names)
+    } by {
+      if other.names.size == 0 {
+        layouts_last(before, after)
+      } else if other.names[0] == path[0] {
+        spec rest = other.names[1..]
+        prove rest == path[1..] or ends_alike(was.children[at], now.children[at], rest)
+      }
+    }
+  } else {
+    follow_ups_start_fresh(after, outcome, follow_ups)
+  }
+}
+
+proof fn follow_ups_start_fresh<Value: Owned, Error: Owned>(
+  node: Node<Value, Error>,
+  outcome: Outcome<Value, Error>,
+  follow_ups: [Plan]?,
+) {
+  require is_ending(node.body, outcome, follow_ups)
+  claim has_ended(node, [], outcome, follow_ups)
+  claim follow_ups is none or survives(node, true)
+  claim every path: AnyPath {
+    path.names.size == 0
+      or (outcome_at(node, path.names) is none and follow_ups_at(node, path.names) is none)
+  }
+
+  if node.body is :branch(branch) and follow_ups is some(plans) {
+    prove every at, child in branch.children {
+      layout_of(child) == planned_layout(plans[at], needs_child(:group, plans[at]))
+        and survives(child, true)
+    } by {
+      a_fresh_node_has_its_layout(child, plans[at])
+    }
+
+    prove every path: AnyPath {
+      path.names.size == 0
+        or (outcome_at(node, path.names) is none and follow_ups_at(node, path.names) is none)
+    } by {
+      if path.names.size > 0 and branch.positions.get(path.names[0]) is some(at) {
+        a_fresh_node_has_no_reports(branch.children[at], plans[at], path.names[1..])
+      }
+    }
   }
 }
 
@@ -47,7 +118,7 @@ pub spec fn is_route_to<Value: Owned, Error: Owned>(
   path: [Text],
   route: [Waypoint],
 ) -> Bool {
-  :branch(branch) = node.body else return true
+  :branch(branch) = node.body else return route.size == 0
   if path.size == 0 { return true }
   at = branch.positions.get(path[0]) else return true
   route.size > 0
@@ -63,7 +134,9 @@ pub spec fn is_route_between<Value: Owned, Error: Owned>(
   route: [Waypoint],
 ) -> Bool {
   can_become(before, after) and match before.body {
-    :source(_) => after.body is :source(some(_))
+    :source(outcome) => outcome is none
+      and route.size == 0
+      and (after.body is :source(some(_)) or (after.body is :branch(_) and survives(after, true)))
     :branch(was) => after.body is :branch(now)
       and route.size > 0
       and route[0].before == cutoffs(was)
@@ -80,17 +153,53 @@ pub proof fn a_report_follows_its_route<Value: Owned, Error: Owned>(
   after: Node<Value, Error>,
   path: [Text],
   ended: Body<Value, Error>,
+  outcome: Outcome<Value, Error>,
+  follow_ups: [Plan]?,
   route: [Waypoint],
 ) {
-  require can_become(before, after),
-    ended is :source(some(_)),
-    changes_only(before, after, path, ended),
-    is_route_to(before, path, route)
+  require changes_only(before, after, path, ended), is_ending(ended, outcome, follow_ups)
+  require is_route_to(before, path, route)
   claim is_route_between(before, after, route)
+  claim follow_ups is none or (node_at(after, path) is some(found) and survives(found, true))
 
+  a_change_is_recorded(before, after, path, ended, outcome, follow_ups)
   if before.body is :branch(was) and after.body is :branch(now) {
     spec at = route[0].at
-    a_report_follows_its_route(was.children[at], now.children[at], path[1..], ended, route[1..])
+    a_report_follows_its_route(
+      was.children[at],
+      now.children[at],
+      path[1..],
+      ended,
+      outcome,
+      follow_ups,
+      route[1..],
+    )
+  } else {
+    follow_ups_start_fresh(after, outcome, follow_ups)
+  }
+}
+
+// A report that adds a source can't lose a node.
+pub proof fn growth_loses_nothing<Value: Owned, Error: Owned>(
+  before: Node<Value, Error>,
+  after: Node<Value, Error>,
+  route: [Waypoint],
+  path: [Text],
+) {
+  require is_route_between(before, after, route)
+  claim if is_unfinished(after, path) and not is_unfinished(before, path) {
+    survives(after, true) == survives(before, true)
+  }
+
+  if before.body is :branch(was)
+      and after.body is :branch(now)
+      and path.size > 0
+      and was.positions.get(path[0]) == route[0].at {
+    spec at = route[0].at
+    growth_loses_nothing(was.children[at], now.children[at], route[1..], path[1..])
+    if is_unfinished(after, path) and not is_unfinished(before, path) {
+      same_survivors(was.children, now.children, true)
+    }
   }
 }
 

@@ -1,14 +1,35 @@
 // Comparing the cutoffs along a report's route finds each source whose demand changed, once.
-import ../meaning { AnyPath, comes_into, demand_at, has_no_repeats, lists_changes }
+import ../meaning { AnyPath, comes_into, demand_at, has_no_repeats, is_unfinished, survives }
 import ../node { Node }
 import ../path { NodePath }
 import ../work { Demand, Waypoint, cutoffs }
 import ./demand { demand_never_goes_back }
 import ./paths { a_child_adds_its_own_paths, prefixed }
 import ./pointless { decisions_last }
-import ./route { is_route_between }
+import ./route { growth_loses_nothing, is_route_between }
 import ./survival { status_is_exact }
 import ./wanted { cutoffs_are_exact, first_step, is_wanted, lists_wanted }
+
+// Whether a source that was there before a report has come into this demand.
+pub spec fn moves_into<Value: Owned, Error: Owned>(
+  before: Node<Value, Error>,
+  after: Node<Value, Error>,
+  demand: Demand,
+  path: [Text],
+) -> Bool {
+  demand_at(before, path) is not none and comes_into(before, after, demand, path)
+}
+
+pub spec fn lists_moves<Value: Owned, Error: Owned>(
+  before: Node<Value, Error>,
+  after: Node<Value, Error>,
+  demand: Demand,
+  paths: [NodePath],
+) -> Bool {
+  has_no_repeats(paths) and every path: AnyPath {
+    paths.has(path.names) == moves_into(before, after, demand, path.names)
+  }
+}
 
 // The children that a report has moved into a demand, and whether it can have changed anything.
 pub spec data Sweep { from: Int, to: Int, is_idle: Bool }
@@ -54,6 +75,11 @@ pub proof fn cutoffs_move_one_way<Value: Owned, Error: Owned>(
     pointless.from <= pointless.to
   }
 
+  // The reported child is swept only if its parent has just been lost.
+  claim if not pointless.is_idle and pointless.from <= route[0].at {
+    survives(before, true) and not survives(after, true)
+  }
+
   decisions_last(before, after)
   status_is_exact(before)
   status_is_exact(after)
@@ -79,7 +105,7 @@ spec fn is_change_before<Value: Owned, Error: Owned>(
   end: Int,
   path: [Text],
 ) -> Bool {
-  comes_into(before, after, demand, path)
+  moves_into(before, after, demand, path)
     and after.body is :branch(now)
     and first_step(after, path) is some(at)
     and (at < end or (route.first()?.at == at and demand_at(now.children[at], path[1..]) == demand))
@@ -133,16 +159,17 @@ proof fn a_change_has_two_causes<Value: Owned, Error: Owned>(
 
   spec swept = sweep(after, route, demand)
 
-  claim comes_into(before, after, demand, path)
+  claim moves_into(before, after, demand, path)
     == (not swept.is_idle
       and before.body is :branch(was)
       and after.body is :branch(now)
       and first_step(after, path) is some(at)
-      and ((at == route[0].at and comes_into(was.children[at], now.children[at], demand, path[1..]))
+      and ((at == route[0].at and moves_into(was.children[at], now.children[at], demand, path[1..]))
         or (swept.from <= at < swept.to
           and is_wanted(now.children[at], path[1..], least_for(demand)))))
 
   cutoffs_move_one_way(before, after, route)
+  growth_loses_nothing(before, after, route, path)
   demand_through_a_child(before, path)
   demand_through_a_child(after, path)
   if before.body is :branch(was)
@@ -166,10 +193,10 @@ pub proof fn an_idle_report_changes_nothing<Value: Owned, Error: Owned>(
   demand: Demand,
 ) {
   require is_route_between(before, after, route), demand is not :standby
-  claim if sweep(after, route, demand).is_idle { lists_changes(before, after, demand, []) }
+  claim if sweep(after, route, demand).is_idle { lists_moves(before, after, demand, []) }
 
   prove every path: AnyPath {
-    if sweep(after, route, demand).is_idle { not comes_into(before, after, demand, path.names) }
+    if sweep(after, route, demand).is_idle { not moves_into(before, after, demand, path.names) }
   } by {
     a_change_has_two_causes(before, after, route, demand, path.names)
   }
@@ -187,7 +214,7 @@ pub proof fn the_reported_child_is_listed<Value: Owned, Error: Owned>(
     not sweep(after, route, demand).is_idle
   require before.body is :branch(was)
     and after.body is :branch(now)
-    and lists_changes(was.children[route[0].at], now.children[route[0].at], demand, inner)
+    and lists_moves(was.children[route[0].at], now.children[route[0].at], demand, inner)
   claim after.body is :branch(now)
     and lists_changes_before(
       before,
@@ -265,11 +292,11 @@ pub proof fn the_sweep_misses_nothing<Value: Owned, Error: Owned>(
     demand is not :standby,
     not sweep(after, route, demand).is_idle
   require lists_changes_before(before, after, route, demand, sweep(after, route, demand).to, found)
-  claim lists_changes(before, after, demand, found)
+  claim lists_moves(before, after, demand, found)
 
   prove every path: AnyPath {
     is_change_before(before, after, route, demand, sweep(after, route, demand).to, path.names)
-      == comes_into(before, after, demand, path.names)
+      == moves_into(before, after, demand, path.names)
   } by {
     a_change_has_two_causes(before, after, route, demand, path.names)
   }

@@ -1,0 +1,158 @@
+// A report with follow-ups adds just the sources below its own, and takes no old work off standby.
+import ../meaning {
+  AnyPath, can_become, demand_at, has_no_repeats, holds_back_child, is_unfinished, lists_changes,
+  node_at, survives,
+}
+import ../node { Body, Node }
+import ../path { NodePath }
+import ../work { Demand, Waypoint }
+import ./demand {
+  a_source_has_a_demand_until_it_ends, demand_never_goes_back, verdicts_on_a_child_last,
+}
+import ./pointless { same_survivors }
+import ./route { changes_only }
+import ./updates { lists_moves, moves_into }
+import ./wanted { lists_wanted }
+
+pub spec fn lists_below<Value: Owned, Error: Owned>(
+  node: Node<Value, Error>,
+  top: [Text],
+  paths: [NodePath],
+) -> Bool {
+  has_no_repeats(paths) and every path: AnyPath {
+    paths.has(path.names) == (top.is_prefix_of(path.names) and is_unfinished(node, path.names))
+  }
+}
+
+proof fn a_path_goes_through<Value: Owned, Error: Owned>(
+  node: Node<Value, Error>,
+  top: [Text],
+  rest: [Text],
+) {
+  claim is_unfinished(node, top + rest)
+    == (node_at(node, top) is some(found) and is_unfinished(found, rest))
+
+  if node.body is :branch(branch) and top.size > 0 and branch.positions.get(top[0]) is some(at) {
+    prove (top + rest)[1..] == top[1..] + rest
+    a_path_goes_through(branch.children[at], top[1..], rest)
+  }
+}
+
+pub proof fn paths_go_through<Value: Owned, Error: Owned>(
+  node: Node<Value, Error>,
+  top: [Text],
+  inner: [NodePath],
+) {
+  require if node_at(node, top) is some(found) {
+    lists_wanted(found, :pointless, inner)
+  } else {
+    inner.size == 0
+  }
+
+  claim lists_below(node, top, inner.map(rest => top + rest))
+
+  spec paths = inner.map(rest => top + rest)
+  prove every at in 0..inner.size { paths[at][top.size..] == inner[at] }
+  prove has_no_repeats(paths)
+  prove every path: AnyPath {
+    paths.has(path.names) == (top.is_prefix_of(path.names) and is_unfinished(node, path.names))
+  } by {
+    if top.is_prefix_of(path.names) {
+      spec rest = path.names[top.size..]
+      prove path.names == top + rest
+      a_path_goes_through(node, top, rest)
+      prove paths.has(path.names) == inner.has(rest)
+    }
+  }
+}
+
+proof fn new_sources_are_below<Value: Owned, Error: Owned>(
+  before: Node<Value, Error>,
+  after: Node<Value, Error>,
+  top: [Text],
+  ended: Body<Value, Error>,
+  path: [Text],
+) {
+  require changes_only(before, after, top, ended), ended is :branch(_)
+  claim if is_unfinished(after, path) { top.is_prefix_of(path) == not is_unfinished(before, path) }
+
+  if before.body is :branch(was)
+      and after.body is :branch(now)
+      and path.size > 0
+      and path[0] == top[0]
+      and was.positions.get(top[0]) is some(at) {
+    new_sources_are_below(was.children[at], now.children[at], top[1..], ended, path[1..])
+  }
+}
+
+proof fn growth_holds_back_the_same<Value: Owned, Error: Owned>(
+  before: Node<Value, Error>,
+  after: Node<Value, Error>,
+  top: [Text],
+  ended: Body<Value, Error>,
+  path: [Text],
+) {
+  require changes_only(before, after, top, ended), can_become(before, after)
+  require node_at(after, top) is some(found) and survives(found, true)
+  claim survives(after, true) == survives(before, true)
+  claim not moves_into(before, after, :needed, path)
+
+  if before.body is :branch(was)
+      and after.body is :branch(now)
+      and was.positions.get(top[0]) is some(at) {
+    growth_holds_back_the_same(
+      was.children[at],
+      now.children[at],
+      top[1..],
+      ended,
+      if path.size > 0 { path[1..] } else { path },
+    )
+    same_survivors(was.children, now.children, true)
+    prove was.children.find_where(child => survives(child, true))
+      == now.children.find_where(child => survives(child, true))
+    if path.size > 0 and was.positions.get(path[0]) is some(next) {
+      verdicts_on_a_child_last(before, after, next)
+    }
+  }
+}
+
+// The old sources that came into a demand, and then the new ones that are in it, are all that did.
+pub proof fn new_sources_complete_the_list<Value: Owned, Error: Owned>(
+  before: Node<Value, Error>,
+  after: Node<Value, Error>,
+  top: [Text],
+  ended: Body<Value, Error>,
+  added: [NodePath],
+  demand: Demand,
+  moved: [NodePath],
+) {
+  require changes_only(before, after, top, ended), ended is :branch(_), can_become(before, after)
+  require node_at(after, top) is some(found) and survives(found, true)
+  require lists_below(after, top, added)
+  require if demand is :pointless {
+    lists_moves(before, after, demand, moved)
+  } else {
+    moved.size == 0
+  }
+
+  claim lists_changes(
+    before,
+    after,
+    demand,
+    moved + added.filter(path => demand_at(after, path) == demand),
+  )
+
+  spec new = added.filter(path => demand_at(after, path) == demand)
+  prove every path: AnyPath {
+    moved.has(path.names) == moves_into(before, after, demand, path.names)
+      and new.has(path.names)
+        == (demand_at(before, path.names) is none and demand_at(after, path.names) == demand)
+  } by {
+    new_sources_are_below(before, after, top, ended, path.names)
+    growth_holds_back_the_same(before, after, top, ended, path.names)
+    demand_never_goes_back(before, after, path.names)
+  }
+
+  prove has_no_repeats(new)
+  prove every path in new { not moved.has(path) } by { prove new.has(path) }
+}

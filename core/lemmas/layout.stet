@@ -1,0 +1,78 @@
+// A node keeps the layout that it was planned with, and a source keeps the report that it ended
+// with.
+import ../meaning {
+  AnyPath, can_become, ends_alike, follow_ups_at, is_fresh, layout_of, needs_child, outcome_at,
+  planned_layout, survives,
+}
+import ../node { Node }
+import ../plan { Plan }
+
+pub proof fn a_fresh_node_has_its_layout<Value: Owned, Error: Owned>(
+  node: Node<Value, Error>,
+  plan: Plan,
+) {
+  require is_fresh(node, plan)
+  claim layout_of(node) == planned_layout(plan, node.is_required)
+  claim survives(node, true)
+
+  if node.body is :branch(branch) and plan.shape is :branch(rule, plans) {
+    prove every at, child in branch.children {
+      layout_of(child) == planned_layout(plans[at], needs_child(rule, plans[at]))
+        and survives(child, true)
+    } by {
+      a_fresh_node_has_its_layout(child, plans[at])
+    }
+  }
+}
+
+pub proof fn a_fresh_node_has_no_reports<Value: Owned, Error: Owned>(
+  node: Node<Value, Error>,
+  plan: Plan,
+  path: [Text],
+) {
+  require is_fresh(node, plan)
+  claim outcome_at(node, path) is none and follow_ups_at(node, path) is none
+
+  if node.body is :branch(branch)
+      and plan.shape is :branch(_, plans)
+      and path.size > 0
+      and branch.positions.get(path[0]) is some(at) {
+    a_fresh_node_has_no_reports(branch.children[at], plans[at], path[1..])
+  }
+}
+
+pub proof fn layouts_last<Value: Owned, Error: Owned>(
+  now: Node<Value, Error>,
+  later: Node<Value, Error>,
+) {
+  require can_become(now, later)
+  claim layout_of(now) == layout_of(later)
+  claim if now.body is :branch(branch) and later.body is :branch(grown) {
+    branch.children.map(child => layout_of(child)) == grown.children.map(child => layout_of(child))
+  }
+
+  if now.body is :branch(branch) and later.body is :branch(grown) {
+    prove every at, child in branch.children {
+      layout_of(child) == layout_of(grown.children[at])
+    } by {
+      layouts_last(child, grown.children[at])
+    }
+  }
+}
+
+pub proof fn reports_last<Value: Owned, Error: Owned>(
+  now: Node<Value, Error>,
+  later: Node<Value, Error>,
+  path: [Text],
+) {
+  require can_become(now, later)
+  claim outcome_at(now, path) is none or ends_alike(now, later, path)
+
+  layouts_last(now, later)
+  if now.body is :branch(branch)
+      and later.body is :branch(grown)
+      and path.size > 0
+      and branch.positions.get(path[0]) is some(at) {
+    reports_last(branch.children[at], grown.children[at], path[1..])
+  }
+}
