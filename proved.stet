@@ -1,6 +1,7 @@
 // Laws about several calls. This file is only here for its proofs, and users can't import it.
-import ./bulkhead { Assembly, NodePath, Outcome, Plan }
+import ./bulkhead { Assembly, NodePath, Outcome, Plan, Update }
 import ./core/lemmas/alternatives { kept_alternatives_have_values }
+import ./core/lemmas/demand { dropped_work_stays_dropped }
 import ./core/lemmas/layout { layouts_last }
 import ./core/lemmas/lookup { choices_are_the_first_survivors, subtrees_are_the_kept_nodes }
 import ./core/lemmas/order { can_stay, changes_add_up, reports_decide_the_state }
@@ -11,12 +12,14 @@ import ./core/lemmas/running {
   starting_keeps_it_covered,
 }
 import ./core/meaning {
-  AnyPath, can_become, chosen_node, ends_alike, has_ended, is_dropped, is_source,
+  AnyPath, can_become, chosen_node, demand_at, ends_alike, has_ended, is_dropped, is_source,
   keeps_no_empty_alternative, kept_at, largest_tree, node_at, outcome_at,
 }
+import ./core/plan { are_well_formed }
 
 pub type Run = Assembly<Text, Text>
-pub data Report { path: NodePath, outcome: Outcome<Text, Text> }
+pub type Ending = plain(Outcome<Text, Text>) | with_follow_ups(Text, List<Plan>)
+pub data Report { path: NodePath, ending: Ending }
 
 // Two runs that accept the same set of reports end in the very same state, so every method gives
 // the same answer for both.
@@ -46,6 +49,21 @@ pub fn pointless_work_is_ignored(start: Run, first: [Report], second: [Report]) 
   a.answer_now("late").tree == b.answer_now("late").tree
 }
 
+// A pointless source stays so until it ends, and all that ever follows from it is pointless too.
+pub fn pointless_work_stays_pointless(
+  start: Run,
+  reports: [Report],
+  path: [Text],
+  below: [Text],
+) -> Bool {
+  proved require demand_at(start.root, path) == :pointless and path.is_prefix_of(below)
+  claim if succeeds { result }
+
+  later = replay(start, reports)
+  proof dropped_work_stays_dropped(start.root, later.root, path, below)
+  later.demand(below) is none | some(:pointless)
+}
+
 // Once there's an answer, no later reports change its tree.
 pub fn an_answer_is_final(start: Run, reports: [Report]) -> Bool {
   claim if succeeds { result }
@@ -69,16 +87,13 @@ pub fn no_empty_alternative_hides_a_backup(plan: Plan, reports: [Report]) -> Pro
 }
 
 // Which running source ends next and how, and whether the caller then cancels what it's told to.
-pub data Turn {
-  pick: Size = 0,
-  outcome: Outcome<Text, Text> = :failure("down"),
-  cancels: Bool = false,
-}
+pub data Turn { pick: Size = 0, ending: Ending = :plain(:failure("down")), cancels: Bool = false }
 
 // A caller who starts only what `sources(:needed)` and the updates name never waits for ever. None
-// of its reports is refused, its work runs out, and by then the run is settled. A run has only so
-// many turns, so `turns` can describe any run.
+// of its reports is refused, its work runs out, and by then the run is settled. `turns` can
+// describe any run whose follow-ups are valid and come to an end.
 pub fn the_needed_work_is_enough(start: Run, turns: [Turn]) -> Bool {
+  proved require every turn in turns { is_valid(turn.ending) }
   claim succeeds and result
   claim terminates
   claim never panics except ["deep recursion"]
@@ -86,13 +101,14 @@ pub fn the_needed_work_is_enough(start: Run, turns: [Turn]) -> Bool {
   var run = copy start, running = start.sources(:needed), rest = turns.reversed()
   while not running.is_empty() {
     invariant covers_the_needed(run.root, running)
-    decreases unfinished_count(run.root)
+    invariant every turn in rest { is_valid(turn.ending) }
+    decreases (rest.size, unfinished_count(run.root))
 
     turn = rest.pop() else Turn {}
     at = turn.pick % running.size
     spec before = run.root
     proof a_running_source_is_unfinished(before, running, at)
-    update = run.report(running[at], turn.outcome)
+    update = send(edit run, running[at], turn.ending)
     proof starting_keeps_it_covered(before, run.root, running, at, update.needed)
     _ = running.remove(at)
     running.extend(update.needed)
@@ -145,6 +161,24 @@ pub fn value_is_what_was_reported(run: Run, path: [Text]) -> Text? {
   tree.value(path)
 }
 
+inline fn send(edit run: Run, path: [Text], ending: Ending) -> Update {
+  match ending {
+    :plain(outcome) => run.report(path, outcome)
+    :with_follow_ups(value, plans) => run.report_with_follow_ups(path, value, plans)
+  }
+}
+
+spec fn is_valid(ending: Ending) -> Bool {
+  if ending is :with_follow_ups(_, plans) { are_well_formed(plans) } else { true }
+}
+
+spec fn has_report(run: Run, report: Report) -> Bool {
+  match report.ending {
+    :plain(outcome) => has_ended(run.root, report.path, outcome, none)
+    :with_follow_ups(value, plans) => has_ended(run.root, report.path, :success(value), plans)
+  }
+}
+
 fn replay(start: Run, reports: [Report]) -> Run {
   claim if succeeds {
     can_become(start.root, result.root) and has_just(start, result, reports)
@@ -154,18 +188,17 @@ fn replay(start: Run, reports: [Report]) -> Run {
   proof can_stay(start.root)
   for report in reports {
     spec before = run
-    _ = run.report(report.path, report.outcome)
+    _ = send(edit run, report.path, report.ending)
     proof changes_add_up(start.root, before.root, run.root)
   }
 
   run
 }
 
-// Whether a run has the outcomes that it started with, those in the reports, and no others.
+// Whether a run has the reports that it started with, those in the list, and no others.
 spec fn has_just(start: Run, run: Run, reports: [Report]) -> Bool {
-  (every report in reports { has_ended(run.root, report.path, report.outcome, none) })
-    and every path: AnyPath {
-      ends_alike(start.root, run.root, path.names)
-        or any report in reports { report.path == path.names }
-    }
+  (every report in reports { has_report(run, report) }) and every path: AnyPath {
+    ends_alike(start.root, run.root, path.names)
+      or any report in reports { report.path == path.names }
+  }
 }

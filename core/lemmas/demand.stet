@@ -1,7 +1,7 @@
 // A source's demand only moves one way: from standby to needed, and from either to pointless.
 import ../meaning {
   AnyPath, can_become, demand_at, demand_moves_on, drops_child, ends_alike, follow_ups_at,
-  holds_back_child, is_recorded, is_unfinished, outcome_at, survives,
+  holds_back_child, is_dropped, is_recorded, is_unfinished, outcome_at, survives,
 }
 import ../node { Node, Outcome }
 import ../plan { Plan }
@@ -45,6 +45,25 @@ pub proof fn demand_never_goes_back<Value: Owned, Error: Owned>(
       and branch.positions.get(path[0]) is some(at) {
     verdicts_on_a_child_last(now, later, at)
     demand_never_goes_back(branch.children[at], grown.children[at], path[1..])
+  }
+}
+
+pub proof fn dropped_work_stays_dropped<Value: Owned, Error: Owned>(
+  now: Node<Value, Error>,
+  later: Node<Value, Error>,
+  path: [Text],
+  below: [Text],
+) {
+  require can_become(now, later), is_dropped(now, path), path.is_prefix_of(below)
+  claim is_dropped(later, below)
+
+  if now.body is :branch(branch)
+      and later.body is :branch(grown)
+      and branch.positions.get(path[0]) is some(at) {
+    verdicts_on_a_child_last(now, later, at)
+    if not drops_child(now, at) {
+      dropped_work_stays_dropped(branch.children[at], grown.children[at], path[1..], below[1..])
+    }
   }
 }
 

@@ -39,7 +39,10 @@ pub proof fn starting_keeps_it_covered<Value: Owned, Error: Owned>(
   needed: [NodePath],
 ) {
   require covers_the_needed(before, running), 0 <= at < running.size
-  require every path: AnyPath { demand_moves_on(before, after, running[at], path.names) }
+  require every path: AnyPath {
+    demand_at(before, path.names) is none or demand_moves_on(before, after, running[at], path.names)
+  }
+
   require lists_changes(before, after, :needed, needed)
   claim covers_the_needed(after, running.without(at) + needed)
 
