@@ -1,8 +1,11 @@
 // Laws about several calls. This file is only here for its proofs, and users can't import it.
-import ./bulkhead { Assembly, NodePath, Outcome, Plan, Update }
+import ./bulkhead { Assembly, NodePath, Outcome, Plan, Update, group }
 import ./core/lemmas/alternatives { kept_alternatives_have_values }
 import ./core/lemmas/demand { dropped_work_stays_dropped }
-import ./core/lemmas/layout { layouts_last }
+import ./core/lemmas/layout {
+  a_fresh_node_has_its_layout, a_layout_gives_the_plan, follow_ups_give_the_plan, layouts_last,
+  reports_last,
+}
 import ./core/lemmas/lookup { choices_are_the_first_survivors, subtrees_are_the_kept_nodes }
 import ./core/lemmas/order { can_stay, changes_add_up, reports_decide_the_state }
 import ./core/lemmas/pointless { dropped_work_is_ignored, settled_is_final }
@@ -82,8 +85,34 @@ pub fn no_empty_alternative_hides_a_backup(plan: Plan, reports: [Report]) -> Pro
   start = Run.new(plan)
   run = replay(start, reports)
   tree = run.answer_now("late").tree else return proof_only(true)
-  proof kept_alternatives_have_values(plan, start.root, run.root, tree)
+  proof a_fresh_node_has_its_layout(start.root, plan)
+  proof layouts_last(start.root, run.root)
+  proof a_layout_gives_the_plan(run.root, plan, run.root.is_required)
+  proof kept_alternatives_have_values(plan, run.root, tree)
   proof_only(keeps_no_empty_alternative(plan, tree))
+}
+
+// The same holds of the fallbacks in any follow-ups that are accepted.
+pub fn no_empty_follow_up_hides_a_backup(
+  start: Run,
+  path: [Text],
+  value: Text,
+  follow_ups: List<Plan>,
+  reports: [Report],
+) -> ProofOnly<Bool> {
+  claim if succeeds { result }
+
+  var grown = copy start
+  _ = grown.report_with_follow_ups(path, value, follow_ups)
+  run = replay(grown, reports)
+  tree = run.answer_now("late").tree else return proof_only(true)
+  found = tree.get(path) else return proof_only(true)
+  plan = group("", follow_ups)
+  proof reports_last(grown.root, run.root, path)
+  proof follow_ups_give_the_plan(run.root, path, :success(value), follow_ups, plan)
+  proof subtrees_are_the_kept_nodes(run.root, tree, path)
+  proof kept_alternatives_have_values(plan, kept_at(run.root, path) else run.root, found)
+  proof_only(keeps_no_empty_alternative(plan, found))
 }
 
 // Which running source ends next and how, and whether the caller then cancels what it's told to.

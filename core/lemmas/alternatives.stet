@@ -1,26 +1,24 @@
 // A node that can fail survives only with a value, so a valid plan's fallbacks hide no backup.
 import ../meaning {
-  always_survives, can_become, has_source, has_value, is_fresh, keeps_no_empty_alternative,
-  largest_tree, largest_trees, needs_child, parts_of, survives,
+  always_survives, has_source, has_value, keeps_no_empty_alternative, largest_tree, largest_trees,
+  needs_child, parts_of, survives,
 }
 import ../node { Node }
 import ../plan { Plan, is_well_formed }
 import ../tree { Tree }
+import ./layout { a_layout_gives_the_plan, has_plan }
 import ./survival { largest_trees_are_the_survivors }
 
 pub proof fn kept_alternatives_have_values<Value: Owned, Error: Owned>(
   plan: Plan,
-  start: Node<Value, Error>,
   node: Node<Value, Error>,
   tree: Tree<Value>,
 ) {
-  require is_well_formed(plan), is_fresh(start, plan), can_become(start, node)
+  require is_well_formed(plan), has_plan(node, plan)
   require identical(largest_tree(node), some(tree))
   claim keeps_no_empty_alternative(plan, tree)
 
-  if plan.shape is :branch(rule, plans)
-      and start.body is :branch(fresh)
-      and node.body is :branch(branch) {
+  if plan.shape is :branch(rule, plans) and node.body is :branch(branch) {
     if rule is not :fallback {
       largest_trees_are_the_survivors(branch.children, branch.children.size)
     }
@@ -33,11 +31,10 @@ pub proof fn kept_alternatives_have_values<Value: Owned, Error: Owned>(
         }
       }
     } by {
-      prove is_fresh(fresh.children[at], plans[at])
-        and can_become(fresh.children[at], branch.children[at])
+      a_layout_gives_the_plan(branch.children[at], plans[at], needs_child(rule, plans[at]))
       if largest_tree(branch.children[at]) is some(kept) {
-        kept_alternatives_have_values(plans[at], fresh.children[at], branch.children[at], kept)
-        an_empty_survivor_always_survives(plans[at], fresh.children[at], branch.children[at], kept)
+        kept_alternatives_have_values(plans[at], branch.children[at], kept)
+        an_empty_survivor_always_survives(plans[at], branch.children[at], kept)
       }
     }
   }
@@ -45,25 +42,22 @@ pub proof fn kept_alternatives_have_values<Value: Owned, Error: Owned>(
 
 proof fn an_empty_survivor_always_survives<Value: Owned, Error: Owned>(
   plan: Plan,
-  start: Node<Value, Error>,
   node: Node<Value, Error>,
   tree: Tree<Value>,
 ) {
-  require is_well_formed(plan), is_fresh(start, plan), can_become(start, node)
+  require is_well_formed(plan), has_plan(node, plan)
   require identical(largest_tree(node), some(tree))
   claim has_value(tree) or always_survives(plan)
 
-  if plan.shape is :branch(rule, plans)
-      and start.body is :branch(fresh)
-      and node.body is :branch(branch)
-      and not has_value(tree) {
+  if plan.shape is :branch(rule, plans) and node.body is :branch(branch) and not has_value(tree) {
     prove every at in 0..plans.size {
       if largest_tree(branch.children[at]) is some(part) {
         has_value(part) or always_survives(plans[at])
       }
     } by {
+      a_layout_gives_the_plan(branch.children[at], plans[at], needs_child(rule, plans[at]))
       if largest_tree(branch.children[at]) is some(part) {
-        an_empty_survivor_always_survives(plans[at], fresh.children[at], branch.children[at], part)
+        an_empty_survivor_always_survives(plans[at], branch.children[at], part)
       }
     }
 
@@ -72,6 +66,12 @@ proof fn an_empty_survivor_always_survives<Value: Owned, Error: Owned>(
       no_value_is_left_out(branch.children, branch.children.size)
       prove every at in 0..plans.size {
         not survives(branch.children[at], false) or always_survives(plans[at])
+      }
+
+      prove every at in 0..plans.size {
+        branch.children[at].is_required == needs_child(rule, plans[at])
+      } by {
+        a_layout_gives_the_plan(branch.children[at], plans[at], needs_child(rule, plans[at]))
       }
 
       prove branch.children.count(child => survives(child, false))

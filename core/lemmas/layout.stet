@@ -1,10 +1,10 @@
 // A node keeps the layout that it was planned with, and a source keeps the report that it ended
 // with.
 import ../meaning {
-  AnyPath, can_become, ends_alike, follow_ups_at, is_fresh, layout_of, needs_child, outcome_at,
-  planned_layout, survives,
+  AnyPath, can_become, ends_alike, follow_ups_at, has_ended, is_fresh, is_source, node_at,
+  layout_of, needs_child, outcome_at, planned_layout, survives,
 }
-import ../node { Node }
+import ../node { Node, Outcome }
 import ../plan { Plan }
 
 pub proof fn a_fresh_node_has_its_layout<Value: Owned, Error: Owned>(
@@ -74,5 +74,42 @@ pub proof fn reports_last<Value: Owned, Error: Owned>(
       and path.size > 0
       and branch.positions.get(path[0]) is some(at) {
     reports_last(branch.children[at], grown.children[at], path[1..])
+  }
+}
+
+// Whether a node is what this plan has become. A source with follow-ups also has a group of them as
+// its plan.
+pub spec fn has_plan<Value: Owned, Error: Owned>(node: Node<Value, Error>, plan: Plan) -> Bool {
+  :branch(rule, plans) = plan.shape else return is_source(node)
+  node.body is :branch(branch)
+    and branch.rule == rule
+    and branch.children.size == plans.size
+    and every at, child in branch.children {
+      layout_of(child) == planned_layout(plans[at], needs_child(rule, plans[at]))
+    }
+}
+
+pub proof fn a_layout_gives_the_plan<Value: Owned, Error: Owned>(
+  node: Node<Value, Error>,
+  plan: Plan,
+  is_required: Bool,
+) {
+  require layout_of(node) == planned_layout(plan, is_required)
+  claim has_plan(node, plan) and node.name == plan.name and node.is_required == is_required
+}
+
+pub proof fn follow_ups_give_the_plan<Value: Owned, Error: Owned>(
+  node: Node<Value, Error>,
+  path: [Text],
+  outcome: Outcome<Value, Error>,
+  plans: [Plan],
+  plan: Plan,
+) {
+  require has_ended(node, path, outcome, plans),
+    plan.shape is :branch(:group, children) and children == plans
+  claim node_at(node, path) is some(found) and has_plan(found, plan)
+
+  if node.body is :branch(branch) and path.size > 0 and branch.positions.get(path[0]) is some(at) {
+    follow_ups_give_the_plan(branch.children[at], path[1..], outcome, plans, plan)
   }
 }
