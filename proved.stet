@@ -2,6 +2,7 @@
 import ./bulkhead { Assembly, NodePath, Outcome, Plan, Update, group }
 import ./core/lemmas/alternatives { kept_alternatives_have_values }
 import ./core/lemmas/demand { dropped_work_stays_dropped }
+import ./core/lemmas/foresight { the_same_nodes_are_kept }
 import ./core/lemmas/layout {
   a_fresh_node_has_its_layout, a_layout_gives_the_plan, follow_ups_give_the_plan, layouts_last,
   reports_last,
@@ -15,8 +16,8 @@ import ./core/lemmas/running {
   starting_keeps_it_covered,
 }
 import ./core/meaning {
-  AnyPath, can_become, chosen_node, demand_at, ends_alike, has_ended, is_dropped, is_source,
-  keeps_no_empty_alternative, kept_at, largest_tree, node_at, outcome_at,
+  AnyPath, can_become, chosen_node, demand_at, ends_alike, has_ended, is_dropped, is_planned_ahead,
+  is_source, keeps_no_empty_alternative, kept_at, largest_tree, node_at, outcome_at,
 }
 import ./core/plan { are_well_formed }
 
@@ -113,6 +114,24 @@ pub fn no_empty_follow_up_hides_a_backup(
   proof subtrees_are_the_kept_nodes(run.root, tree, path)
   proof kept_alternatives_have_values(plan, kept_at(run.root, path) else run.root, found)
   proof_only(keeps_no_empty_alternative(plan, found))
+}
+
+// A run keeps and loses just the nodes that it would if each source with follow-ups had been
+// planned as a group of those and its own result. That holds at any point in the run.
+pub fn follow_ups_act_as_if_planned(run: Run, planned: Run, path: [Text]) -> Bool {
+  proved require is_planned_ahead(run.root, planned.root) and node_at(run.root, path) is not none
+  claim result
+
+  proof the_same_nodes_are_kept(run.root, planned.root, path)
+  keeps(run, path) == keeps(planned, path)
+}
+
+fn keeps(run: Run, path: [Text]) -> Bool {
+  claim result == (kept_at(run.root, path) is not none)
+
+  tree = run.answer_now("late").tree else return false
+  proof subtrees_are_the_kept_nodes(run.root, tree, path)
+  tree.get(path) is not none
 }
 
 // Which running source ends next and how, and whether the caller then cancels what it's told to.

@@ -539,3 +539,29 @@ pub spec fn always_survives(plan: Plan) -> Bool {
   is_enough(rule, children.count(child => always_survives(child)))
     and every child in children { not needs_child(rule, child) or always_survives(child) }
 }
+
+// Whether `planned` has the same plan and outcomes as `node`, except that each source with
+// follow-ups is a plain group there. That has the follow-ups, and then a required source with the
+// same value.
+pub spec fn is_planned_ahead<Value: Owned, Error: Owned>(
+  node: Node<Value, Error>,
+  planned: Node<Value, Error>,
+) -> Bool {
+  if planned.name != node.name or planned.is_required != node.is_required { return false }
+  :branch(branch) = node.body else return identical(planned.body, node.body)
+  :branch(twin) = planned.body else return false
+  size = branch.children.size
+  has_the_rest = if branch.own_value is some(own) {
+    twin.children.size == size + 1
+      and twin.children[size].is_required
+      and twin.children[size].body is :source(some(:success(value)))
+      and identical(value, own.value)
+  } else {
+    twin.children.size == size
+  }
+
+  has_the_rest
+    and twin.rule == branch.rule
+    and twin.own_value is none
+    and every at, child in branch.children { is_planned_ahead(child, twin.children[at]) }
+}
