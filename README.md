@@ -42,12 +42,13 @@ fn main() {
 }
 ```
 
-demo/main.stet does this with real tasks, cancellation and a deadline. Build it with `stet build demo/main.stet -o tmp/demo`, and run `tmp/demo`.
+demo/main.stet does this with real tasks, cancellation, a search with follow-ups and a deadline. Build it with `stet build demo/main.stet -o tmp/demo`, and run `tmp/demo`.
 
 ## Plans
 | Node | It survives if | It keeps |
 |-|-|-|
 | `source(name)` | it succeeds | its value |
+| a source that's reported with [follow-ups](#follow-ups) | all of those do, apart from those marked `.optional()` | its value, and every follow-up that survives |
 | `group(name, children)` | all its children do, apart from those marked `.optional()` | every child that survives |
 | `quorum(name, n, children)` | at least n do, including any marked `.required()` | every child that survives |
 | `fallback(name, alternatives)` | any of them does | the first in the list that survives |
@@ -70,6 +71,7 @@ If you'd rather have an empty section than lose it, add an empty group as the la
 | Call | What it does |
 |-|-|
 | `report(path, outcome)` | Records a `:success(value)` or a `:failure(error)`. Returns where a failure has stopped so far, and the sources that just became needed or pointless. Fails with `InvalidReport` unless the path is an unfinished source. |
+| `report_with_follow_ups(path, value, follow_ups)` | Records a success that brings more work. See [Follow-ups](#follow-ups). |
 | `sources(demand)` | Lists the unfinished sources that are `:needed`, `:pointless`, or on `:standby` behind an earlier alternative. Start those on standby early to save time, or late to save work. If you start one early, don't start it again when an update names it as needed. |
 | `demand(path)` | Says the same of one source. |
 | `status(path)` | Says whether a node is `:usable`, `:lost` or `:undecided`, going by its own subtree. |
@@ -85,36 +87,77 @@ An answer's `tree` is none if a failure reached the root. Read it with `get(path
 | `:late` | The source was unfinished and needed when you called `answer_now`. |
 | `:standby` | The source was unfinished and on standby then. It has the same error as a late one, but don't count it against its service unless you started it early. |
 
+## Follow-ups
+A search returns its hits, and only then do you know which names and prices to fetch. So any source can succeed with a value and a list of plans, which become its children. That needs no change to its plan, and a follow-up's own sources can do the same.
+
+```stet
+var page = Assembly<Text, Text>.new(group("page", [source("title"), source("search")]))
+_ = page.report(["title"], :success("Boots"))
+
+hits = ["p1", "p2"].map(id => group(id, [source("name"), source("price")]).optional())
+update = page.report_with_follow_ups(["search"], "2 hits", hits)
+Console.print("start {update.needed.size} sources")  // start 4 sources
+
+_ = page.report(["search", "p1", "name"], :failure("not found"))  // Stops at /search/p1.
+_ = page.report(["search", "p2", "name"], :success("Boot wax"))
+_ = page.report(["search", "p2", "price"], :success("$8"))
+
+answer = page.answer()
+if answer.tree?.get(["search"])?.content is some(:with_follow_ups(summary, found)) {
+  Console.print(summary)  // 2 hits
+  for hit in found { Console.print("{hit.name}: {hit.value(["name"]) else ""}") }  // p2: Boot wax
+}
+```
+
+- **The source then survives as a group does,** and keeps its name and mark. If it's lost, its value goes with it. Only the follow-up that failed is listed, and never the source, even at a deadline.
+- **The update names each new source once,** in `needed`, `pointless` or `standby`, since follow-ups are never wanted more than their place in the tree is. It also names old work that became pointless, and has no stop. `standby` is empty for any other report.
+- **Its content is `:with_follow_ups(value, survivors)`,** even if none survives or the list was empty. `value` gives its own value, at its path or at a fallback that chose it, and longer paths lead into the follow-ups.
+- **The path is checked first,** and fails with `InvalidReport` as for `report`. Then the follow-ups are checked as a group's children are, and a flaw fails with `InvalidPlan` and its whole path from the root. A refused report changes nothing, so you can report that source again.
+
+The source's value counts as one that an alternative gave. So **an alternative whose follow-ups are all optional is accepted, and is kept even if they all fail.** To have it give way to its backup instead, put them in a quorum of 1:
+
+```stet
+var tips = Assembly<Text, Text>.new(fallback("tips", [source("live"), source("cached")]))
+_ = tips.report_with_follow_ups(["live"], "ids", [quorum("hits", 1, [source("a"), source("b")])])
+_ = tips.report(["live", "hits", "a"], :failure("down"))
+last = tips.report(["live", "hits", "b"], :failure("down"))
+Console.print("start {path_text(last.needed[0])}")  // start /cached
+```
+
+A quorum of 1 needs a child, so for a list that may be empty, write `quorum("hits", min(1, hits.size), hits)`.
+
 ## Large plans
-A whole run of 200,000 sibling sources takes about 0.2 s, since a report visits only its source's ancestors and the subtrees whose demand it changes.
-- **Limit the depth of a plan that you build from outside input.** Time and memory grow with the total length of the sources' paths. A run of 1,000 nested fallbacks that each fail over takes 0.15 s, but one of 6,000 takes about 10 s and over a gigabyte. The calls also recurse, and a native stack held 50,000 levels but not 150,000.
+A whole run of 200,000 sibling sources takes about 0.2 s, since a report visits only its source's ancestors and the subtrees whose demand it changes. One with follow-ups also visits those, and a run of 50,000 sources with two each takes about 0.1 s.
+- **Limit the depth of a plan that you build from outside input,** and of follow-ups that lead to more, such as a feed's next page. Time and memory grow with the total length of the sources' paths. A run of 1,000 nested fallbacks that each fail over takes 0.15 s, but one of 6,000 takes about 10 s and over a gigabyte. The calls also recurse, and a native stack held 50,000 levels but not 150,000.
 - **To read all of a wide node, loop over the parts in its `content`.** `get` and `value` search a node's children in order, so looking up all of 20,000 siblings takes 0.1 s, but all of 200,000 takes 14 s.
 - **Put large values in a `Frozen`,** since an answer copies them.
 
 ## What's proved
-These hold for every valid plan and any reports, of calls that don't run out of stack or memory. Nothing else can make an assembly's calls or a tree's lookups panic. The code is generic, and the proofs are checked with Text or Int for its values and errors. Their terms are in core/meaning.stet, and the laws about several calls are in proved.stet.
+These hold for every valid plan and any reports, with or without follow-ups, of calls that don't run out of stack or memory. Nothing else can make an assembly's calls or a tree's lookups panic. The code is generic, and the proofs are checked with Text or Int for its values and errors. Their terms are in core/meaning.stet, and the laws about several calls are in proved.stet.
 - **A failure is contained.** A node is lost only if a failure reaches it with nothing on the way that can absorb it. The tree keeps every surviving child of a node that's in it, apart from a fallback's later alternatives.
 - **No surviving node lacks a required child,** and no surviving quorum is short of children.
-- **A fallback never keeps an alternative that has sources but gave no value,** unless it's the last.
+- **A fallback never keeps an alternative that has sources but gave no value,** unless it's the last. The value of a source with follow-ups counts.
+- **Follow-ups act as if they'd been planned.** A run keeps and loses just the nodes that it would if each source with follow-ups were a group of those and its own result.
 - **Order doesn't matter.** The same set of accepted reports leaves an assembly in the very same state.
-- **Pointless work can't change the tree,** whether it succeeds, fails or never ends, and whatever else is reported later. Once `answer()` has returned a tree, no report changes it.
-- **A caller never waits for work that it wasn't told to start.** Start what `sources(:needed)` and each update's `needed` name, and report each when it ends, in any order. That each one does end is up to you. Whether or not you cancel pointless work, no report is refused, the work runs out, and by then `answer()` succeeds. A run is settled exactly when nothing is needed.
+- **Pointless work can't change the tree,** whether it succeeds, fails or never ends, and whatever else is reported later. It stays pointless, and so are any follow-ups that it brings. Once `answer()` has returned a tree, no report changes it.
+- **A caller never waits for work that it wasn't told to start.** Start what `sources(:needed)` and each update's `needed` name, and report each when it ends, in any order. That each one does end, and that any follow-ups are valid and don't go on for ever, is up to you. Whether or not you cancel pointless work, no report is refused, the work runs out, and by then `answer()` succeeds. A run is settled exactly when nothing is needed.
 - **No error is lost.** `answer()` lists every reported failure once, and no others, each with its own error and its nearest absorber. So does `answer_now`, which adds each source that's needed or on standby with the error that you give it, and gives the stops that they'd all have if those had really failed. In both, the tree is missing exactly when some listed failure was absorbed by nothing.
 - **A failure's kind is true.** It's `:reported` exactly when you reported it, `:late` exactly when its source was needed as you called `answer_now`, and `:standby` exactly when it was on standby then.
 - **Lookups find what survived.** In an answer's tree, `get` finds just the nodes that were kept, `chosen` follows each fallback to its first survivor, and `value` gives what the source there reported.
-- `demand` and `sources` tell needed work from work that's on standby or pointless, and `sources` lists each such source once. An update names just the sources that its report made needed or pointless, each once.
-- A report is accepted exactly when its source is unfinished, and one that's refused changes nothing. Its update has a stop exactly when it's a failure, and that's the nearest absorber so far.
+- `demand` and `sources` tell needed work from work that's on standby or pointless, and `sources` lists each such source once. An update names just the sources that its report added, or made needed or pointless, each once and in the list for its demand.
+- A report is accepted exactly when its source is unfinished and any follow-ups are valid as a group's children, and one that's refused changes nothing. Its update has a stop exactly when it's a failure, and that's the nearest absorber so far.
 - `status` says `:usable` exactly when a node would survive if all its unfinished sources failed, and `:lost` exactly when it wouldn't if they all succeeded.
 - `Assembly.new` refuses just the plans that are described above.
 
-The proofs start from a `Plan` value, and stop at what the calls return. A program that imports the package has some of them checked again for its own types, which takes about 20 s the first time.
+The proofs start from a `Plan` value, and stop at what the calls return. Those that compare two runs leave out the layout of a Map's hash table, which no code can see. A program that imports the package has some of them checked again for its own types, which takes about 20 s the first time.
 
 ## What's only tested
 - That `source`, `group`, `quorum`, `fallback`, `optional` and `required` build the plan that they describe.
 - That a run settles as early as it can: each source that's needed or on standby really could change the tree.
 - That failures and `sources` are in the plan's order.
-- The reason and the path in a refusal, and the text of messages and paths.
+- That statuses, demands and stops are also the same as if follow-ups had been planned.
+- The reason and the path in a refusal, that a report's path is checked before its follow-ups, and the text of messages and paths.
 - That an assembly's work stays in proportion to the length of its paths, in plans up to 5,000 wide or 10,000 deep.
 - The demo with its tasks.
 
-The first three are tested by random runs, which are compared after each report with a model that tries every way that they could end. Each source there has its own value and error, though cousins share names. The stack's depth is checked at run time.
+The first three are tested by random runs, with and without follow-ups, which are compared after each report with a model that tries every way that their known sources could end. Each source there has its own value and error, though cousins share names. The stack's depth is checked at run time.
