@@ -4,8 +4,7 @@ import ./core/lemmas/alternatives { kept_alternatives_have_values }
 import ./core/lemmas/demand { dropped_work_stays_dropped }
 import ./core/lemmas/foresight { the_same_nodes_are_kept }
 import ./core/lemmas/layout {
-  a_fresh_node_has_its_layout, a_layout_gives_the_plan, follow_ups_give_the_plan, layouts_last,
-  reports_last,
+  a_fresh_node_has_its_layout, follow_ups_give_the_plan, layouts_last, reports_last,
 }
 import ./core/lemmas/lookup { choices_are_the_first_survivors, subtrees_are_the_kept_nodes }
 import ./core/lemmas/order { can_stay, changes_add_up, reports_decide_the_state }
@@ -88,7 +87,6 @@ pub fn no_empty_alternative_hides_a_backup(plan: Plan, reports: [Report]) -> Pro
   tree = run.answer_now("late").tree else return proof_only(true)
   proof a_fresh_node_has_its_layout(start.root, plan)
   proof layouts_last(start.root, run.root)
-  proof a_layout_gives_the_plan(run.root, plan, run.root.is_required)
   proof kept_alternatives_have_values(plan, run.root, tree)
   proof_only(keeps_no_empty_alternative(plan, tree))
 }

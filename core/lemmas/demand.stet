@@ -1,11 +1,10 @@
 // A source's demand only moves one way: from standby to needed, and from either to pointless.
 import ../meaning {
-  AnyPath, can_become, demand_at, demand_moves_on, drops_child, ends_alike, follow_ups_at,
-  holds_back_child, is_dropped, is_recorded, is_unfinished, outcome_at, survives,
+  AnyPath, can_become, demand_at, demand_moves_on, drops_child, follow_ups_at, holds_back_child,
+  is_dropped, is_recorded, is_unfinished, outcome_at, survives,
 }
 import ../node { Node, Outcome }
 import ../plan { Plan }
-import ./order { can_stay }
 import ./pointless { decisions_last }
 
 pub proof fn verdicts_on_a_child_last<Value: Owned, Error: Owned>(
@@ -67,7 +66,7 @@ pub proof fn dropped_work_stays_dropped<Value: Owned, Error: Owned>(
   }
 }
 
-// The start of a path, as far as the first node that has no children.
+// The start of a path, as far as it leads through branches.
 pub spec fn source_on<Value: Owned, Error: Owned>(
   node: Node<Value, Error>,
   path: [Text],
@@ -116,12 +115,7 @@ pub proof fn a_report_moves_demands_on<Value: Owned, Error: Owned>(
     demand_moves_on(before, after, path, other.names)
       or (follow_ups is not none and demand_at(before, other.names) is none)
   } by {
-    spec parent = source_on(before, other.names)
     demand_never_goes_back(before, after, other.names)
     a_source_has_a_demand_until_it_ends(before, after, other.names)
-    can_stay(before)
-    a_source_has_a_demand_until_it_ends(before, before, other.names)
-    a_source_has_a_demand_until_it_ends(before, before, parent)
-    prove parent == path or ends_alike(before, after, parent)
   }
 }

@@ -37,15 +37,14 @@ pub proof fn the_same_nodes_are_kept<Value: Owned, Error: Owned>(
       and branch.positions.get(path[0]) is some(at) {
     prove is_planned_ahead(branch.children[at], twin.children[at])
       and twin.positions.get(path[0]) == at
+
+    // The same siblings survive, so a fallback chooses the same one.
     prove every other, child in branch.children {
       survives(child, false) == survives(twin.children[other], false)
     } by {
       the_same_nodes_survive(child, twin.children[other])
     }
 
-    prove branch.rule is not :fallback
-      or branch.children.find_where(child => survives(child, false))
-        == twin.children.find_where(child => survives(child, false))
     the_same_nodes_are_kept(branch.children[at], twin.children[at], path[1..])
   }
 }

@@ -1,14 +1,11 @@
 // A report with follow-ups adds just the sources below its own, and takes no old work off standby.
 import ../meaning {
-  AnyPath, can_become, demand_at, has_no_repeats, holds_back_child, is_unfinished, lists_changes,
-  node_at, survives,
+  AnyPath, can_become, demand_at, has_no_repeats, is_unfinished, lists_changes, node_at, survives,
 }
 import ../node { Body, Node }
 import ../path { NodePath }
-import ../work { Demand, Waypoint }
-import ./demand {
-  a_source_has_a_demand_until_it_ends, demand_never_goes_back, verdicts_on_a_child_last,
-}
+import ../work { Demand }
+import ./demand { demand_never_goes_back, verdicts_on_a_child_last }
 import ./pointless { same_survivors }
 import ./route { changes_only }
 import ./updates { lists_moves, moves_into }
@@ -33,7 +30,6 @@ proof fn a_path_goes_through<Value: Owned, Error: Owned>(
     == (node_at(node, top) is some(found) and is_unfinished(found, rest))
 
   if node.body is :branch(branch) and top.size > 0 and branch.positions.get(top[0]) is some(at) {
-    prove (top + rest)[1..] == top[1..] + rest
     a_path_goes_through(branch.children[at], top[1..], rest)
   }
 }
@@ -52,14 +48,11 @@ pub proof fn paths_go_through<Value: Owned, Error: Owned>(
   claim lists_below(node, top, inner.map(rest => top + rest))
 
   spec paths = inner.map(rest => top + rest)
-  prove every at in 0..inner.size { paths[at][top.size..] == inner[at] }
-  prove has_no_repeats(paths)
   prove every path: AnyPath {
     paths.has(path.names) == (top.is_prefix_of(path.names) and is_unfinished(node, path.names))
   } by {
     if top.is_prefix_of(path.names) {
       spec rest = path.names[top.size..]
-      prove path.names == top + rest
       a_path_goes_through(node, top, rest)
       prove paths.has(path.names) == inner.has(rest)
     }
@@ -153,6 +146,5 @@ pub proof fn new_sources_complete_the_list<Value: Owned, Error: Owned>(
     demand_never_goes_back(before, after, path.names)
   }
 
-  prove has_no_repeats(new)
   prove every path in new { not moved.has(path) } by { prove new.has(path) }
 }

@@ -1,7 +1,7 @@
 // Failing the work that still matters settles a run, and takes nothing from its tree.
 import ../meaning { AnyPath, can_become, is_cut_short, largest_tree, outcome_at }
 import ../node { Node }
-import ./demand { a_source_has_a_demand_until_it_ends, demand_never_goes_back, source_on }
+import ./demand { a_source_has_a_demand_until_it_ends, demand_never_goes_back }
 import ./order { can_stay }
 import ./pointless { dropped_children_are_ignored }
 import ./progress { an_unsettled_node_needs_a_source, awaited }
@@ -17,8 +17,6 @@ pub proof fn a_deadline_settles_the_same_tree<Value: Owned, Error: Owned>(
   an_unsettled_node_needs_a_source(cut)
   demand_never_goes_back(node, cut, awaited(cut))
   a_source_has_a_demand_until_it_ends(node, cut, awaited(cut))
-  can_stay(node)
-  a_source_has_a_demand_until_it_ends(node, node, source_on(node, awaited(cut)))
   failures_leave_the_tree(node, cut)
 }
 
@@ -53,7 +51,5 @@ proof fn failures_leave_the_tree<Value: Owned, Error: Owned>(
 
     can_stay(now)
     dropped_children_are_ignored(now, now, later)
-  } else {
-    prove outcome_at(later, []) is not some(:success(_)) or outcome_at(now, []) is not none
   }
 }

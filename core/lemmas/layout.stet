@@ -1,8 +1,8 @@
 // A node keeps the layout that it was planned with, and a source keeps the report that it ended
 // with.
 import ../meaning {
-  AnyPath, can_become, ends_alike, follow_ups_at, has_ended, is_fresh, is_source, node_at,
-  layout_of, needs_child, outcome_at, planned_layout, survives,
+  can_become, ends_alike, follow_ups_at, has_ended, is_fresh, is_source, layout_of, needs_child,
+  node_at, outcome_at, planned_layout, survives,
 }
 import ../node { Node, Outcome }
 import ../plan { Plan }

@@ -1,5 +1,5 @@
 // A node's state follows from its plan and its reports, and not from their order.
-import ../meaning { AnyPath, can_become, ends_alike, follow_ups_at, layout_of, outcome_at }
+import ../meaning { AnyPath, can_become, ends_alike, layout_of }
 import ../node { Node }
 
 pub proof fn can_stay<Value: Owned, Error: Owned>(node: Node<Value, Error>) {
@@ -46,16 +46,11 @@ pub proof fn reports_decide_the_state<Value: Owned, Error: Owned>(
       identical(left.children[at], right.children[at])
     } by {
       prove layout_of(left.children[at]) == layout_of(right.children[at])
-      prove left.children[at].name == right.children[at].name
       prove every path: AnyPath {
         ends_alike(left.children[at], right.children[at], path.names)
       } by {
         spec whole = [left.children[at].name] + path.names
         prove ends_alike(a, b, whole)
-        prove identical(outcome_at(a, whole), outcome_at(left.children[at], path.names))
-        prove identical(outcome_at(b, whole), outcome_at(right.children[at], path.names))
-        prove follow_ups_at(a, whole) == follow_ups_at(left.children[at], path.names)
-        prove follow_ups_at(b, whole) == follow_ups_at(right.children[at], path.names)
       }
 
       reports_decide_the_state(left.children[at], right.children[at])
@@ -64,6 +59,5 @@ pub proof fn reports_decide_the_state<Value: Owned, Error: Owned>(
     prove identical(left.children, right.children)
     prove left.positions.keys() == right.positions.keys()
     prove identical(left.positions, right.positions)
-    prove identical(left.own_value, right.own_value)
   }
 }

@@ -39,7 +39,10 @@ pub proof fn dropped_work_is_ignored<Value: Owned, Error: Owned>(
 
     dropped_children_are_ignored(now, a, b)
   } else {
+    // A source drops nothing below it, so both futures have the same reports from here down.
     layouts_last(now, a)
+
+    // Both also have the layout that they started with.
     layouts_last(now, b)
     reports_decide_the_state(a, b)
   }

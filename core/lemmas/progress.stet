@@ -1,7 +1,5 @@
 // A run is settled exactly when nothing is needed, and it can only take so many reports.
-import ../meaning {
-  AnyPath, can_become, demand_at, drops_child, holds_back_child, is_unfinished, outcome_at,
-}
+import ../meaning { AnyPath, demand_at, drops_child }
 import ../node { Node, Outcome }
 import ./pointless { settled_children }
 import ./route { changes_only }

@@ -1,5 +1,5 @@
 // Comparing the cutoffs along a report's route finds each source whose demand changed, once.
-import ../meaning { AnyPath, comes_into, demand_at, has_no_repeats, is_unfinished, survives }
+import ../meaning { AnyPath, comes_into, demand_at, has_no_repeats, survives }
 import ../node { Node }
 import ../path { NodePath }
 import ../work { Demand, Waypoint, cutoffs }
