@@ -128,7 +128,7 @@ A quorum of 1 needs a child, so for a list that may be empty, write `quorum("hit
 
 ## Large plans
 A whole run of 200,000 sibling sources takes about 0.2 s, since a report visits only its source's ancestors and the subtrees whose demand it changes. One with follow-ups also visits those, and a run of 50,000 sources with two each takes about 0.1 s.
-- **Limit the depth of a plan that you build from outside input,** and of follow-ups that lead to more, such as a feed's next page. Time and memory grow with the total length of the sources' paths. A run of 1,000 nested fallbacks that each fail over takes 0.15 s, but one of 6,000 takes about 10 s and over a gigabyte. The calls also recurse, and a native stack held 50,000 levels but not 150,000.
+- **Limit the depth of a plan that you build from outside input,** and of follow-ups that lead to more, such as a feed's next page. Time and memory grow with the total length of the sources' paths. A run of 1,000 nested fallbacks that each fail over takes 0.15 s, but one of 6,000 takes about 10 s and over a gigabyte. The calls also recurse, and a native stack held 50,000 levels but not 250,000.
 - **To read all of a wide node, loop over the parts in its `content`.** `get` and `value` search a node's children in order, so looking up all of 20,000 siblings takes 0.1 s, but all of 200,000 takes 14 s.
 - **Put large values in a `Frozen`,** since an answer copies them.
 
