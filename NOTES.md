@@ -1,20 +1,27 @@
 # Notes
 
 ## Open questions
-None.
+**Should giving up lose a node that's already usable?** The ticket "Give up on one part of a page" says that the node is lost, with whatever it had gathered. That's so for a node that's undecided or lost. But a usable one, such as a group that's waiting only for optional children or a quorum that has enough, survives even when all its unfinished sources fail. Losing it would break rules that the ticket doesn't name, most of them from SPEC.md:
+- Each of those failures is absorbed at or inside the node, so nothing above that may be removed (rule 1), and no listed stop would explain the loss (rule 5).
+- The same outcomes would give another tree than if they had been reported one by one (rule 3).
+- Its backups have already been called pointless, and may have been canceled, but they'd be needed again. A settled tree could change too (rules 4 and 11).
+
+So the rules win there: the call ends the node's unfinished sources, the node keeps what it has, and the update has no stop and names nothing. A section that's no use by halves can say so in its plan, by making its parts required. To have it dropped anyway, the owner would have to relax those rules.
 
 ## Rules that must always hold
 1. A failure removes nothing above the nearest node that can absorb it.
 2. No surviving node lacks a required child, and no surviving quorum is short of children.
-3. The same accepted reports give the same answer, in any order in which they're accepted.
+3. The same accepted reports give the same answer, in any order in which they're accepted. Giving up counts as reporting the failure of each source that it ends.
 4. Work that could still change the surviving tree is never called pointless.
 5. No error is lost: each is listed once, with its path and the place where it stopped.
-6. A caller who starts what `sources(:needed)` and each update's `needed` name, and reports how each ends, reaches a settled answer, unless it adds follow-ups without end.
+6. A caller who starts what `sources(:needed)` and each update's `needed` name, and reports how each ends or gives up on it, reaches a settled answer, unless it adds follow-ups without end.
 7. A lookup in an answer gives only what survived at that path, and never another source's value.
 8. A fallback never keeps an alternative that has sources but gave no value, unless it's the last. The value of a source with follow-ups counts, even if none of them survives.
-9. A failure is called reported exactly when the caller reported it, and late exactly when its source was needed at the deadline.
+9. A failure is called reported exactly when the caller reported it or gave up on its source, and late exactly when its source was needed at the deadline.
 10. A run keeps and loses just what it would if each source with follow-ups had been planned from the start as a group of its own result and those follow-ups.
 11. Whatever follow-ups come later, pointless work stays pointless, and a settled tree stays as it is.
+12. Giving up ends no source outside the node, and never replaces an error that was already reported.
+13. The update from giving up names exactly the sources outside the node whose demand changed, each once.
 
 ## Other rules
 - A quorum that has enough children still wants the rest, so they aren't pointless.
@@ -23,6 +30,8 @@ None.
 - A failure stops at its nearest absorber, even if another failure removes that absorber.
 - A quorum or a fallback that runs out passes on the failures of all its lost children, and not just the last. Unfinished children count as still there, even if they're pointless.
 - A source has one outcome, so retry it before you report it. Its follow-ups all come with that outcome, and none can be added later.
+- Giving up on a node that's already lost still ends its pointless sources. The update says where that loss has stopped, and names nothing.
+- A node with no source at all, such as an empty group, has no unfinished one, so giving up on it is refused as already having an outcome.
 - Of several flaws in a plan, the first in the plan's order is named. Whether an alternative can fail is judged after all that's inside it, and even if no run could reach it.
 - A mark on the root is ignored, and a node that's marked twice keeps the later mark.
 - Trees, failures and `sources` are in the plan's order, with follow-ups at their source's place, in the order given. An update's lists are in no promised order.
