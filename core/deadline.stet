@@ -1,11 +1,11 @@
-// Ends a run early.
+// Ends a run, or a part of one, early.
 import ./failure { FailureKind }
 import ./lemmas/demand { a_source_has_a_demand_until_it_ends }
 import ./lemmas/order { can_stay, changes_add_up }
 import ./lemmas/route { a_change_is_recorded }
-import ./meaning { AnyPath, can_become, is_cut_short, still_matters, outcome_at }
+import ./meaning { AnyPath, fails_just, has_no_repeats, is_cut_short, is_unfinished }
 import ./node { Node }
-import ./path { into_paths }
+import ./path { NodePath, into_paths }
 import ./work
 
 // Fails every source that's needed or on standby with `late`.
@@ -16,31 +16,39 @@ pub fn cut_short<Value: Owned + Copy, Error: Owned + Copy>(
   claim is_cut_short(node, late, result)
 
   var cut = copy node
-  paths = into_paths(work.unfinished(node, :standby))
-  proof can_stay(node)
-  for at, path in paths {
-    // The sources so far have failed, and every other outcome is as it was.
-    invariant every other: AnyPath {
-      if paths[..at].has(other.names) {
-        outcome_at(cut, other.names) is some(:failure(error)) and identical(error, late)
-      } else {
-        identical(outcome_at(cut, other.names), outcome_at(node, other.names))
-      }
-    }
+  fail_each(edit cut, into_paths(work.unfinished(node, :standby)), late)
+  cut
+}
 
-    spec before = cut
+// Fails each of these unfinished sources with the same error.
+pub fn fail_each<Value: Owned, Error: Owned + Copy>(
+  edit node: Node<Value, Error>,
+  paths: [NodePath],
+  error: Error,
+) {
+  proved require has_no_repeats(paths)
+  proved require every path: AnyPath {
+    not paths.has(path.names) or is_unfinished(node, path.names)
+  }
+
+  claim fails_just(old node, node, paths, error)
+
+  spec start = node
+  proof can_stay(start)
+  for at, path in paths {
+    invariant fails_just(start, node, paths[..at], error)
+
+    spec before = node
     prove paths.has(path) and not paths[..at].has(path)
-    proof a_source_has_a_demand_until_it_ends(node, node, path)
-    proof a_source_has_a_demand_until_it_ends(node, cut, path)
-    if not cut.record(path, :source(:failure(late))) {
+    proof a_source_has_a_demand_until_it_ends(start, start, path)
+    proof a_source_has_a_demand_until_it_ends(start, node, path)
+    if not node.record(path, :source(:failure(error))) {
       panic("an unfinished source takes a report")
     }
 
-    proof a_change_is_recorded(before, cut, path, :source(:failure(late)), :failure(late), none)
-    proof changes_add_up(node, before, cut)
+    proof a_change_is_recorded(before, node, path, :source(:failure(error)), :failure(error), none)
+    proof changes_add_up(start, before, node)
   }
-
-  cut
 }
 
 // The kind of a failure at a deadline, going by the node as it was before it was cut short.

@@ -1,8 +1,10 @@
 // Follows each failure upward to the place where it stopped.
 import ./lemmas/listing { a_child_adds_its_failures, lists_failed, lists_failed_before }
 import ./lemmas/paths { paths_of }
-import ./lemmas/survival { shortfall_is_exact }
-import ./meaning { is_accurate, lists_each_once, lists_every_failure, outcome_at, stops_at }
+import ./lemmas/survival { shortfall_is_exact, status_is_exact }
+import ./meaning {
+  is_accurate, lists_each_once, lists_every_failure, node_at, outcome_at, stops_at, survives,
+}
 import ./node { Branch, Node }
 import ./path { NodePath, Trail, into_paths, under }
 
@@ -22,7 +24,7 @@ pub type FailureKind =
 
 pub data Failure<Error: Owned> { path: NodePath, error: Error, kind: FailureKind, stop: Stop }
 
-// A Stop, as a number of steps along the path to the source that failed.
+// A Stop, as a number of steps along the path to the node that was lost.
 data Reach { depth: Size, absorbed_by: Absorber }
 
 fn Reach.stop(self, path: [Text]) -> Stop {
@@ -46,39 +48,39 @@ fn lift<Value: Owned, Error: Owned>(
   }
 }
 
-// Finds a failure's error on the way down, and its reach on the way back up.
+// Finds the node at a path on the way down, and the reach that its loss has on the way back up.
 fn follow<Value: Owned, Error: Owned>(
   node: Node<Value, Error>,
   path: [Text],
-) -> (read Error, Reach)? {
+) -> (read Node<Value, Error>, Reach)? {
   from node
-  claim (result is not none) == (outcome_at(node, path) is some(:failure(_)))
-  claim if result is some((error, reach)) {
-    outcome_at(node, path) is some(:failure(reported))
-      and identical(error, reported)
+  claim (result is not none) == (node_at(node, path) is not none)
+  claim if result is some((found, reach)) {
+    identical(node_at(node, path), some(found))
+      and identical(outcome_at(node, path), outcome_at(found, []))
       and reach.depth <= path.size
       and stops_at(node, path, path[..reach.depth], reach.absorbed_by)
+  } else {
+    outcome_at(node, path) is none
   }
 
-  match node.body {
-    :source(some(:failure(error))) if path.is_empty() => (error, unabsorbed)
-    :source(_) => none
-    :branch(branch) => {
-      proof shortfall_is_exact(branch)
-      child = branch.children[try branch.positions.get(try path.first())]
-      (error, inner) = try follow(child, path[1..])
-      (error, lift(branch, child, inner))
-    }
-  }
+  [name, ..] = path else return (node, unabsorbed)
+  :branch(branch) = node.body else return none
+  proof shortfall_is_exact(branch)
+  child = branch.children[try branch.positions.get(name)]
+  (found, inner) = try follow(child, path[1..])
+  (found, lift(branch, child, inner))
 }
 
-// Returns none unless the path leads to a source that failed.
+// Returns none unless the path leads to a node that's lost, such as a source that failed.
 pub fn stop_of<Value: Owned, Error: Owned>(node: Node<Value, Error>, path: [Text]) -> Stop? {
-  claim (result is not none) == (outcome_at(node, path) is some(:failure(_)))
+  claim (result is not none) == (node_at(node, path) is some(lost) and not survives(lost, true))
+  claim outcome_at(node, path) is not some(:failure(_)) or result is not none
   claim if result is some(stop) { stops_at(node, path, stop.path, stop.absorbed_by) }
 
-  (_, reach) = try follow(node, path)
-  reach.stop(path)
+  (found, reach) = try follow(node, path)
+  proof status_is_exact(found)
+  if found.status() is :lost { reach.stop(path) } else { none }
 }
 
 // Lists every failed source in the plan's order, including those inside nodes that were removed.
@@ -112,7 +114,8 @@ fn failure_at<Value: Owned, Error: Owned + Copy>(
     failure.path == old path and is_accurate(node, failure) and failure.kind == kind
   }
 
-  (error, reach) = try follow(node, path)
+  (found, reach) = try follow(node, path)
+  :source(some(:failure(error))) = found.body else return none
   Failure { error, kind, stop: reach.stop(path), path }
 }
 

@@ -400,7 +400,7 @@ pub spec fn can_spare<Value: Owned, Error: Owned>(
     and is_enough(parent.rule, parent.children.count(other => survives(other, true)))
 }
 
-// Whether `place` is the node nearest to the end of `path` that can absorb a failure there.
+// Whether `place` is the node nearest to the end of `path` that can absorb a loss there.
 pub spec fn stops_at<Value: Owned, Error: Owned>(
   node: Node<Value, Error>,
   path: [Text],
@@ -409,8 +409,8 @@ pub spec fn stops_at<Value: Owned, Error: Owned>(
 ) -> Bool {
   claim if result { (absorber is not :nothing) == has_absorber(node, path) }
 
-  :branch(branch) = node.body else return place.size == 0 and absorber is :nothing
-  if path.size == 0 { return false }
+  if path.size == 0 { return place.size == 0 and absorber is :nothing }
+  :branch(branch) = node.body else return false
   at = branch.positions.get(path[0]) else return false
   child = branch.children[at]
   if has_absorber(child, path[1..]) {
@@ -503,6 +503,22 @@ pub spec fn is_cut_short<Value: Owned, Error: Owned>(
       outcome_at(cut, path.names) is some(:failure(error)) and identical(error, late)
     } else {
       identical(outcome_at(cut, path.names), outcome_at(node, path.names))
+    }
+  }
+}
+
+// Whether each source in a list has failed with this error, and every other is as it was.
+pub spec fn fails_just<Value: Owned, Error: Owned>(
+  before: Node<Value, Error>,
+  after: Node<Value, Error>,
+  paths: [NodePath],
+  error: Error,
+) -> Bool {
+  can_become(before, after) and every path: AnyPath {
+    if paths.has(path.names) {
+      has_ended(after, path.names, :failure(error), none)
+    } else {
+      ends_alike(before, after, path.names)
     }
   }
 }
