@@ -205,6 +205,38 @@ pub fn Assembly.report_with_follow_ups(
   }
 }
 
+pub data GivenUp {
+  // The sources that were unfinished and have now failed, in the plan's order. Cancel their tasks.
+  ended: List<NodePath>,
+  // What changed outside the node. Its stop is where the node's loss has stopped so far, or none if
+  // the node was already usable.
+  update: Update,
+}
+
+// Fails every unfinished source at or below a path with this error, whatever its demand, as one
+// change. That loses the node, unless it's already usable: its backups have then been called
+// pointless, so it keeps what it has. A call that's refused changes nothing.
+pub fn Assembly.give_up<Value: Owned, Error: Owned + Copy>(
+  edit self,
+  path: [Text],
+  error: Error,
+) -> GivenUp fails InvalidReport {
+  if @root.find(path) is none { fail InvalidReport { path, reason: :unknown_path } }
+  ended = work.unfinished_below(@root, path)
+  if ended.is_empty() { fail InvalidReport { path, reason: :already_reported } }
+
+  spec earlier = @root
+  route = work.route_to(@root, path)
+  deadline.fail_each(edit @root, ended, error)
+  update = Update {
+    stop: failure.stop_of(@root, path),
+    needed: paths.into_paths(work.newly_needed(@root, route, proof_only(earlier))),
+    pointless: paths.into_paths(work.newly_pointless(@root, route, proof_only(earlier))),
+  }
+
+  GivenUp { ended, update }
+}
+
 // Says whether a node has what it needs, going by its own subtree alone. Returns none if the plan
 // has no such node. Once the root, `[]`, is usable, the answer is sure to have a tree.
 pub fn Assembly.status(self, path: [Text]) -> Status? {

@@ -15,7 +15,7 @@ pub type Absorber = optional | fallback | quorum | nothing
 pub data Stop { path: NodePath, absorbed_by: Absorber }
 
 pub type FailureKind =
-  // The caller reported this failure, whatever its error is.
+  // The caller reported this failure or gave up on its source, whatever its error is.
   | reported
   // The source was unfinished and needed when `answer_now` was called.
   | late

@@ -107,11 +107,11 @@ pub fn unfinished_below<Value: Owned, Error: Owned>(
   inner.map(rest => path + rest)
 }
 
-// A branch on the way to a source: which child leads on, and its cutoffs before the report.
+// A branch on the way to a node: which child leads on, and its cutoffs before the report.
 pub data Waypoint { at: Size, before: Cutoffs }
 
-// Notes the cutoffs of each branch on the way to a source. Its report can move only these, so
-// comparing them afterward finds what changed without a walk of the whole tree.
+// Notes the cutoffs of each branch on the way to a node. Outside that node, reports within it can
+// move only these, so comparing them afterward finds what changed without a walk of the whole tree.
 pub fn route_to<Value: Owned, Error: Owned>(
   node: Node<Value, Error>,
   path: [Text],

@@ -1,0 +1,163 @@
+import bulkhead {
+  Answer, GivenUp, InvalidReport, Plan, Refusal, Stop, Update, fallback, group, path_text, quorum,
+  source,
+}
+import ./helpers { Page, after, at, outline, paths, shop }
+
+fn tips_page() -> Plan {
+  live = group("live", [source("a"), source("b"), source("c").optional()])
+  group("page", [source("title"), fallback("tips", [live, source("cached")])])
+}
+
+fn blame(answer: Answer<Text, Text>) -> List<Text> {
+  answer.failures.map(failure => {
+    stop = "{failure.stop.absorbed_by.name} at {path_text(failure.stop.path)}"
+    "{path_text(failure.path)}: {failure.error}, {failure.kind.name}, {stop}"
+  })
+}
+
+fn naming_nothing(take stop: Stop?) -> Update { Update { stop, needed: [], pointless: [] } }
+
+test "a section is lost with what it had gathered, and its backup takes over" {
+  var page = after(tips_page(), "+title +tips/live/a")
+  expect page.give_up(at("tips/live"), "slow") == GivenUp {
+    ended: paths("tips/live/b tips/live/c"),
+    update: Update {
+      stop: Stop { path: ["tips"], absorbed_by: :fallback },
+      needed: paths("tips/cached"),
+      pointless: [],
+    },
+  }
+
+  _ = page.report(at("tips/cached"), :success("old"))
+  answer = page.answer()
+  expect outline(answer.tree) == "page(title tips>cached)"
+  expect answer.tree?.value(at("tips/live/a")) is none
+  expect blame(answer) == [
+    "/tips/live/b: slow, reported, fallback at /tips",
+    "/tips/live/c: slow, reported, optional at /tips/live/c",
+  ]
+}
+
+test "no backup inside the section is started, and nothing in it can be reported afterward" {
+  stars = fallback("stars", [source("fresh"), source("stale")])
+  var page =
+    Page.new(group("page", [source("title"), group("reviews", [stars, source("text")]).optional()]))
+  expect page.give_up(["reviews"], "slow") == GivenUp {
+    ended: paths("reviews/stars/fresh reviews/stars/stale reviews/text"),
+    update: naming_nothing(Stop { path: ["reviews"], absorbed_by: :optional }),
+  }
+
+  expect page.report(at("reviews/text"), :success("late")) fails InvalidReport {
+    path: ["reviews", "text"],
+    reason: :already_reported,
+  }
+
+  expect page.give_up(["reviews"], "again") fails InvalidReport {
+    path: ["reviews"],
+    reason: :already_reported,
+  }
+
+  expect page.give_up(at("reviews/stars"), "again") fails InvalidReport {
+    path: ["reviews", "stars"],
+    reason: :already_reported,
+  }
+
+  expect page.give_up(["nope"], "slow") fails InvalidReport {
+    path: ["nope"],
+    reason: :unknown_path,
+  }
+
+  expect page.demand(["title"]) == :needed
+}
+
+test "a loss that nothing absorbs settles the run, and the root can still be given up" {
+  product = group("product", [source("name"), source("price")])
+  var page = Page.new(group("page", [product, source("ad").optional()]))
+  unabsorbed = Stop { path: [], absorbed_by: :nothing }
+  expect page.give_up(["product"], "slow").update
+    == Update { stop: unabsorbed, needed: [], pointless: paths("ad") }
+  expect page.is_settled() and page.answer().tree is none and page.answer().failures.size == 2
+
+  expect page.give_up([], "slow")
+    == GivenUp { ended: paths("ad"), update: naming_nothing(unabsorbed) }
+  expect page.answer().failures.size == 3
+}
+
+test "giving up on a source ends its follow-ups, or else just that source" {
+  plan = fallback("root", [source("live"), source("cached")])
+  var page = Page.new(plan)
+  _ = page.report_with_follow_ups(["live"], "ids", [source("a"), source("b")])
+  _ = page.report(at("live/a"), :success("socks"))
+  given_up = page.give_up(["live"], "slow")
+  expect given_up.ended == paths("live/b") and given_up.update.needed == paths("cached")
+  _ = page.report(["cached"], :success("old"))
+  expect blame(page.answer()) == ["/live/b: slow, reported, fallback at /"]
+
+  var abandoned = Page.new(plan), reported = Page.new(plan)
+  expect abandoned.give_up(["live"], "slow")
+    == GivenUp { ended: paths("live"), update: reported.report(["live"], :failure("slow")) }
+}
+
+test "an error that was already reported is kept" {
+  prices = quorum("prices", 2, [source("a"), source("b"), source("c")])
+  var page = Page.new(group("page", [prices.optional()]))
+  _ = page.report(at("prices/a"), :failure("down"))
+  expect page.give_up(["prices"], "slow").ended == paths("prices/b prices/c")
+  expect outline(page.answer().tree) == "page()"
+  expect blame(page.answer()) == [
+    "/prices/a: down, reported, optional at /prices",
+    "/prices/b: slow, reported, optional at /prices",
+    "/prices/c: slow, reported, optional at /prices",
+  ]
+}
+
+test "giving up on a backup starts nothing, and the fallback then passes over it" {
+  var page = after(shop(), "")
+  expect page.give_up(at("tips/popular"), "slow").update
+    == naming_nothing(Stop { path: ["tips"], absorbed_by: :fallback })
+  expect page.give_up(at("tips/personal"), "slow").update.needed == paths("tips/default")
+}
+
+test "a refusal changes nothing, and a node with no source has nothing to end" {
+  var page = after(group("page", [source("a"), source("b"), group("empty", [])]), "+a")
+  before = page.answer_now("late")
+  (path, reason) = each(
+    ("a", Refusal.already_reported),
+    ("empty", Refusal.already_reported),
+    ("b/more", Refusal.unknown_path),
+    ("empty/more", Refusal.unknown_path),
+  )
+
+  _ = page.give_up(at(path), "slow") catch e {
+    expect e == InvalidReport { path: at(path), reason } and page.answer_now("late") == before
+    return
+  }
+
+  expect false
+}
+
+// The tests from here on are of the open question in NOTES.md.
+test "a usable section keeps what it has, since its backup was called pointless" {
+  var page = after(tips_page(), "+title +tips/live/a +tips/live/b")
+  expect page.demand(at("tips/cached")) == :pointless
+  expect page.give_up(at("tips/live"), "slow")
+    == GivenUp { ended: paths("tips/live/c"), update: naming_nothing(none) }
+  expect page.demand(at("tips/cached")) == :pointless
+  expect outline(page.answer().tree) == "page(title tips>live(a b))"
+  expect blame(page.answer()) == ["/tips/live/c: slow, reported, optional at /tips/live/c"]
+}
+
+test "a quorum that has enough absorbs the sources that are given up" {
+  var page = after(shop(), "+prices/a +prices/c")
+  expect page.give_up(["prices"], "slow")
+    == GivenUp { ended: paths("prices/b"), update: naming_nothing(none) }
+  expect page.status(["prices"]) == :usable
+}
+
+test "giving up on pointless work leaves a settled tree as it is" {
+  var page = after(tips_page(), "+title +tips/live/a +tips/live/b +tips/live/c")
+  tree = page.answer().tree
+  expect page.give_up(at(each("", "tips", "tips/cached")), "slow").ended == paths("tips/cached")
+  expect page.answer().tree == tree
+}
