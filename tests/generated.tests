@@ -1,7 +1,7 @@
 // Runs random plans through the package and the model, and compares them after every report.
 import bulkhead {
-  Answer, Content, Demand, Failure, InvalidPlan, NodePath, Outcome, Plan, Tree, Update, fallback,
-  group, quorum, source,
+  Answer, Content, Demand, Failure, GivenUp, InvalidPlan, InvalidReport, NodePath, Outcome, Plan,
+  Tree, Update, fallback, group, quorum, source,
 }
 import random
 import ./helpers { Page }
@@ -126,18 +126,22 @@ fn having(demands: Map<NodePath, Demand>, wanted: Demand) -> List<NodePath> {
   demands.keys().filter(path => demands.get(path) == wanted)
 }
 
+// The error of each source that was ended by giving up.
+type Errors = Map<NodePath, Text>
+
 fn answer_at_deadline(
   root: Part,
   run: Run,
   needed: [NodePath],
   standby: [NodePath],
+  given_up: Errors = Errors(),
 ) -> Answer<Text, Text> {
   var cut_short = copy run
   for path in needed + standby { cut_short[path] = false }
   ending = root.endings(cut_short)[0]
   failures = root.sources().filter(path => ending.get(path) == false).map(path => Failure<Text> {
     path,
-    error: if run.has(path) { error_of(path) } else { "late" },
+    error: given_up.get(path) else if run.has(path) { error_of(path) } else { "late" },
     kind: if run.has(path) { :reported } else if needed.has(path) { :late } else { :standby },
     stop: root.stop(ending, path),
   })
@@ -145,7 +149,13 @@ fn answer_at_deadline(
   Answer { tree: root.tree(ending), failures }
 }
 
-fn compare(page: Page, root: Part, run: Run, wanted: Map<NodePath, Demand>) {
+fn compare(
+  page: Page,
+  root: Part,
+  run: Run,
+  wanted: Map<NodePath, Demand>,
+  given_up: Errors = Errors(),
+) {
   endings = root.endings(run)
   for part in root.all() {
     expect page.status(part.path) == part.status(endings)
@@ -154,10 +164,19 @@ fn compare(page: Page, root: Part, run: Run, wanted: Map<NodePath, Demand>) {
 
   for demand in Demand.all { expect page.sources(demand) == having(wanted, demand) }
 
-  answer = answer_at_deadline(root, run, having(wanted, :needed), having(wanted, :standby))
+  answer =
+    answer_at_deadline(root, run, having(wanted, :needed), having(wanted, :standby), given_up)
   expect page.answer_now("late") == answer
   expect page.is_settled() == endings.all(ending => root.tree(ending) == answer.tree)
   if page.is_settled() { expect page.answer() == answer }
+}
+
+fn expect_changes(update: Update, before: Map<NodePath, Demand>, now: Map<NodePath, Demand>) {
+  var changed = copy now
+  changed.retain((other, demand) => before.get(other) != demand)
+  expect update.needed.sorted() == having(changed, :needed).sorted()
+  expect update.pointless.sorted() == having(changed, :pointless).sorted()
+  expect update.standby.sorted() == having(changed, :standby).sorted()
 }
 
 test "every step of a run agrees with the model" (seed: u64) {
@@ -179,14 +198,76 @@ test "every step of a run agrees with the model" (seed: u64) {
     now = demands(root, run)
     compare(page, root, run, now)
 
-    var changed = copy now
-    changed.retain((other, demand) => before.get(other) != demand)
-    expect update.needed.sorted() == having(changed, :needed).sorted()
-    expect update.pointless.sorted() == having(changed, :pointless).sorted()
-    expect update.standby.sorted() == having(changed, :standby).sorted()
+    expect_changes(update, before, now)
     expect update.stop == if succeeded { none } else { root.stop(root.endings(run)[0], path) }
     before = now
   }
+}
+
+test "giving up on any node, at any point in a run, agrees with the model" (seed: u64) {
+  var rng = random.new(seed)
+  budget = 1 + rng.below(7)
+  (plan, whole) = draw(edit rng, [], budget, grows: each(false, true))
+  var page = Page.new(plan), run = Run(), given_up = Errors()
+
+  while rng.choice(whole.unfinished(run)) is some(next) {
+    if rng.below(2) == 0 {
+      succeeded = rng.below(4) > 0
+      run[next] = succeeded
+      _ = report(edit page, whole, next, succeeded)
+      continue
+    }
+
+    root = whole.so_far(run)
+    parts = root.all()
+    part = parts[rng.below(parts.size)]
+    ended = part.unfinished(run)
+    error = "gave up on {part.path}"
+    before = demands(root, run)
+    if ended.is_empty() {
+      expect page.give_up(part.path, error) fails InvalidReport { reason: :already_reported, .. }
+      compare(page, root, run, before, given_up)
+      continue
+    }
+
+    was_usable = part.status(root.endings(run)) is :usable
+    for path in ended {
+      run[path] = false
+      given_up[path] = error
+    }
+
+    result = page.give_up(part.path, error)
+    now = demands(root, run)
+    compare(page, root, run, now, given_up)
+    expect result.ended == ended
+    expect_changes(result.update, before, now)
+    expect page.status(part.path) == if was_usable { :usable } else { :lost }
+    expect result.update.stop
+      == if was_usable { none } else { root.stop(root.endings(run)[0], part.path) }
+  }
+}
+
+test "a caller who gives up on parts still gets an answer, and pointless work stays pointless" (
+  seed: u64,
+) {
+  var rng = random.new(seed)
+  (plan, whole) = draw(edit rng, [], 40, grows: each(false, true))
+  var page = Page.new(plan), running = page.sources(:needed)
+  while rng.choice(running) is some(path) {
+    dropped = page.sources(:pointless)
+    settled = if page.is_settled() { some(page.answer()) } else { none }
+    GivenUp { ended, update } = if rng.below(4) == 0 {
+      page.give_up(path.first_items(max(path.size - rng.below(3), 0)), "slow")
+    } else {
+      GivenUp { ended: [path], update: report(edit page, whole, path, rng.below(5) > 0) }
+    }
+
+    expect dropped.all(other => page.demand(other) is none | some(:pointless))
+    if settled is some(answer) { expect page.answer().tree == answer.tree }
+    running = running.filter(other => not ended.has(other)) + update.needed
+  }
+
+  expect page.is_settled()
 }
 
 test "forty sources give the same answer in any order, and the same tree if pointless work is skipped" (

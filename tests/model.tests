@@ -102,7 +102,8 @@ pub fn Part.chosen(self, run: Run) -> Part {
   if @kind is :fallback { @choice(run).chosen(run) } else { self }
 }
 
-// Climbs from a failed source to the first node that can do without it.
+// Climbs from a failed source, or another part that's lost, to the first node that can do without
+// it.
 pub fn Part.stop(self, run: Run, failed: NodePath) -> Stop {
   line = @all().filter(part => part.path == failed.first_items(part.path.size))
   for depth in reverse 1..line.size {
