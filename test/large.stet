@@ -65,6 +65,18 @@ fn run_feed(pages: Int) {
   Console.print("deep follow-ups: {(Clock.monotonic() - started).ms()} ms")
 }
 
+// Gives up on each of these parts in turn, which between them have all the plan's sources.
+fn run_giving_up(name: Str, plan: Plan, parts: [NodePath], sources: Int) {
+  started = Clock.monotonic()
+  var assembly = Assembly<Int, Text>.new(plan), ended = 0
+  for part in parts { ended += assembly.give_up(part, "slow").ended.size }
+  if ended != sources or assembly.answer().failures.size != sources {
+    fail WrongAnswer { plan: name }
+  }
+
+  Console.print("{name}: {(Clock.monotonic() - started).ms()} ms")
+}
+
 fn count_values(tree: Tree<Int>) -> Int {
   match tree.content {
     :value(_) => 1
@@ -86,4 +98,10 @@ fn main() {
 
   run_follow_ups(50_000)
   run_feed(depth)
+
+  sections = List.filled_by(50_000, at => group("{at}", [source("a"), source("b")]).optional())
+  each_section = List<NodePath>.filled_by(sections.size, at => ["{at}"])
+  run_giving_up("giving up on each section", group("root", sections), each_section, 100_000)
+  run_giving_up("giving up on a wide group", group("root", sources[..100_000]), [[]], 100_000)
+  run_giving_up("giving up on deep fallbacks", chain, [[]], depth + 1)
 }

@@ -108,7 +108,7 @@ fn named(update: Update) -> Int {
   update.needed.size + update.pointless.size + update.standby.size
 }
 
-shared port Run = Page { report_with_follow_ups }
+shared port Run = Page { give_up, report_with_follow_ups }
 
 test "a backup that has finished isn't looked through when it's passed over" {
   backup = group("cached", List.filled_by(20_000, at => source("{at}")))
@@ -119,6 +119,33 @@ test "a backup that has finished isn't looked through when it's passed over" {
 
       // A shared edit can't be stopped, so the limit is only noticed by work that comes after it.
       named(update) == 0 and List.filled_by(100, at => "{at}").has("99")
+    })
+  }
+}
+
+test "giving up takes time for the paths that it ends, all at once or one at a time" {
+  shape = each(shapes)
+  page = Page.new(shape.around(each(Rule.all), List.filled_by(shape.width, at => source("{at}"))))
+  paths = page.sources(:needed) + page.sources(:standby)
+  expect_within(shape.budget(), () => {
+    var whole = copy page
+    whole.give_up([], "slow").ended == paths
+  })
+
+  expect_within(shape.budget(), () => {
+    var piecemeal = copy page
+    paths.all(path => piecemeal.give_up(path, "slow").ended == [path])
+  })
+}
+
+test "giving up on a section doesn't look through the rest of the page" {
+  tips = fallback("tips", [group("live", [source("a"), source("b")]), source("cached")])
+  with Run = Page.new(group("page", List.filled_by(20_000, at => source("{at}")) + [tips])) {
+    expect_within(200us, () => {
+      given_up = Run.give_up(["tips", "live"], "slow")
+
+      // As above, this last work is what notices the limit.
+      named(given_up.update) == 1 and List.filled_by(100, at => "{at}").has("99")
     })
   }
 }
