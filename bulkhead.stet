@@ -7,8 +7,12 @@ import ./core/deadline
 import ./core/failure
 import ./core/lemmas/containment { the_failures_explain_a_loss }
 import ./core/lemmas/demand { a_report_moves_demands_on }
+import ./core/lemmas/giving_up {
+  giving_up_finishes_the_node, giving_up_follows_its_route, giving_up_moves_demands_on,
+  nothing_is_below_a_missing_node, only_a_usable_node_survives,
+}
 import ./core/lemmas/growth { new_sources_complete_the_list }
-import ./core/lemmas/lateness { a_deadline_settles_the_same_tree }
+import ./core/lemmas/lateness { a_deadline_settles_the_same_tree, failures_leave_the_tree }
 import ./core/lemmas/progress {
   a_report_finishes_one_source, a_settled_node_wants_nothing, an_unsettled_node_needs_a_source,
   unfinished_count,
@@ -16,10 +20,11 @@ import ./core/lemmas/progress {
 import ./core/lemmas/route { a_change_is_recorded, a_report_follows_its_route }
 import ./core/lemmas/survival { largest_tree_lacks_nothing, status_is_exact }
 import ./core/meaning {
-  AnyPath, demand_at, demand_moves_on, has_true_kind, is_accurate, is_cut_short, is_dropped,
-  is_error_at_deadline, is_fresh, still_matters, is_recorded, is_unfinished, lacks_nothing,
-  largest_tree, lists_changes, lists_demand, lists_each_once, lists_every_failure, node_at,
-  outcome_at, stops_at, survives,
+  AnyPath, demand_at, demand_moves_on, demand_outside_moves_on, ends_alike, fails_just,
+  has_true_kind, is_accurate, is_cut_short, is_dropped, is_error_at_deadline, is_fresh,
+  still_matters, is_recorded, is_unfinished, lacks_nothing, largest_tree, lists_below,
+  lists_changes, lists_demand, lists_each_once, lists_every_failure, node_at, outcome_at, stops_at,
+  survives,
 }
 import ./core/node { Node }
 import ./core/path as paths
@@ -221,13 +226,66 @@ pub fn Assembly.give_up<Value: Owned, Error: Owned + Copy>(
   path: [Text],
   error: Error,
 ) -> GivenUp fails InvalidReport {
+  claim never panics except ["deep recursion"]
+  claim succeeds == any other: AnyPath {
+    path.is_prefix_of(other.names) and is_unfinished(old @root, other.names)
+  }
+
+  claim if succeeds {
+    lists_below(old @root, path, result.ended) and fails_just(old @root, @root, result.ended, error)
+  }
+
+  claim if fails { identical(self, old self) }
+
+  // Nothing outside the node ends, no outcome is replaced, and nothing that was sure to be kept
+  // goes.
+  claim every other: AnyPath {
+    ends_alike(old @root, @root, other.names)
+      or (path.is_prefix_of(other.names) and outcome_at(old @root, other.names) is none)
+  }
+
+  claim identical(largest_tree(@root), largest_tree(old @root))
+
+  // The update names just the sources outside the node whose demand changed.
+  claim if succeeds {
+    lists_changes(old @root, @root, :needed, result.update.needed)
+  }
+
+  claim if succeeds {
+    lists_changes(old @root, @root, :pointless, result.update.pointless)
+  }
+
+  claim if succeeds { result.update.standby.is_empty() }
+  claim if succeeds {
+    every other: AnyPath { demand_outside_moves_on(old @root, @root, path, other.names) }
+  }
+
+  // The node is lost unless it was usable, and then the update says where that has stopped.
+  claim if succeeds {
+    node_at(old @root, path) is some(was)
+      and node_at(@root, path) is some(now)
+      and survives(now, true) == survives(was, false)
+      and (result.update.stop is none) == survives(was, false)
+  }
+
+  claim if succeeds and result.update.stop is some(stop) {
+    stops_at(@root, path, stop.path, stop.absorbed_by)
+  }
+
+  proof nothing_is_below_a_missing_node(@root, path)
   if @root.find(path) is none { fail InvalidReport { path, reason: :unknown_path } }
   ended = work.unfinished_below(@root, path)
   if ended.is_empty() { fail InvalidReport { path, reason: :already_reported } }
 
   spec earlier = @root
   route = work.route_to(@root, path)
+  prove ended.has(ended[0])
   deadline.fail_each(edit @root, ended, error)
+  proof giving_up_finishes_the_node(earlier, @root, path, ended, error)
+  proof giving_up_follows_its_route(earlier, @root, path, route)
+  proof giving_up_moves_demands_on(earlier, @root, path)
+  proof only_a_usable_node_survives(earlier, @root, path)
+  proof failures_leave_the_tree(earlier, @root)
   update = Update {
     stop: failure.stop_of(@root, path),
     needed: paths.into_paths(work.newly_needed(@root, route, proof_only(earlier))),

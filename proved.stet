@@ -1,7 +1,7 @@
 // Laws about several calls. This file is only here for its proofs, and users can't import it.
 import ./bulkhead { Assembly, NodePath, Outcome, Plan, Update, group }
 import ./core/lemmas/alternatives { kept_alternatives_have_values }
-import ./core/lemmas/demand { dropped_work_stays_dropped }
+import ./core/lemmas/demand { a_source_has_a_demand_until_it_ends, dropped_work_stays_dropped }
 import ./core/lemmas/foresight { the_same_nodes_are_kept }
 import ./core/lemmas/layout {
   a_fresh_node_has_its_layout, follow_ups_give_the_plan, layouts_last, reports_last,
@@ -15,8 +15,9 @@ import ./core/lemmas/running {
   starting_keeps_it_covered,
 }
 import ./core/meaning {
-  AnyPath, can_become, chosen_node, demand_at, ends_alike, has_ended, is_dropped, is_planned_ahead,
-  is_source, keeps_no_empty_alternative, kept_at, largest_tree, node_at, outcome_at,
+  AnyPath, can_become, chosen_node, demand_at, ends_alike, fails_just, has_ended, is_dropped,
+  is_planned_ahead, is_source, keeps_no_empty_alternative, kept_at, largest_tree, node_at,
+  outcome_at,
 }
 import ./core/plan { are_well_formed }
 
@@ -130,6 +131,36 @@ fn keeps(run: Run, path: [Text]) -> Bool {
   tree = run.answer_now("late").tree else return false
   proof subtrees_are_the_kept_nodes(run.root, tree, path)
   tree.get(path) is not none
+}
+
+// Giving up leaves a run in the very state that reporting the failure of each source that it ends
+// would, and those reports would all be accepted. So the laws above cover runs that give up too.
+pub fn giving_up_is_reporting_each_failure(
+  start: Run,
+  path: [Text],
+  error: Text,
+) -> ProofOnly<Bool> {
+  claim succeeds and result
+
+  var run = copy start, by_hand = copy start
+  given_up = run.give_up(path, error) catch _ { return proof_only(identical(run, start)) }
+  ended = given_up.ended
+  proof can_stay(start.root)
+  for at, source in ended {
+    invariant fails_just(start.root, by_hand.root, ended[..at], error)
+
+    spec before = by_hand
+    prove ended.has(source) and not ended[..at].has(source)
+    proof a_source_has_a_demand_until_it_ends(start.root, start.root, source)
+    proof a_source_has_a_demand_until_it_ends(start.root, by_hand.root, source)
+    _ = by_hand.report(source, :failure(error))
+    proof changes_add_up(start.root, before.root, by_hand.root)
+  }
+
+  proof layouts_last(start.root, run.root)
+  proof layouts_last(start.root, by_hand.root)
+  proof reports_decide_the_state(run.root, by_hand.root)
+  proof_only(identical(run, by_hand))
 }
 
 // Which running source ends next and how, and whether the caller then cancels what it's told to.

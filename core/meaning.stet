@@ -358,6 +358,17 @@ pub spec fn lists_demand<Value: Owned, Error: Owned>(
   }
 }
 
+// Whether a list has each unfinished source at or below `top`, once, and nothing else.
+pub spec fn lists_below<Value: Owned, Error: Owned>(
+  node: Node<Value, Error>,
+  top: [Text],
+  paths: [NodePath],
+) -> Bool {
+  has_no_repeats(paths) and every path: AnyPath {
+    paths.has(path.names) == (top.is_prefix_of(path.names) and is_unfinished(node, path.names))
+  }
+}
+
 // What a report does to a source's demand. Its own source has none left, and any other can only go
 // from standby to needed, or from either to pointless.
 pub spec fn demand_moves_on<Value: Owned, Error: Owned>(
@@ -369,6 +380,20 @@ pub spec fn demand_moves_on<Value: Owned, Error: Owned>(
   earlier = demand_at(before, path) else return demand_at(after, path) is none
   now = demand_at(after, path) else return path == reported
   path != reported and (now == earlier or earlier is :standby or now is :pointless)
+}
+
+// What giving up does to a source's demand. None is left at or below `top`, and any other can only
+// go from standby to needed, or from either to pointless.
+pub spec fn demand_outside_moves_on<Value: Owned, Error: Owned>(
+  before: Node<Value, Error>,
+  after: Node<Value, Error>,
+  top: [Text],
+  path: [Text],
+) -> Bool {
+  if top.is_prefix_of(path) { return demand_at(after, path) is none }
+  earlier = demand_at(before, path) else return demand_at(after, path) is none
+  now = demand_at(after, path) else return false
+  now == earlier or earlier is :standby or now is :pointless
 }
 
 pub spec fn comes_into<Value: Owned, Error: Owned>(

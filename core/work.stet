@@ -1,5 +1,5 @@
 // Decides which unfinished sources could still change the surviving tree.
-import ./lemmas/growth { lists_below, paths_go_through }
+import ./lemmas/growth { paths_go_through }
 import ./lemmas/paths { paths_of }
 import ./lemmas/progress { a_settled_node_wants_nothing }
 import ./lemmas/route { child_at, is_route_between, is_route_to }
@@ -12,7 +12,7 @@ import ./lemmas/wanted {
   a_wanted_child_is_listed, an_unwanted_child_is_skipped, cutoffs_are_exact, lists_wanted,
   lists_wanted_before,
 }
-import ./meaning { demand_at, is_dropped, is_unfinished }
+import ./meaning { demand_at, is_dropped, is_unfinished, lists_below }
 import ./node { Branch, Node }
 import ./path { NodePath, Trail, into_paths, under }
 

@@ -1,6 +1,6 @@
 // A report with follow-ups adds just the sources below its own, and takes no old work off standby.
 import ../meaning {
-  AnyPath, can_become, demand_at, has_no_repeats, is_unfinished, lists_changes, node_at, survives,
+  AnyPath, can_become, demand_at, is_unfinished, lists_below, lists_changes, node_at, survives,
 }
 import ../node { Body, Node }
 import ../path { NodePath }
@@ -11,17 +11,7 @@ import ./route { changes_only }
 import ./updates { lists_moves, moves_into }
 import ./wanted { lists_wanted }
 
-pub spec fn lists_below<Value: Owned, Error: Owned>(
-  node: Node<Value, Error>,
-  top: [Text],
-  paths: [NodePath],
-) -> Bool {
-  has_no_repeats(paths) and every path: AnyPath {
-    paths.has(path.names) == (top.is_prefix_of(path.names) and is_unfinished(node, path.names))
-  }
-}
-
-proof fn a_path_goes_through<Value: Owned, Error: Owned>(
+pub proof fn a_path_goes_through<Value: Owned, Error: Owned>(
   node: Node<Value, Error>,
   top: [Text],
   rest: [Text],

@@ -20,7 +20,7 @@ pub proof fn a_deadline_settles_the_same_tree<Value: Owned, Error: Owned>(
   failures_leave_the_tree(node, cut)
 }
 
-proof fn failures_leave_the_tree<Value: Owned, Error: Owned>(
+pub proof fn failures_leave_the_tree<Value: Owned, Error: Owned>(
   now: Node<Value, Error>,
   later: Node<Value, Error>,
 ) {

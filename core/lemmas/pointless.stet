@@ -153,7 +153,7 @@ pub proof fn dropped_children_are_ignored<Value: Owned, Error: Owned>(
   }
 }
 
-proof fn a_fallback_needs_one_survivor<Value: Owned, Error: Owned>(node: Node<Value, Error>) {
+pub proof fn a_fallback_needs_one_survivor<Value: Owned, Error: Owned>(node: Node<Value, Error>) {
   claim if node.body is :branch(branch) and branch.rule is :fallback {
     survives(node, false)
       == (branch.children.find_where(child => survives(child, false)) is not none)

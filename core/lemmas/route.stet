@@ -119,7 +119,7 @@ pub spec fn is_route_to<Value: Owned, Error: Owned>(
   route: [Waypoint],
 ) -> Bool {
   :branch(branch) = node.body else return route.size == 0
-  if path.size == 0 { return true }
+  if path.size == 0 { return route.size == 0 }
   at = branch.positions.get(path[0]) else return true
   route.size > 0
     and route[0].at == at
@@ -127,18 +127,22 @@ pub spec fn is_route_to<Value: Owned, Error: Owned>(
     and is_route_to(branch.children[at], path[1..], route[1..])
 }
 
-// Whether a route was noted in `before`, and leads to the one source that has ended since.
+pub spec fn is_finished<Value: Owned, Error: Owned>(node: Node<Value, Error>) -> Bool {
+  every path: AnyPath { not is_unfinished(node, path.names) }
+}
+
+// Whether a route was noted in `before`, and leads to all that has changed since: one source that
+// has ended, or a node whose sources all have.
 pub spec fn is_route_between<Value: Owned, Error: Owned>(
   before: Node<Value, Error>,
   after: Node<Value, Error>,
   route: [Waypoint],
 ) -> Bool {
   can_become(before, after) and match before.body {
-    :source(outcome) => outcome is none
-      and route.size == 0
+    :source(_) => route.size == 0
       and (after.body is :source(some(_)) or (after.body is :branch(_) and survives(after, true)))
+    :branch(_) if route.size == 0 => is_finished(after)
     :branch(was) => after.body is :branch(now)
-      and route.size > 0
       and route[0].before == cutoffs(was)
       and route[0].at < was.children.size
       and (every at in 0..was.children.size {
@@ -194,6 +198,7 @@ pub proof fn growth_loses_nothing<Value: Owned, Error: Owned>(
   if before.body is :branch(was)
       and after.body is :branch(now)
       and path.size > 0
+      and route.size > 0
       and was.positions.get(path[0]) == route[0].at {
     spec at = route[0].at
     growth_loses_nothing(was.children[at], now.children[at], route[1..], path[1..])

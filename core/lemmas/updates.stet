@@ -5,7 +5,7 @@ import ../path { NodePath }
 import ../work { Demand, Waypoint, cutoffs }
 import ./demand { demand_never_goes_back }
 import ./paths { a_child_adds_its_own_paths, prefixed }
-import ./pointless { decisions_last }
+import ./pointless { a_fallback_needs_one_survivor, decisions_last }
 import ./route { growth_loses_nothing, is_route_between }
 import ./survival { status_is_exact }
 import ./wanted { cutoffs_are_exact, first_step, is_wanted, lists_wanted }
@@ -83,7 +83,7 @@ pub proof fn cutoffs_move_one_way<Value: Owned, Error: Owned>(
   decisions_last(before, after)
   status_is_exact(before)
   status_is_exact(after)
-  if before.body is :branch(was) and after.body is :branch(now) {
+  if before.body is :branch(was) and after.body is :branch(now) and route.size > 0 {
     spec at = route[0].at
     decisions_last(was.children[at], now.children[at])
     prove was.contenders.first <= now.contenders.first
@@ -91,6 +91,8 @@ pub proof fn cutoffs_move_one_way<Value: Owned, Error: Owned>(
     prove if was.status() is :lost { now.status() is :lost }
     prove if was.rule is :fallback and was.contenders.last < at {
       was.status() is :usable and now.status() is :usable
+    } by {
+      a_fallback_needs_one_survivor(before)
     }
   }
 }
@@ -174,6 +176,7 @@ proof fn a_change_has_two_causes<Value: Owned, Error: Owned>(
   demand_through_a_child(after, path)
   if before.body is :branch(was)
       and after.body is :branch(now)
+      and route.size > 0
       and first_step(after, path) is some(at) {
     prove first_step(before, path) == at
     demand_never_goes_back(was.children[at], now.children[at], path[1..])

@@ -1,0 +1,207 @@
+// Giving up finishes one node, and to the rest of the tree that's like one source's report.
+import ../meaning {
+  AnyPath, can_become, demand_outside_moves_on, fails_just, is_unfinished, lists_below, node_at,
+  outcome_at, survives,
+}
+import ../node { Node }
+import ../path { NodePath }
+import ../work { Waypoint }
+import ./demand { a_source_has_a_demand_until_it_ends, demand_never_goes_back, source_on }
+import ./growth { a_path_goes_through }
+import ./route { is_route_between, is_route_to }
+
+// Whether a source has failed if it was unfinished and is at or below `top`, and is otherwise as
+// unfinished as it was.
+spec fn fails_if_below<Value: Owned, Error: Owned>(
+  before: Node<Value, Error>,
+  after: Node<Value, Error>,
+  top: [Text],
+  path: [Text],
+) -> Bool {
+  if top.is_prefix_of(path) and is_unfinished(before, path) {
+    outcome_at(after, path) is some(:failure(_))
+  } else {
+    is_unfinished(after, path) == is_unfinished(before, path)
+  }
+}
+
+pub spec fn is_given_up<Value: Owned, Error: Owned>(
+  before: Node<Value, Error>,
+  after: Node<Value, Error>,
+  top: [Text],
+) -> Bool {
+  can_become(before, after)
+    and every path: AnyPath { fails_if_below(before, after, top, path.names) }
+}
+
+pub proof fn nothing_is_below_a_missing_node<Value: Owned, Error: Owned>(
+  node: Node<Value, Error>,
+  top: [Text],
+) {
+  claim every path: AnyPath {
+    if top.is_prefix_of(path.names) and is_unfinished(node, path.names) {
+      node_at(node, top) is not none
+    }
+  } by {
+    if top.is_prefix_of(path.names) { a_path_goes_through(node, top, path.names[top.size..]) }
+  }
+}
+
+pub proof fn giving_up_finishes_the_node<Value: Owned, Error: Owned>(
+  before: Node<Value, Error>,
+  after: Node<Value, Error>,
+  top: [Text],
+  ended: [NodePath],
+  error: Error,
+) {
+  require lists_below(before, top, ended), fails_just(before, after, ended, error)
+  claim is_given_up(before, after, top)
+
+  prove every path: AnyPath { fails_if_below(before, after, top, path.names) } by {
+    a_source_has_a_demand_until_it_ends(before, before, path.names)
+    a_source_has_a_demand_until_it_ends(before, after, path.names)
+    a_source_has_a_demand_until_it_ends(before, before, source_on(before, path.names))
+  }
+}
+
+pub proof fn giving_up_moves_demands_on<Value: Owned, Error: Owned>(
+  before: Node<Value, Error>,
+  after: Node<Value, Error>,
+  top: [Text],
+) {
+  require is_given_up(before, after, top)
+  claim every path: AnyPath { demand_outside_moves_on(before, after, top, path.names) } by {
+    prove fails_if_below(before, after, top, path.names)
+    demand_never_goes_back(before, after, path.names)
+  }
+}
+
+// Giving up reaches the child that `top` leads to, or every child if it leads no further.
+proof fn giving_up_reaches_a_child<Value: Owned, Error: Owned>(
+  before: Node<Value, Error>,
+  after: Node<Value, Error>,
+  top: [Text],
+  at: Int,
+) {
+  require is_given_up(before, after, top)
+  require before.body is :branch(was) and 0 <= at < was.children.size
+  claim before.body is :branch(was)
+    and after.body is :branch(now)
+    and if top.size == 0 {
+      is_given_up(was.children[at], now.children[at], [])
+    } else if was.children[at].name == top[0] {
+      is_given_up(was.children[at], now.children[at], top[1..])
+    } else {
+      identical(was.children[at], now.children[at])
+    }
+
+  if before.body is :branch(was) and after.body is :branch(now) {
+    spec child = was.children[at]
+    spec later = now.children[at]
+    if top.size == 0 or child.name == top[0] {
+      spec rest = if top.size == 0 { top } else { top[1..] }
+      prove every path: AnyPath { fails_if_below(child, later, rest, path.names) } by {
+        spec whole = [child.name] + path.names
+        prove fails_if_below(before, after, top, whole)
+        prove top.is_prefix_of(whole) == rest.is_prefix_of(path.names)
+      }
+    } else {
+      prove every path: AnyPath {
+        is_unfinished(later, path.names) == is_unfinished(child, path.names)
+      } by {
+        spec whole = [child.name] + path.names
+        prove fails_if_below(before, after, top, whole)
+      }
+
+      an_untouched_node_stays(child, later)
+    }
+  }
+}
+
+proof fn an_untouched_node_stays<Value: Owned, Error: Owned>(
+  before: Node<Value, Error>,
+  after: Node<Value, Error>,
+) {
+  require can_become(before, after)
+  require every path: AnyPath {
+    is_unfinished(after, path.names) == is_unfinished(before, path.names)
+  }
+
+  claim identical(before, after)
+
+  prove is_unfinished(after, []) == is_unfinished(before, [])
+
+  if before.body is :branch(was) and after.body is :branch(now) {
+    prove every at in 0..was.children.size { identical(was.children[at], now.children[at]) } by {
+      prove every path: AnyPath {
+        is_unfinished(now.children[at], path.names) == is_unfinished(was.children[at], path.names)
+      } by {
+        spec whole = [was.children[at].name] + path.names
+        prove is_unfinished(after, whole) == is_unfinished(before, whole)
+      }
+
+      an_untouched_node_stays(was.children[at], now.children[at])
+    }
+
+    prove identical(was.children, now.children)
+  }
+}
+
+pub proof fn giving_up_follows_its_route<Value: Owned, Error: Owned>(
+  before: Node<Value, Error>,
+  after: Node<Value, Error>,
+  top: [Text],
+  route: [Waypoint],
+) {
+  require is_given_up(before, after, top), node_at(before, top) is not none
+  require is_route_to(before, top, route)
+  claim is_route_between(before, after, route)
+
+  if top.size == 0 {
+    prove fails_if_below(before, after, top, [])
+    prove every path: AnyPath { not is_unfinished(after, path.names) } by {
+      prove fails_if_below(before, after, top, path.names)
+    }
+  } else if before.body is :branch(was) and after.body is :branch(now) {
+    spec next = route[0].at
+    prove every at in 0..was.children.size {
+      at == next or identical(now.children[at], was.children[at])
+    } by {
+      giving_up_reaches_a_child(before, after, top, at)
+    }
+
+    giving_up_reaches_a_child(before, after, top, next)
+    giving_up_follows_its_route(was.children[next], now.children[next], top[1..], route[1..])
+  }
+}
+
+pub proof fn only_a_usable_node_survives<Value: Owned, Error: Owned>(
+  before: Node<Value, Error>,
+  after: Node<Value, Error>,
+  top: [Text],
+) {
+  require is_given_up(before, after, top), node_at(before, top) is not none
+  claim node_at(before, top) is some(earlier)
+    and node_at(after, top) is some(later)
+    and survives(later, true) == survives(earlier, false)
+
+  prove fails_if_below(before, after, top, [])
+
+  if before.body is :branch(was) and after.body is :branch(now) {
+    if top.size == 0 {
+      prove every at, child in was.children {
+        now.children[at].is_required == child.is_required
+          and survives(now.children[at], true) == survives(child, false)
+      } by {
+        giving_up_reaches_a_child(before, after, top, at)
+        only_a_usable_node_survives(child, now.children[at], [])
+      }
+
+      prove now.children.count(child => survives(child, true))
+        == was.children.count(child => survives(child, false))
+    } else if was.positions.get(top[0]) is some(at) {
+      giving_up_reaches_a_child(before, after, top, at)
+      only_a_usable_node_survives(was.children[at], now.children[at], top[1..])
+    }
+  }
+}
