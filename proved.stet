@@ -12,7 +12,7 @@ import ./core/lemmas/pointless { dropped_work_is_ignored, settled_is_final }
 import ./core/lemmas/progress { unfinished_count }
 import ./core/lemmas/running {
   a_running_source_is_unfinished, canceling_keeps_it_covered, covers_the_needed,
-  starting_keeps_it_covered,
+  giving_up_keeps_it_covered, starting_keeps_it_covered,
 }
 import ./core/meaning {
   AnyPath, can_become, chosen_node, demand_at, ends_alike, fails_just, has_ended, is_dropped,
@@ -163,8 +163,14 @@ pub fn giving_up_is_reporting_each_failure(
   proof_only(identical(run, by_hand))
 }
 
-// Which running source ends next and how, and whether the caller then cancels what it's told to.
-pub data Turn { pick: Size = 0, ending: Ending = :plain(:failure("down")), cancels: Bool = false }
+// Which running source ends next and how, unless the caller tries to give up on a path instead, and
+// whether it then cancels what's pointless.
+pub data Turn {
+  pick: Size = 0,
+  ending: Ending = :plain(:failure("down")),
+  gives_up_on: NodePath? = none,
+  cancels: Bool = false,
+}
 
 // A caller who starts only what `sources(:needed)` and the updates name never waits for ever. None
 // of its reports is refused, its work runs out, and by then the run is settled. `turns` can
@@ -182,12 +188,23 @@ pub fn the_needed_work_is_enough(start: Run, turns: [Turn]) -> Bool {
     decreases (rest.size, unfinished_count(run.root))
 
     turn = rest.pop() else Turn {}
-    at = turn.pick % running.size
     spec before = run.root
-    proof a_running_source_is_unfinished(before, running, at)
-    update = send(edit run, running[at], turn.ending)
-    proof starting_keeps_it_covered(before, run.root, running, at, update.needed)
-    _ = running.remove(at)
+    update = if turn.gives_up_on is some(part) {
+      given_up = run.give_up(part, "slow") catch _ { continue }
+      proof giving_up_keeps_it_covered(
+        before, run.root, running, part, given_up.ended, given_up.update.needed,
+      )
+      running = running.filter(path => not given_up.ended.has(path))
+      given_up.update
+    } else {
+      at = turn.pick % running.size
+      proof a_running_source_is_unfinished(before, running, at)
+      sent = send(edit run, running[at], turn.ending)
+      proof starting_keeps_it_covered(before, run.root, running, at, sent.needed)
+      _ = running.remove(at)
+      sent
+    }
+
     running.extend(update.needed)
     if turn.cancels {
       proof canceling_keeps_it_covered(before, run.root, running, update.pointless)

@@ -1,6 +1,7 @@
 // A caller who follows the updates always has every needed source running.
 import ../meaning {
-  AnyPath, demand_at, demand_moves_on, has_no_repeats, is_unfinished, lists_changes,
+  AnyPath, demand_at, demand_moves_on, demand_outside_moves_on, has_no_repeats, is_unfinished,
+  lists_below, lists_changes,
 }
 import ../node { Node }
 import ../path { NodePath }
@@ -49,6 +50,27 @@ pub proof fn starting_keeps_it_covered<Value: Owned, Error: Owned>(
   spec others = running.without(at)
   prove every path: AnyPath {
     others.has(path.names) == (running.has(path.names) and path.names != running[at])
+  }
+
+  prove every path in needed { not others.has(path) }
+}
+
+pub proof fn giving_up_keeps_it_covered<Value: Owned, Error: Owned>(
+  before: Node<Value, Error>,
+  after: Node<Value, Error>,
+  running: [NodePath],
+  top: [Text],
+  ended: [NodePath],
+  needed: [NodePath],
+) {
+  require covers_the_needed(before, running), lists_below(before, top, ended)
+  require every path: AnyPath { demand_outside_moves_on(before, after, top, path.names) }
+  require lists_changes(before, after, :needed, needed)
+  claim covers_the_needed(after, running.filter(path => not ended.has(path)) + needed)
+
+  spec others = running.filter(path => not ended.has(path))
+  prove every path: AnyPath {
+    others.has(path.names) == (running.has(path.names) and not ended.has(path.names))
   }
 
   prove every path in needed { not others.has(path) }
