@@ -72,6 +72,7 @@ If you'd rather have an empty section than lose it, add an empty group as the la
 |-|-|
 | `report(path, outcome)` | Records a `:success(value)` or a `:failure(error)`. Returns where a failure has stopped so far, and the sources that just became needed or pointless. Fails with `InvalidReport` unless the path is an unfinished source. |
 | `report_with_follow_ups(path, value, follow_ups)` | Records a success that brings more work. See [Follow-ups](#follow-ups). |
+| `give_up(path, error)` | Fails every unfinished source at or below a path, as one change. See [Giving up on a part](#giving-up-on-a-part). |
 | `sources(demand)` | Lists the unfinished sources that are `:needed`, `:pointless`, or on `:standby` behind an earlier alternative. Start those on standby early to save time, or late to save work. If you start one early, don't start it again when an update names it as needed. |
 | `demand(path)` | Says the same of one source. |
 | `status(path)` | Says whether a node is `:usable`, `:lost` or `:undecided`, going by its own subtree. |
@@ -83,7 +84,7 @@ An answer's `tree` is none if a failure reached the root. Read it with `get(path
 
 | Kind | What it means |
 |-|-|
-| `:reported` | You reported this failure, whatever its error is. Every failure from `answer()` is of this kind. |
+| `:reported` | You reported this failure or gave up on its source, whatever its error is. Every failure from `answer()` is of this kind. |
 | `:late` | The source was unfinished and needed when you called `answer_now`. |
 | `:standby` | The source was unfinished and on standby then. It has the same error as a late one, but don't count it against its service unless you started it early. |
 
@@ -126,21 +127,64 @@ Console.print("start {path_text(last.needed[0])}")  // start /cached
 
 A quorum of 1 needs a child, so for a list that may be empty, write `quorum("hits", min(1, hits.size), hits)`.
 
+## Giving up on a part
+`answer_now` is a deadline for the whole answer. To give a section its own, call `give_up` on it when its time runs out. Here the live tips get 100 ms, and then the cached ones take over while the title goes on:
+
+```stet
+shared port Page = Assembly<Text, Text> { answer, demand, give_up, report }
+
+// Gives each source a task. `fetch` is your own, and returns none if it's canceled.
+fn run(paths: [NodePath]) {
+  tasks.each_index(paths.size, at => {
+    if fetch(paths[at]) is some(outcome) { _ = Page.report(paths[at], outcome) }
+  })
+}
+
+fn run_tips() {
+  _ = tasks.within(100ms, () => run([["tips", "live", "a"], ["tips", "live", "b"]]))
+  _ = Page.give_up(["tips", "live"], "slow") catch refused {
+    // This reason means that the live tips all ended in time.
+    if refused.reason is not :already_reported { fail refused }
+  }
+
+  if Page.demand(["tips", "cached"]) == :needed { run([["tips", "cached"]]) }
+}
+
+fn assemble() -> Answer<Text, Text> {
+  tips = fallback("tips", [group("live", [source("a"), source("b")]), source("cached")])
+  with Page = Assembly<Text, Text>.new(group("page", [source("title"), tips])) {
+    _ = tasks.all(() => run_tips(), () => run([["title"]]))
+    Page.answer()
+  }
+}
+```
+
+If b is slow, the answer has the title and the cached tips. The value of a goes with its section, and b is listed with "slow", stopped at /tips.
+
+- **Every unfinished source at or below the path fails with your error,** whatever its demand, and follow-ups are included. Each is listed as `:reported` with its own stop, and a later report of it is refused. Errors that you had already reported stay.
+- **The result's `ended` lists those sources** in the plan's order, so that you can cancel their tasks. Above, `tasks.within` has done that already.
+- **Its `update` is for the whole change.** The stop is where the node's loss has stopped so far, which above is /tips. It names the sources outside the node that became needed or pointless, such as /tips/cached, and never a backup inside it.
+- **It fails with `InvalidReport`** if the path isn't in the plan (`:unknown_path`), or the node has no unfinished source (`:already_reported`). That changes nothing.
+
+The node is lost with whatever it had gathered, **unless it's already `:usable`,** as a quorum that has enough is, or a group that's waiting only for optional children. Its backups have been called pointless by then, and you may have canceled them. So its unfinished sources are ended, but it keeps what it has, and the update has no stop. If a section is no use without a part, make that part required.
+
 ## Large plans
-A whole run of 200,000 sibling sources takes about 0.2 s, since a report visits only its source's ancestors and the subtrees whose demand it changes. One with follow-ups also visits those, and a run of 50,000 sources with two each takes about 0.1 s.
+A whole run of 200,000 sibling sources takes about 0.2 s, since a report visits only its source's ancestors and the subtrees whose demand it changes. One with follow-ups also visits those, and a run of 50,000 sources with two each takes about 0.1 s. Giving up visits the node's ancestors, the node itself and the subtrees whose demand it changes, so ending 100,000 sources and reading the answer takes under 0.1 s, in one call or in 50,000. When any call loses a branch, or changes how much it's wanted, it also passes once over that branch's children, finished or not.
 - **Limit the depth of a plan that you build from outside input,** and of follow-ups that lead to more, such as a feed's next page. Time and memory grow with the total length of the sources' paths. A run of 1,000 nested fallbacks that each fail over takes 0.15 s, but one of 6,000 takes about 10 s and over a gigabyte. The calls also recurse, and a native stack held 50,000 levels but not 250,000.
 - **To read all of a wide node, loop over the parts in its `content`.** `get` and `value` search a node's children in order, so looking up all of 20,000 siblings takes 0.1 s, but all of 200,000 takes 14 s.
 - **Put large values in a `Frozen`,** since an answer copies them.
 
 ## What's proved
-These hold for every valid plan and any reports, with or without follow-ups, of calls that don't run out of stack or memory. Nothing else can make an assembly's calls or a tree's lookups panic. The code is generic, and the proofs are checked with Text or Int for its values and errors. Their terms are in core/meaning.stet, and the laws about several calls are in proved.stet.
+These hold for every valid plan and any reports, with or without follow-ups or giving up, of calls that don't run out of stack or memory. Nothing else can make an assembly's calls or a tree's lookups panic. The code is generic, and the proofs are checked with Text or Int for its values and errors. Their terms are in core/meaning.stet, and the laws about several calls are in proved.stet.
 - **A failure is contained.** A node is lost only if a failure reaches it with nothing on the way that can absorb it. The tree keeps every surviving child of a node that's in it, apart from a fallback's later alternatives.
 - **No surviving node lacks a required child,** and no surviving quorum is short of children.
 - **A fallback never keeps an alternative that has sources but gave no value,** unless it's the last. The value of a source with follow-ups counts.
 - **Follow-ups act as if they'd been planned.** A run keeps and loses just the nodes that it would if each source with follow-ups were a group of those and its own result.
+- **Giving up is the same as reporting each failure.** It ends just the unfinished sources at or below its path, lists each once, and leaves the very state that reporting their failures would. So it counts as those reports in the rest of this list. It ends no source outside the node and replaces no outcome. It's accepted exactly when there's a source to end, and otherwise changes nothing.
+- **Giving up loses the node exactly when it wasn't yet usable.** Just then the update has a stop, which is the node's nearest absorber so far. The update names exactly the sources outside the node whose demand changed, each once and in the list for its demand.
 - **Order doesn't matter.** The same set of accepted reports leaves an assembly in the very same state.
 - **Pointless work can't change the tree,** whether it succeeds, fails or never ends, and whatever else is reported later. It stays pointless, and so are any follow-ups that it brings. Once `answer()` has returned a tree, no report changes it.
-- **A caller never waits for work that it wasn't told to start.** Start what `sources(:needed)` and each update's `needed` name, and report each when it ends, in any order. That each one does end, and that any follow-ups are valid and don't go on for ever, is up to you. Whether or not you cancel pointless work, no report is refused, the work runs out, and by then `answer()` succeeds. A run is settled exactly when nothing is needed.
+- **A caller never waits for work that it wasn't told to start.** Start what `sources(:needed)` and each update's `needed` name, and report each when it ends, in any order. That each one does end, and that any follow-ups are valid and don't go on for ever, is up to you. You may give up on any part along the way, if you then don't report the sources that it ended. Whether or not you cancel pointless work, no report is refused, the work runs out, and by then `answer()` succeeds. A run is settled exactly when nothing is needed.
 - **No error is lost.** `answer()` lists every reported failure once, and no others, each with its own error and its nearest absorber. So does `answer_now`, which adds each source that's needed or on standby with the error that you give it, and gives the stops that they'd all have if those had really failed. In both, the tree is missing exactly when some listed failure was absorbed by nothing.
 - **A failure's kind is true.** It's `:reported` exactly when you reported it, `:late` exactly when its source was needed as you called `answer_now`, and `:standby` exactly when it was on standby then.
 - **Lookups find what survived.** In an answer's tree, `get` finds just the nodes that were kept, `chosen` follows each fallback to its first survivor, and `value` gives what the source there reported.
@@ -154,10 +198,10 @@ The proofs start from a `Plan` value, and stop at what the calls return. Those t
 ## What's only tested
 - That `source`, `group`, `quorum`, `fallback`, `optional` and `required` build the plan that they describe.
 - That a run settles as early as it can: each source that's needed or on standby really could change the tree.
-- That failures and `sources` are in the plan's order.
+- That failures, `sources` and the sources that giving up ended are in the plan's order.
 - That statuses, demands and stops are also the same as if follow-ups had been planned.
 - The reason and the path in a refusal, that a report's path is checked before its follow-ups, and the text of messages and paths.
 - That an assembly's work stays in proportion to the length of its paths, in plans up to 5,000 wide or 10,000 deep.
-- The demo with its tasks.
+- The demo and the section with its own deadline, with their tasks.
 
-The first three are tested by random runs, with and without follow-ups, which are compared after each report with a model that tries every way that their known sources could end. Each source there has its own value and error, though cousins share names. The stack's depth is checked at run time.
+The first three are tested by random runs, with and without follow-ups and giving up, which are compared after each call with a model that tries every way that their known sources could end. Each source there has its own value and error, though cousins share names. The stack's depth is checked at run time.
