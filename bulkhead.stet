@@ -279,7 +279,6 @@ pub fn Assembly.give_up<Value: Owned, Error: Owned + Copy>(
 
   spec earlier = @root
   route = work.route_to(@root, path)
-  prove ended.has(ended[0])
   deadline.fail_each(edit @root, ended, error)
   proof giving_up_finishes_the_node(earlier, @root, path, ended, error)
   proof giving_up_follows_its_route(earlier, @root, path, route)

@@ -150,8 +150,6 @@ pub fn giving_up_is_reporting_each_failure(
     invariant fails_just(start.root, by_hand.root, ended[..at], error)
 
     spec before = by_hand
-    prove ended.has(source) and not ended[..at].has(source)
-    proof a_source_has_a_demand_until_it_ends(start.root, start.root, source)
     proof a_source_has_a_demand_until_it_ends(start.root, by_hand.root, source)
     _ = by_hand.report(source, :failure(error))
     proof changes_add_up(start.root, before.root, by_hand.root)

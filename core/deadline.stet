@@ -39,8 +39,6 @@ pub fn fail_each<Value: Owned, Error: Owned + Copy>(
     invariant fails_just(start, node, paths[..at], error)
 
     spec before = node
-    prove paths.has(path) and not paths[..at].has(path)
-    proof a_source_has_a_demand_until_it_ends(start, start, path)
     proof a_source_has_a_demand_until_it_ends(start, node, path)
     if not node.record(path, :source(:failure(error))) {
       panic("an unfinished source takes a report")

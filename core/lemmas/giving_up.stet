@@ -6,8 +6,7 @@ import ../meaning {
 import ../node { Node }
 import ../path { NodePath }
 import ../work { Waypoint }
-import ./demand { a_source_has_a_demand_until_it_ends, demand_never_goes_back, source_on }
-import ./growth { a_path_goes_through }
+import ./demand { a_source_has_a_demand_until_it_ends, demand_never_goes_back }
 import ./route { is_route_between, is_route_to }
 
 // Whether a source has failed if it was unfinished and is at or below `top`, and is otherwise as
@@ -42,8 +41,6 @@ pub proof fn nothing_is_below_a_missing_node<Value: Owned, Error: Owned>(
     if top.is_prefix_of(path.names) and is_unfinished(node, path.names) {
       node_at(node, top) is not none
     }
-  } by {
-    if top.is_prefix_of(path.names) { a_path_goes_through(node, top, path.names[top.size..]) }
   }
 }
 
@@ -56,11 +53,12 @@ pub proof fn giving_up_finishes_the_node<Value: Owned, Error: Owned>(
 ) {
   require lists_below(before, top, ended), fails_just(before, after, ended, error)
   claim is_given_up(before, after, top)
+  claim ended.size == 0 or (top.is_prefix_of(ended[0]) and is_unfinished(before, ended[0]))
 
+  // The first source that was ended shows that there was one to end.
+  prove ended.size == 0 or ended.has(ended[0])
   prove every path: AnyPath { fails_if_below(before, after, top, path.names) } by {
-    a_source_has_a_demand_until_it_ends(before, before, path.names)
     a_source_has_a_demand_until_it_ends(before, after, path.names)
-    a_source_has_a_demand_until_it_ends(before, before, source_on(before, path.names))
   }
 }
 
@@ -71,7 +69,6 @@ pub proof fn giving_up_moves_demands_on<Value: Owned, Error: Owned>(
 ) {
   require is_given_up(before, after, top)
   claim every path: AnyPath { demand_outside_moves_on(before, after, top, path.names) } by {
-    prove fails_if_below(before, after, top, path.names)
     demand_never_goes_back(before, after, path.names)
   }
 }
@@ -129,8 +126,6 @@ proof fn an_untouched_node_stays<Value: Owned, Error: Owned>(
 
   claim identical(before, after)
 
-  prove is_unfinished(after, []) == is_unfinished(before, [])
-
   if before.body is :branch(was) and after.body is :branch(now) {
     prove every at in 0..was.children.size { identical(was.children[at], now.children[at]) } by {
       prove every path: AnyPath {
@@ -142,8 +137,6 @@ proof fn an_untouched_node_stays<Value: Owned, Error: Owned>(
 
       an_untouched_node_stays(was.children[at], now.children[at])
     }
-
-    prove identical(was.children, now.children)
   }
 }
 
@@ -159,9 +152,6 @@ pub proof fn giving_up_follows_its_route<Value: Owned, Error: Owned>(
 
   if top.size == 0 {
     prove fails_if_below(before, after, top, [])
-    prove every path: AnyPath { not is_unfinished(after, path.names) } by {
-      prove fails_if_below(before, after, top, path.names)
-    }
   } else if before.body is :branch(was) and after.body is :branch(now) {
     spec next = route[0].at
     prove every at in 0..was.children.size {
