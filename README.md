@@ -175,25 +175,28 @@ A whole run of 200,000 sibling sources takes about 0.2 s, since a report visits 
 - **Put large values in a `Frozen`,** since an answer copies them.
 
 ## What's proved
-These hold for every valid plan and any reports, with or without follow-ups or giving up, of calls that don't run out of stack or memory. Nothing else can make an assembly's calls or a tree's lookups panic. The code is generic, and the proofs are checked with Text or Int for its values and errors. Their terms are in core/meaning.stet, and the laws about several calls are in proved.stet.
+These rules hold for every valid plan and any reports, with or without follow-ups or giving up. They assume that a call doesn't run out of stack or memory. Nothing else can make an assembly's calls, or a lookup in its answer, panic.
 - **A failure is contained.** A node is lost only if a failure reaches it with nothing on the way that can absorb it. The tree keeps every surviving child of a node that's in it, apart from a fallback's later alternatives.
 - **No surviving node lacks a required child,** and no surviving quorum is short of children.
 - **A fallback never keeps an alternative that has sources but gave no value,** unless it's the last. The value of a source with follow-ups counts.
 - **Follow-ups act as if they'd been planned.** A run keeps and loses just the nodes that it would if each source with follow-ups were a group of those and its own result.
-- **Giving up is the same as reporting each failure.** It ends just the unfinished sources at or below its path, lists each once, and leaves the very state that reporting their failures would. So it counts as those reports in the rest of this list. It ends no source outside the node and replaces no outcome. It's accepted exactly when there's a source to end, and otherwise changes nothing.
-- **Giving up loses the node exactly when it wasn't yet usable.** Just then the update has a stop, which is the node's nearest absorber so far. The update names exactly the sources outside the node whose demand changed, each once and in the list for its demand.
+- **Giving up is the same as reporting each failure.** It ends and lists just the unfinished sources at or below its path, each once, and replaces no outcome. The assembly is then just as if you had reported their failures, so the other rules count them as reported. If there's no source to end, it's refused and changes nothing, and otherwise it's accepted.
+- **Giving up loses the node, unless it was already usable.** If it's lost, the update's stop is its nearest absorber so far. If it was usable, it keeps what it has, even if that's nothing, and there's no stop. Either way, the update names exactly the sources outside the node whose demand changed, each once and in the list for its demand.
 - **Order doesn't matter.** The same set of accepted reports leaves an assembly in the very same state.
-- **Pointless work can't change the tree,** whether it succeeds, fails or never ends, and whatever else is reported later. It stays pointless, and so are any follow-ups that it brings. Once `answer()` has returned a tree, no report changes it.
-- **A caller never waits for work that it wasn't told to start.** Start what `sources(:needed)` and each update's `needed` name, and report each when it ends, in any order. That each one does end, and that any follow-ups are valid and don't go on for ever, is up to you. You may give up on any part along the way, if you then don't report the sources that it ended. Whether or not you cancel pointless work, no report is refused, the work runs out, and by then `answer()` succeeds. A run is settled exactly when nothing is needed.
-- **No error is lost.** `answer()` lists every reported failure once, and no others, each with its own error and its nearest absorber. So does `answer_now`, which adds each source that's needed or on standby with the error that you give it, and gives the stops that they'd all have if those had really failed. In both, the tree is missing exactly when some listed failure was absorbed by nothing.
+- **Pointless work can't change the tree,** whether it succeeds, fails or never ends, and whatever else is reported later. It stays pointless, and so are any follow-ups that it brings. Once `answer()` has returned a tree, no report changes it. The failures aren't final in that way: pointless work that fails is listed, and can move other failures' stops.
+- **A caller never waits for work that it wasn't told to start.** Start what `sources(:needed)` names at first, and then what each update's `needed` names. Report each source when it ends, in any order. Then no report is refused, the work runs out, and by then `answer()` succeeds. You may cancel pointless work, and give up on any part if you don't report the sources that this ended. It's up to you that each source does end, and that follow-ups are valid and don't go on for ever. This rule isn't proved for a caller who starts standby work early.
+- **A run is settled exactly when nothing is needed.**
+- **No error is lost.** `answer()` lists every reported failure once, and no others, each with its own error and its nearest absorber. That absorber may itself be missing from the tree, if another failure removed it. `answer_now` does the same, as if each source that's needed or on standby had failed with the error that you give it. In both, the tree is missing exactly when some listed failure was absorbed by nothing.
 - **A failure's kind is true.** It's `:reported` exactly when you reported it, `:late` exactly when its source was needed as you called `answer_now`, and `:standby` exactly when it was on standby then.
 - **Lookups find what survived.** In an answer's tree, `get` finds just the nodes that were kept, `chosen` follows each fallback to its first survivor, and `value` gives what the source there reported.
 - `demand` and `sources` tell needed work from work that's on standby or pointless, and `sources` lists each such source once. An update names just the sources that its report added, or made needed or pointless, each once and in the list for its demand.
 - A report is accepted exactly when its source is unfinished and any follow-ups are valid as a group's children, and one that's refused changes nothing. Its update has a stop exactly when it's a failure, and that's the nearest absorber so far.
-- `status` says `:usable` exactly when a node would survive if all its unfinished sources failed, and `:lost` exactly when it wouldn't if they all succeeded.
-- `Assembly.new` refuses just the plans that are described above.
+- `status` says `:usable` exactly when a node would survive if all its unfinished sources failed, and `:lost` exactly when it wouldn't if they all succeeded. That goes by its own subtree, so a usable node is still left out of the answer if a node above it is lost, or a fallback chooses another.
+- `Assembly.new` refuses just the plans that [Plans](#plans) says it does.
 
-The proofs start from a `Plan` value, and stop at what the calls return. Those that compare two runs leave out the layout of a Map's hash table, which no code can see. A program that imports the package has some of them checked again for its own types, which takes about 20 s the first time.
+The proofs start from a `Plan` value, and stop at what the calls return. Their terms are in core/meaning.stet, and the laws about several calls are in proved.stet. Where two runs end in the same state, their hash tables may be laid out differently, which no code can see.
+
+The code is generic, and the proofs are checked with Text or Int for its values and errors. A program that imports the package has some of them checked again for its own types, which takes about 20 s the first time.
 
 ## What's only tested
 - That `source`, `group`, `quorum`, `fallback`, `optional` and `required` build the plan that they describe.
