@@ -18,3 +18,22 @@
 3. **A stop can name a node that isn't in the answer, and pointless work can move it.** The page has an optional group "sec", of the source x and `quorum("q", 1, [a, b])`. After x and a fail, the answer has no /sec, and lists a as absorbed by the quorum /sec/q. If the caller then gives up on /sec, or reports that it canceled b, a is listed as stopped at /sec. NOTES.md has both rules, but they'd mislead anyone who reads a stop as the extent of the damage.
 
 The README's other limits are as it says. Looking up all of 200,000 siblings took 23 s, a plan 250,000 deep overflowed the stack, and `.optional()` doesn't save a quorum that falls short.
+
+## 2027-01-09, a second review, at 755a29d
+**No bug found.** This one looked where the first didn't. It leaves five more things for the owner to decide.
+
+### What I tried
+- 1,500 runs of larger plans, with 155,000 calls, against a new model in Python. The plans had up to 300 sources before their follow-ups, and up to 65 children in a node. Assemblies were copied in mid-run and then went their own ways. Names included NULs, long shared prefixes, `__proto__` and two spellings of "é". Every line agreed, in an optimized build, a development build, JavaScript and Wasm.
+- Answers, trees, failures, plans and assemblies as the values and errors of another assembly, and `io.Error` as an error. Each worked.
+- A program that imports the package both directly and through another package, released under `must only panic explicitly`. That passed, and so did `stet prove deps` in an importer, which doesn't get the saved proofs.
+- 500,000 runs of one plan, with refused reports among them, in 13 MB. A plan of 262,144 sources that branches at every level, and 100,000 names of 2 KB each, took under 2 s each.
+- The demo with no hits, with a repeated hit, and paused past its deadline at four points. Each paused run gave a true answer for what had arrived.
+
+### For the owner to decide
+1. **Follow-ups can still hide a good backup behind an empty section, even in a quorum of 1.** In `fallback("tips", [source("live"), source("cached")])`, cached succeeds. Live succeeds with "ids" and `quorum("hits", 1, [p1, p2])`, where each hit is a group of an optional name and an optional price. All four sources fail, and the answer keeps live with two empty hits, in place of cached. The same quorum as an alternative is refused, since it can't fail. This follows the rule that a source's value counts, but README.md offers the quorum of 1 as the cure, and nothing warns that it does nothing here.
+2. **A repeated hit loses the whole page, for a caller who copies the demo.** I changed the demo's search to return "p1 p2 p1". It ended with "error: /search/p1 has the same name as a sibling" and exit code 1, and printed no page, though the search is optional. The refusal is as README.md says, and the committed demo's ids are fixed. But both examples name follow-ups by a service's ids, and neither handles `InvalidPlan`.
+3. **A long feed is slow once its pages have hits.** Each page has 20 optional hits of two sources, and an optional "next". 100 pages take 0.05 s, 1,000 take 7 s, and 3,000 take 84 s, for about 120,000 sources. README.md does say to limit a feed's depth. In a JavaScript or Wasm build, a feed of 1,500 bare pages ran, but one of 3,000 overflowed the stack, as did one of 2,000 in Wasm. README.md gives only the native limit.
+4. **Giving up blames backups that were never called.** Give up on an optional group that has `fallback("stars", [fresh, stale])`. Both are listed as `:reported` with "slow", though `answer_now` had just called stale `:standby`. The ticket asks for this. But it brings back what the kinds were added to mend, and neither `ended` nor the answer says which sources were never needed.
+5. **README.md leaves out two limits.**
+   - `sources` and `answer_now` aren't cheap enough to call after every report. Driving a fallback of 100,000 sources by `sources(:needed)` takes 61 s, and calling `answer_now` after each of 10,000 reports takes 18 s.
+   - A value that can't be copied, such as a `unique type`, can be reported, but then `answer()` doesn't compile. It works in a `Frozen`.
