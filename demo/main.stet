@@ -37,7 +37,7 @@ table pretend_reply(path: Str) -> (Duration, Outcome<Text, Text>) {
   "/prices/south"     => (10ms, :failure("bad gateway"))
   "/prices/west"      => (30ms, :success("$115"))
   "/ad"               => (5s, :success("Buy a tent"))
-  "/search"           => (110ms, :success("p1 p2"))
+  "/search"           => (110ms, :success("p1 p2 p1"))
   "/search/p1/name"   => (20ms, :failure("not found"))
   "/search/p1/price"  => (90ms, :success("$15"))
   "/search/p2/name"   => (30ms, :success("Boot wax"))

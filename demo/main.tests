@@ -3,7 +3,7 @@ import system { FakeLog, FakeStdout }
 
 with Console = FakeStdout.new(), Log = FakeLog.new()
 
-test "the page survives its bad day" {
+test "the page survives its bad day, and a hit that's repeated is started once" {
   sim.set_max_delay(0ms)
   expect main() == 0
   expect Console.out.utf8_lossy() == """
@@ -22,7 +22,7 @@ test "the page survives its bad day" {
       prices
         north: $120
         west: $115
-      search: p1 p2
+      search: p1 p2 p1
         p2
           name: Boot wax
           price: $8
