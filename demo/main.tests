@@ -41,3 +41,32 @@ test "the answer is the same however the tasks are interleaved" {
   usual = assemble(shop_page())
   expect simulate(() => assemble(shop_page())) == usual
 }
+
+// The sources that are started for a search's reply, in the order that the answer has them.
+fn fetched_for(reply: Str) -> List<Text> {
+  var page = Assembly<Text, Text>.new(shop_page())
+  _ = page.report_with_follow_ups(["search"], reply, hits(reply))
+  page.sources(:needed).filter(path => path[0] == "search").map(path => path_text(path))
+}
+
+test "hits are in the order of their first mention" {
+  expect fetched_for("p2 p1 p2")
+    == ["/search/p2/name", "/search/p2/price", "/search/p1/name", "/search/p1/price"]
+}
+
+test "whatever the search returns is accepted, and each hit is fetched once" (
+  words: List<Text>,
+  picks: List<u8>,
+) {
+  // Picking from a few words makes repeats likely.
+  ids = words + ["p1", "P1", "p2"]
+  reply = picks.map(pick => ids[Int(pick) % ids.size]).join(each(" ", "\n "))
+
+  var expected = List<Text>()
+  for id in reply.words() {
+    expected.push_unique("/search/{id}/name")
+    expected.push_unique("/search/{id}/price")
+  }
+
+  expect fetched_for(reply) == expected
+}
