@@ -95,7 +95,9 @@ A search returns its hits, and only then do you know which names and prices to f
 var page = Assembly<Text, Text>.new(group("page", [source("title"), source("search")]))
 _ = page.report(["title"], :success("Boots"))
 
-hits = ["p1", "p2"].map(id => group(id, [source("name"), source("price")]).optional())
+// A search may repeat an id, but siblings can't share a name. A set keeps each first mention.
+ids = Set<Text>.of(["p1", "p2", "p1"])
+hits = ids.map(id => group(id, [source("name"), source("price")]).optional())
 update = page.report_with_follow_ups(["search"], "2 hits", hits)
 Console.print("start {update.needed.size} sources")  // start 4 sources
 
@@ -113,7 +115,23 @@ if answer.tree?.get(["search"])?.content is some(:with_follow_ups(summary, found
 - **The source then survives as a group does,** and keeps its name and mark. If it's lost, its value goes with it. Only the follow-up that failed is listed, and never the source, even at a deadline.
 - **The update names each new source once,** in `needed`, `pointless` or `standby`, since follow-ups are never wanted more than their place in the tree is. It also names old work that became pointless, and has no stop. `standby` is empty for any other report.
 - **Its content is `:with_follow_ups(value, survivors)`,** even if none survives or the list was empty. `value` gives its own value, at its path or at a fallback that chose it, and longer paths lead into the follow-ups.
-- **The path is checked first,** and fails with `InvalidReport` as for `report`. Then the follow-ups are checked as a group's children are, and a flaw fails with `InvalidPlan` and its whole path from the root. A refused report changes nothing, so you can report that source again.
+- **The path is checked first,** and fails with `InvalidReport` as for `report`. Then the follow-ups are checked as a group's children are, and a flaw fails with `InvalidPlan` and its whole path from the root. A refused report changes nothing.
+
+So **a source whose follow-ups were refused is still unfinished,** and the page goes on waiting for it. If you build follow-ups from a service's reply, catch `InvalidPlan` and report the source as failed. That's then absorbed like any other failure:
+
+```stet
+var page = Assembly<Text, Text>.new(group("page", [source("title"), source("search").optional()]))
+_ = page.report(["title"], :success("Boots"))
+
+hits: List<Plan> = [source("p1"), source("p2"), source("p1")]  // Refused for /search/p1.
+update = page.report_with_follow_ups(["search"], "3 hits", hits) catch InvalidPlan(_) {
+  page.report(["search"], :failure("bad hits"))
+}
+
+// Follow this update as you would any other, since a failure may start a backup.
+if update.stop is some(stop) { Console.print(path_text(stop.path)) }  // /search
+Console.print(page.answer().tree?.value(["title"]) else "no page")  // Boots
+```
 
 The source's value counts as one that an alternative gave. So **an alternative whose follow-ups are all optional is accepted, and is kept even if they all fail.** To have it give way to its backup instead, put them in a quorum of 1:
 

@@ -21,8 +21,9 @@ fn shop_page() -> Plan {
 }
 
 // A search returns the ids of its hits. Only then is it known which names and prices to fetch.
+// Siblings can't share a name, so the set keeps just the first mention of an id that's repeated.
 fn hits(ids: Str) -> List<Plan> {
-  ids.words().map(id => group(id, [source("name"), source("price")]).optional())
+  Set.of(ids.words().list()).map(id => group(id, [source("name"), source("price")]).optional())
 }
 
 // Stands in for real services, with how long each takes and what it returns.

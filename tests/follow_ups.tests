@@ -145,6 +145,22 @@ test "a flaw in the follow-ups is refused with its whole path, and the source ca
   }
 }
 
+test "a source whose follow-ups were refused can be reported as failed, and the page goes on" {
+  var page = after(group("page", [source("title"), source("search").optional()]), "+title")
+  expect page.report_with_follow_ups(
+    ["search"],
+    "3 hits",
+    ["p1", "p2", "p1"].map(id => hit(id)),
+  ) fails InvalidPlan { path: ["search", "p1"], flaw: :duplicate_name }
+  expect page.demand(["search"]) == :needed and not page.is_settled()
+
+  _ = page.report(["search"], :failure("bad hits"))
+  answer = page.answer()
+  expect outline(answer.tree) == "page(title)"
+  expect blame(answer) == ["/search reported, optional at /search"]
+  expect answer.failures[0].error == "bad hits"
+}
+
 test "the path is checked before the follow-ups" {
   var page = live_or_cached(each("+cached", "-cached"))
   _ = page.report_with_follow_ups(["live"], "ids", [hit("p1")])
