@@ -59,7 +59,7 @@ Nodes nest freely, and one plan can serve many assemblies. A path is the list of
 
 `Assembly.new` fails with `InvalidPlan` if siblings share a name, a quorum's n is negative or more than its children, a fallback is empty, or an alternative is marked required.
 
-It also refuses an alternative that has a source somewhere inside it, would survive even if all of its sources failed, and isn't the last in its fallback. The alternatives after it would never be used. That's usually a group of optional children or a quorum of 0, and the flaw is `:infallible_alternative`. Write a quorum of 1 instead, which keeps each child that survives and gives way when none does:
+It also refuses an alternative that has a source somewhere inside it, would survive even if all of its sources failed, and isn't the last in its fallback. The alternatives after it would never be used. That's usually a group of optional children or a quorum of 0, and the flaw is `:infallible_alternative`. Write a quorum of 1 instead, over children that can each fail. It keeps each child that survives, and gives way when none does:
 
 ```stet
 fallback("tips", [quorum("live", 1, [source("a"), source("b")]), source("cached")])
@@ -133,17 +133,20 @@ if update.stop is some(stop) { Console.print(path_text(stop.path)) }  // /search
 Console.print(page.answer().tree?.value(["title"]) else "no page")  // Boots
 ```
 
-The source's value counts as one that an alternative gave. So **an alternative whose follow-ups are all optional is accepted, and is kept even if they all fail.** To have it give way to its backup instead, put them in a quorum of 1:
+The source's value counts as one that an alternative gave. So **an alternative whose follow-ups are all optional is accepted, and is kept even if they all fail.** To have it give way to its backup instead, put them in a quorum of 1, and give each a part that's required. Here that's its name:
 
 ```stet
 var tips = Assembly<Text, Text>.new(fallback("tips", [source("live"), source("cached")]))
-_ = tips.report_with_follow_ups(["live"], "ids", [quorum("hits", 1, [source("a"), source("b")])])
-_ = tips.report(["live", "hits", "a"], :failure("down"))
-last = tips.report(["live", "hits", "b"], :failure("down"))
+hits = ["p1", "p2"].map(id => group(id, [source("name"), source("price").optional()]))
+_ = tips.report_with_follow_ups(["live"], "ids", [quorum("hits", 1, hits)])
+_ = tips.report(["live", "hits", "p1", "name"], :failure("down"))
+last = tips.report(["live", "hits", "p2", "name"], :failure("down"))
 Console.print("start {path_text(last.needed[0])}")  // start /cached
 ```
 
-A quorum of 1 needs a child, so for a list that may be empty, write `quorum("hits", min(1, hits.size), hits)`.
+**The quorum works only if every hit can fail, and nothing checks that for follow-ups.** A hit whose parts are all optional survives with nothing in it, and one such hit is enough for the quorum. If the names above were optional too, the report would be accepted, and the answer would have two empty hits in place of the cached tips.
+
+A quorum of 1 needs a child, so for a list that may be empty, write `quorum("hits", min(1, hits.size), hits)`. Having no hits is then an answer, and the backup isn't used.
 
 ## Giving up on a part
 `answer_now` is a deadline for the whole answer. To give a section its own, call `give_up` on it when its time runs out. Here the live tips get 100 ms, and then the cached ones take over while the title goes on:
@@ -223,6 +226,7 @@ The code is generic, and the proofs are checked with Text or Int for its values 
 - That statuses, demands and stops are also the same as if follow-ups had been planned.
 - The reason and the path in a refusal, that a report's path is checked before its follow-ups, and the text of messages and paths.
 - That an assembly's work stays in proportion to the length of its paths, in plans up to 5,000 wide or 10,000 deep.
+- That a quorum of 1 among follow-ups lets the backup in if every hit can fail.
 - The demo and the section with its own deadline, with their tasks.
 
 The first three are tested by random runs, with and without follow-ups and giving up, which are compared after each call with a model that tries every way that their known sources could end. Each source there has its own value and error, though cousins share names. The stack's depth is checked at run time.

@@ -90,6 +90,21 @@ test "a quorum of 1 among the follow-ups gives way when all of its sources fail"
     == ["/live/hits/a reported, fallback at /", "/live/hits/b reported, fallback at /"]
 }
 
+// The answer when the backup has arrived, and the name and the price of every live hit fail.
+fn after_an_outage(parts: List<Plan>) -> Text {
+  var page = live_or_cached("+cached")
+  hits = [group("p1", parts), group("p2", parts)]
+  update = page.report_with_follow_ups(["live"], "ids", [quorum("hits", 1, hits)])
+  for path in update.needed { _ = page.report(path, :failure("down")) }
+  outline(page.answer().tree)
+}
+
+test "a quorum of 1 lets the backup in if its hits have a required part, and not otherwise" {
+  price = source("price").optional()
+  expect after_an_outage([source("name"), price]) == "root>cached"
+  expect after_an_outage([source("name").optional(), price]) == "root>live+(hits(p1() p2()))"
+}
+
 test "the follow-ups of a backup that was started early are on standby with it" {
   var page = live_or_cached()
   expect page.report_with_follow_ups(["cached"], "ids", [source("x")])

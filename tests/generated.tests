@@ -336,6 +336,25 @@ test "a fallback keeps an alternative whose sources gave nothing only if it's th
   }
 }
 
+test "a quorum of 1 lets the backup in just when it has hits, and every one can fail" (seed: u64) {
+  var rng = random.new(seed)
+  drawn = List.filled_by(rng.below(4), at => {
+    budget = 1 + rng.below(4)
+    draw(edit rng, ["p{at}"], budget, grows: false)
+  })
+
+  hits = drawn.map(((plan, _)) => plan)
+  var page = Page.new(fallback("tips", [source("live"), source("cached")]))
+  _ = page.report(["cached"], :success("old"))
+  _ = page.report_with_follow_ups(["live"], "ids", [quorum("hits", min(1, hits.size), hits)])
+
+  // The deadline fails all that the hits are waiting for.
+  all_can_fail =
+    drawn.all(((_, hit)) => not hit.sources().is_empty() and not hit.survives_an_outage())
+  expect page.answer_now("down").tree?.value([])
+    == if all_can_fail and not hits.is_empty() { "old" } else { "ids" }
+}
+
 // No drawn node has this name.
 const own: Text = "own result"
 
