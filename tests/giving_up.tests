@@ -71,6 +71,12 @@ test "no backup inside the section is started, and nothing in it can be reported
   expect page.demand(["title"]) == :needed
 }
 
+test "giving up tells a backup that was never called from a source that was slow" {
+  stars: List<Plan> = [source("fresh"), source("stale")]
+  var with_backup = Page.new(fallback("stars", stars)), with_both = Page.new(group("stars", stars))
+  expect with_backup.give_up([], "slow") != with_both.give_up([], "slow")
+}
+
 test "a loss that nothing absorbs settles the run, and the root can still be given up" {
   product = group("product", [source("name"), source("price")])
   var page = Page.new(group("page", [product, source("ad").optional()]))
