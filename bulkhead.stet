@@ -213,6 +213,9 @@ pub fn Assembly.report_with_follow_ups(
 pub data GivenUp {
   // The sources that were unfinished and have now failed, in the plan's order. Cancel their tasks.
   ended: List<NodePath>,
+  // The demand that each of those had in the whole run just before the call, in the same order. Go
+  // by this when laying blame, since only a source that was needed was being waited for.
+  demands: List<Demand>,
   // What changed outside the node. Its stop is where the node's loss has stopped so far, or none if
   // the node was already usable.
   update: Update,
@@ -233,6 +236,12 @@ pub fn Assembly.give_up<Value: Owned, Error: Owned + Copy>(
 
   claim if succeeds {
     lists_below(old @root, path, result.ended) and fails_just(old @root, @root, result.ended, error)
+  }
+
+  // Each ended source comes with what `demand` would have said of it just before the call.
+  claim if succeeds {
+    result.demands.size == result.ended.size
+      and every at, source in result.ended { (old self).demand(source) == result.demands[at] }
   }
 
   claim if fails { identical(self, old self) }
@@ -277,6 +286,7 @@ pub fn Assembly.give_up<Value: Owned, Error: Owned + Copy>(
   ended = work.unfinished_below(@root, path)
   if ended.is_empty() { fail InvalidReport { path, reason: :already_reported } }
 
+  demands = ended.map(_ => Demand.needed)
   spec earlier = @root
   route = work.route_to(@root, path)
   deadline.fail_each(edit @root, ended, error)
@@ -291,7 +301,7 @@ pub fn Assembly.give_up<Value: Owned, Error: Owned + Copy>(
     pointless: paths.into_paths(work.newly_pointless(@root, route, proof_only(earlier))),
   }
 
-  GivenUp { ended, update }
+  GivenUp { ended, demands, update }
 }
 
 // Says whether a node has what it needs, going by its own subtree alone. Returns none if the plan

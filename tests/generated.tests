@@ -1,7 +1,7 @@
 // Runs random plans through the package and the model, and compares them after every report.
 import bulkhead {
-  Answer, Content, Demand, Failure, GivenUp, InvalidPlan, InvalidReport, NodePath, Outcome, Plan,
-  Tree, Update, fallback, group, quorum, source,
+  Answer, Content, Demand, Failure, InvalidPlan, InvalidReport, NodePath, Outcome, Plan, Tree,
+  Update, fallback, group, quorum, source,
 }
 import random
 import ./helpers { Page }
@@ -240,6 +240,7 @@ test "giving up on any node, at any point in a run, agrees with the model" (seed
     now = demands(root, run)
     compare(page, root, run, now, given_up)
     expect result.ended == ended
+    expect result.demands == ended.map(path => before[path])
     expect_changes(result.update, before, now)
     expect page.status(part.path) == if was_usable { :usable } else { :lost }
     expect result.update.stop
@@ -256,10 +257,11 @@ test "a caller who gives up on parts still gets an answer, and pointless work st
   while rng.choice(running) is some(path) {
     dropped = page.sources(:pointless)
     settled = if page.is_settled() { some(page.answer()) } else { none }
-    GivenUp { ended, update } = if rng.below(4) == 0 {
-      page.give_up(path.first_items(max(path.size - rng.below(3), 0)), "slow")
+    (ended, update): (List<NodePath>, Update) = if rng.below(4) == 0 {
+      given_up = page.give_up(path.first_items(max(path.size - rng.below(3), 0)), "slow")
+      (given_up.ended, given_up.update)
     } else {
-      GivenUp { ended: [path], update: report(edit page, whole, path, rng.below(5) > 0) }
+      ([path], report(edit page, whole, path, rng.below(5) > 0))
     }
 
     expect dropped.all(other => page.demand(other) is none | some(:pointless))

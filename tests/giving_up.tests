@@ -22,6 +22,7 @@ test "a section is lost with what it had gathered, and its backup takes over" {
   var page = after(tips_page(), "+title +tips/live/a")
   expect page.give_up(at("tips/live"), "slow") == GivenUp {
     ended: paths("tips/live/b tips/live/c"),
+    demands: [:needed, :needed],
     update: Update {
       stop: Stop { path: ["tips"], absorbed_by: :fallback },
       needed: paths("tips/cached"),
@@ -45,6 +46,7 @@ test "no backup inside the section is started, and nothing in it can be reported
     Page.new(group("page", [source("title"), group("reviews", [stars, source("text")]).optional()]))
   expect page.give_up(["reviews"], "slow") == GivenUp {
     ended: paths("reviews/stars/fresh reviews/stars/stale reviews/text"),
+    demands: [:needed, :standby, :needed],
     update: naming_nothing(Stop { path: ["reviews"], absorbed_by: :optional }),
   }
 
@@ -69,12 +71,60 @@ test "no backup inside the section is started, and nothing in it can be reported
   }
 
   expect page.demand(["title"]) == :needed
+  _ = page.report(["title"], :success("Boots"))
+  expect blame(page.answer()) == [
+    "/reviews/stars/fresh: slow, reported, optional at /reviews",
+    "/reviews/stars/stale: slow, reported, optional at /reviews",
+    "/reviews/text: slow, reported, optional at /reviews",
+  ]
 }
 
 test "giving up tells a backup that was never called from a source that was slow" {
   stars: List<Plan> = [source("fresh"), source("stale")]
   var with_backup = Page.new(fallback("stars", stars)), with_both = Page.new(group("stars", stars))
   expect with_backup.give_up([], "slow") != with_both.give_up([], "slow")
+}
+
+test "each ended source has the demand from before any of them failed" {
+  var page = after(fallback("root", ["a", "b", "c", "d"].map(name => source(name))), "+c")
+  expect page.give_up([], "slow") == GivenUp {
+    ended: paths("a b d"),
+    demands: [:needed, :standby, :pointless],
+    update: naming_nothing(none),
+  }
+
+  expect outline(page.answer().tree) == "root>c"
+}
+
+test "an ended source's demand is that in the whole run, and not only within the node" {
+  cached = group("cached", [source("a"), source("b")])
+  var page = Page.new(fallback("root", [source("live"), cached, source("default")]))
+  backup = page.give_up(["cached"], "slow")
+  expect backup.ended == paths("cached/a cached/b") and backup.demands == [:standby, :standby]
+
+  _ = page.report(["live"], :success("new"))
+  rest = page.give_up([], "slow")
+  expect rest.ended == paths("default") and rest.demands == [:pointless]
+}
+
+fn section_page() -> Plan {
+  group("page", [group("sec", [source("a"), source("b")]).optional()])
+}
+
+test "what's left of a lost section was pointless, and can be given up once" {
+  var page = after(section_page(), "-sec/a")
+  given_up = page.give_up(["sec"], "slow")
+  expect given_up.ended == paths("sec/b") and given_up.demands == [:pointless]
+  expect page.give_up(["sec"], "slow") fails InvalidReport { reason: :already_reported, .. }
+}
+
+test "a follow-up keeps its section unfinished, and can be given up once" {
+  var page = after(section_page(), "+sec/a")
+  _ = page.report_with_follow_ups(at("sec/b"), "ids", [source("c")])
+  expect page.give_up(at("sec/a"), "slow") fails InvalidReport { reason: :already_reported, .. }
+  given_up = page.give_up(["sec"], "slow")
+  expect given_up.ended == paths("sec/b/c") and given_up.demands == [:needed]
+  expect page.give_up(["sec"], "slow") fails InvalidReport { reason: :already_reported, .. }
 }
 
 test "a loss that nothing absorbs settles the run, and the root can still be given up" {
@@ -86,7 +136,7 @@ test "a loss that nothing absorbs settles the run, and the root can still be giv
   expect page.is_settled() and page.answer().tree is none and page.answer().failures.size == 2
 
   expect page.give_up([], "slow")
-    == GivenUp { ended: paths("ad"), update: naming_nothing(unabsorbed) }
+    == GivenUp { ended: paths("ad"), demands: [:pointless], update: naming_nothing(unabsorbed) }
   expect page.answer().failures.size == 3
 }
 
@@ -101,8 +151,11 @@ test "giving up on a source ends its follow-ups, or else just that source" {
   expect blame(page.answer()) == ["/live/b: slow, reported, fallback at /"]
 
   var abandoned = Page.new(plan), reported = Page.new(plan)
-  expect abandoned.give_up(["live"], "slow")
-    == GivenUp { ended: paths("live"), update: reported.report(["live"], :failure("slow")) }
+  expect abandoned.give_up(["live"], "slow") == GivenUp {
+    ended: paths("live"),
+    demands: [:needed],
+    update: reported.report(["live"], :failure("slow")),
+  }
 }
 
 test "an error that was already reported is kept" {
@@ -148,7 +201,7 @@ test "a usable section keeps what it has, since its backup was called pointless"
   var page = after(tips_page(), "+title +tips/live/a +tips/live/b")
   expect page.demand(at("tips/cached")) == :pointless
   expect page.give_up(at("tips/live"), "slow")
-    == GivenUp { ended: paths("tips/live/c"), update: naming_nothing(none) }
+    == GivenUp { ended: paths("tips/live/c"), demands: [:needed], update: naming_nothing(none) }
   expect page.demand(at("tips/cached")) == :pointless
   expect outline(page.answer().tree) == "page(title tips>live(a b))"
   expect blame(page.answer()) == ["/tips/live/c: slow, reported, optional at /tips/live/c"]
@@ -157,7 +210,7 @@ test "a usable section keeps what it has, since its backup was called pointless"
 test "a quorum that has enough absorbs the sources that are given up" {
   var page = after(shop(), "+prices/a +prices/c")
   expect page.give_up(["prices"], "slow")
-    == GivenUp { ended: paths("prices/b"), update: naming_nothing(none) }
+    == GivenUp { ended: paths("prices/b"), demands: [:needed], update: naming_nothing(none) }
   expect page.status(["prices"]) == :usable
 }
 
