@@ -84,7 +84,7 @@ An answer's `tree` is none if a failure reached the root. Read it with `get(path
 
 | Kind | What it means |
 |-|-|
-| `:reported` | You reported this failure or gave up on its source, whatever its error is. Every failure from `answer()` is of this kind. |
+| `:reported` | You reported this failure or gave up on its source, whatever its error is. Every failure from `answer()` is of this kind. A source that you gave up on may never have been called, so lay blame by [the `demands` that `give_up` returned](#giving-up-on-a-part). |
 | `:late` | The source was unfinished and needed when you called `answer_now`. |
 | `:standby` | The source was unfinished and on standby then. It has the same error as a late one, but don't count it against its service unless you started it early. |
 
@@ -184,8 +184,19 @@ If b is slow, the answer has the title and the cached tips. The value of a goes 
 
 - **Every unfinished source at or below the path fails with your error,** whatever its demand, and follow-ups are included. Each is listed as `:reported` with its own stop, and a later report of it is refused. Errors that you had already reported stay.
 - **The result's `ended` lists those sources** in the plan's order, so that you can cancel their tasks. Above, `tasks.within` has done that already.
+- **Its `demands` says whether each was `:needed`, on `:standby` or `:pointless`** just before the call. So `demands[i]` is what `demand(ended[i])` would have said, going by the whole run and not just the node.
 - **Its `update` is for the whole change.** The stop is where the node's loss has stopped so far, which above is /tips. It names the sources outside the node that became needed or pointless, such as /tips/cached, and never a backup inside it.
 - **It fails with `InvalidReport`** if the path isn't in the plan (`:unknown_path`), or the node has no unfinished source (`:already_reported`). That changes nothing.
+
+**Go by `demands` when you lay blame,** since the answer lists every ended source alike. You were only waiting for those that were needed. One on standby was never called unless you started it early, and a pointless one may have been canceled or never started:
+
+```stet
+var stars = Assembly<Text, Text>.new(fallback("stars", [source("fresh"), source("stale")]))
+given_up = stars.give_up([], "slow")  // Ends both.
+for at, path in given_up.ended {
+  if given_up.demands[at] == :needed { Console.print("blame {path_text(path)}") }  // blame /fresh
+}
+```
 
 The node is lost with whatever it had gathered, **unless it's already `:usable`,** as a quorum that has enough is, or a group that's waiting only for optional children. Its backups have been called pointless by then, and you may have canceled them. So its unfinished sources are ended, but it keeps what it has, and the update has no stop. If a section is no use without a part, make that part required.
 
@@ -203,6 +214,7 @@ These rules hold for every valid plan and any reports, with or without follow-up
 - **Follow-ups act as if they'd been planned.** A run keeps and loses just the nodes that it would if each source with follow-ups were a group of those and its own result.
 - **Giving up is the same as reporting each failure.** It ends and lists just the unfinished sources at or below its path, each once, and replaces no outcome. The assembly is then just as if you had reported their failures, so the other rules count them as reported. If there's no source to end, it's refused and changes nothing, and otherwise it's accepted.
 - **Giving up loses the node, unless it was already usable.** If it's lost, the update's stop is its nearest absorber so far. If it was usable, it keeps what it has, even if that's nothing, and there's no stop. Either way, the update names exactly the sources outside the node whose demand changed, each once and in the list for its demand.
+- **Giving up says how much each source that it ends was wanted,** which is exactly what `demand` would have said just before the call.
 - **Order doesn't matter.** The same set of accepted reports leaves an assembly in the very same state.
 - **Pointless work can't change the tree,** whether it succeeds, fails or never ends, and whatever else is reported later. It stays pointless, and so are any follow-ups that it brings. Once `answer()` has returned a tree, no report changes it. The failures aren't final in that way: pointless work that fails is listed, and can move other failures' stops.
 - **A caller never waits for work that it wasn't told to start.** Start what `sources(:needed)` names at first, and then what each update's `needed` names. Report each source when it ends, in any order. Then no report is refused, the work runs out, and by then `answer()` succeeds. You may cancel pointless work, and give up on any part if you don't report the sources that this ended. It's up to you that each source does end, and that follow-ups are valid and don't go on for ever. This rule isn't proved for a caller who starts standby work early.

@@ -286,7 +286,7 @@ pub fn Assembly.give_up<Value: Owned, Error: Owned + Copy>(
   ended = work.unfinished_below(@root, path)
   if ended.is_empty() { fail InvalidReport { path, reason: :already_reported } }
 
-  demands = ended.map(_ => Demand.needed)
+  demands = ended.map(source => @demand(source) else panic("an unfinished source has a demand"))
   spec earlier = @root
   route = work.route_to(@root, path)
   deadline.fail_each(edit @root, ended, error)
