@@ -149,3 +149,23 @@ test "giving up on a section doesn't look through the rest of the page" {
     })
   }
 }
+
+// Says whether giving up was refused because the node had no unfinished source.
+fn is_too_late(edit page: Page, path: [Text]) -> Bool {
+  _ = page.give_up(path, "slow") catch refused { return refused.reason is :already_reported }
+  false
+}
+
+test "each of 100,000 sources can give up on their section" {
+  parts = if each(false, true) {
+    List.filled_by(50_000, at => group("{at}", [source("a"), source("b")]))
+  } else {
+    List.filled_by(100_000, at => source("{at}"))
+  }
+
+  expect_within(1s, () => {
+    var page = Page.new(group("page", [group("sec", parts).optional()]))
+    ended = page.give_up(["sec"], "slow").ended
+    ended.size == 100_000 and ended[1..].all(_ => is_too_late(edit page, ["sec"]))
+  })
+}
