@@ -1,5 +1,8 @@
 // A test measures CPU time in steps, so these limits don't depend on the machine.
-import bulkhead { Demand, NodePath, Outcome, Plan, Update, fallback, group, quorum, source }
+import bulkhead {
+  Demand, InvalidPlan, InvalidReport, NodePath, Outcome, Plan, Update, fallback, group, quorum,
+  source,
+}
 import tasks
 import ./helpers { Page }
 
@@ -108,7 +111,7 @@ fn named(update: Update) -> Int {
   update.needed.size + update.pointless.size + update.standby.size
 }
 
-shared port Run = Page { give_up, report_with_follow_ups }
+shared port Run = Page { give_up, report, report_with_follow_ups }
 
 test "a backup that has finished isn't looked through when it's passed over" {
   backup = group("cached", List.filled_by(20_000, at => source("{at}")))
@@ -168,4 +171,50 @@ test "each of 100,000 sources can give up on their section" {
     ended = page.give_up(["sec"], "slow").ended
     ended.size == 100_000 and ended[1..].all(_ => is_too_late(edit page, ["sec"]))
   })
+}
+
+// The ways that a node comes to have no unfinished source.
+type Finish = succeeded | failed | given_up | followed_up | has_no_source
+
+fn Finish.page(self, shape: Shape, rule: Rule) -> Page {
+  leaves = List.filled_by(shape.width, at => {
+    if self is :has_no_source { group("{at}", []) } else { source("{at}") }
+  })
+
+  var page = Page.new(group("page", [shape.around(rule, leaves).optional(), source("title")]))
+  for path in Demand.all.flat_map(demand => page.sources(demand)) {
+    if path == ["title"] { continue }
+    _ = match self {
+      :succeeded | :has_no_source => page.report(path, :success("up"))
+      :failed => page.report(path, :failure("down"))
+      :given_up => page.give_up(path, "slow").update
+      :followed_up => {
+        _ = page.report_with_follow_ups(path, "ids", [source("a")])
+        page.report(path + ["a"], :success("up"))
+      }
+    }
+  }
+
+  page
+}
+
+fn is_refused(call: fn() fails InvalidReport | InvalidPlan) -> Bool {
+  call() catch InvalidReport(_) { return true }
+  false
+}
+
+test "any call that's refused takes time for its path alone, however large the node is" {
+  section: NodePath = ["next"]
+  with Run = each(Finish.all).page(each(shapes[..2]), each(Rule.all)) {
+    for path in [section, section + ["next"], section + ["nowhere"]] {
+      // As above, the limit is noticed by a later call.
+      expect_within(Shape { depth: path.size, width: 300 }.budget(), () => {
+        List.filled(100, path).all(again => {
+          is_refused(() => { _ = Run.give_up(again, "slow") })
+            and is_refused(() => { _ = Run.report(again, :failure("down")) })
+            and is_refused(() => { _ = Run.report_with_follow_ups(again, "ids", []) })
+        })
+      })
+    }
+  }
 }
