@@ -23,6 +23,7 @@ So the rules win there: the call ends the node's unfinished sources, the node ke
 12. Giving up ends no source outside the node, and never replaces an error that was already reported.
 13. The update from giving up names exactly the sources outside the node whose demand changed, each once.
 14. The demand that giving up gives for each source that it ends is what `demand` would have said just before the call.
+15. A give-up that's refused changes nothing, and takes time for its path alone.
 
 ## Other rules
 - A quorum that has enough children still wants the rest, so they aren't pointless.

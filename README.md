@@ -201,7 +201,7 @@ for at, path in given_up.ended {
 The node is lost with whatever it had gathered, **unless it's already `:usable`,** as a quorum that has enough is, or a group that's waiting only for optional children. Its backups have been called pointless by then, and you may have canceled them. So its unfinished sources are ended, but it keeps what it has, and the update has no stop. If a section is no use without a part, make that part required.
 
 ## Large plans
-A whole run of 200,000 sibling sources takes about 0.2 s, since a report visits only its source's ancestors and the subtrees whose demand it changes. One with follow-ups also visits those, and a run of 50,000 sources with two each takes about 0.1 s. Giving up visits the node's ancestors, the node itself and the subtrees whose demand it changes, so ending 100,000 sources and reading the answer takes under 0.1 s, in one call or in 50,000. When any call loses a branch, or changes how much it's wanted, it also passes once over that branch's children, finished or not.
+A whole run of 200,000 sibling sources takes about 0.2 s, since a report visits only its source's ancestors and the subtrees whose demand it changes. One with follow-ups also visits those, and a run of 50,000 sources with two each takes about 0.1 s. Giving up visits the node's ancestors, the node itself and the subtrees whose demand it changes, so ending 100,000 sources and reading the answer takes under 0.1 s, in one call or in 50,000. A give-up that's refused visits only its path, however large the node is, so each source's task can give up on its section: 100,000 such calls take under 0.1 s. When any call loses a branch, or changes how much it's wanted, it also passes once over that branch's children, finished or not.
 - **Limit the depth of a plan that you build from outside input,** and of follow-ups that lead to more, such as a feed's next page. Time and memory grow with the total length of the sources' paths. A run of 1,000 nested fallbacks that each fail over takes 0.15 s, but one of 6,000 takes about 10 s and over a gigabyte. The calls also recurse, and a native stack held 50,000 levels but not 250,000.
 - **To read all of a wide node, loop over the parts in its `content`.** `get` and `value` search a node's children in order, so looking up all of 20,000 siblings takes 0.1 s, but all of 200,000 takes 14 s.
 - **Put large values in a `Frozen`,** since an answer copies them.
@@ -237,7 +237,7 @@ The code is generic, and the proofs are checked with Text or Int for its values 
 - That failures, `sources` and the sources that giving up ended are in the plan's order.
 - That statuses, demands and stops are also the same as if follow-ups had been planned.
 - The reason and the path in a refusal, that a report's path is checked before its follow-ups, and the text of messages and paths.
-- That an assembly's work stays in proportion to the length of its paths, in plans up to 5,000 wide or 10,000 deep.
+- That an assembly's work stays in proportion to the length of its paths, in plans up to 5,000 wide or 10,000 deep, and that a call that's refused for its path takes time for that path alone.
 - That a quorum of 1 among follow-ups lets the backup in if every hit can fail.
 - The demo and the section with its own deadline, with their tasks.
 

@@ -9,7 +9,7 @@ import ./core/lemmas/containment { the_failures_explain_a_loss }
 import ./core/lemmas/demand { a_report_moves_demands_on }
 import ./core/lemmas/giving_up {
   giving_up_finishes_the_node, giving_up_follows_its_route, giving_up_moves_demands_on,
-  nothing_is_below_a_missing_node, only_a_usable_node_survives,
+  only_a_usable_node_survives, the_counts_find_unfinished_sources,
 }
 import ./core/lemmas/growth { new_sources_complete_the_list }
 import ./core/lemmas/lateness { a_deadline_settles_the_same_tree, failures_leave_the_tree }
@@ -281,11 +281,11 @@ pub fn Assembly.give_up<Value: Owned, Error: Owned + Copy>(
     stops_at(@root, path, stop.path, stop.absorbed_by)
   }
 
-  proof nothing_is_below_a_missing_node(@root, path)
-  if @root.find(path) is none { fail InvalidReport { path, reason: :unknown_path } }
-  ended = work.unfinished_below(@root, path)
-  if ended.is_empty() { fail InvalidReport { path, reason: :already_reported } }
+  proof the_counts_find_unfinished_sources(@root, path)
+  part = @root.find(path) else fail InvalidReport { path, reason: :unknown_path }
+  if not part.has_unfinished_source() { fail InvalidReport { path, reason: :already_reported } }
 
+  ended = work.unfinished_below(@root, path)
   demands = ended.map(source => @demand(source) else panic("an unfinished source has a demand"))
   spec earlier = @root
   route = work.route_to(@root, path)

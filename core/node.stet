@@ -49,6 +49,7 @@ pub type Branch<Value: Owned, Error: Owned> {
   claim @tally.required_lost
     == @children.count(child => child.is_required and child.status() is :lost)
   claim @tally.unsettled == @children.count(child => not child.is_settled())
+  claim @tally.unfinished == @children.count(child => child.has_unfinished_source())
 
 // The children that a fallback could still choose: from the first that isn't lost to the first
 // that's usable. Where there's no such child, the position is one past the last.
@@ -61,17 +62,24 @@ data Tally {
   required_undecided: Size = 0,
   required_lost: Size = 0,
   unsettled: Size = 0,
+  unfinished: Size = 0,
 }
 
 // What a Tally counts of one child.
-data Standing { status: Status, is_required: Bool, is_settled: Bool }
+data Standing { status: Status, is_required: Bool, is_settled: Bool, has_unfinished_source: Bool }
 
 fn Node.standing(self) -> Standing {
-  Standing { status: @status(), is_required: @is_required, is_settled: @is_settled() }
+  Standing {
+    status: @status(),
+    is_required: @is_required,
+    is_settled: @is_settled(),
+    has_unfinished_source: @has_unfinished_source(),
+  }
 }
 
 fn Tally.add(edit self, child: Standing, amount: Int) {
   if not child.is_settled { @unsettled += amount }
+  if child.has_unfinished_source { @unfinished += amount }
   match child.status {
     :undecided => if child.is_required { @required_undecided += amount }
     :usable => @usable += amount
@@ -172,6 +180,14 @@ pub fn Node.is_settled(self) -> Bool {
     :branch(branch) if branch.status() is :lost => true
     :branch(branch) if branch.rule is :fallback => branch.contenders.is_first_settled
     :branch(branch) => branch.tally.unsettled == 0
+  }
+}
+
+// Whether any source at or below this node has no outcome yet. Even a settled node may have one.
+pub fn Node.has_unfinished_source(self) -> Bool {
+  match @body {
+    :source(outcome) => outcome is none
+    :branch(branch) => branch.tally.unfinished > 0
   }
 }
 

@@ -77,6 +77,23 @@ fn run_giving_up(name: Str, plan: Plan, parts: [NodePath], sources: Int) {
   Console.print("{name}: {(Clock.monotonic() - started).ms()} ms")
 }
 
+// Each source's task gives up on the same section, so all the calls but the first are refused.
+fn run_refusals(name: Str, parts: List<Plan>, sources: Int) {
+  started = Clock.monotonic()
+  var assembly = Assembly<Int, Text>.new(group("root", [group("sec", parts).optional()]))
+  if assembly.give_up(["sec"], "slow").ended.size != sources { fail WrongAnswer { plan: name } }
+  for _ in 1..sources {
+    _ = assembly.give_up(["sec"], "slow") catch refused {
+      if refused.reason is :already_reported { continue }
+      fail refused
+    }
+
+    fail WrongAnswer { plan: name }
+  }
+
+  Console.print("{name}: {(Clock.monotonic() - started).ms()} ms")
+}
+
 fn count_values(tree: Tree<Int>) -> Int {
   match tree.content {
     :value(_) => 1
@@ -104,4 +121,8 @@ fn main() {
   run_giving_up("giving up on each section", group("root", sections), each_section, 100_000)
   run_giving_up("giving up on a wide group", group("root", sources[..100_000]), [[]], 100_000)
   run_giving_up("giving up on deep fallbacks", chain, [[]], depth + 1)
+
+  pairs = sections.map(section => section.required())
+  run_refusals("giving up again on a wide group", sources[..100_000], 100_000)
+  run_refusals("giving up again on many groups", pairs, 100_000)
 }

@@ -7,6 +7,7 @@ import ../node { Node }
 import ../path { NodePath }
 import ../work { Waypoint }
 import ./demand { a_source_has_a_demand_until_it_ends, demand_never_goes_back }
+import ./growth { a_path_goes_through }
 import ./route { is_route_between, is_route_to }
 
 // Whether a source has failed if it was unfinished and is at or below `top`, and is otherwise as
@@ -33,14 +34,59 @@ pub spec fn is_given_up<Value: Owned, Error: Owned>(
     and every path: AnyPath { fails_if_below(before, after, top, path.names) }
 }
 
-pub proof fn nothing_is_below_a_missing_node<Value: Owned, Error: Owned>(
+// The counts say whether there's anything to end at or below `top`.
+pub proof fn the_counts_find_unfinished_sources<Value: Owned, Error: Owned>(
   node: Node<Value, Error>,
   top: [Text],
 ) {
-  claim every path: AnyPath {
-    if top.is_prefix_of(path.names) and is_unfinished(node, path.names) {
-      node_at(node, top) is not none
+  claim if node_at(node, top) is some(part) and part.has_unfinished_source() {
+    is_unfinished(node, top + first_unfinished(part))
+  } else {
+    every path: AnyPath {
+      not (top.is_prefix_of(path.names) and is_unfinished(node, path.names))
     }
+  }
+
+  if node_at(node, top) is some(part) and part.has_unfinished_source() {
+    a_counted_source_is_unfinished(part)
+    a_path_goes_through(node, top, first_unfinished(part))
+  } else {
+    prove every path: AnyPath {
+      not (top.is_prefix_of(path.names) and is_unfinished(node, path.names))
+    } by {
+      if top.is_prefix_of(path.names) {
+        spec rest = path.names[top.size..]
+        a_path_goes_through(node, top, rest)
+        an_unfinished_source_is_counted(node_at(node, top) else node, rest)
+      }
+    }
+  }
+}
+
+pub spec fn first_unfinished<Value: Owned, Error: Owned>(node: Node<Value, Error>) -> [Text] {
+  :branch(branch) = node.body else return []
+  at = branch.children.find_where(child => child.has_unfinished_source()) else return []
+  [branch.children[at].name] + first_unfinished(branch.children[at])
+}
+
+proof fn a_counted_source_is_unfinished<Value: Owned, Error: Owned>(node: Node<Value, Error>) {
+  require node.has_unfinished_source()
+  claim is_unfinished(node, first_unfinished(node))
+
+  if node.body is :branch(branch)
+      and branch.children.find_where(child => child.has_unfinished_source()) is some(at) {
+    a_counted_source_is_unfinished(branch.children[at])
+  }
+}
+
+proof fn an_unfinished_source_is_counted<Value: Owned, Error: Owned>(
+  node: Node<Value, Error>,
+  path: [Text],
+) {
+  claim if is_unfinished(node, path) { node.has_unfinished_source() }
+
+  if node.body is :branch(branch) and path.size > 0 and branch.positions.get(path[0]) is some(at) {
+    an_unfinished_source_is_counted(branch.children[at], path[1..])
   }
 }
 

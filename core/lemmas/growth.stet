@@ -11,7 +11,7 @@ import ./route { changes_only }
 import ./updates { lists_moves, moves_into }
 import ./wanted { lists_wanted }
 
-proof fn a_path_goes_through<Value: Owned, Error: Owned>(
+pub proof fn a_path_goes_through<Value: Owned, Error: Owned>(
   node: Node<Value, Error>,
   top: [Text],
   rest: [Text],
