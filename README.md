@@ -202,9 +202,24 @@ The node is lost with whatever it had gathered, **unless it's already `:usable`,
 
 ## Large plans
 A whole run of 200,000 sibling sources takes about 0.2 s, since a report visits only its source's ancestors and the subtrees whose demand it changes. One with follow-ups also visits those, and a run of 50,000 sources with two each takes about 0.1 s. Giving up visits the node's ancestors, the node itself and the subtrees whose demand it changes, so ending 100,000 sources and reading the answer takes under 0.1 s, in one call or in 50,000. A give-up that's refused visits only its path, however large the node is, so each source's task can give up on its section: 100,000 such calls take under 0.1 s. When any call loses a branch, or changes how much it's wanted, it also passes once over that branch's children, finished or not.
-- **Limit the depth of a plan that you build from outside input,** and of follow-ups that lead to more, such as a feed's next page. Time and memory grow with the total length of the sources' paths. A run of 1,000 nested fallbacks that each fail over takes 0.15 s, but one of 6,000 takes about 10 s and over a gigabyte. The calls also recurse, and a native stack held 50,000 levels but not 250,000.
+- **Follow the updates, and don't ask again after each report.** `sources` and `answer_now` may look through the whole run each time, so polling takes four times as long for twice the sources. Listing `sources(:needed)` after each report of a fallback of 20,000 takes 1.1 s, where following each update's `needed` takes 4 ms. Calling `answer_now` after each of 5,000 reports takes 2.2 s. `is_settled()` is cheap, so ask that, and take the answer once it's true or at your deadline.
+- **Limit the depth of a plan that you build from outside input,** and of follow-ups that lead to more, such as a feed's next page. Time and memory grow with the total length of the sources' paths. A run of 1,000 nested fallbacks that each fail over takes 0.15 s, but one of 6,000 takes about 10 s and over a gigabyte. A feed with 20 hits of two sources on each page takes 0.03 s for 100 pages, about 3 s for 1,000 and 15 s for 2,000.
+- **The calls recurse, and JavaScript and Wasm have far less stack.** A native stack held 50,000 levels but not 250,000. Each page of a feed is a level, even if it has no hits. In Node 22, a JavaScript build held 2,500 pages but overflowed at 3,000, and a Wasm build held 1,500 but overflowed at 2,000. Other hosts may hold fewer, so give a long feed a new assembly every hundred pages or so.
 - **To read all of a wide node, loop over the parts in its `content`.** `get` and `value` search a node's children in order, so looking up all of 20,000 siblings takes 0.1 s, but all of 200,000 takes 14 s.
 - **Put large values in a `Frozen`,** since an answer copies them.
+
+## Values that can't be copied
+A value that can't be copied, such as one of a `unique type`, can be reported, but then `answer` and `answer_now` don't compile. The same goes for an error, which `give_up` copies too. Put it in a `Frozen`, which the answer shares and you can read through:
+
+```stet
+unique type Ticket { seat: Int }
+
+var booking = Assembly<Frozen<Ticket>, Text>.new(source("ticket"))
+_ = booking.report([], :success(Frozen.of(Ticket { seat: 7 })))
+if booking.answer().tree?.value([]) is some(ticket) { Console.print("seat {ticket.seat}") }  // seat 7
+```
+
+You can't take it out of the `Frozen` again. If you need to own it, keep it in a list of your own, and report its position.
 
 ## What's proved
 These rules hold for every valid plan and any reports, with or without follow-ups or giving up. They assume that a call doesn't run out of stack or memory. Nothing else can make an assembly's calls, or a lookup in its answer, panic.

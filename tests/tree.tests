@@ -1,4 +1,4 @@
-import bulkhead { InvalidPlan, NotSettled, Tree, fallback, group, quorum, source }
+import bulkhead { Assembly, InvalidPlan, NotSettled, Tree, fallback, group, quorum, source }
 import ./helpers { Page, after, at, outline, shop }
 
 const bad_day = "+product +reviews/stars -reviews/comments -tips/personal +tips/popular "
@@ -81,4 +81,15 @@ test "a source with follow-ups gives its own value, and longer paths lead into t
   expect tree.chosen() == live and tree.get(["live", "hit"]) == hit
   expect tree.value(["live", "hit"]) == "boots"
   expect tree.get(at(each("hit", "live/other", "live/hit/hit"))) is none
+}
+
+unique type Ticket { seat: Int }
+
+test "a value or an error that can't be copied reaches the answer in a Frozen" {
+  plan = group("booking", [source("out"), source("back").optional()])
+  var booking = Assembly<Frozen<Ticket>, Frozen<Ticket>>.new(plan)
+  _ = booking.report(["out"], :success(Frozen.of(Ticket { seat: 7 })))
+  _ = booking.give_up(["back"], Frozen.of(Ticket { seat: 8 }))
+  answer = booking.answer()
+  expect answer.tree?.value(["out"])?.seat == 7 and answer.failures[0].error.seat == 8
 }
