@@ -1,12 +1,7 @@
 # Notes
 
 ## Open questions
-**Should giving up lose a node that's already usable?** The ticket "Give up on one part of a page" says that the node is lost, with whatever it had gathered. That's so for a node that's undecided or lost. But a usable one, such as a group that's waiting only for optional children or a quorum that has enough, survives even when all its unfinished sources fail. Losing it would break rules that the ticket doesn't name, most of them from SPEC.md:
-- Each of those failures is absorbed at or inside the node, so nothing above that may be removed (rule 1), and no listed stop would explain the loss (rule 5).
-- The same outcomes would give another tree than if they had been reported one by one (rule 3).
-- Its backups have already been called pointless, and may have been canceled, but they'd be needed again. A settled tree could change too (rules 4 and 11).
-
-So the rules win there: the call ends the node's unfinished sources, the node keeps what it has, and the update has no stop and names nothing. A section that's no use by halves can say so in its plan, by making its parts required. To have it dropped anyway, the owner would have to relax those rules.
+None.
 
 ## Rules that must always hold
 1. A failure removes nothing above the nearest node that can absorb it.

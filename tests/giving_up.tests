@@ -196,7 +196,6 @@ test "a refusal changes nothing, and a node with no source has nothing to end" {
   expect false
 }
 
-// The tests from here on are of the open question in NOTES.md.
 test "a usable section keeps what it has, since its backup was called pointless" {
   var page = after(tips_page(), "+title +tips/live/a +tips/live/b")
   expect page.demand(at("tips/cached")) == :pointless
