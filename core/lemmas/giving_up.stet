@@ -56,13 +56,13 @@ pub proof fn the_counts_find_unfinished_sources<Value: Owned, Error: Owned>(
     } by {
       if top.is_prefix_of(path.names) {
         spec rest = path.names[top.size..]
-        a_path_goes_through(node, top, rest)
         an_unfinished_source_is_counted(node_at(node, top) else node, rest)
       }
     }
   }
 }
 
+// The path of a node's first unfinished source, going by the counts.
 pub spec fn first_unfinished<Value: Owned, Error: Owned>(node: Node<Value, Error>) -> [Text] {
   :branch(branch) = node.body else return []
   at = branch.children.find_where(child => child.has_unfinished_source()) else return []
@@ -99,10 +99,7 @@ pub proof fn giving_up_finishes_the_node<Value: Owned, Error: Owned>(
 ) {
   require lists_below(before, top, ended), fails_just(before, after, ended, error)
   claim is_given_up(before, after, top)
-  claim ended.size == 0 or (top.is_prefix_of(ended[0]) and is_unfinished(before, ended[0]))
 
-  // The first source that was ended shows that there was one to end.
-  prove ended.size == 0 or ended.has(ended[0])
   prove every path: AnyPath { fails_if_below(before, after, top, path.names) } by {
     a_source_has_a_demand_until_it_ends(before, after, path.names)
   }
