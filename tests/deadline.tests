@@ -1,16 +1,16 @@
 import bulkhead { Answer, Plan, fallback, group, path_text, quorum, source }
-import ./helpers { after, at, outline, shop }
+import ./helpers { after, at, blame, outline, shop }
 
 const so_far = "+product -reviews/stars +tips/default +prices/a +prices/b"
 
 test "at a deadline, work that mattered is listed, and pointless work isn't blamed" {
   answer = after(shop(), so_far).answer_now("late")
   expect outline(answer.tree) == "shop(product tips>default prices(a b))"
-  expect answer.failures.map(failure => "{path_text(failure.path)} {failure.error}") == [
-    "/reviews/stars -reviews/stars",
-    "/tips/personal late",
-    "/tips/popular late",
-    "/prices/c late",
+  expect blame(answer) == [
+    "/reviews/stars: -reviews/stars, reported, optional at /reviews",
+    "/tips/personal: late, late, fallback at /tips",
+    "/tips/popular: late, standby, fallback at /tips",
+    "/prices/c: late, late, quorum at /prices",
   ]
 }
 
@@ -46,29 +46,24 @@ fn tips() -> Plan {
 }
 
 test "a backup that was never called can be told from one that was too slow" {
-  never_called = after(tips(), "").answer_now("too slow").failures[1]
-  too_slow = after(tips(), "-tips/personal").answer_now("too slow").failures[1]
-  expect never_called != too_slow
-}
+  never_called = after(tips(), "").answer_now("too slow")
+  expect blame(never_called)[1] == "/tips/popular: too slow, standby, optional at /tips"
 
-fn blame(answer: Answer<Text, Text>) -> List<Text> {
-  answer.failures.map(failure => {
-    stop = "{failure.stop.absorbed_by.name} at {path_text(failure.stop.path)}"
-    "{path_text(failure.path)} {failure.kind.name}: {failure.error}, {stop}"
-  })
+  too_slow = after(tips(), "-tips/personal").answer_now("too slow")
+  expect blame(too_slow)[1] == "/tips/popular: too slow, late, optional at /tips"
 }
 
 test "a backup is on standby until it's needed, and late after that" {
   var page = after(tips(), "")
   expect blame(page.answer_now("too slow")) == [
-    "/tips/personal late: too slow, optional at /tips",
-    "/tips/popular standby: too slow, optional at /tips",
+    "/tips/personal: too slow, late, optional at /tips",
+    "/tips/popular: too slow, standby, optional at /tips",
   ]
 
   _ = page.report(at("tips/personal"), :failure("no history"))
   expect blame(page.answer_now("too slow")) == [
-    "/tips/personal reported: no history, optional at /tips",
-    "/tips/popular late: too slow, optional at /tips",
+    "/tips/personal: no history, reported, optional at /tips",
+    "/tips/popular: too slow, late, optional at /tips",
   ]
 }
 
@@ -78,9 +73,9 @@ test "a failure is reported even if its error is the same as the deadline's" {
   answer = page.answer_now("too slow")
   expect outline(answer.tree) == "f>d"
   expect blame(answer) == [
-    "/a reported: too slow, fallback at /",
-    "/b late: too slow, fallback at /",
-    "/c standby: too slow, fallback at /",
+    "/a: too slow, reported, fallback at /",
+    "/b: too slow, late, fallback at /",
+    "/c: too slow, standby, fallback at /",
   ]
 }
 
@@ -89,11 +84,11 @@ test "a source that fails while it's on standby is reported" {
   answer = page.answer_now("too slow")
   expect answer.tree is none
   expect blame(answer) == [
-    "/a late: too slow, nothing at /",
-    "/b reported: -b, nothing at /",
-    "/c standby: too slow, nothing at /",
+    "/a: too slow, late, nothing at /",
+    "/b: -b, reported, nothing at /",
+    "/c: too slow, standby, nothing at /",
   ]
 
   _ = page.report(["a"], :success("at last"))
-  expect blame(page.answer()) == ["/b reported: -b, fallback at /"]
+  expect blame(page.answer()) == ["/b: -b, reported, fallback at /"]
 }

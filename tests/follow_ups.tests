@@ -2,20 +2,13 @@ import bulkhead {
   Answer, Assembly, InvalidPlan, InvalidReport, Plan, Refusal, Stop, Tree, Update, fallback, group,
   path_text, quorum, source,
 }
-import ./helpers { Page, after, at, outline, paths }
+import ./helpers { Page, after, at, blame, outline, paths }
 
 fn live_or_cached(reports: Str = "") -> Page {
   after(fallback("root", [source("live"), source("cached")]), reports)
 }
 
 fn hit(name: Str) -> Plan { group(name, [source("name"), source("price")]).optional() }
-
-fn blame(answer: Answer<Text, Text>) -> List<Text> {
-  answer.failures.map(failure => {
-    stop = "{failure.stop.absorbed_by.name} at {path_text(failure.stop.path)}"
-    "{path_text(failure.path)} {failure.kind.name}, {stop}"
-  })
-}
 
 test "a search keeps its value and the hits that survive" {
   var page = Page.new(group("page", [source("title"), source("search")]))
@@ -40,7 +33,7 @@ test "a search keeps its value and the hits that survive" {
   answer = page.answer()
   expect outline(answer.tree) == "page(title search+(p2(name price)))"
   expect answer.tree?.value(["search"]) == "2 hits"
-  expect blame(answer) == ["/search/p1/name reported, optional at /search/p1"]
+  expect blame(answer) == ["/search/p1/name: down, reported, optional at /search/p1"]
 }
 
 test "a source is lost with a follow-up that it needs, and its value goes with it" {
@@ -59,7 +52,7 @@ test "a source is lost with a follow-up that it needs, and its value goes with i
   _ = page.report(["cached"], :success("old"))
   answer = page.answer()
   expect outline(answer.tree) == "root>cached" and answer.tree?.value(["live"]) is none
-  expect blame(answer) == ["/live/a reported, fallback at /"]
+  expect blame(answer) == ["/live/a: down, reported, fallback at /"]
 }
 
 test "an alternative whose follow-ups are all optional is kept even if they all fail" {
@@ -86,8 +79,10 @@ test "a quorum of 1 among the follow-ups gives way when all of its sources fail"
     == Stop { path: at("live/hits"), absorbed_by: :quorum }
   expect page.report(at("live/hits/b"), :failure("down")).needed == paths("cached")
   _ = page.report(["cached"], :success("old"))
-  expect blame(page.answer())
-    == ["/live/hits/a reported, fallback at /", "/live/hits/b reported, fallback at /"]
+  expect blame(page.answer()) == [
+    "/live/hits/a: down, reported, fallback at /",
+    "/live/hits/b: down, reported, fallback at /",
+  ]
 }
 
 // The answer when the backup has arrived, and the name and the price of every live hit fail.
@@ -112,7 +107,8 @@ test "the follow-ups of a backup that was started early are on standby with it" 
 
   answer = page.answer_now("too slow")
   expect answer.tree is none
-  expect blame(answer) == ["/live late, nothing at /", "/cached/x standby, nothing at /"]
+  expect blame(answer)
+    == ["/live: too slow, late, nothing at /", "/cached/x: too slow, standby, nothing at /"]
   expect page.report(["live"], :failure("down")).needed == paths("cached/x")
 }
 
@@ -172,8 +168,7 @@ test "a source whose follow-ups were refused can be reported as failed, and the 
   _ = page.report(["search"], :failure("bad hits"))
   answer = page.answer()
   expect outline(answer.tree) == "page(title)"
-  expect blame(answer) == ["/search reported, optional at /search"]
-  expect answer.failures[0].error == "bad hits"
+  expect blame(answer) == ["/search: bad hits, reported, optional at /search"]
 }
 
 test "the path is checked before the follow-ups" {
@@ -206,11 +201,11 @@ test "a follow-up can have follow-ups, and a deadline lists only the one that's 
   both = feed(source("next").optional())
   expect outline(both.tree) == "feed+(next+())"
   expect both.tree?.value([]) == "page 1" and both.tree?.value(["next"]) == "page 2"
-  expect blame(both) == ["/next/next late, optional at /next/next"]
+  expect blame(both) == ["/next/next: too slow, late, optional at /next/next"]
 
   first = feed(source("next"))
   expect outline(first.tree) == "feed+()" and first.tree?.value([]) == "page 1"
-  expect blame(first) == ["/next/next late, optional at /next"]
+  expect blame(first) == ["/next/next: too slow, late, optional at /next"]
 }
 
 test "follow-ups are listed at their source's place, in the order given" {

@@ -2,18 +2,11 @@ import bulkhead {
   Answer, GivenUp, InvalidReport, Plan, Refusal, Stop, Update, fallback, group, path_text, quorum,
   source,
 }
-import ./helpers { Page, after, at, outline, paths, shop }
+import ./helpers { Page, after, at, blame, outline, paths, shop }
 
 fn tips_page() -> Plan {
   live = group("live", [source("a"), source("b"), source("c").optional()])
   group("page", [source("title"), fallback("tips", [live, source("cached")])])
-}
-
-fn blame(answer: Answer<Text, Text>) -> List<Text> {
-  answer.failures.map(failure => {
-    stop = "{failure.stop.absorbed_by.name} at {path_text(failure.stop.path)}"
-    "{path_text(failure.path)}: {failure.error}, {failure.kind.name}, {stop}"
-  })
 }
 
 fn naming_nothing(take stop: Stop?) -> Update { Update { stop, needed: [], pointless: [] } }
@@ -82,7 +75,10 @@ test "no backup inside the section is started, and nothing in it can be reported
 test "giving up tells a backup that was never called from a source that was slow" {
   stars: List<Plan> = [source("fresh"), source("stale")]
   var with_backup = Page.new(fallback("stars", stars)), with_both = Page.new(group("stars", stars))
-  expect with_backup.give_up([], "slow") != with_both.give_up([], "slow")
+  ended = paths("fresh stale")
+  update = naming_nothing(Stop { path: [], absorbed_by: :nothing })
+  expect with_backup.give_up([], "slow") == GivenUp { ended, demands: [:needed, :standby], update }
+  expect with_both.give_up([], "slow") == GivenUp { ended, demands: [:needed, :needed], update }
 }
 
 test "each ended source has the demand from before any of them failed" {

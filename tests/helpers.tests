@@ -1,4 +1,6 @@
-import bulkhead { Assembly, NodePath, Plan, Tree, fallback, group, quorum, source }
+import bulkhead {
+  Answer, Assembly, NodePath, Plan, Tree, fallback, group, path_text, quorum, source,
+}
 
 pub type Page = Assembly<Text, Text>
 
@@ -39,4 +41,12 @@ pub fn outline(tree: Tree<Text>?) -> Text {
     :parts(parts) => "{node.name}({parts.map(part => outline(part)).join(" ")})"
     :choice(chosen) => "{node.name}>{outline(chosen)}"
   }
+}
+
+// Writes all that an answer says of each failure, as in "/a/b: down, reported, optional at /a".
+pub fn blame(answer: Answer<Text, Text>) -> List<Text> {
+  answer.failures.map(failure => {
+    stop = "{failure.stop.absorbed_by.name} at {path_text(failure.stop.path)}"
+    "{path_text(failure.path)}: {failure.error}, {failure.kind.name}, {stop}"
+  })
 }

@@ -2,7 +2,7 @@
 import bulkhead { Answer, Assembly, NodePath, Outcome, fallback, group, path_text, source }
 import sim
 import tasks
-import ./helpers { outline }
+import ./helpers { blame, outline }
 
 // Says how long /tips/live/b takes.
 port Slow {
@@ -59,8 +59,7 @@ test "slow tips give way to the cached ones while the rest of the page goes on"
   answer = assemble()
   expect Clock.monotonic() - started < 310ms
   expect outline(answer.tree) == "page(title tips>cached)"
-  expect answer.failures.map(failure => "{path_text(failure.path)}: {failure.error}")
-    == ["/tips/live/b: slow"]
+  expect blame(answer) == ["/tips/live/b: slow, reported, fallback at /tips"]
 }
 
 test "tips that are in time are kept" with Slow = SlowService { takes: 50ms } {
