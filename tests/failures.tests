@@ -1,5 +1,5 @@
 import bulkhead { Failure, Plan, Stop, fallback, group, path_text, quorum, source }
-import ./helpers { after, blame, shop }
+import ./helpers { after, at, blame, outline, shop }
 
 test "a failure has its source's path, its error, its kind and its stop" {
   plan = group("page", [group("side", [group("ad", [source("image")]).optional()])])
@@ -51,4 +51,23 @@ test "pointless work that fails anyway is listed" {
   plan = fallback("f", [source("live"), source("cached")])
   expect blame(after(plan, "+live -cached").answer())
     == ["/cached: -cached, reported, fallback at /"]
+}
+
+test "pointless work that fails can move other stops, and leaves the tree as it is" {
+  sec = group("sec", [source("x"), quorum("q", 1, [source("a"), source("b")])])
+  var page = after(group("page", [sec.optional()]), "-sec/x -sec/q/a")
+  expect outline(page.answer().tree) == "page()"
+  expect blame(page.answer()) == [
+    "/sec/x: -sec/x, reported, optional at /sec",
+    "/sec/q/a: -sec/q/a, reported, quorum at /sec/q",
+  ]
+
+  expect page.demand(at("sec/q/b")) == :pointless
+  _ = page.report(at("sec/q/b"), :failure("canceled"))
+  expect outline(page.answer().tree) == "page()"
+  expect blame(page.answer()) == [
+    "/sec/x: -sec/x, reported, optional at /sec",
+    "/sec/q/a: -sec/q/a, reported, optional at /sec",
+    "/sec/q/b: canceled, reported, optional at /sec",
+  ]
 }

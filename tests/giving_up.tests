@@ -215,3 +215,68 @@ test "giving up on pointless work leaves a settled tree as it is" {
   expect page.give_up(at(each("", "tips", "tips/cached")), "slow").ended == paths("tips/cached")
   expect page.answer().tree == tree
 }
+
+fn three_alternatives() -> Page {
+  Page.new(fallback("root", [source("a"), source("b"), source("c")]))
+}
+
+test "alternatives that are given up on in order were each needed by then" {
+  var page = three_alternatives()
+  absorbed = Stop { path: [], absorbed_by: :fallback }
+  for (name, next) in [("a", "b"), ("b", "c")] {
+    expect page.give_up(at(name), "slow") == GivenUp {
+      ended: paths(name),
+      demands: [:needed],
+      update: Update { stop: absorbed, needed: paths(next), pointless: [] },
+    }
+  }
+
+  expect page.give_up(["c"], "slow") == GivenUp {
+    ended: paths("c"),
+    demands: [:needed],
+    update: naming_nothing(Stop { path: [], absorbed_by: :nothing }),
+  }
+
+  expect page.answer().tree is none
+  expect blame(page.answer()) == [
+    "/a: slow, reported, nothing at /",
+    "/b: slow, reported, nothing at /",
+    "/c: slow, reported, nothing at /",
+  ]
+}
+
+test "a backup that was given up on keeps its own error at a deadline" {
+  var page = three_alternatives()
+  _ = page.give_up(["b"], "slow")
+  answer = page.answer_now("too late")
+  expect answer.tree is none
+  expect blame(answer) == [
+    "/a: too late, late, nothing at /",
+    "/b: slow, reported, nothing at /",
+    "/c: too late, standby, nothing at /",
+  ]
+
+  expect page.report(["a"], :failure("down")).needed == paths("c")
+}
+
+test "a section of optional sources is kept with nothing in it" {
+  sec = group("sec", [source("a").optional(), source("b").optional()])
+  var page = Page.new(group("page", [sec.optional()]))
+  expect page.give_up(["sec"], "slow") == GivenUp {
+    ended: paths("sec/a sec/b"),
+    demands: [:needed, :needed],
+    update: naming_nothing(none),
+  }
+
+  expect outline(page.answer().tree) == "page(sec())"
+  expect blame(page.answer())
+    == ["/sec/a: slow, reported, optional at /sec/a", "/sec/b: slow, reported, optional at /sec/b"]
+}
+
+test "a source with optional follow-ups keeps its value, even if its backup has arrived" {
+  var page = after(fallback("root", [source("live"), source("cached")]), "+cached")
+  _ = page.report_with_follow_ups(["live"], "ids", [source("a").optional(), source("b").optional()])
+  given_up = page.give_up(["live"], "slow")
+  expect given_up.ended == paths("live/a live/b") and given_up.update == naming_nothing(none)
+  expect outline(page.answer().tree) == "root>live+()" and page.answer().tree?.value([]) == "ids"
+}

@@ -1,4 +1,4 @@
-import bulkhead { InvalidPlan, InvalidReport, group, quorum, source }
+import bulkhead { Flaw, InvalidPlan, InvalidReport, Refusal, group, quorum, source }
 import ./helpers { Page, after, at, shop }
 
 test "a group waits for its required children, and only for those" {
@@ -60,3 +60,16 @@ test "a report is refused unless it's the first for a source" {
 
 expect Page.new(quorum("q", 1, [])) fails InvalidPlan { flaw: :too_few_children, .. }
 expect "{InvalidReport { path: ["tips"], reason: :not_a_source }}" == "/tips isn't a source"
+
+test "a refusal gives its path and its reason" {
+  flaws: List<Flaw> = [:duplicate_name, :negative_quorum, :required_alternative]
+  expect flaws.map(flaw => "{InvalidPlan { path: ["a"], flaw }}") == [
+    "/a has the same name as a sibling",
+    "/a needs a negative number of children",
+    "/a is required, but a fallback may leave any alternative out",
+  ]
+
+  reasons: List<Refusal> = [:unknown_path, :already_reported]
+  expect reasons.map(reason => "{InvalidReport { path: ["a"], reason }}")
+    == ["/a isn't in the plan", "/a already has an outcome"]
+}

@@ -1,5 +1,7 @@
-import bulkhead { Assembly, InvalidPlan, NotSettled, Tree, fallback, group, quorum, source }
-import ./helpers { Page, after, at, outline, shop }
+import bulkhead {
+  Assembly, InvalidPlan, NotSettled, Tree, fallback, group, path_text, quorum, source,
+}
+import ./helpers { Page, after, at, blame, outline, shop }
 
 const bad_day = "+product +reviews/stars -reviews/comments -tips/personal +tips/popular "
   + "+prices/c -prices/b +prices/a"
@@ -81,6 +83,39 @@ test "a source with follow-ups gives its own value, and longer paths lead into t
   expect tree.chosen() == live and tree.get(["live", "hit"]) == hit
   expect tree.value(["live", "hit"]) == "boots"
   expect tree.get(at(each("hit", "live/other", "live/hit/hit"))) is none
+}
+
+test "two paths that have the same text are different sources" {
+  var page = Page.new(group("page", [source("a/b"), group("a", [source("b")])]))
+  _ = page.report(["a/b"], :success("one"))
+  expect page.demand(["a", "b"]) == :needed
+  _ = page.report(["a", "b"], :success("two"))
+
+  expect path_text(["a/b"]) == "/a/b" and path_text(["a", "b"]) == "/a/b"
+  tree = try page.answer().tree
+  expect tree.value(["a/b"]) == "one" and tree.value(["a", "b"]) == "two"
+}
+
+test "two spellings of a letter are different names" {
+  (first, second) = each(("\u{e9}", "e\u{301}"), ("e\u{301}", "\u{e9}"))
+  var page = Page.new(group("page", [source("\u{e9}"), source("e\u{301}")]))
+  _ = page.report([first], :success("one"))
+  expect page.sources(:needed) == [[second]]
+}
+
+test "a copy of a run goes its own way" {
+  var original = after(fallback("f", [source("live"), source("cached")]), "+cached")
+  var other = copy original
+  _ = original.report(["live"], :success("new"))
+  answer = original.answer()
+  expect outline(answer.tree) == "f>live" and answer.failures.is_empty()
+
+  expect other.demand(["live"]) == :needed
+  expect other.answer() fails NotSettled {}
+  _ = other.report(["live"], :failure("down"))
+  expect outline(other.answer().tree) == "f>cached"
+  expect blame(other.answer()) == ["/live: down, reported, fallback at /"]
+  expect original.answer() == answer
 }
 
 unique type Ticket { seat: Int }
