@@ -129,14 +129,11 @@ pub fn Assembly.report(edit self, path: [Text], take outcome: Outcome<Value, Err
     stops_at(@root, path, stop.path, stop.absorbed_by)
   }
 
+  route = @route_to(path, :source)
   spec earlier = @root
   has_failed = outcome is :failure(_)
-  route = work.route_to(@root, path)
   spec ended: node.Body<Value, Error> = :source(outcome)
-  if not @root.record(path, :source(outcome)) {
-    fail InvalidReport { path, reason: @root.refusal(path) }
-  }
-
+  if not @root.record(path, :source(outcome)) { panic("an unfinished source takes a report") }
   proof a_change_is_recorded(earlier, @root, path, ended, old outcome, none)
   proof a_report_follows_its_route(earlier, @root, path, ended, old outcome, none, route)
   proof a_report_moves_demands_on(earlier, @root, path, old outcome, none)
@@ -181,14 +178,13 @@ pub fn Assembly.report_with_follow_ups(
 
   claim if succeeds { result.stop is none }
 
-  if @demand(path) is none { fail InvalidReport { path, reason: @root.refusal(path) } }
+  route = @route_to(path, :source)
   plans.validate(group("", follow_ups)) catch invalid {
     fail InvalidPlan { ..invalid, path: path + invalid.path }
   }
 
   spec earlier = @root
   spec outcome: Outcome<Value, Error> = :success(value)
-  route = work.route_to(@root, path)
   body = node.with_follow_ups<Value, Error>(value, follow_ups)
   spec ended = body
   if not @root.record(path, body) { panic("an unfinished source takes a report") }
@@ -282,13 +278,10 @@ pub fn Assembly.give_up<Value: Owned, Error: Owned + Copy>(
   }
 
   proof the_counts_find_unfinished_sources(@root, path)
-  part = @root.find(path) else fail InvalidReport { path, reason: :unknown_path }
-  if not part.has_unfinished_source() { fail InvalidReport { path, reason: :already_reported } }
-
+  route = @route_to(path, :whole_node)
   ended = work.unfinished_below(@root, path)
   demands = ended.map(source => @demand(source) else panic("an unfinished source has a demand"))
   spec earlier = @root
-  route = work.route_to(@root, path)
   deadline.fail_each(edit @root, ended, error)
   proof giving_up_finishes_the_node(earlier, @root, path, ended, error)
   proof giving_up_follows_its_route(earlier, @root, path, route)
@@ -302,6 +295,13 @@ pub fn Assembly.give_up<Value: Owned, Error: Owned + Copy>(
   }
 
   GivenUp { ended, demands, update }
+}
+
+// Every change begins here. This refuses its path, or else notes what its update will be found
+// from.
+inline fn Assembly.route_to(self, path: [Text], target: node.Target) -> List<work.Waypoint>
+    fails InvalidReport {
+  work.route_to(@root, path, target) catch reason { fail InvalidReport { path, reason } }
 }
 
 // Says whether a node has what it needs, going by its own subtree alone. Returns none if the plan

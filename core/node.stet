@@ -207,14 +207,17 @@ pub table Refusal  | description: Str {
   already_reported | "already has an outcome"
 }
 
-// Says why a report is refused, given that its path isn't an unfinished source's.
-pub fn Node.refusal(self, path: [Text]) -> Refusal {
-  found = @find(path) else return :unknown_path
-  if found.body is :branch(branch) and branch.own_value is none {
-    :not_a_source
-  } else {
-    :already_reported
+// What a call ends: one source, as a report does, or all that's left of a node, as giving up does.
+pub type Target = source | whole_node
+
+// Says why a call can't end this node, or returns none if it can.
+pub fn Node.refusal(self, target: Target) -> Refusal? {
+  if target is :source and @body is :branch(branch) {
+    // A source that has follow-ups has had its outcome, even if they haven't had theirs.
+    return if branch.own_value is none { :not_a_source } else { :already_reported }
   }
+
+  if @has_unfinished_source() { none } else { :already_reported }
 }
 
 // Gives the unfinished source at a path the body that it ended with. If there's no such source,

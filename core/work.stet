@@ -2,7 +2,7 @@
 import ./lemmas/growth { paths_go_through }
 import ./lemmas/paths { paths_of }
 import ./lemmas/progress { a_settled_node_wants_nothing }
-import ./lemmas/route { child_at, is_route_between, is_route_to }
+import ./lemmas/route { can_end, child_at, is_route_between, is_route_to }
 import ./lemmas/updates {
   a_swept_child_is_listed, an_idle_report_changes_nothing, cutoffs_move_one_way,
   lists_changes_before, lists_moves, moves_into, the_reported_child_is_listed,
@@ -13,7 +13,7 @@ import ./lemmas/wanted {
   lists_wanted_before,
 }
 import ./meaning { demand_at, is_dropped, is_unfinished, lists_below }
-import ./node { Branch, Node }
+import ./node { Branch, Node, Refusal, Target }
 import ./path { NodePath, Trail, into_paths, under }
 
 pub table Demand | urgency: Int {
@@ -107,37 +107,46 @@ pub fn unfinished_below<Value: Owned, Error: Owned>(
   inner.map(rest => path + rest)
 }
 
-// A branch on the way to a node: which child leads on, and its cutoffs before the report.
+// A branch on the way to a node: which child leads on, and its cutoffs before that node changed.
 pub data Waypoint { at: Size, before: Cutoffs }
 
-// Notes the cutoffs of each branch on the way to a node. Outside that node, reports within it can
-// move only these, so comparing them afterward finds what changed without a walk of the whole tree.
-pub fn route_to<Value: Owned, Error: Owned>(
+// Notes the cutoffs of each branch on the way to a node, or fails if the call can't end that node.
+// Outside it, a change within it can move only these cutoffs, so comparing them afterward finds
+// what changed without a walk of the whole tree.
+pub inline fn route_to<Value: Owned, Error: Owned>(
   node: Node<Value, Error>,
   path: [Text],
-) -> List<Waypoint> {
-  claim is_route_to(node, path, result)
+  target: Target,
+) -> List<Waypoint> fails Refusal {
+  claim succeeds == can_end(node, path, target)
+  claim if succeeds { is_route_to(node, path, result) }
 
   var route = List<Waypoint>()
-  extend_route(edit route, node, path)
+  add_route_back(edit route, node, path, target)
+  route.reverse()
   route
 }
 
-fn extend_route<Value: Owned, Error: Owned>(
+// Notes each waypoint on the way back up, so that a call that's refused has noted none.
+fn add_route_back<Value: Owned, Error: Owned>(
   edit route: List<Waypoint>,
   node: Node<Value, Error>,
   path: [Text],
-) {
-  spec start = old route.size
+  target: Target,
+) fails Refusal {
+  proved require route.is_empty()
+  claim succeeds == can_end(node, path, target)
+  claim if succeeds { is_route_to(node, path, route.reversed()) }
 
-  claim route.size >= start and route[..start] == old route
-  claim is_route_to(node, path, route[start..])
+  [name, ..] = path else {
+    if node.refusal(target) is some(reason) { fail reason }
+    return
+  }
 
-  :branch(branch) = node.body else return
-  [name, ..] = path else return
-  at = branch.positions.get(name) else return
+  :branch(branch) = node.body else fail :unknown_path
+  at = branch.positions.get(name) else fail :unknown_path
+  add_route_back(edit route, branch.children[at], path[1..], target)
   route.push(Waypoint { at, before: cutoffs(branch) })
-  extend_route(edit route, branch.children[at], path[1..])
 }
 
 // Lists the sources of `earlier`, where the route was noted, that have become pointless since.

@@ -3,7 +3,7 @@ import ../meaning {
   AnyPath, are_fresh, can_become, ends_alike, follow_ups_at, has_ended, is_recorded, is_unfinished,
   layout_of, needs_child, node_at, outcome_at, planned_layout, survives,
 }
-import ../node { Body, Node, Outcome }
+import ../node { Body, Node, Outcome, Target }
 import ../plan { Plan }
 import ../work { Waypoint, cutoffs }
 import ./layout { a_fresh_node_has_its_layout, a_fresh_node_has_no_reports, layouts_last }
@@ -110,6 +110,18 @@ proof fn follow_ups_start_fresh<Value: Owned, Error: Owned>(
         a_fresh_node_has_no_reports(branch.children[at], plans[at], path.names[1..])
       }
     }
+  }
+}
+
+// Whether a path leads to something that a call can end.
+pub spec fn can_end<Value: Owned, Error: Owned>(
+  node: Node<Value, Error>,
+  path: [Text],
+  target: Target,
+) -> Bool {
+  match target {
+    :source => is_unfinished(node, path)
+    :whole_node => node_at(node, path) is some(found) and found.has_unfinished_source()
   }
 }
 
