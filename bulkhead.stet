@@ -11,7 +11,7 @@ import ./core/lemmas/giving_up {
   giving_up_finishes_the_node, giving_up_follows_its_route, giving_up_moves_demands_on,
   only_a_usable_node_survives, the_counts_find_unfinished_sources,
 }
-import ./core/lemmas/growth { new_sources_complete_the_list }
+import ./core/lemmas/growth { having, new_sources_complete_the_list }
 import ./core/lemmas/lateness { a_deadline_settles_the_same_tree, failures_leave_the_tree }
 import ./core/lemmas/progress {
   a_report_finishes_one_source, a_settled_node_wants_nothing, an_unsettled_node_needs_a_source,
@@ -86,14 +86,15 @@ InvalidReport is Shown {
   fn text(self) -> Text { "{path_text(@path)} {@reason.description}" }
 }
 
-// What one report changed. A source is named at most once in each list, over all the reports.
+// What one report or give-up changed. Over a whole run, each list names a source at most once.
 pub data Update {
-  // How far a failure has spread so far, or none for a success. It spreads further if the quorum or
-  // fallback that holds it runs out of children.
+  // How far the loss of the source or node has spread so far. It spreads further if the quorum or
+  // fallback that holds it runs out of children. This is none for a success, or for giving up on a
+  // node that was already usable.
   stop: Stop?,
   // Sources that should now be started, which are new or were on standby.
   needed: List<NodePath>,
-  // Sources that can now be canceled, or never started.
+  // Unfinished sources that can now be canceled, or never started.
   pointless: List<NodePath>,
   // New sources that are on standby. Only a report with follow-ups has any.
   standby: List<NodePath> = [],
@@ -129,20 +130,19 @@ pub fn Assembly.report(edit self, path: [Text], take outcome: Outcome<Value, Err
     stops_at(@root, path, stop.path, stop.absorbed_by)
   }
 
-  route = @route_to(path, :source)
   spec earlier = @root
+  route = @route_to(path, :source)
   has_failed = outcome is :failure(_)
-  spec ended: node.Body<Value, Error> = :source(outcome)
-  if not @root.record(path, :source(outcome)) { panic("an unfinished source takes a report") }
-  proof a_change_is_recorded(earlier, @root, path, ended, old outcome, none)
-  proof a_report_follows_its_route(earlier, @root, path, ended, old outcome, none, route)
+  body: node.Body<Value, Error> = :source(outcome)
+  spec new_body = body
+  @root.end_source(path, body)
+  proof a_change_is_recorded(earlier, @root, path, new_body, old outcome, none)
+  proof a_report_follows_its_route(earlier, @root, path, new_body, old outcome, none, route)
   proof a_report_moves_demands_on(earlier, @root, path, old outcome, none)
   proof a_report_finishes_one_source(earlier, @root, path, old outcome)
-  Update {
-    stop: if has_failed { failure.stop_of(@root, path) } else { none },
-    needed: paths.into_paths(work.newly_needed(@root, route, proof_only(earlier))),
-    pointless: paths.into_paths(work.newly_pointless(@root, route, proof_only(earlier))),
-  }
+
+  stop = if has_failed { failure.stop_of(@root, path) } else { none }
+  @update_along(route, stop, proof_only(earlier))
 }
 
 // Records that a source succeeded with a value and more work, whatever its demand. The follow-ups
@@ -178,31 +178,48 @@ pub fn Assembly.report_with_follow_ups(
 
   claim if succeeds { result.stop is none }
 
-  route = @route_to(path, :source)
-  plans.validate(group("", follow_ups)) catch invalid {
-    fail InvalidPlan { ..invalid, path: path + invalid.path }
+  // A success never takes old work off standby, so all that it needs is new.
+  claim if succeeds {
+    every other in result.needed { demand_at(old @root, other) is none }
   }
 
   spec earlier = @root
   spec outcome: Outcome<Value, Error> = :success(value)
+  route = @route_to(path, :source)
+  plans.validate_follow_ups(path, follow_ups)
   body = node.with_follow_ups<Value, Error>(value, follow_ups)
-  spec ended = body
-  if not @root.record(path, body) { panic("an unfinished source takes a report") }
-  proof a_change_is_recorded(earlier, @root, path, ended, outcome, follow_ups)
-  proof a_report_follows_its_route(earlier, @root, path, ended, outcome, follow_ups, route)
+  spec new_body = body
+  @root.end_source(path, body)
+  proof a_change_is_recorded(earlier, @root, path, new_body, outcome, follow_ups)
+  proof a_report_follows_its_route(earlier, @root, path, new_body, outcome, follow_ups, route)
   proof a_report_moves_demands_on(earlier, @root, path, outcome, follow_ups)
 
-  // A success never takes old work off standby, so all that it needs is new.
+  var update = @update_along(route, none, proof_only(earlier))
   added = work.unfinished_below(@root, path)
-  dropped = paths.into_paths(work.newly_pointless(@root, route, proof_only(earlier)))
-  proof new_sources_complete_the_list(earlier, @root, path, ended, added, :needed, [])
-  proof new_sources_complete_the_list(earlier, @root, path, ended, added, :pointless, dropped)
-  proof new_sources_complete_the_list(earlier, @root, path, ended, added, :standby, [])
-  Update {
-    stop: none,
-    needed: added.filter(new => @demand(new) == :needed),
-    pointless: dropped + added.filter(new => @demand(new) == :pointless),
-    standby: added.filter(new => @demand(new) == :standby),
+  proof new_sources_complete_the_list(earlier, @root, path, new_body, added, :needed, update.needed)
+  proof new_sources_complete_the_list(
+    earlier, @root, path, new_body, added, :pointless, update.pointless,
+  )
+  proof new_sources_complete_the_list(earlier, @root, path, new_body, added, :standby, [])
+  @add_by_demand(edit update, added)
+  update
+}
+
+// Adds each of these unfinished sources to the update's list for its demand.
+inline fn Assembly.add_by_demand(self, edit update: Update, take sources: List<NodePath>) {
+  spec start = update
+  spec all = sources
+  for at, source in take sources {
+    invariant update.stop == start.stop
+    invariant update.needed == start.needed + having(@root, :needed, all[..at])
+    invariant update.pointless == start.pointless + having(@root, :pointless, all[..at])
+    invariant update.standby == start.standby + having(@root, :standby, all[..at])
+
+    match @demand(source) else panic("an unfinished source has a demand") {
+      :needed => update.needed.push(source)
+      :pointless => update.pointless.push(source)
+      :standby => update.standby.push(source)
+    }
   }
 }
 
@@ -212,8 +229,7 @@ pub data GivenUp {
   // The demand that each of those had in the whole run just before the call, in the same order. Go
   // by this when laying blame, since only a source that was needed was being waited for.
   demands: List<Demand>,
-  // What changed outside the node. Its stop is where the node's loss has stopped so far, or none if
-  // the node was already usable.
+  // Where the node's loss has stopped, and what changed outside the node.
   update: Update,
 }
 
@@ -277,31 +293,41 @@ pub fn Assembly.give_up<Value: Owned, Error: Owned + Copy>(
     stops_at(@root, path, stop.path, stop.absorbed_by)
   }
 
+  spec earlier = @root
   proof the_counts_find_unfinished_sources(@root, path)
   route = @route_to(path, :whole_node)
   ended = work.unfinished_below(@root, path)
   demands = ended.map(source => @demand(source) else panic("an unfinished source has a demand"))
-  spec earlier = @root
   deadline.fail_each(edit @root, ended, error)
   proof giving_up_finishes_the_node(earlier, @root, path, ended, error)
   proof giving_up_follows_its_route(earlier, @root, path, route)
   proof giving_up_moves_demands_on(earlier, @root, path)
   proof only_a_usable_node_survives(earlier, @root, path)
   proof failures_leave_the_tree(earlier, @root)
-  update = Update {
-    stop: failure.stop_of(@root, path),
-    needed: paths.into_paths(work.newly_needed(@root, route, proof_only(earlier))),
-    pointless: paths.into_paths(work.newly_pointless(@root, route, proof_only(earlier))),
-  }
 
+  update = @update_along(route, failure.stop_of(@root, path), proof_only(earlier))
   GivenUp { ended, demands, update }
 }
 
-// Every change begins here. This refuses its path, or else notes what its update will be found
-// from.
+// Every change begins here. This refuses the path, or else notes how things stand along it.
 inline fn Assembly.route_to(self, path: [Text], target: node.Target) -> List<work.Waypoint>
     fails InvalidReport {
   work.route_to(@root, path, target) catch reason { fail InvalidReport { path, reason } }
+}
+
+// Every change ends here. This names the sources of `earlier`, where the route was noted, whose
+// demand has changed since.
+inline fn Assembly.update_along(
+  self,
+  route: [work.Waypoint],
+  take stop: Stop?,
+  earlier: ProofOnly<Node<Value, Error>>,
+) -> Update {
+  Update {
+    stop,
+    needed: paths.into_paths(work.newly_needed(@root, route, earlier)),
+    pointless: paths.into_paths(work.newly_pointless(@root, route, earlier)),
+  }
 }
 
 // Says whether a node has what it needs, going by its own subtree alone. Returns none if the plan

@@ -40,10 +40,7 @@ pub fn fail_each<Value: Owned, Error: Owned + Copy>(
 
     spec before = node
     proof a_source_has_a_demand_until_it_ends(start, node, path)
-    if not node.record(path, :source(:failure(error))) {
-      panic("an unfinished source takes a report")
-    }
-
+    node.end_source(path, :source(:failure(error)))
     proof a_change_is_recorded(before, node, path, :source(:failure(error)), :failure(error), none)
     proof changes_add_up(start, before, node)
   }

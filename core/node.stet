@@ -220,26 +220,30 @@ pub fn Node.refusal(self, target: Target) -> Refusal? {
   if @has_unfinished_source() { none } else { :already_reported }
 }
 
-// Gives the unfinished source at a path the body that it ended with. If there's no such source,
-// this changes nothing and returns false.
-pub fn Node.record(edit self, path: [Text], take ended: Body<Value, Error>) -> Bool {
+// Gives the unfinished source at a path the body that it ended with.
+pub inline fn Node.end_source(edit self, path: [Text], take new_body: Body<Value, Error>) {
+  if not @record(path, new_body) { panic("an unfinished source takes a report") }
+}
+
+// If there's no unfinished source at the path, this changes nothing and returns false.
+fn Node.record(edit self, path: [Text], take new_body: Body<Value, Error>) -> Bool {
   decreases (path.size, 1)
   claim result == is_unfinished(old self, path)
   claim if result {
-    changes_only(old self, self, path, old ended)
+    changes_only(old self, self, path, old new_body)
   } else {
     identical(self, old self)
   }
 
   claim (old self).status() is :undecided or @status() == (old self).status()
 
-  if edit @body is :branch(branch) { return branch.record(path, ended) }
+  if edit @body is :branch(branch) { return branch.record(path, new_body) }
   if not path.is_empty() or @body is not :source(none) { return false }
-  @body = ended
+  @body = new_body
   true
 }
 
-fn Branch.record(edit self, path: [Text], take ended: Body<Value, Error>) -> Bool {
+fn Branch.record(edit self, path: [Text], take new_body: Body<Value, Error>) -> Bool {
   decreases (path.size, 0)
   claim if not result { identical(self, old self) }
   claim (old self).status() is :undecided or @status() == (old self).status()
@@ -252,7 +256,7 @@ fn Branch.record(edit self, path: [Text], take ended: Body<Value, Error>) -> Boo
     now = @children[place]
     identical(@children, (old @children).with_item_at(place, now))
       and result == is_unfinished(was, path[1..])
-      and (not result or changes_only(was, now, path[1..], old ended))
+      and (not result or changes_only(was, now, path[1..], old new_body))
   } else {
     not result
   }
@@ -261,7 +265,7 @@ fn Branch.record(edit self, path: [Text], take ended: Body<Value, Error>) -> Boo
   at = @positions.get(name) else return false
   edit child = @children[at]
   before = child.standing()
-  if not child.record(path[1..], ended) { return false }
+  if not child.record(path[1..], new_body) { return false }
   @tally.add(before, -1)
   @tally.add(child.standing(), 1)
 

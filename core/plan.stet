@@ -59,6 +59,17 @@ pub fn validate(plan: Plan) fails InvalidPlan {
   _ = inspect(plan, edit path) catch flaw { fail InvalidPlan { path, flaw } }
 }
 
+// Fails with the first flaw in the follow-ups of the source at a path, and with its whole path.
+pub fn validate_follow_ups(source_path: [Text], follow_ups: [Plan]) fails InvalidPlan {
+  claim succeeds == are_well_formed(follow_ups)
+
+  // The source is about to become a group of its follow-ups, so they're checked as one. That group
+  // needs no name, since a flaw's path starts below it.
+  validate(branch("", :group, follow_ups)) catch invalid {
+    fail InvalidPlan { ..invalid, path: source_path + invalid.path }
+  }
+}
+
 // What a parent needs to know of a valid child. It's passed up so that no node is visited twice.
 data Summary { has_source: Bool, can_fail: Bool }
 

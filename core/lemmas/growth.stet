@@ -53,10 +53,10 @@ proof fn new_sources_are_below<Value: Owned, Error: Owned>(
   before: Node<Value, Error>,
   after: Node<Value, Error>,
   top: [Text],
-  ended: Body<Value, Error>,
+  new_body: Body<Value, Error>,
   path: [Text],
 ) {
-  require changes_only(before, after, top, ended), ended is :branch(_)
+  require changes_only(before, after, top, new_body), new_body is :branch(_)
   claim if is_unfinished(after, path) { top.is_prefix_of(path) == not is_unfinished(before, path) }
 
   if before.body is :branch(was)
@@ -64,7 +64,7 @@ proof fn new_sources_are_below<Value: Owned, Error: Owned>(
       and path.size > 0
       and path[0] == top[0]
       and was.positions.get(top[0]) is some(at) {
-    new_sources_are_below(was.children[at], now.children[at], top[1..], ended, path[1..])
+    new_sources_are_below(was.children[at], now.children[at], top[1..], new_body, path[1..])
   }
 }
 
@@ -72,10 +72,10 @@ proof fn growth_holds_back_the_same<Value: Owned, Error: Owned>(
   before: Node<Value, Error>,
   after: Node<Value, Error>,
   top: [Text],
-  ended: Body<Value, Error>,
+  new_body: Body<Value, Error>,
   path: [Text],
 ) {
-  require changes_only(before, after, top, ended), can_become(before, after)
+  require changes_only(before, after, top, new_body), can_become(before, after)
   require node_at(after, top) is some(found) and survives(found, true)
   claim survives(after, true) == survives(before, true)
   claim not moves_into(before, after, :needed, path)
@@ -87,7 +87,7 @@ proof fn growth_holds_back_the_same<Value: Owned, Error: Owned>(
       was.children[at],
       now.children[at],
       top[1..],
-      ended,
+      new_body,
       if path.size > 0 { path[1..] } else { path },
     )
     same_survivors(was.children, now.children, true)
@@ -99,40 +99,49 @@ proof fn growth_holds_back_the_same<Value: Owned, Error: Owned>(
   }
 }
 
+// Those of a list's sources that are in this demand.
+pub spec fn having<Value: Owned, Error: Owned>(
+  node: Node<Value, Error>,
+  demand: Demand,
+  paths: [NodePath],
+) -> [NodePath] {
+  paths.filter(path => demand_at(node, path) == demand)
+}
+
 // The old sources that came into a demand, and then the new ones that are in it, are all that did.
 pub proof fn new_sources_complete_the_list<Value: Owned, Error: Owned>(
   before: Node<Value, Error>,
   after: Node<Value, Error>,
   top: [Text],
-  ended: Body<Value, Error>,
+  new_body: Body<Value, Error>,
   added: [NodePath],
   demand: Demand,
   moved: [NodePath],
 ) {
-  require changes_only(before, after, top, ended), ended is :branch(_), can_become(before, after)
+  require changes_only(before, after, top, new_body),
+    new_body is :branch(_),
+    can_become(before, after)
   require node_at(after, top) is some(found) and survives(found, true)
   require lists_below(after, top, added)
-  require if demand is :pointless {
-    lists_moves(before, after, demand, moved)
-  } else {
+  require if demand is :standby {
     moved.size == 0
+  } else {
+    lists_moves(before, after, demand, moved)
   }
 
-  claim lists_changes(
-    before,
-    after,
-    demand,
-    moved + added.filter(path => demand_at(after, path) == demand),
-  )
+  claim lists_changes(before, after, demand, moved + having(after, demand, added))
 
-  spec new = added.filter(path => demand_at(after, path) == demand)
+  claim every path: AnyPath { not moves_into(before, after, :needed, path.names) } by {
+    growth_holds_back_the_same(before, after, top, new_body, path.names)
+  }
+
+  spec new = having(after, demand, added)
   prove every path: AnyPath {
     moved.has(path.names) == moves_into(before, after, demand, path.names)
       and new.has(path.names)
         == (demand_at(before, path.names) is none and demand_at(after, path.names) == demand)
   } by {
-    new_sources_are_below(before, after, top, ended, path.names)
-    growth_holds_back_the_same(before, after, top, ended, path.names)
+    new_sources_are_below(before, after, top, new_body, path.names)
     demand_never_goes_back(before, after, path.names)
   }
 

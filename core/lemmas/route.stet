@@ -32,11 +32,11 @@ pub spec fn changes_only<Value: Owned, Error: Owned>(
   before: Node<Value, Error>,
   after: Node<Value, Error>,
   path: [Text],
-  ended: Body<Value, Error>,
+  new_body: Body<Value, Error>,
 ) -> Bool {
   if after.name != before.name or after.is_required != before.is_required { return false }
   :branch(was) = before.body
-    else return path.size == 0 and before.body is :source(none) and identical(after.body, ended)
+    else return path.size == 0 and before.body is :source(none) and identical(after.body, new_body)
 
   after.body is :branch(now)
     and now.rule == was.rule
@@ -46,24 +46,31 @@ pub spec fn changes_only<Value: Owned, Error: Owned>(
     and was.positions.get(path[0]) is some(at)
     and now.children.size == was.children.size
     and identical(now.children, was.children.with_item_at(at, now.children[at]))
-    and changes_only(was.children[at], now.children[at], path[1..], ended)
+    and changes_only(was.children[at], now.children[at], path[1..], new_body)
 }
 
 pub proof fn a_change_is_recorded<Value: Owned, Error: Owned>(
   before: Node<Value, Error>,
   after: Node<Value, Error>,
   path: [Text],
-  ended: Body<Value, Error>,
+  new_body: Body<Value, Error>,
   outcome: Outcome<Value, Error>,
   follow_ups: [Plan]?,
 ) {
-  require changes_only(before, after, path, ended), is_ending(ended, outcome, follow_ups)
+  require changes_only(before, after, path, new_body), is_ending(new_body, outcome, follow_ups)
   claim is_recorded(before, after, path, outcome, follow_ups)
 
   if before.body is :branch(was)
       and after.body is :branch(now)
       and was.positions.get(path[0]) is some(at) {
-    a_change_is_recorded(was.children[at], now.children[at], path[1..], ended, outcome, follow_ups)
+    a_change_is_recorded(
+      was.children[at],
+      now.children[at],
+      path[1..],
+      new_body,
+      outcome,
+      follow_ups,
+    )
     can_stay(before)
     prove can_become(before, after)
     prove every other: AnyPath {
@@ -168,24 +175,24 @@ pub proof fn a_report_follows_its_route<Value: Owned, Error: Owned>(
   before: Node<Value, Error>,
   after: Node<Value, Error>,
   path: [Text],
-  ended: Body<Value, Error>,
+  new_body: Body<Value, Error>,
   outcome: Outcome<Value, Error>,
   follow_ups: [Plan]?,
   route: [Waypoint],
 ) {
-  require changes_only(before, after, path, ended), is_ending(ended, outcome, follow_ups)
+  require changes_only(before, after, path, new_body), is_ending(new_body, outcome, follow_ups)
   require is_route_to(before, path, route)
   claim is_route_between(before, after, route)
   claim follow_ups is none or (node_at(after, path) is some(found) and survives(found, true))
 
-  a_change_is_recorded(before, after, path, ended, outcome, follow_ups)
+  a_change_is_recorded(before, after, path, new_body, outcome, follow_ups)
   if before.body is :branch(was) and after.body is :branch(now) {
     spec at = route[0].at
     a_report_follows_its_route(
       was.children[at],
       now.children[at],
       path[1..],
-      ended,
+      new_body,
       outcome,
       follow_ups,
       route[1..],
