@@ -325,8 +325,8 @@ inline fn Assembly.update_along(
 ) -> Update {
   Update {
     stop,
-    needed: paths.into_paths(work.newly_needed(@root, route, earlier)),
-    pointless: paths.into_paths(work.newly_pointless(@root, route, earlier)),
+    needed: paths.into_paths(work.moved_into(@root, route, :needed, earlier)),
+    pointless: paths.into_paths(work.moved_into(@root, route, :pointless, earlier)),
   }
 }
 

@@ -7,8 +7,9 @@ pub type NodePath = List<Text>
 // List would move all the others, which takes minutes in a deep plan.
 pub type Trail = Deque<Text>
 
-// Turns trails that start at a child into trails that start at its parent.
-pub fn under(child: Text, take trails: List<Trail>) -> List<Trail> {
+// Turns trails that start at a child into trails that start at its parent. It's inline because
+// every update calls it at each level of its route, mostly with no trails.
+pub inline fn under(child: Text, take trails: List<Trail>) -> List<Trail> {
   claim paths_of(result) == prefixed(child, paths_of(old trails))
 
   for edit trail in trails { trail.push_front(child) }

@@ -4,9 +4,8 @@ import ./lemmas/paths { paths_of }
 import ./lemmas/progress { a_settled_node_wants_nothing }
 import ./lemmas/route { can_end, child_at, is_route_between, is_route_to }
 import ./lemmas/updates {
-  a_swept_child_is_listed, an_idle_report_changes_nothing, cutoffs_move_one_way,
-  lists_changes_before, lists_moves, moves_into, the_reported_child_is_listed,
-  the_sweep_misses_nothing,
+  a_swept_child_is_listed, an_idle_sweep_moves_nothing, cutoffs_move_one_way, lists_changes_before,
+  lists_moves, moves_into, the_changed_child_is_listed, the_sweep_misses_nothing,
 }
 import ./lemmas/wanted {
   a_wanted_child_is_listed, an_unwanted_child_is_skipped, cutoffs_are_exact, lists_wanted,
@@ -149,86 +148,59 @@ fn add_route_back<Value: Owned, Error: Owned>(
   route.push(Waypoint { at, before: cutoffs(branch) })
 }
 
-// Lists the sources of `earlier`, where the route was noted, that have become pointless since.
-pub fn newly_pointless<Value: Owned, Error: Owned>(
+// Lists the sources of `earlier`, where the route was noted, that have since become needed, or else
+// pointless. They're in the child that the route leads to, or in one that a cutoff has swept past.
+pub fn moved_into<Value: Owned, Error: Owned>(
   node: Node<Value, Error>,
   route: [Waypoint],
+  demand: Demand,
   earlier: ProofOnly<Node<Value, Error>>,
 ) -> List<Trail> {
-  proved require is_route_between(earlier, node, route)
-  claim lists_moves(earlier, node, :pointless, paths_of(result))
-  claim every path in paths_of(result) { is_dropped(node, path) } by {
-    prove moves_into(earlier, node, :pointless, path)
+  proved require is_route_between(earlier, node, route) and demand is not :standby
+  claim lists_moves(earlier, node, demand, paths_of(result))
+  claim if demand is :pointless {
+    every path in paths_of(result) { is_dropped(node, path) }
+  } by {
+    prove every path in paths_of(result) { moves_into(earlier, node, demand, path) }
   }
 
-  proof an_idle_report_changes_nothing(earlier, node, route, :pointless)
-  :branch(branch) = node.body else return []
-  Waypoint { at, before } = route.first() else return []
-  if at >= before.pointless_from { return [] }
-
-  inside = newly_pointless(branch.children[at], route[1..], proof_only(child_at(earlier, at)))
-  proof the_reported_child_is_listed(earlier, node, route, :pointless, paths_of(inside))
-  proof cutoffs_move_one_way(earlier, node, route)
-  var found = under(branch.children[at].name, inside)
-  for dropped in cutoffs(branch).pointless_from..before.pointless_from {
-    // The changes inside the reported child and the earlier ones have each been listed once.
-    invariant lists_changes_before(earlier, node, route, :pointless, dropped, paths_of(found))
-
-    child = branch.children[dropped]
-    inner = unfinished(child, :standby)
-    proof a_swept_child_is_listed(
-      earlier,
-      node,
-      route,
-      :pointless,
-      paths_of(found),
-      dropped,
-      paths_of(inner),
-    )
-    found.append(under(child.name, inner))
-  }
-
-  proof the_sweep_misses_nothing(earlier, node, route, :pointless, paths_of(found))
-  found
-}
-
-// Lists the sources of `earlier`, where the route was noted, that have come off standby since.
-pub fn newly_needed<Value: Owned, Error: Owned>(
-  node: Node<Value, Error>,
-  route: [Waypoint],
-  earlier: ProofOnly<Node<Value, Error>>,
-) -> List<Trail> {
-  proved require is_route_between(earlier, node, route)
-  claim lists_moves(earlier, node, :needed, paths_of(result))
-
-  proof an_idle_report_changes_nothing(earlier, node, route, :needed)
+  proof an_idle_sweep_moves_nothing(earlier, node, route, demand)
   :branch(branch) = node.body else return []
   Waypoint { at, before } = route.first() else return []
   now = cutoffs(branch)
-  if at >= now.standby_from { return [] }
 
-  inside = newly_needed(branch.children[at], route[1..], proof_only(child_at(earlier, at)))
-  proof the_reported_child_is_listed(earlier, node, route, :needed, paths_of(inside))
+  // A child that comes off standby brings just what it needs, but one that's dropped takes its own
+  // backups with it.
+  (first, end, least) = if demand is :needed {
+    (before.standby_from, now.standby_from, Demand.needed)
+  } else {
+    (now.pointless_from, before.pointless_from, Demand.standby)
+  }
+
+  if at >= end { return [] }
+
+  inside = moved_into(branch.children[at], route[1..], demand, proof_only(child_at(earlier, at)))
+  proof the_changed_child_is_listed(earlier, node, route, demand, paths_of(inside))
+  proof cutoffs_move_one_way(earlier, node, route)
   var found = under(branch.children[at].name, inside)
-  for promoted in before.standby_from..now.standby_from {
-    // The changes inside the reported child and the earlier ones have each been listed once.
-    invariant lists_changes_before(earlier, node, route, :needed, promoted, paths_of(found))
+  for swept in first..end {
+    // The moves inside the changed child and the earlier ones have each been listed once.
+    invariant lists_changes_before(earlier, node, route, demand, swept, paths_of(found))
 
-    child = branch.children[promoted]
-    inner = unfinished(child, :needed)
+    child = branch.children[swept]
+    inner = unfinished(child, least)
     proof a_swept_child_is_listed(
       earlier,
       node,
       route,
-      :needed,
+      demand,
       paths_of(found),
-      promoted,
+      swept,
       paths_of(inner),
     )
     found.append(under(child.name, inner))
   }
 
-  // Nothing outside the reported child and the promoted ones has become needed.
-  proof the_sweep_misses_nothing(earlier, node, route, :needed, paths_of(found))
+  proof the_sweep_misses_nothing(earlier, node, route, demand, paths_of(found))
   found
 }

@@ -1,4 +1,4 @@
-// A report changes only the nodes on the route to its source, and moves cutoffs only one way.
+// A report or a give-up changes only the nodes on its route, and the one that the route leads to.
 import ../meaning {
   AnyPath, are_fresh, can_become, ends_alike, follow_ups_at, has_ended, is_recorded, is_unfinished,
   layout_of, needs_child, node_at, outcome_at, planned_layout, survives,

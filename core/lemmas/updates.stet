@@ -1,4 +1,4 @@
-// Comparing the cutoffs along a report's route finds each source whose demand changed, once.
+// Comparing the cutoffs along the route to a change finds each source whose demand changed, once.
 import ../meaning { AnyPath, comes_into, demand_at, has_no_repeats, survives }
 import ../node { Node }
 import ../path { NodePath }
@@ -10,7 +10,7 @@ import ./route { growth_loses_nothing, is_route_between }
 import ./survival { status_is_exact }
 import ./wanted { cutoffs_are_exact, first_step, is_wanted, lists_wanted }
 
-// Whether a source that was there before a report has come into this demand.
+// Whether a source that was there before a change has come into this demand.
 pub spec fn moves_into<Value: Owned, Error: Owned>(
   before: Node<Value, Error>,
   after: Node<Value, Error>,
@@ -31,7 +31,7 @@ pub spec fn lists_moves<Value: Owned, Error: Owned>(
   }
 }
 
-// The children that a report has moved into a demand, and whether it can have changed anything.
+// The children that a change has moved into a demand, and whether it can have moved anything.
 pub spec data Sweep { from: Int, to: Int, is_idle: Bool }
 
 pub spec fn sweep<Value: Owned, Error: Owned>(
@@ -75,7 +75,7 @@ pub proof fn cutoffs_move_one_way<Value: Owned, Error: Owned>(
     pointless.from <= pointless.to
   }
 
-  // The reported child is swept only if its parent has just been lost.
+  // The changed child is swept only if its parent has just been lost.
   claim if not pointless.is_idle and pointless.from <= route[0].at {
     survives(before, true) and not survives(after, true)
   }
@@ -97,7 +97,7 @@ pub proof fn cutoffs_move_one_way<Value: Owned, Error: Owned>(
   }
 }
 
-// Whether a path is one of the changes that start inside the reported child, or at a child before
+// Whether a path is one of the changes that start inside the changed child, or at a child before
 // `end`.
 spec fn is_change_before<Value: Owned, Error: Owned>(
   before: Node<Value, Error>,
@@ -149,7 +149,7 @@ proof fn demand_through_a_child<Value: Owned, Error: Owned>(
   cutoffs_are_exact(node)
 }
 
-// Where a change of demand comes from: inside the reported child, or from a child that was swept.
+// Where a change of demand comes from: inside the changed child, or from a child that was swept.
 proof fn a_change_has_two_causes<Value: Owned, Error: Owned>(
   before: Node<Value, Error>,
   after: Node<Value, Error>,
@@ -189,7 +189,7 @@ spec fn least_for(demand: Demand) -> Demand {
   if demand is :needed { :needed } else { :standby }
 }
 
-pub proof fn an_idle_report_changes_nothing<Value: Owned, Error: Owned>(
+pub proof fn an_idle_sweep_moves_nothing<Value: Owned, Error: Owned>(
   before: Node<Value, Error>,
   after: Node<Value, Error>,
   route: [Waypoint],
@@ -205,7 +205,7 @@ pub proof fn an_idle_report_changes_nothing<Value: Owned, Error: Owned>(
   }
 }
 
-pub proof fn the_reported_child_is_listed<Value: Owned, Error: Owned>(
+pub proof fn the_changed_child_is_listed<Value: Owned, Error: Owned>(
   before: Node<Value, Error>,
   after: Node<Value, Error>,
   route: [Waypoint],
