@@ -19,6 +19,7 @@ import ./core/lemmas/progress {
 }
 import ./core/lemmas/route { a_change_is_recorded, a_report_follows_its_route }
 import ./core/lemmas/survival { largest_tree_lacks_nothing, status_is_exact }
+import ./core/lemmas/updates { only_a_loss_promotes }
 import ./core/meaning {
   AnyPath, demand_at, demand_moves_on, demand_outside_moves_on, ends_alike, fails_just,
   has_true_kind, is_accurate, is_cut_short, is_dropped, is_error_at_deadline, is_fresh,
@@ -139,6 +140,7 @@ pub fn Assembly.report(edit self, path: [Text], take outcome: Outcome<Value, Err
   proof a_change_is_recorded(earlier, @root, path, new_body, old outcome, none)
   proof a_report_follows_its_route(earlier, @root, path, new_body, old outcome, none, route)
   proof a_report_moves_demands_on(earlier, @root, path, old outcome, none)
+  proof only_a_loss_promotes(earlier, @root, path, route)
   proof a_report_finishes_one_source(earlier, @root, path, old outcome)
 
   stop = if has_failed { failure.stop_of(@root, path) } else { none }
@@ -193,6 +195,7 @@ pub fn Assembly.report_with_follow_ups(
   proof a_change_is_recorded(earlier, @root, path, new_body, outcome, follow_ups)
   proof a_report_follows_its_route(earlier, @root, path, new_body, outcome, follow_ups, route)
   proof a_report_moves_demands_on(earlier, @root, path, outcome, follow_ups)
+  proof only_a_loss_promotes(earlier, @root, path, route)
 
   var update = @update_along(route, none, proof_only(earlier))
   added = work.unfinished_below(@root, path)
@@ -303,6 +306,7 @@ pub fn Assembly.give_up<Value: Owned, Error: Owned + Copy>(
   proof giving_up_follows_its_route(earlier, @root, path, route)
   proof giving_up_moves_demands_on(earlier, @root, path)
   proof only_a_usable_node_survives(earlier, @root, path)
+  proof only_a_loss_promotes(earlier, @root, path, route)
   proof failures_leave_the_tree(earlier, @root)
 
   update = @update_along(route, failure.stop_of(@root, path), proof_only(earlier))
@@ -323,9 +327,11 @@ inline fn Assembly.update_along(
   take stop: Stop?,
   earlier: ProofOnly<Node<Value, Error>>,
 ) -> Update {
+  // Only a loss takes work off standby.
+  needed = if stop is none { [] } else { work.moved_into(@root, route, :needed, earlier) }
   Update {
     stop,
-    needed: paths.into_paths(work.moved_into(@root, route, :needed, earlier)),
+    needed: paths.into_paths(needed),
     pointless: paths.into_paths(work.moved_into(@root, route, :pointless, earlier)),
   }
 }

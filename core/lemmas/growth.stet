@@ -1,12 +1,11 @@
-// A report with follow-ups adds just the sources below its own, and takes no old work off standby.
+// A report with follow-ups adds just the sources below its own.
 import ../meaning {
-  AnyPath, can_become, demand_at, is_unfinished, lists_below, lists_changes, node_at, survives,
+  AnyPath, can_become, demand_at, is_unfinished, lists_below, lists_changes, node_at,
 }
 import ../node { Body, Node }
 import ../path { NodePath }
 import ../work { Demand }
-import ./demand { demand_never_goes_back, verdicts_on_a_child_last }
-import ./pointless { same_survivors }
+import ./demand { demand_never_goes_back }
 import ./route { changes_only }
 import ./updates { lists_moves, moves_into }
 import ./wanted { lists_wanted }
@@ -68,37 +67,6 @@ proof fn new_sources_are_below<Value: Owned, Error: Owned>(
   }
 }
 
-proof fn growth_holds_back_the_same<Value: Owned, Error: Owned>(
-  before: Node<Value, Error>,
-  after: Node<Value, Error>,
-  top: [Text],
-  new_body: Body<Value, Error>,
-  path: [Text],
-) {
-  require changes_only(before, after, top, new_body), can_become(before, after)
-  require node_at(after, top) is some(found) and survives(found, true)
-  claim survives(after, true) == survives(before, true)
-  claim not moves_into(before, after, :needed, path)
-
-  if before.body is :branch(was)
-      and after.body is :branch(now)
-      and was.positions.get(top[0]) is some(at) {
-    growth_holds_back_the_same(
-      was.children[at],
-      now.children[at],
-      top[1..],
-      new_body,
-      if path.size > 0 { path[1..] } else { path },
-    )
-    same_survivors(was.children, now.children, true)
-    prove was.children.find_where(child => survives(child, true))
-      == now.children.find_where(child => survives(child, true))
-    if path.size > 0 and was.positions.get(path[0]) is some(next) {
-      verdicts_on_a_child_last(before, after, next)
-    }
-  }
-}
-
 // Those of a list's sources that are in this demand.
 pub spec fn having<Value: Owned, Error: Owned>(
   node: Node<Value, Error>,
@@ -121,7 +89,6 @@ pub proof fn new_sources_complete_the_list<Value: Owned, Error: Owned>(
   require changes_only(before, after, top, new_body),
     new_body is :branch(_),
     can_become(before, after)
-  require node_at(after, top) is some(found) and survives(found, true)
   require lists_below(after, top, added)
   require if demand is :standby {
     moved.size == 0
@@ -130,10 +97,6 @@ pub proof fn new_sources_complete_the_list<Value: Owned, Error: Owned>(
   }
 
   claim lists_changes(before, after, demand, moved + having(after, demand, added))
-
-  claim every path: AnyPath { not moves_into(before, after, :needed, path.names) } by {
-    growth_holds_back_the_same(before, after, top, new_body, path.names)
-  }
 
   spec new = having(after, demand, added)
   prove every path: AnyPath {

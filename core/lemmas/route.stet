@@ -183,7 +183,7 @@ pub proof fn a_report_follows_its_route<Value: Owned, Error: Owned>(
   require changes_only(before, after, path, new_body), is_ending(new_body, outcome, follow_ups)
   require is_route_to(before, path, route)
   claim is_route_between(before, after, route)
-  claim follow_ups is none or (node_at(after, path) is some(found) and survives(found, true))
+  claim outcome is :failure(_) or (node_at(after, path) is some(found) and survives(found, true))
 
   a_change_is_recorded(before, after, path, new_body, outcome, follow_ups)
   if before.body is :branch(was) and after.body is :branch(now) {

@@ -1,12 +1,12 @@
 // Comparing the cutoffs along the route to a change finds each source whose demand changed, once.
-import ../meaning { AnyPath, comes_into, demand_at, has_no_repeats, survives }
+import ../meaning { AnyPath, comes_into, demand_at, has_no_repeats, node_at, survives }
 import ../node { Node }
 import ../path { NodePath }
 import ../work { Demand, Waypoint, cutoffs }
-import ./demand { demand_never_goes_back }
+import ./demand { demand_never_goes_back, verdicts_on_a_child_last }
 import ./paths { a_child_adds_its_own_paths, prefixed }
-import ./pointless { a_fallback_needs_one_survivor, decisions_last }
-import ./route { growth_loses_nothing, is_route_between }
+import ./pointless { a_fallback_needs_one_survivor, decisions_last, same_survivors }
+import ./route { growth_loses_nothing, is_route_between, is_route_to }
 import ./survival { status_is_exact }
 import ./wanted { cutoffs_are_exact, first_step, is_wanted, lists_wanted }
 
@@ -302,5 +302,52 @@ pub proof fn the_sweep_misses_nothing<Value: Owned, Error: Owned>(
       == moves_into(before, after, demand, path.names)
   } by {
     a_change_has_two_causes(before, after, route, demand, path.names)
+  }
+}
+
+// No source comes off standby unless the node that changed is lost.
+pub proof fn only_a_loss_promotes<Value: Owned, Error: Owned>(
+  before: Node<Value, Error>,
+  after: Node<Value, Error>,
+  top: [Text],
+  route: [Waypoint],
+) {
+  require is_route_to(before, top, route), is_route_between(before, after, route)
+  require node_at(before, top) is not none
+  claim if node_at(after, top) is some(found) and survives(found, true) {
+    every path: AnyPath { not moves_into(before, after, :needed, path.names) }
+  }
+
+  if node_at(after, top) is some(found) and survives(found, true) {
+    prove every path: AnyPath { not moves_into(before, after, :needed, path.names) } by {
+      a_survivor_holds_back_the_same(before, after, top, route, path.names)
+    }
+  }
+}
+
+proof fn a_survivor_holds_back_the_same<Value: Owned, Error: Owned>(
+  before: Node<Value, Error>,
+  after: Node<Value, Error>,
+  top: [Text],
+  route: [Waypoint],
+  path: [Text],
+) {
+  require is_route_to(before, top, route), is_route_between(before, after, route)
+  require node_at(before, top) is not none
+  require node_at(after, top) is some(found) and survives(found, true)
+  claim survives(after, true) == survives(before, true)
+  claim not moves_into(before, after, :needed, path)
+
+  decisions_last(before, after)
+  if before.body is :branch(was) and after.body is :branch(now) and top.size > 0 {
+    spec at = route[0].at
+    spec rest = if path.size > 0 { path[1..] } else { path }
+    a_survivor_holds_back_the_same(was.children[at], now.children[at], top[1..], route[1..], rest)
+    same_survivors(was.children, now.children, true)
+    prove was.children.find_where(child => survives(child, true))
+      == now.children.find_where(child => survives(child, true))
+    if path.size > 0 and was.positions.get(path[0]) is some(next) {
+      verdicts_on_a_child_last(before, after, next)
+    }
   }
 }
