@@ -5,7 +5,7 @@ import bulkhead {
 }
 import random
 import ./helpers { Page }
-import ./model { Kind, Part, Run, error_of, value_of }
+import ./model { Demands, Kind, Part, Outcomes, has_succeeded, having, outcome_of, value_of }
 
 // These are easily confused, and every branch gives them to its children in an order of its own.
 const odd_names: List<Text> = ["a", "A", "a ", "a/a", ""]
@@ -69,10 +69,6 @@ fn draw(
   }
 }
 
-fn outcome_of(path: NodePath, succeeded: Bool) -> Outcome<Text, Text> {
-  if succeeded { :success(value_of(path)) } else { :failure(error_of(path)) }
-}
-
 // Reports a source, with any follow-ups that the model has for it.
 fn report(edit page: Page, whole: Part, path: NodePath, succeeded: Bool) -> Update {
   if succeeded and whole.find(path).kind is :with_follow_ups(plans) {
@@ -83,13 +79,15 @@ fn report(edit page: Page, whole: Part, path: NodePath, succeeded: Bool) -> Upda
 }
 
 // Decides how every source will end, if it's ever reported. One in `odds` fails.
-fn draw_run(edit rng: random.Rng, whole: Part, odds: Int) -> Run {
-  var run = Run()
+fn draw_outcomes(edit rng: random.Rng, whole: Part, odds: Int) -> Outcomes {
+  var outcomes = Outcomes()
   for part in whole.all() {
-    if part.is_source() { run[part.path] = rng.below(odds) > 0 }
+    if part.is_source() {
+      outcomes[part.path] = outcome_of(part.path, rng.below(odds) > 0)
+    }
   }
 
-  run
+  outcomes
 }
 
 // Reports all of a run in a random order, in which each follow-up comes after its source.
@@ -97,66 +95,25 @@ fn play(
   edit rng: random.Rng,
   plan: Plan,
   whole: Part,
-  run: Run,
+  outcomes: Outcomes,
   skips_pointless: Bool = false,
 ) -> Page {
-  var page = Page.new(plan), waiting = whole.unfinished(Run())
+  var page = Page.new(plan), waiting = whole.unfinished(Outcomes())
   while not waiting.is_empty() {
     path = waiting.remove(rng.below(waiting.size))
     if skips_pointless and page.demand(path) == :pointless { continue }
-    succeeded = run.get(path) == true
+    succeeded = has_succeeded(outcomes, path)
     _ = report(edit page, whole, path, succeeded)
     if succeeded {
-      waiting.append(whole.find(path).children.flat_map(child => child.unfinished(Run())))
+      waiting.append(whole.find(path).children.flat_map(child => child.unfinished(Outcomes())))
     }
   }
 
   page
 }
 
-fn demands(root: Part, run: Run) -> Map<NodePath, Demand> {
-  endings = root.endings(run)
-  Map.of(
-    root.sources().filter(path => not run.has(path)),
-    path => (path, root.demand(endings, path)),
-  )
-}
-
-fn having(demands: Map<NodePath, Demand>, wanted: Demand) -> List<NodePath> {
-  demands.keys().filter(path => demands.get(path) == wanted)
-}
-
-// The error of each source that was ended by giving up.
-type Errors = Map<NodePath, Text>
-
-fn answer_at_deadline(
-  root: Part,
-  run: Run,
-  needed: [NodePath],
-  standby: [NodePath],
-  given_up: Errors = Errors(),
-) -> Answer<Text, Text> {
-  var cut_short = copy run
-  for path in needed + standby { cut_short[path] = false }
-  ending = root.endings(cut_short)[0]
-  failures = root.sources().filter(path => ending.get(path) == false).map(path => Failure<Text> {
-    path,
-    error: given_up.get(path) else if run.has(path) { error_of(path) } else { "late" },
-    kind: if run.has(path) { :reported } else if needed.has(path) { :late } else { :standby },
-    stop: root.stop(ending, path),
-  })
-
-  Answer { tree: root.tree(ending), failures }
-}
-
-fn compare(
-  page: Page,
-  root: Part,
-  run: Run,
-  wanted: Map<NodePath, Demand>,
-  given_up: Errors = Errors(),
-) {
-  endings = root.endings(run)
+fn compare(page: Page, root: Part, outcomes: Outcomes, wanted: Demands) {
+  endings = root.endings(outcomes)
   for part in root.all() {
     expect page.status(part.path) == part.status(endings)
     expect page.demand(part.path) == wanted.get(part.path)
@@ -164,14 +121,13 @@ fn compare(
 
   for demand in Demand.all { expect page.sources(demand) == having(wanted, demand) }
 
-  answer =
-    answer_at_deadline(root, run, having(wanted, :needed), having(wanted, :standby), given_up)
+  answer = root.answer_at_deadline(outcomes, wanted)
   expect page.answer_now("late") == answer
   expect page.is_settled() == endings.all(ending => root.tree(ending) == answer.tree)
   if page.is_settled() { expect page.answer() == answer }
 }
 
-fn expect_changes(update: Update, before: Map<NodePath, Demand>, now: Map<NodePath, Demand>) {
+fn expect_changes(update: Update, before: Demands, now: Demands) {
   var changed = copy now
   changed.retain((other, demand) => before.get(other) != demand)
   expect update.needed.sorted() == having(changed, :needed).sorted()
@@ -183,23 +139,23 @@ test "every step of a run agrees with the model" (seed: u64) {
   var rng = random.new(seed)
   budget = 1 + rng.below(7)
   (plan, whole) = draw(edit rng, [], budget, grows: each(false, true))
-  var page = Page.new(plan), run = Run()
-  var before = demands(whole.so_far(run), run)
-  compare(page, whole.so_far(run), run, before)
+  var page = Page.new(plan), outcomes = Outcomes()
+  var before = whole.so_far(outcomes).demands(outcomes)
+  compare(page, whole.so_far(outcomes), outcomes, before)
 
   while not before.is_empty() {
     path = before.keys()[rng.below(before.size)]
 
     // A source with follow-ups mostly succeeds, or few runs would get far into them.
     succeeded = rng.below(if whole.find(path).kind is :source { 2 } else { 5 }) > 0
-    run[path] = succeeded
+    outcomes[path] = outcome_of(path, succeeded)
     update = report(edit page, whole, path, succeeded)
-    root = whole.so_far(run)
-    now = demands(root, run)
-    compare(page, root, run, now)
+    root = whole.so_far(outcomes)
+    now = root.demands(outcomes)
+    compare(page, root, outcomes, now)
 
     expect_changes(update, before, now)
-    expect update.stop == if succeeded { none } else { root.stop(root.endings(run)[0], path) }
+    expect update.stop == if succeeded { none } else { root.stop(root.endings(outcomes)[0], path) }
     before = now
   }
 }
@@ -208,43 +164,39 @@ test "giving up on any node, at any point in a run, agrees with the model" (seed
   var rng = random.new(seed)
   budget = 1 + rng.below(7)
   (plan, whole) = draw(edit rng, [], budget, grows: each(false, true))
-  var page = Page.new(plan), run = Run(), given_up = Errors()
+  var page = Page.new(plan), outcomes = Outcomes()
 
-  while rng.choice(whole.unfinished(run)) is some(next) {
+  while rng.choice(whole.unfinished(outcomes)) is some(next) {
     if rng.below(2) == 0 {
       succeeded = rng.below(4) > 0
-      run[next] = succeeded
+      outcomes[next] = outcome_of(next, succeeded)
       _ = report(edit page, whole, next, succeeded)
       continue
     }
 
-    root = whole.so_far(run)
+    root = whole.so_far(outcomes)
     parts = root.all()
     part = parts[rng.below(parts.size)]
-    ended = part.unfinished(run)
+    ended = part.unfinished(outcomes)
     error = "gave up on {part.path}"
-    before = demands(root, run)
+    before = root.demands(outcomes)
     if ended.is_empty() {
       expect page.give_up(part.path, error) fails InvalidReport { reason: :already_reported, .. }
-      compare(page, root, run, before, given_up)
+      compare(page, root, outcomes, before)
       continue
     }
 
-    was_usable = part.status(root.endings(run)) is :usable
-    for path in ended {
-      run[path] = false
-      given_up[path] = error
-    }
-
+    was_usable = part.status(root.endings(outcomes)) is :usable
+    for path in ended { outcomes[path] = :failure(error) }
     result = page.give_up(part.path, error)
-    now = demands(root, run)
-    compare(page, root, run, now, given_up)
+    now = root.demands(outcomes)
+    compare(page, root, outcomes, now)
     expect result.ended == ended
     expect result.demands == ended.map(path => before[path])
     expect_changes(result.update, before, now)
     expect page.status(part.path) == if was_usable { :usable } else { :lost }
     expect result.update.stop
-      == if was_usable { none } else { root.stop(root.endings(run)[0], part.path) }
+      == if was_usable { none } else { root.stop(root.endings(outcomes)[0], part.path) }
   }
 }
 
@@ -277,33 +229,33 @@ test "forty sources give the same answer in any order, and the same tree if poin
 ) {
   var rng = random.new(seed)
   (plan, whole) = draw(edit rng, [], 40, grows: each(false, true))
-  run = draw_run(edit rng, whole, 5)
-  root = whole.so_far(run)
+  outcomes = draw_outcomes(edit rng, whole, 5)
+  root = whole.so_far(outcomes)
 
   var answers = List<Answer<Text, Text>>()
   for skips_pointless in [false, false, true] {
-    answers.push(play(edit rng, plan, whole, run, skips_pointless).answer())
+    answers.push(play(edit rng, plan, whole, outcomes, skips_pointless).answer())
   }
 
-  expect answers[0] == answers[1] and answers[0] == answer_at_deadline(root, run, [], [])
-  expect answers.all(answer => answer.tree == root.tree(run))
+  expect answers[0] == answers[1] and answers[0] == root.answer_at_deadline(outcomes, Demands())
+  expect answers.all(answer => answer.tree == root.tree(outcomes))
 }
 
 test "a caller who only follows the updates gets the whole tree" (seed: u64, cancels: Bool) {
   var rng = random.new(seed)
   (plan, whole) = draw(edit rng, [], 40, grows: each(false, true))
-  run = draw_run(edit rng, whole, 5)
+  outcomes = draw_outcomes(edit rng, whole, 5)
   var page = Page.new(plan)
 
   var running = page.sources(:needed)
   while not running.is_empty() {
     path = running.remove(rng.below(running.size))
-    update = report(edit page, whole, path, run.get(path) == true)
+    update = report(edit page, whole, path, has_succeeded(outcomes, path))
     running.extend(update.needed)
     if cancels { running.retain(other => not update.pointless.has(other)) }
   }
 
-  expect page.answer().tree == whole.tree(run)
+  expect page.answer().tree == whole.tree(outcomes)
 }
 
 test "a plan is refused at the first alternative that the model refuses" (seed: u64) {
@@ -325,13 +277,13 @@ test "a fallback keeps an alternative whose sources gave nothing only if it's th
   var rng = random.new(seed)
   budget = 1 + rng.below(12)
   (plan, whole) = draw(edit rng, [], budget, grows: each(false, true), any_alternative: true)
-  run = draw_run(edit rng, whole, 2)
-  page = play(edit rng, plan, whole, run) catch InvalidPlan(_) { return }
+  outcomes = draw_outcomes(edit rng, whole, 2)
+  page = play(edit rng, plan, whole, outcomes) catch InvalidPlan(_) { return }
 
   tree = page.answer().tree else return
   for part in whole.all().filter(part => part.kind is :fallback) {
     for alternative in part.children[..part.children.size - 1] {
-      sources = alternative.unfinished(Run())
+      sources = alternative.unfinished(Outcomes())
       if tree.get(alternative.path) is none or sources.is_empty() { continue }
       expect sources.any(path => tree.value(path) is not none)
     }
@@ -401,20 +353,20 @@ test "a run keeps and loses what it would if its follow-ups had been planned fro
   (plan, whole) = draw(edit rng, [], budget, grows: true)
 
   // Some sources are left unfinished, for the deadline.
-  var page = Page.new(plan), run = Run()
+  var page = Page.new(plan), outcomes = Outcomes()
   for _ in 0..rng.below(2 * budget) {
-    waiting = whole.unfinished(run)
+    waiting = whole.unfinished(outcomes)
     path = rng.choice(waiting) else break
     succeeded = rng.below(5) > 0
-    run[path] = succeeded
+    outcomes[path] = outcome_of(path, succeeded)
     _ = report(edit page, whole, path, succeeded)
   }
 
-  root = whole.so_far(run)
+  root = whole.so_far(outcomes)
   var planned = Page.new(planned_ahead(root))
-  for path, succeeded in run {
+  for path, outcome in outcomes {
     place = if root.find(path).kind is :source { path } else { path + [own] }
-    _ = planned.report(place, outcome_of(path, succeeded))
+    _ = planned.report(place, outcome)
   }
 
   for demand in Demand.all { expect page.sources(demand) == planned.sources(demand) }
@@ -429,12 +381,12 @@ test "whatever follow-ups come, pointless work stays pointless and a settled tre
 ) {
   var rng = random.new(seed)
   (plan, whole) = draw(edit rng, [], 20, grows: true)
-  var page = Page.new(plan), run = Run(), dropped = List<NodePath>()
-  while rng.choice(whole.unfinished(run)) is some(path) {
+  var page = Page.new(plan), outcomes = Outcomes(), dropped = List<NodePath>()
+  while rng.choice(whole.unfinished(outcomes)) is some(path) {
     settled = if page.is_settled() { some(page.answer()) } else { none }
     dropped.append(page.sources(:pointless))
     succeeded = rng.below(3) > 0
-    run[path] = succeeded
+    outcomes[path] = outcome_of(path, succeeded)
     _ = report(edit page, whole, path, succeeded)
 
     for wanted in page.sources(:needed) + page.sources(:standby) {
@@ -481,18 +433,18 @@ test "a lookup finds just what the model keeps at that path" (seed: u64) {
   var rng = random.new(seed)
   budget = 1 + rng.below(12)
   (plan, root) = draw(edit rng, [], budget, grows: each(false, true))
-  run = draw_run(edit rng, root, 4)
-  tree = play(edit rng, plan, root, run).answer().tree else return
-  kept = Map.of(root.kept(run), part => (part.path, part))
+  outcomes = draw_outcomes(edit rng, root, 4)
+  tree = play(edit rng, plan, root, outcomes).answer().tree else return
+  kept = Map.of(root.kept(outcomes), part => (part.path, part))
   for path in root.all().flat_map(part => paths_near(part.path)) {
     part = kept.get(path) else {
       expect tree.get(path) is none and tree.value(path) is none
       continue
     }
 
-    chosen = part.chosen(run)
-    expect tree.get(path) == part.tree(run)
-    expect tree.get(path)?.chosen() == chosen.tree(run)
+    chosen = part.chosen(outcomes)
+    expect tree.get(path) == part.tree(outcomes)
+    expect tree.get(path)?.chosen() == chosen.tree(outcomes)
     expect tree.value(path) == if chosen.is_source() { some(value_of(chosen.path)) } else { none }
   }
 }
