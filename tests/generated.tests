@@ -1,6 +1,6 @@
 // Runs random plans through the package and the model, and compares them after every report.
 import bulkhead {
-  Answer, Content, Demand, Failure, InvalidPlan, InvalidReport, NodePath, Outcome, Plan, Tree,
+  Answer, Content, Demand, GivenUp, InvalidPlan, InvalidReport, NodePath, Outcome, Plan, Stop, Tree,
   Update, fallback, group, quorum, source,
 }
 import random
@@ -69,13 +69,56 @@ fn draw(
   }
 }
 
+// One run of a drawn plan, together with the outcomes that the model judges it by.
+data Trial { page: Page, whole: Part, outcomes: Outcomes }
+
+fn Trial.new(plan: Plan, take whole: Part) -> Trial {
+  Trial { page: Page.new(plan), whole, outcomes: Outcomes() }
+}
+
+// The plan as far as the run knows it, without the follow-ups that haven't come.
+fn Trial.so_far(self) -> Part { @whole.so_far(@outcomes) }
+
+fn Trial.unfinished(self) -> List<NodePath> { @whole.unfinished(@outcomes) }
+
 // Reports a source, with any follow-ups that the model has for it.
-fn report(edit page: Page, whole: Part, path: NodePath, succeeded: Bool) -> Update {
-  if succeeded and whole.find(path).kind is :with_follow_ups(plans) {
-    return page.report_with_follow_ups(path, value_of(path), plans)
+fn Trial.report(edit self, path: NodePath, succeeded: Bool) -> Update {
+  outcome = outcome_of(path, succeeded)
+  @outcomes[path] = outcome
+  if succeeded and @whole.find(path).kind is :with_follow_ups(plans) {
+    return @page.report_with_follow_ups(path, value_of(path), plans)
   }
 
-  page.report(path, outcome_of(path, succeeded))
+  @page.report(path, outcome)
+}
+
+// The model works out for itself which sources this ends.
+fn Trial.give_up(edit self, path: NodePath) -> GivenUp {
+  error = "gave up on {path}"
+  for ended in @whole.find(path).unfinished(copy @outcomes) { @outcomes[ended] = :failure(error) }
+  @page.give_up(path, error)
+}
+
+// Reports all of these outcomes in a random order, in which each follow-up comes after its source.
+fn play(
+  edit rng: random.Rng,
+  plan: Plan,
+  whole: Part,
+  outcomes: Outcomes,
+  skips_pointless: Bool = false,
+) -> Page {
+  var trial = Trial.new(plan, whole), waiting = trial.unfinished()
+  while not waiting.is_empty() {
+    path = waiting.remove(rng.below(waiting.size))
+    if skips_pointless and trial.page.demand(path) == :pointless { continue }
+    succeeded = has_succeeded(outcomes, path)
+    _ = trial.report(path, succeeded)
+    if succeeded {
+      waiting.append(whole.find(path).children.flat_map(child => child.unfinished(Outcomes())))
+    }
+  }
+
+  trial.page
 }
 
 // Decides how every source will end, if it's ever reported. One in `odds` fails.
@@ -90,41 +133,53 @@ fn draw_outcomes(edit rng: random.Rng, whole: Part, odds: Int) -> Outcomes {
   outcomes
 }
 
-// Reports all of a run in a random order, in which each follow-up comes after its source.
-fn play(
-  edit rng: random.Rng,
-  plan: Plan,
-  whole: Part,
-  outcomes: Outcomes,
-  skips_pointless: Bool = false,
-) -> Page {
-  var page = Page.new(plan), waiting = whole.unfinished(Outcomes())
-  while not waiting.is_empty() {
-    path = waiting.remove(rng.below(waiting.size))
-    if skips_pointless and page.demand(path) == :pointless { continue }
-    succeeded = has_succeeded(outcomes, path)
-    _ = report(edit page, whole, path, succeeded)
-    if succeeded {
-      waiting.append(whole.find(path).children.flat_map(child => child.unfinished(Outcomes())))
-    }
-  }
-
-  page
-}
-
-fn compare(page: Page, root: Part, outcomes: Outcomes, wanted: Demands) {
+// Compares all that can be asked of a run with the model, and returns the model's demands.
+fn compare(trial: Trial) -> Demands {
+  Trial { page, outcomes, .. } = trial
+  root = trial.so_far()
+  demands = root.demands(outcomes)
   endings = root.endings(outcomes)
   for part in root.all() {
     expect page.status(part.path) == part.status(endings)
-    expect page.demand(part.path) == wanted.get(part.path)
+    expect page.demand(part.path) == demands.get(part.path)
   }
 
-  for demand in Demand.all { expect page.sources(demand) == having(wanted, demand) }
+  for demand in Demand.all { expect page.sources(demand) == having(demands, demand) }
 
-  answer = root.answer_at_deadline(outcomes, wanted)
+  answer = root.answer_at_deadline(outcomes, demands)
   expect page.answer_now("late") == answer
   expect page.is_settled() == endings.all(ending => root.tree(ending) == answer.tree)
   if page.is_settled() { expect page.answer() == answer }
+  demands
+}
+
+// Where the model says that a loss has stopped so far.
+fn stop_of(trial: Trial, lost: NodePath) -> Stop {
+  root = trial.so_far()
+  root.stop(root.endings(trial.outcomes)[0], lost)
+}
+
+fn checked_report(edit trial: Trial, path: NodePath, succeeded: Bool) -> Update {
+  update = trial.report(path, succeeded)
+  expect update.stop == if succeeded { none } else { stop_of(trial, path) }
+  update
+}
+
+// If there's nothing to end, this expects a refusal, and returns an update that names nothing.
+fn checked_give_up(edit trial: Trial, part: Part, before: Demands) -> Update {
+  ended = part.unfinished(trial.outcomes)
+  if ended.is_empty() {
+    expect trial.give_up(part.path) fails InvalidReport { reason: :already_reported, .. }
+    return Update { stop: none, needed: [], pointless: [] }
+  }
+
+  was_usable = part.status(trial.so_far().endings(trial.outcomes)) is :usable
+  given_up = trial.give_up(part.path)
+  expect given_up.ended == ended
+  expect given_up.demands == ended.map(path => before[path])
+  expect trial.page.status(part.path) == if was_usable { :usable } else { :lost }
+  expect given_up.update.stop == if was_usable { none } else { stop_of(trial, part.path) }
+  given_up.update
 }
 
 fn expect_changes(update: Update, before: Demands, now: Demands) {
@@ -135,93 +190,74 @@ fn expect_changes(update: Update, before: Demands, now: Demands) {
   expect update.standby.sorted() == having(changed, :standby).sorted()
 }
 
-test "every step of a run agrees with the model" (seed: u64) {
+// Runs a small plan to its end, and compares it with the model after every call. One plain source
+// in `odds` fails.
+fn compare_each_step(seed: u64, grows: Bool, gives_up: Bool, odds: Int) {
   var rng = random.new(seed)
   budget = 1 + rng.below(7)
-  (plan, whole) = draw(edit rng, [], budget, grows: each(false, true))
-  var page = Page.new(plan), outcomes = Outcomes()
-  var before = whole.so_far(outcomes).demands(outcomes)
-  compare(page, whole.so_far(outcomes), outcomes, before)
+  (plan, whole) = draw(edit rng, [], budget, grows)
+  var trial = Trial.new(plan, whole), before = compare(trial)
 
-  while not before.is_empty() {
-    path = before.keys()[rng.below(before.size)]
+  while rng.choice(trial.unfinished()) is some(path) {
+    update = if gives_up and rng.below(2) == 0 {
+      parts = trial.so_far().all()
+      checked_give_up(edit trial, parts[rng.below(parts.size)], before)
+    } else {
+      // A source with follow-ups mostly succeeds, or few runs would get far into them.
+      succeeded = rng.below(if whole.find(path).kind is :source { odds } else { 5 }) > 0
+      checked_report(edit trial, path, succeeded)
+    }
 
-    // A source with follow-ups mostly succeeds, or few runs would get far into them.
-    succeeded = rng.below(if whole.find(path).kind is :source { 2 } else { 5 }) > 0
-    outcomes[path] = outcome_of(path, succeeded)
-    update = report(edit page, whole, path, succeeded)
-    root = whole.so_far(outcomes)
-    now = root.demands(outcomes)
-    compare(page, root, outcomes, now)
-
+    now = compare(trial)
     expect_changes(update, before, now)
-    expect update.stop == if succeeded { none } else { root.stop(root.endings(outcomes)[0], path) }
     before = now
   }
 }
 
+test "every step of a run agrees with the model" (seed: u64) {
+  compare_each_step(seed, grows: each(false, true), gives_up: false, odds: 2)
+}
+
 test "giving up on any node, at any point in a run, agrees with the model" (seed: u64) {
+  compare_each_step(seed, grows: each(false, true), gives_up: true, odds: 4)
+}
+
+// Acts as a caller who starts only what's needed at first, and then what each update names.
+fn follow_the_updates(seed: u64, grows: Bool, gives_up: Bool, cancels: Bool) {
   var rng = random.new(seed)
-  budget = 1 + rng.below(7)
-  (plan, whole) = draw(edit rng, [], budget, grows: each(false, true))
-  var page = Page.new(plan), outcomes = Outcomes()
+  (plan, whole) = draw(edit rng, [], 40, grows)
+  var outcomes = draw_outcomes(edit rng, whole, 5)
+  var trial = Trial.new(plan, whole), running = trial.page.sources(:needed)
 
-  while rng.choice(whole.unfinished(outcomes)) is some(next) {
-    if rng.below(2) == 0 {
-      succeeded = rng.below(4) > 0
-      outcomes[next] = outcome_of(next, succeeded)
-      _ = report(edit page, whole, next, succeeded)
-      continue
+  while rng.choice(running) is some(path) {
+    dropped = trial.page.sources(:pointless)
+    settled = if trial.page.is_settled() { some(trial.page.answer()) } else { none }
+    (ended, update): (List<NodePath>, Update) = if gives_up and rng.below(4) == 0 {
+      given_up = trial.give_up(path.first_items(max(path.size - rng.below(3), 0)))
+      (given_up.ended, given_up.update)
+    } else {
+      ([path], trial.report(path, has_succeeded(outcomes, path)))
     }
 
-    root = whole.so_far(outcomes)
-    parts = root.all()
-    part = parts[rng.below(parts.size)]
-    ended = part.unfinished(outcomes)
-    error = "gave up on {part.path}"
-    before = root.demands(outcomes)
-    if ended.is_empty() {
-      expect page.give_up(part.path, error) fails InvalidReport { reason: :already_reported, .. }
-      compare(page, root, outcomes, before)
-      continue
-    }
-
-    was_usable = part.status(root.endings(outcomes)) is :usable
-    for path in ended { outcomes[path] = :failure(error) }
-    result = page.give_up(part.path, error)
-    now = root.demands(outcomes)
-    compare(page, root, outcomes, now)
-    expect result.ended == ended
-    expect result.demands == ended.map(path => before[path])
-    expect_changes(result.update, before, now)
-    expect page.status(part.path) == if was_usable { :usable } else { :lost }
-    expect result.update.stop
-      == if was_usable { none } else { root.stop(root.endings(outcomes)[0], part.path) }
+    expect dropped.all(other => trial.page.demand(other) is none | some(:pointless))
+    if settled is some(answer) { expect trial.page.answer().tree == answer.tree }
+    running = running.filter(other => not ended.has(other)) + update.needed
+    if cancels { running.retain(other => not update.pointless.has(other)) }
   }
+
+  // The tree is the one that running everything would give, apart from what was given up on.
+  for path, outcome in trial.outcomes { outcomes[path] = outcome }
+  expect trial.page.is_settled() and trial.page.answer().tree == whole.tree(outcomes)
+}
+
+test "a caller who only follows the updates gets the whole tree" (seed: u64, cancels: Bool) {
+  follow_the_updates(seed, grows: each(false, true), gives_up: false, cancels)
 }
 
 test "a caller who gives up on parts still gets an answer, and pointless work stays pointless" (
   seed: u64,
 ) {
-  var rng = random.new(seed)
-  (plan, whole) = draw(edit rng, [], 40, grows: each(false, true))
-  var page = Page.new(plan), running = page.sources(:needed)
-  while rng.choice(running) is some(path) {
-    dropped = page.sources(:pointless)
-    settled = if page.is_settled() { some(page.answer()) } else { none }
-    (ended, update): (List<NodePath>, Update) = if rng.below(4) == 0 {
-      given_up = page.give_up(path.first_items(max(path.size - rng.below(3), 0)), "slow")
-      (given_up.ended, given_up.update)
-    } else {
-      ([path], report(edit page, whole, path, rng.below(5) > 0))
-    }
-
-    expect dropped.all(other => page.demand(other) is none | some(:pointless))
-    if settled is some(answer) { expect page.answer().tree == answer.tree }
-    running = running.filter(other => not ended.has(other)) + update.needed
-  }
-
-  expect page.is_settled()
+  follow_the_updates(seed, grows: each(false, true), gives_up: true, cancels: false)
 }
 
 test "forty sources give the same answer in any order, and the same tree if pointless work is skipped" (
@@ -239,23 +275,6 @@ test "forty sources give the same answer in any order, and the same tree if poin
 
   expect answers[0] == answers[1] and answers[0] == root.answer_at_deadline(outcomes, Demands())
   expect answers.all(answer => answer.tree == root.tree(outcomes))
-}
-
-test "a caller who only follows the updates gets the whole tree" (seed: u64, cancels: Bool) {
-  var rng = random.new(seed)
-  (plan, whole) = draw(edit rng, [], 40, grows: each(false, true))
-  outcomes = draw_outcomes(edit rng, whole, 5)
-  var page = Page.new(plan)
-
-  var running = page.sources(:needed)
-  while not running.is_empty() {
-    path = running.remove(rng.below(running.size))
-    update = report(edit page, whole, path, has_succeeded(outcomes, path))
-    running.extend(update.needed)
-    if cancels { running.retain(other => not update.pointless.has(other)) }
-  }
-
-  expect page.answer().tree == whole.tree(outcomes)
 }
 
 test "a plan is refused at the first alternative that the model refuses" (seed: u64) {
@@ -353,22 +372,20 @@ test "a run keeps and loses what it would if its follow-ups had been planned fro
   (plan, whole) = draw(edit rng, [], budget, grows: true)
 
   // Some sources are left unfinished, for the deadline.
-  var page = Page.new(plan), outcomes = Outcomes()
+  var trial = Trial.new(plan, whole)
   for _ in 0..rng.below(2 * budget) {
-    waiting = whole.unfinished(outcomes)
-    path = rng.choice(waiting) else break
-    succeeded = rng.below(5) > 0
-    outcomes[path] = outcome_of(path, succeeded)
-    _ = report(edit page, whole, path, succeeded)
+    path = rng.choice(trial.unfinished()) else break
+    _ = trial.report(path, rng.below(5) > 0)
   }
 
-  root = whole.so_far(outcomes)
+  root = trial.so_far()
   var planned = Page.new(planned_ahead(root))
-  for path, outcome in outcomes {
+  for path, outcome in trial.outcomes {
     place = if root.find(path).kind is :source { path } else { path + [own] }
     _ = planned.report(place, outcome)
   }
 
+  page = trial.page
   for demand in Demand.all { expect page.sources(demand) == planned.sources(demand) }
   for part in root.all() { expect page.status(part.path) == planned.status(part.path) }
   expected = planned.answer_now("late")
@@ -381,19 +398,17 @@ test "whatever follow-ups come, pointless work stays pointless and a settled tre
 ) {
   var rng = random.new(seed)
   (plan, whole) = draw(edit rng, [], 20, grows: true)
-  var page = Page.new(plan), outcomes = Outcomes(), dropped = List<NodePath>()
-  while rng.choice(whole.unfinished(outcomes)) is some(path) {
-    settled = if page.is_settled() { some(page.answer()) } else { none }
-    dropped.append(page.sources(:pointless))
-    succeeded = rng.below(3) > 0
-    outcomes[path] = outcome_of(path, succeeded)
-    _ = report(edit page, whole, path, succeeded)
+  var trial = Trial.new(plan, whole), dropped = List<NodePath>()
+  while rng.choice(trial.unfinished()) is some(path) {
+    settled = if trial.page.is_settled() { some(trial.page.answer()) } else { none }
+    dropped.append(trial.page.sources(:pointless))
+    _ = trial.report(path, rng.below(3) > 0)
 
-    for wanted in page.sources(:needed) + page.sources(:standby) {
+    for wanted in trial.page.sources(:needed) + trial.page.sources(:standby) {
       expect dropped.all(place => place != wanted.first_items(place.size))
     }
 
-    if settled is some(answer) { expect page.answer().tree == answer.tree }
+    if settled is some(answer) { expect trial.page.answer().tree == answer.tree }
   }
 }
 
