@@ -111,17 +111,20 @@ fn named(update: Update) -> Int {
   update.needed.size + update.pointless.size + update.standby.size
 }
 
-shared port Run = Page { give_up, report, report_with_follow_ups }
+// A page that a timed task can change in place, since copying it would take longer than the call.
+shared port SharedPage = Page { give_up, report, report_with_follow_ups }
+
+// A shared edit can't be stopped, so its limit is only noticed by work that comes after it.
+fn expect_shared_edit_within(budget: Duration, check: concurrent fn() -> Bool) {
+  expect_within(budget, () => check() and List.filled_by(100, at => "{at}").has("99"))
+}
 
 test "a backup that has finished isn't looked through when it's passed over" {
   backup = group("cached", List.filled_by(20_000, at => source("{at}")))
   page = Page.new(fallback("f", [source("live"), backup]))
-  with Run = ended(page, page.sources(:standby), :success("up")) {
-    expect_within(200us, () => {
-      update = Run.report_with_follow_ups(["live"], "ids", [])
-
-      // A shared edit can't be stopped, so the limit is only noticed by work that comes after it.
-      named(update) == 0 and List.filled_by(100, at => "{at}").has("99")
+  with SharedPage = ended(page, page.sources(:standby), :success("up")) {
+    expect_shared_edit_within(200us, () => {
+      named(SharedPage.report_with_follow_ups(["live"], "ids", [])) == 0
     })
   }
 }
@@ -143,12 +146,9 @@ test "giving up takes time for the paths that it ends, all at once or one at a t
 
 test "giving up on a section doesn't look through the rest of the page" {
   tips = fallback("tips", [group("live", [source("a"), source("b")]), source("cached")])
-  with Run = Page.new(group("page", List.filled_by(20_000, at => source("{at}")) + [tips])) {
-    expect_within(200us, () => {
-      given_up = Run.give_up(["tips", "live"], "slow")
-
-      // As above, this last work is what notices the limit.
-      named(given_up.update) == 1 and List.filled_by(100, at => "{at}").has("99")
+  with SharedPage = Page.new(group("page", List.filled_by(20_000, at => source("{at}")) + [tips])) {
+    expect_shared_edit_within(200us, () => {
+      named(SharedPage.give_up(["tips", "live"], "slow").update) == 1
     })
   }
 }
@@ -205,14 +205,13 @@ fn is_refused(call: fn() fails InvalidReport | InvalidPlan) -> Bool {
 
 test "any call that's refused takes time for its path alone, however large the node is" {
   section: NodePath = ["next"]
-  with Run = each(Finish.all).page(each(shapes[..2]), each(Rule.all)) {
+  with SharedPage = each(Finish.all).page(each(shapes[..2]), each(Rule.all)) {
     for path in [section, section + ["next"], section + ["nowhere"]] {
-      // As above, the limit is noticed by a later call.
-      expect_within(Shape { depth: path.size, width: 300 }.budget(), () => {
+      expect_shared_edit_within(Shape { depth: path.size, width: 300 }.budget(), () => {
         List.filled(100, path).all(again => {
-          is_refused(() => { _ = Run.give_up(again, "slow") })
-            and is_refused(() => { _ = Run.report(again, :failure("down")) })
-            and is_refused(() => { _ = Run.report_with_follow_ups(again, "ids", []) })
+          is_refused(() => { _ = SharedPage.give_up(again, "slow") })
+            and is_refused(() => { _ = SharedPage.report(again, :failure("down")) })
+            and is_refused(() => { _ = SharedPage.report_with_follow_ups(again, "ids", []) })
         })
       })
     }
