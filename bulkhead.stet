@@ -21,11 +21,11 @@ import ./core/lemmas/route { a_change_is_recorded, a_report_follows_its_route }
 import ./core/lemmas/survival { largest_tree_lacks_nothing, status_is_exact }
 import ./core/lemmas/updates { only_a_loss_promotes }
 import ./core/meaning {
-  AnyPath, demand_at, demand_moves_on, demand_outside_moves_on, ends_alike, fails_just,
-  has_true_kind, is_accurate, is_cut_short, is_dropped, is_error_at_deadline, is_fresh,
-  still_matters, is_recorded, is_unfinished, lacks_nothing, largest_tree, lists_below,
-  lists_changes, lists_demand, lists_each_once, lists_every_failure, node_at, outcome_at, stops_at,
-  survives,
+  AnyPath, are_well_formed, demand_at, demand_moves_on, demand_outside_moves_on, ends_alike,
+  fails_just, has_true_kind, is_accurate, is_cut_short, is_dropped, is_error_at_deadline, is_fresh,
+  is_recorded, is_unfinished, is_well_formed, lacks_nothing, largest_tree, lists_below,
+  lists_changes, lists_demand, lists_each_once, lists_every_failure, node_at, outcome_at,
+  still_matters, stops_at, survives,
 }
 import ./core/node { Node }
 import ./core/path as paths
@@ -74,7 +74,7 @@ pub type Assembly<Value: Owned, Error: Owned> { internal root: Node<Value, Error
 
 pub fn Assembly.new(plan: Plan) -> Assembly<Value, Error> fails InvalidPlan {
   claim never panics except ["deep recursion"]
-  claim succeeds == plans.is_well_formed(plan)
+  claim succeeds == is_well_formed(plan)
   claim if succeeds { is_fresh(result.root, plan) }
 
   plans.validate(plan)
@@ -157,7 +157,7 @@ pub fn Assembly.report_with_follow_ups(
   take follow_ups: List<Plan>,
 ) -> Update fails InvalidReport | InvalidPlan {
   claim never panics except ["deep recursion"]
-  claim succeeds == (is_unfinished(old @root, path) and plans.are_well_formed(old follow_ups))
+  claim succeeds == (is_unfinished(old @root, path) and are_well_formed(old follow_ups))
   claim if succeeds {
     is_recorded(old @root, @root, path, :success(old value), old follow_ups)
   }

@@ -15,11 +15,10 @@ import ./core/lemmas/running {
   giving_up_keeps_it_covered, starting_keeps_it_covered,
 }
 import ./core/meaning {
-  AnyPath, can_become, chosen_node, demand_at, ends_alike, fails_just, has_ended, is_dropped,
-  is_planned_ahead, is_source, keeps_no_empty_alternative, kept_at, largest_tree, node_at,
-  outcome_at,
+  AnyPath, are_well_formed, can_become, chosen_node, demand_at, ends_alike, fails_just, has_ended,
+  is_dropped, is_planned_ahead, is_source, keeps_no_empty_alternative, kept_at, largest_tree,
+  node_at, outcome_at,
 }
-import ./core/plan { are_well_formed }
 
 pub type Run = Assembly<Text, Text>
 pub type Ending = plain(Outcome<Text, Text>) | with_follow_ups(Text, List<Plan>)

@@ -1,7 +1,7 @@
 // A plan together with the outcomes that have been reported for it. Only this module changes one.
 import ./lemmas/route { changes_only, is_ending }
-import ./meaning { are_fresh, is_fresh, is_unfinished, node_at }
-import ./plan { Plan, Rule, are_well_formed, is_required, is_well_formed }
+import ./meaning { are_fresh, are_well_formed, is_fresh, is_unfinished, is_well_formed, node_at }
+import ./plan { Plan, Rule, is_required }
 
 pub type Outcome<Value: Owned, Error: Owned> = success(Value) | failure(Error)
 

@@ -1,5 +1,5 @@
 // The shape of a result tree, and what each of its nodes needs in order to survive.
-import ./meaning { always_survives, has_source, is_enough, needs_child }
+import ./meaning { always_survives, are_well_formed, has_source, is_well_formed, needs_child }
 import ./path { NodePath, path_text }
 
 pub type Rule = group | quorum(Int) | fallback
@@ -116,28 +116,5 @@ fn inspect(plan: Plan, edit path: NodePath) -> Summary fails Flaw {
   Summary {
     has_source: found_source,
     can_fail: required_can_fail or sure_survivors < rule.minimum(),
-  }
-}
-
-// Whether a plan has no flaw.
-pub spec fn is_well_formed(plan: Plan) -> Bool {
-  :branch(rule, children) = plan.shape else return true
-  if not is_enough(rule, children.size) { return false }
-  if rule is :quorum(minimum) and minimum < 0 { return false }
-  (every child in children {
-    is_well_formed(child) and not (rule is :fallback and child.mark is :required)
-  })
-    and (rule is not :fallback or every at in 0..children.size - 1 {
-      not (has_source(children[at]) and always_survives(children[at]))
-    })
-    and every j in 0..children.size {
-      every i in 0..j { children[i].name != children[j].name }
-    }
-}
-
-// Whether some plans would have no flaw as a group's children.
-pub spec fn are_well_formed(plans: [Plan]) -> Bool {
-  (every plan in plans { is_well_formed(plan) }) and every j in 0..plans.size {
-    every i in 0..j { plans[i].name != plans[j].name }
   }
 }

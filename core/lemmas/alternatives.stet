@@ -1,10 +1,10 @@
 // A node that can fail survives only with a value, so a valid plan's fallbacks hide no backup.
 import ../meaning {
-  always_survives, has_value, keeps_no_empty_alternative, largest_tree, largest_trees, needs_child,
-  parts_of, survives,
+  always_survives, has_value, is_well_formed, keeps_no_empty_alternative, largest_tree,
+  largest_trees, needs_child, parts_of, survives,
 }
 import ../node { Node }
-import ../plan { Plan, is_well_formed }
+import ../plan { Plan }
 import ../tree { Tree }
 import ./layout { a_layout_gives_the_plan, has_plan }
 import ./survival { largest_trees_are_the_survivors }
