@@ -1,7 +1,7 @@
 // A source's demand only moves one way: from standby to needed, and from either to pointless.
 import ../meaning {
-  AnyPath, can_become, demand_at, demand_moves_on, drops_child, follow_ups_at, holds_back_child,
-  is_dropped, is_recorded, is_unfinished, outcome_at, survives,
+  AnyPath, can_become, can_move, demand_at, demand_moves_on, drops_child, follow_ups_at,
+  holds_back_child, is_dropped, is_recorded, is_unfinished, outcome_at, survives,
 }
 import ../node { Node, Outcome }
 import ../plan { Plan }
@@ -35,7 +35,7 @@ pub proof fn demand_never_goes_back<Value: Owned, Error: Owned>(
 ) {
   require can_become(now, later)
   claim if demand_at(now, path) is some(earlier) and demand_at(later, path) is some(demand) {
-    earlier == demand or earlier is :standby or demand is :pointless
+    can_move(earlier, demand)
   }
 
   if now.body is :branch(branch)

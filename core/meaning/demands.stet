@@ -67,8 +67,12 @@ pub spec fn lists_demand<Value: Owned, Error: Owned>(
   }
 }
 
-// What a report does to a source's demand. Its own source has none left, and any other can only go
-// from standby to needed, or from either to pointless.
+// A demand either stays as it is, or goes from standby to needed, or from either to pointless.
+pub spec fn can_move(earlier: Demand, later: Demand) -> Bool {
+  later == earlier or earlier is :standby or later is :pointless
+}
+
+// What a report does to a source's demand. Its own source has none left, and any other's may move.
 pub spec fn demand_moves_on<Value: Owned, Error: Owned>(
   before: Node<Value, Error>,
   after: Node<Value, Error>,
@@ -77,11 +81,11 @@ pub spec fn demand_moves_on<Value: Owned, Error: Owned>(
 ) -> Bool {
   earlier = demand_at(before, path) else return demand_at(after, path) is none
   now = demand_at(after, path) else return path == reported
-  path != reported and (now == earlier or earlier is :standby or now is :pointless)
+  path != reported and can_move(earlier, now)
 }
 
-// What giving up does to a source's demand. None is left at or below `top`, and any other can only
-// go from standby to needed, or from either to pointless.
+// What giving up does to a source's demand. None is left at or below `top`, and any other's may
+// move.
 pub spec fn demand_outside_moves_on<Value: Owned, Error: Owned>(
   before: Node<Value, Error>,
   after: Node<Value, Error>,
@@ -91,7 +95,7 @@ pub spec fn demand_outside_moves_on<Value: Owned, Error: Owned>(
   if top.is_prefix_of(path) { return demand_at(after, path) is none }
   earlier = demand_at(before, path) else return demand_at(after, path) is none
   now = demand_at(after, path) else return false
-  now == earlier or earlier is :standby or now is :pointless
+  can_move(earlier, now)
 }
 
 pub spec fn comes_into<Value: Owned, Error: Owned>(

@@ -29,6 +29,12 @@ pub spec fn always_survives(plan: Plan) -> Bool {
     and every child in children { not needs_child(rule, child) or always_survives(child) }
 }
 
+pub spec fn have_distinct_names(siblings: [Plan]) -> Bool {
+  every j in 0..siblings.size {
+    every i in 0..j { siblings[i].name != siblings[j].name }
+  }
+}
+
 // Whether a plan has no flaw.
 pub spec fn is_well_formed(plan: Plan) -> Bool {
   :branch(rule, children) = plan.shape else return true
@@ -40,16 +46,12 @@ pub spec fn is_well_formed(plan: Plan) -> Bool {
     and (rule is not :fallback or every at in 0..children.size - 1 {
       not (has_source(children[at]) and always_survives(children[at]))
     })
-    and every j in 0..children.size {
-      every i in 0..j { children[i].name != children[j].name }
-    }
+    and have_distinct_names(children)
 }
 
 // Whether some plans would have no flaw as a group's children.
 pub spec fn are_well_formed(plans: [Plan]) -> Bool {
-  (every plan in plans { is_well_formed(plan) }) and every j in 0..plans.size {
-    every i in 0..j { plans[i].name != plans[j].name }
-  }
+  (every plan in plans { is_well_formed(plan) }) and have_distinct_names(plans)
 }
 
 // All that a run keeps of a plan. A source has no rule, and its follow-ups aren't part of it.
