@@ -8,8 +8,8 @@ import ./core/failure
 import ./core/lemmas/containment { the_failures_explain_a_loss }
 import ./core/lemmas/demand { a_report_moves_demands_on }
 import ./core/lemmas/giving_up {
-  giving_up_finishes_the_node, giving_up_follows_its_route, giving_up_moves_demands_on,
-  only_a_usable_node_survives, the_counts_find_unfinished_sources,
+  giving_up_follows_its_route, giving_up_moves_demands_on, only_a_usable_node_survives,
+  the_counts_find_unfinished_sources,
 }
 import ./core/lemmas/growth { having, new_sources_complete_the_list }
 import ./core/lemmas/lateness { a_deadline_settles_the_same_tree, failures_leave_the_tree }
@@ -250,7 +250,8 @@ pub fn Assembly.give_up<Value: Owned, Error: Owned + Copy>(
   }
 
   claim if succeeds {
-    lists_below(old @root, path, result.ended) and fails_just(old @root, @root, result.ended, error)
+    lists_below(old @root, path, result.ended)
+      and fails_just(old @root, @root, error, other => result.ended.has(other))
   }
 
   // Each ended source comes with what `demand` would have said of it just before the call.
@@ -302,10 +303,9 @@ pub fn Assembly.give_up<Value: Owned, Error: Owned + Copy>(
   ended = work.unfinished_below(@root, path)
   demands = ended.map(source => @demand(source) else panic("an unfinished source has a demand"))
   deadline.fail_each(edit @root, ended, error)
-  proof giving_up_finishes_the_node(earlier, @root, path, ended, error)
-  proof giving_up_follows_its_route(earlier, @root, path, route)
-  proof giving_up_moves_demands_on(earlier, @root, path)
-  proof only_a_usable_node_survives(earlier, @root, path)
+  proof giving_up_follows_its_route(earlier, @root, path, error, route)
+  proof giving_up_moves_demands_on(earlier, @root, path, error)
+  proof only_a_usable_node_survives(earlier, @root, path, error)
   proof only_a_loss_promotes(earlier, @root, path, route)
   proof failures_leave_the_tree(earlier, @root)
 

@@ -146,7 +146,7 @@ pub fn giving_up_is_reporting_each_failure(
   ended = given_up.ended
   proof can_stay(start.root)
   for at, source in ended {
-    invariant fails_just(start.root, by_hand.root, ended[..at], error)
+    invariant fails_just(start.root, by_hand.root, error, other => ended[..at].has(other))
 
     spec before = by_hand
     proof a_source_has_a_demand_until_it_ends(start.root, by_hand.root, source)

@@ -31,12 +31,12 @@ pub fn fail_each<Value: Owned, Error: Owned + Copy>(
     not paths.has(path.names) or is_unfinished(node, path.names)
   }
 
-  claim fails_just(old node, node, paths, error)
+  claim fails_just(old node, node, error, path => paths.has(path))
 
   spec start = node
   proof can_stay(start)
   for at, path in paths {
-    invariant fails_just(start, node, paths[..at], error)
+    invariant fails_just(start, node, error, other => paths[..at].has(other))
 
     spec before = node
     proof a_source_has_a_demand_until_it_ends(start, node, path)

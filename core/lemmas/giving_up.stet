@@ -1,37 +1,22 @@
 // Giving up finishes one node, and to the rest of the tree that's like one source's report.
 import ../meaning {
-  AnyPath, can_become, demand_outside_moves_on, fails_just, is_unfinished, lists_below, node_at,
-  outcome_at, survives,
+  AnyPath, can_become, demand_outside_moves_on, ends_alike, fails_just, has_ended, is_unfinished,
+  node_at, survives,
 }
 import ../node { Node }
-import ../path { NodePath }
 import ../work { Waypoint }
 import ./demand { a_source_has_a_demand_until_it_ends, demand_never_goes_back }
 import ./growth { a_path_goes_through }
 import ./route { is_route_between, is_route_to }
 
-// Whether a source has failed if it was unfinished and is at or below `top`, and is otherwise as
-// unfinished as it was.
-spec fn fails_if_below<Value: Owned, Error: Owned>(
-  before: Node<Value, Error>,
-  after: Node<Value, Error>,
-  top: [Text],
-  path: [Text],
-) -> Bool {
-  if top.is_prefix_of(path) and is_unfinished(before, path) {
-    outcome_at(after, path) is some(:failure(_))
-  } else {
-    is_unfinished(after, path) == is_unfinished(before, path)
-  }
-}
-
+// Whether the unfinished sources at or below `top` have failed, and nothing else has changed.
 pub spec fn is_given_up<Value: Owned, Error: Owned>(
   before: Node<Value, Error>,
   after: Node<Value, Error>,
   top: [Text],
+  error: Error,
 ) -> Bool {
-  can_become(before, after)
-    and every path: AnyPath { fails_if_below(before, after, top, path.names) }
+  fails_just(before, after, error, path => top.is_prefix_of(path) and is_unfinished(before, path))
 }
 
 // The counts say whether there's anything to end at or below `top`.
@@ -90,29 +75,16 @@ proof fn an_unfinished_source_is_counted<Value: Owned, Error: Owned>(
   }
 }
 
-pub proof fn giving_up_finishes_the_node<Value: Owned, Error: Owned>(
-  before: Node<Value, Error>,
-  after: Node<Value, Error>,
-  top: [Text],
-  ended: [NodePath],
-  error: Error,
-) {
-  require lists_below(before, top, ended), fails_just(before, after, ended, error)
-  claim is_given_up(before, after, top)
-
-  prove every path: AnyPath { fails_if_below(before, after, top, path.names) } by {
-    a_source_has_a_demand_until_it_ends(before, after, path.names)
-  }
-}
-
 pub proof fn giving_up_moves_demands_on<Value: Owned, Error: Owned>(
   before: Node<Value, Error>,
   after: Node<Value, Error>,
   top: [Text],
+  error: Error,
 ) {
-  require is_given_up(before, after, top)
+  require is_given_up(before, after, top, error)
   claim every path: AnyPath { demand_outside_moves_on(before, after, top, path.names) } by {
     demand_never_goes_back(before, after, path.names)
+    a_source_has_a_demand_until_it_ends(before, after, path.names)
   }
 }
 
@@ -121,16 +93,17 @@ proof fn giving_up_reaches_a_child<Value: Owned, Error: Owned>(
   before: Node<Value, Error>,
   after: Node<Value, Error>,
   top: [Text],
+  error: Error,
   at: Int,
 ) {
-  require is_given_up(before, after, top)
+  require is_given_up(before, after, top, error)
   require before.body is :branch(was) and 0 <= at < was.children.size
   claim before.body is :branch(was)
     and after.body is :branch(now)
     and if top.size == 0 {
-      is_given_up(was.children[at], now.children[at], [])
+      is_given_up(was.children[at], now.children[at], [], error)
     } else if was.children[at].name == top[0] {
-      is_given_up(was.children[at], now.children[at], top[1..])
+      is_given_up(was.children[at], now.children[at], top[1..], error)
     } else {
       identical(was.children[at], now.children[at])
     }
@@ -138,19 +111,29 @@ proof fn giving_up_reaches_a_child<Value: Owned, Error: Owned>(
   if before.body is :branch(was) and after.body is :branch(now) {
     spec child = was.children[at]
     spec later = now.children[at]
-    if top.size == 0 or child.name == top[0] {
-      spec rest = if top.size == 0 { top } else { top[1..] }
-      prove every path: AnyPath { fails_if_below(child, later, rest, path.names) } by {
-        spec whole = [child.name] + path.names
-        prove fails_if_below(before, after, top, whole)
-        prove top.is_prefix_of(whole) == rest.is_prefix_of(path.names)
+    spec is_reached = top.size == 0 or child.name == top[0]
+    spec rest = if top.size == 0 { top } else { top[1..] }
+    prove every path: AnyPath {
+      if is_reached and rest.is_prefix_of(path.names) and is_unfinished(child, path.names) {
+        has_ended(later, path.names, :failure(error), none)
+      } else {
+        ends_alike(child, later, path.names)
       }
-    } else {
+    } by {
+      spec whole = [child.name] + path.names
+      prove top.is_prefix_of(whole) == (is_reached and rest.is_prefix_of(path.names))
+      prove if top.is_prefix_of(whole) and is_unfinished(before, whole) {
+        has_ended(after, whole, :failure(error), none)
+      } else {
+        ends_alike(before, after, whole)
+      }
+    }
+
+    if not is_reached {
       prove every path: AnyPath {
         is_unfinished(later, path.names) == is_unfinished(child, path.names)
       } by {
-        spec whole = [child.name] + path.names
-        prove fails_if_below(before, after, top, whole)
+        a_source_has_a_demand_until_it_ends(child, later, path.names)
       }
 
       an_untouched_node_stays(child, later)
@@ -187,24 +170,30 @@ pub proof fn giving_up_follows_its_route<Value: Owned, Error: Owned>(
   before: Node<Value, Error>,
   after: Node<Value, Error>,
   top: [Text],
+  error: Error,
   route: [Waypoint],
 ) {
-  require is_given_up(before, after, top), node_at(before, top) is not none
+  require is_given_up(before, after, top, error), node_at(before, top) is not none
   require is_route_to(before, top, route)
   claim is_route_between(before, after, route)
 
   if top.size == 0 {
-    prove fails_if_below(before, after, top, [])
+    giving_up_moves_demands_on(before, after, top, error)
+    prove every path: AnyPath { not is_unfinished(after, path.names) } by {
+      prove demand_outside_moves_on(before, after, top, path.names)
+    }
+
+    prove not is_unfinished(before, []) or has_ended(after, [], :failure(error), none)
   } else if before.body is :branch(was) and after.body is :branch(now) {
     spec next = route[0].at
     prove every at in 0..was.children.size {
       at == next or identical(now.children[at], was.children[at])
     } by {
-      giving_up_reaches_a_child(before, after, top, at)
+      giving_up_reaches_a_child(before, after, top, error, at)
     }
 
-    giving_up_reaches_a_child(before, after, top, next)
-    giving_up_follows_its_route(was.children[next], now.children[next], top[1..], route[1..])
+    giving_up_reaches_a_child(before, after, top, error, next)
+    giving_up_follows_its_route(was.children[next], now.children[next], top[1..], error, route[1..])
   }
 }
 
@@ -212,13 +201,14 @@ pub proof fn only_a_usable_node_survives<Value: Owned, Error: Owned>(
   before: Node<Value, Error>,
   after: Node<Value, Error>,
   top: [Text],
+  error: Error,
 ) {
-  require is_given_up(before, after, top), node_at(before, top) is not none
+  require is_given_up(before, after, top, error), node_at(before, top) is not none
   claim node_at(before, top) is some(earlier)
     and node_at(after, top) is some(later)
     and survives(later, true) == survives(earlier, false)
 
-  prove fails_if_below(before, after, top, [])
+  prove not is_unfinished(before, []) or has_ended(after, [], :failure(error), none)
 
   if before.body is :branch(was) and after.body is :branch(now) {
     if top.size == 0 {
@@ -226,15 +216,15 @@ pub proof fn only_a_usable_node_survives<Value: Owned, Error: Owned>(
         now.children[at].is_required == child.is_required
           and survives(now.children[at], true) == survives(child, false)
       } by {
-        giving_up_reaches_a_child(before, after, top, at)
-        only_a_usable_node_survives(child, now.children[at], [])
+        giving_up_reaches_a_child(before, after, top, error, at)
+        only_a_usable_node_survives(child, now.children[at], [], error)
       }
 
       prove now.children.count(child => survives(child, true))
         == was.children.count(child => survives(child, false))
     } else if was.positions.get(top[0]) is some(at) {
-      giving_up_reaches_a_child(before, after, top, at)
-      only_a_usable_node_survives(was.children[at], now.children[at], top[1..])
+      giving_up_reaches_a_child(before, after, top, error, at)
+      only_a_usable_node_survives(was.children[at], now.children[at], top[1..], error)
     }
   }
 }

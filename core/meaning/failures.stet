@@ -99,11 +99,5 @@ pub spec fn is_cut_short<Value: Owned, Error: Owned>(
   late: Error,
   cut: Node<Value, Error>,
 ) -> Bool {
-  can_become(node, cut) and every path: AnyPath {
-    if still_matters(node, path.names) {
-      outcome_at(cut, path.names) is some(:failure(error)) and identical(error, late)
-    } else {
-      identical(outcome_at(cut, path.names), outcome_at(node, path.names))
-    }
-  }
+  fails_just(node, cut, late, path => still_matters(node, path))
 }

@@ -151,15 +151,16 @@ pub spec fn is_recorded<Value: Owned, Error: Owned>(
     }
 }
 
-// Whether each source in a list has failed with this error, and every other is as it was.
+// Whether each source that `is_ended` picks has failed with this error, and every other is as it
+// was. A deadline and giving up both do this, and differ only in what they pick.
 pub spec fn fails_just<Value: Owned, Error: Owned>(
   before: Node<Value, Error>,
   after: Node<Value, Error>,
-  paths: [NodePath],
   error: Error,
+  is_ended: pure fn([Text]) -> Bool,
 ) -> Bool {
   can_become(before, after) and every path: AnyPath {
-    if paths.has(path.names) {
+    if is_ended(path.names) {
       has_ended(after, path.names, :failure(error), none)
     } else {
       ends_alike(before, after, path.names)
