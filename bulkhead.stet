@@ -7,18 +7,19 @@ import ./core/deadline
 import ./core/failure
 import ./core/lemmas/containment { the_failures_explain_a_loss }
 import ./core/lemmas/demand { a_report_moves_demands_on }
+import ./core/lemmas/futures { failures_leave_the_tree }
 import ./core/lemmas/giving_up {
   giving_up_follows_its_route, giving_up_moves_demands_on, only_a_usable_node_survives,
-  the_counts_find_unfinished_sources,
 }
 import ./core/lemmas/growth { having, new_sources_complete_the_list }
-import ./core/lemmas/lateness { a_deadline_settles_the_same_tree, failures_leave_the_tree }
-import ./core/lemmas/progress {
-  a_report_finishes_one_source, a_settled_node_wants_nothing, an_unsettled_node_needs_a_source,
-  unfinished_count,
-}
-import ./core/lemmas/route { a_change_is_recorded, a_report_follows_its_route }
+import ./core/lemmas/lateness { a_deadline_settles_the_same_tree }
+import ./core/lemmas/recording { a_change_is_recorded }
+import ./core/lemmas/route { a_report_follows_its_route }
+import ./core/lemmas/settled { a_settled_node_wants_nothing, an_unsettled_node_needs_a_source }
 import ./core/lemmas/survival { largest_tree_lacks_nothing, status_is_exact }
+import ./core/lemmas/unfinished {
+  a_report_finishes_one_source, the_counts_find_unfinished_sources, unfinished_count,
+}
 import ./core/lemmas/updates { only_a_loss_promotes }
 import ./core/meaning {
   AnyPath, are_well_formed, demand_at, demand_moves_on, demand_outside_moves_on, ends_alike,

@@ -1,19 +1,19 @@
 // Laws about several calls. This file is only here for its proofs, and users can't import it.
 import ./bulkhead { Assembly, NodePath, Outcome, Plan, Update, group }
 import ./core/lemmas/alternatives { kept_alternatives_have_values }
-import ./core/lemmas/demand { a_source_has_a_demand_until_it_ends, dropped_work_stays_dropped }
+import ./core/lemmas/demand { dropped_work_stays_dropped }
 import ./core/lemmas/foresight { the_same_nodes_are_kept }
-import ./core/lemmas/layout {
-  a_fresh_node_has_its_layout, follow_ups_give_the_plan, layouts_last, reports_last,
-}
+import ./core/lemmas/futures { can_stay, changes_add_up, layouts_last, reports_last }
+import ./core/lemmas/layout { a_fresh_node_has_its_layout, follow_ups_give_the_plan }
 import ./core/lemmas/lookup { choices_are_the_first_survivors, subtrees_are_the_kept_nodes }
-import ./core/lemmas/order { can_stay, changes_add_up, reports_decide_the_state }
-import ./core/lemmas/pointless { dropped_work_is_ignored, settled_is_final }
-import ./core/lemmas/progress { unfinished_count }
+import ./core/lemmas/order { reports_decide_the_state }
+import ./core/lemmas/pointless { dropped_work_is_ignored }
 import ./core/lemmas/running {
   a_running_source_is_unfinished, canceling_keeps_it_covered, covers_the_needed,
   giving_up_keeps_it_covered, starting_keeps_it_covered,
 }
+import ./core/lemmas/settled { settled_is_final }
+import ./core/lemmas/unfinished { a_source_has_a_demand_until_it_ends, unfinished_count }
 import ./core/meaning {
   AnyPath, are_well_formed, can_become, chosen_node, demand_at, ends_alike, fails_just, has_ended,
   is_dropped, is_planned_ahead, is_source, keeps_no_empty_alternative, kept_at, largest_tree,

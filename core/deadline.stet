@@ -1,8 +1,8 @@
 // Ends a run, or a part of one, early.
 import ./failure { FailureKind }
-import ./lemmas/demand { a_source_has_a_demand_until_it_ends }
-import ./lemmas/order { can_stay, changes_add_up }
-import ./lemmas/route { a_change_is_recorded }
+import ./lemmas/futures { can_stay, changes_add_up }
+import ./lemmas/recording { a_change_is_recorded }
+import ./lemmas/unfinished { a_source_has_a_demand_until_it_ends }
 import ./meaning { AnyPath, fails_just, has_no_repeats, is_cut_short, is_unfinished }
 import ./node { Node }
 import ./path { NodePath, into_paths }

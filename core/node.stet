@@ -1,5 +1,5 @@
 // A plan together with the outcomes that have been reported for it. Only this module changes one.
-import ./lemmas/route { changes_only, is_ending }
+import ./lemmas/recording { changes_only, is_ending }
 import ./meaning { are_fresh, are_well_formed, is_fresh, is_unfinished, is_well_formed, node_at }
 import ./plan { Plan, Rule, is_required }
 

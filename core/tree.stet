@@ -1,6 +1,6 @@
 // What survives of a plan.
 import ./lemmas/survival { status_is_exact }
-import ./meaning { chosen_subtree, largest_tree, largest_trees, subtree_at, survives }
+import ./meaning { chosen_subtree, largest_tree, largest_trees, subtree_at }
 import ./node { Node }
 
 pub data Tree<Value: Owned> { name: Text, content: Content<Value> }

@@ -1,15 +1,14 @@
 // Decides which unfinished sources could still change the surviving tree.
-import ./lemmas/growth { paths_go_through }
-import ./lemmas/paths { paths_of }
-import ./lemmas/progress { a_settled_node_wants_nothing }
-import ./lemmas/route { can_end, child_at, is_route_between, is_route_to }
+import ./lemmas/paths { child_at, paths_of }
+import ./lemmas/route { can_end, is_route_between, is_route_to }
+import ./lemmas/settled { a_settled_node_wants_nothing }
 import ./lemmas/updates {
   a_swept_child_is_listed, an_idle_sweep_moves_nothing, cutoffs_move_one_way, lists_changes_before,
   lists_moves, moves_into, the_changed_child_is_listed, the_sweep_misses_nothing,
 }
 import ./lemmas/wanted {
   a_wanted_child_is_listed, an_unwanted_child_is_skipped, cutoffs_are_exact, lists_wanted,
-  lists_wanted_before,
+  lists_wanted_before, paths_go_through,
 }
 import ./meaning { demand_at, is_dropped, is_unfinished, lists_below }
 import ./node { Branch, Node, Refusal, Target }

@@ -1,11 +1,10 @@
 // A node is lost exactly when some failure reaches it without passing anything that can absorb it.
 import ../failure { Failure }
 import ../meaning {
-  AnyPath, can_spare, has_absorber, is_accurate, is_enough, lists_every_failure, outcome_at,
-  survives,
+  can_spare, has_absorber, is_accurate, lists_every_failure, outcome_at, survives,
 }
 import ../node { Node }
-import ./pointless { settled_children }
+import ./settled { settled_children }
 import ./survival { status_is_exact }
 
 pub spec fn reaches<Value: Owned, Error: Owned>(path: [Text], node: Node<Value, Error>) -> Bool {

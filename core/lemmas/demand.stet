@@ -1,32 +1,11 @@
 // A source's demand only moves one way: from standby to needed, and from either to pointless.
 import ../meaning {
-  AnyPath, can_become, can_move, demand_at, demand_moves_on, drops_child, follow_ups_at,
-  holds_back_child, is_dropped, is_recorded, is_unfinished, outcome_at, survives,
+  AnyPath, can_become, can_move, demand_at, demand_moves_on, drops_child, is_dropped, is_recorded,
 }
 import ../node { Node, Outcome }
 import ../plan { Plan }
-import ./pointless { decisions_last }
-
-pub proof fn verdicts_on_a_child_last<Value: Owned, Error: Owned>(
-  now: Node<Value, Error>,
-  later: Node<Value, Error>,
-  at: Int,
-) {
-  require can_become(now, later), now.body is :branch(_)
-  claim if drops_child(now, at) { drops_child(later, at) }
-  claim if holds_back_child(later, at) { holds_back_child(now, at) }
-
-  decisions_last(now, later)
-  if now.body is :branch(branch) and later.body is :branch(grown) {
-    if branch.children.find_where(child => survives(child, false)) is some(first) {
-      decisions_last(branch.children[first], grown.children[first])
-    }
-
-    if grown.children.find_where(child => survives(child, true)) is some(first) {
-      decisions_last(branch.children[first], grown.children[first])
-    }
-  }
-}
+import ./futures { verdicts_on_a_child_last }
+import ./unfinished { a_source_has_a_demand_until_it_ends }
 
 pub proof fn demand_never_goes_back<Value: Owned, Error: Owned>(
   now: Node<Value, Error>,
@@ -63,43 +42,6 @@ pub proof fn dropped_work_stays_dropped<Value: Owned, Error: Owned>(
     if not drops_child(now, at) {
       dropped_work_stays_dropped(branch.children[at], grown.children[at], path[1..], below[1..])
     }
-  }
-}
-
-// The start of a path, as far as it leads through branches.
-pub spec fn source_on<Value: Owned, Error: Owned>(
-  node: Node<Value, Error>,
-  path: [Text],
-) -> [Text] {
-  :branch(branch) = node.body else return []
-  if path.size == 0 { return [] }
-  at = branch.positions.get(path[0]) else return []
-  [path[0]] + source_on(branch.children[at], path[1..])
-}
-
-pub proof fn a_source_has_a_demand_until_it_ends<Value: Owned, Error: Owned>(
-  now: Node<Value, Error>,
-  later: Node<Value, Error>,
-  path: [Text],
-) {
-  require can_become(now, later)
-  claim if is_unfinished(now, path) {
-    is_unfinished(later, path) == (outcome_at(later, path) is none)
-  }
-
-  // Any other unfinished source came with the follow-ups of one that was unfinished.
-  claim if is_unfinished(later, path) and not is_unfinished(now, path) {
-    parent = source_on(now, path)
-    is_unfinished(now, parent)
-      and outcome_at(later, parent) is some(:success(_))
-      and follow_ups_at(later, parent) is not none
-  }
-
-  if now.body is :branch(branch)
-      and later.body is :branch(grown)
-      and path.size > 0
-      and branch.positions.get(path[0]) is some(at) {
-    a_source_has_a_demand_until_it_ends(branch.children[at], grown.children[at], path[1..])
   }
 }
 

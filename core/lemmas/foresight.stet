@@ -1,7 +1,7 @@
 // A source with follow-ups acts as a group that was planned with them and its own result.
 import ../meaning { is_planned_ahead, kept_at, node_at, survives }
 import ../node { Node }
-import ./pointless { same_survivors }
+import ./survival { same_survivors }
 
 proof fn the_same_nodes_survive<Value: Owned, Error: Owned>(
   node: Node<Value, Error>,

@@ -1,13 +1,14 @@
 // Giving up finishes one node, and to the rest of the tree that's like one source's report.
 import ../meaning {
-  AnyPath, can_become, demand_outside_moves_on, ends_alike, fails_just, has_ended, is_unfinished,
-  node_at, survives,
+  AnyPath, demand_outside_moves_on, ends_alike, fails_just, has_ended, is_unfinished, node_at,
+  survives,
 }
 import ../node { Node }
 import ../work { Waypoint }
-import ./demand { a_source_has_a_demand_until_it_ends, demand_never_goes_back }
-import ./growth { a_path_goes_through }
+import ./demand { demand_never_goes_back }
+import ./futures { an_untouched_node_stays }
 import ./route { is_route_between, is_route_to }
+import ./unfinished { a_source_has_a_demand_until_it_ends }
 
 // Whether the unfinished sources at or below `top` have failed, and nothing else has changed.
 pub spec fn is_given_up<Value: Owned, Error: Owned>(
@@ -17,62 +18,6 @@ pub spec fn is_given_up<Value: Owned, Error: Owned>(
   error: Error,
 ) -> Bool {
   fails_just(before, after, error, path => top.is_prefix_of(path) and is_unfinished(before, path))
-}
-
-// The counts say whether there's anything to end at or below `top`.
-pub proof fn the_counts_find_unfinished_sources<Value: Owned, Error: Owned>(
-  node: Node<Value, Error>,
-  top: [Text],
-) {
-  claim if node_at(node, top) is some(part) and part.has_unfinished_source() {
-    is_unfinished(node, top + first_unfinished(part))
-  } else {
-    every path: AnyPath {
-      not (top.is_prefix_of(path.names) and is_unfinished(node, path.names))
-    }
-  }
-
-  if node_at(node, top) is some(part) and part.has_unfinished_source() {
-    a_counted_source_is_unfinished(part)
-    a_path_goes_through(node, top, first_unfinished(part))
-  } else {
-    prove every path: AnyPath {
-      not (top.is_prefix_of(path.names) and is_unfinished(node, path.names))
-    } by {
-      if top.is_prefix_of(path.names) {
-        spec rest = path.names[top.size..]
-        an_unfinished_source_is_counted(node_at(node, top) else node, rest)
-      }
-    }
-  }
-}
-
-// The path of a node's first unfinished source, going by the counts.
-pub spec fn first_unfinished<Value: Owned, Error: Owned>(node: Node<Value, Error>) -> [Text] {
-  :branch(branch) = node.body else return []
-  at = branch.children.find_where(child => child.has_unfinished_source()) else return []
-  [branch.children[at].name] + first_unfinished(branch.children[at])
-}
-
-proof fn a_counted_source_is_unfinished<Value: Owned, Error: Owned>(node: Node<Value, Error>) {
-  require node.has_unfinished_source()
-  claim is_unfinished(node, first_unfinished(node))
-
-  if node.body is :branch(branch)
-      and branch.children.find_where(child => child.has_unfinished_source()) is some(at) {
-    a_counted_source_is_unfinished(branch.children[at])
-  }
-}
-
-proof fn an_unfinished_source_is_counted<Value: Owned, Error: Owned>(
-  node: Node<Value, Error>,
-  path: [Text],
-) {
-  claim if is_unfinished(node, path) { node.has_unfinished_source() }
-
-  if node.body is :branch(branch) and path.size > 0 and branch.positions.get(path[0]) is some(at) {
-    an_unfinished_source_is_counted(branch.children[at], path[1..])
-  }
 }
 
 pub proof fn giving_up_moves_demands_on<Value: Owned, Error: Owned>(
@@ -137,31 +82,6 @@ proof fn giving_up_reaches_a_child<Value: Owned, Error: Owned>(
       }
 
       an_untouched_node_stays(child, later)
-    }
-  }
-}
-
-proof fn an_untouched_node_stays<Value: Owned, Error: Owned>(
-  before: Node<Value, Error>,
-  after: Node<Value, Error>,
-) {
-  require can_become(before, after)
-  require every path: AnyPath {
-    is_unfinished(after, path.names) == is_unfinished(before, path.names)
-  }
-
-  claim identical(before, after)
-
-  if before.body is :branch(was) and after.body is :branch(now) {
-    prove every at in 0..was.children.size { identical(was.children[at], now.children[at]) } by {
-      prove every path: AnyPath {
-        is_unfinished(now.children[at], path.names) == is_unfinished(was.children[at], path.names)
-      } by {
-        spec whole = [was.children[at].name] + path.names
-        prove is_unfinished(after, whole) == is_unfinished(before, whole)
-      }
-
-      an_untouched_node_stays(was.children[at], now.children[at])
     }
   }
 }

@@ -1,52 +1,11 @@
 // A report with follow-ups adds just the sources below its own.
-import ../meaning {
-  AnyPath, can_become, demand_at, is_unfinished, lists_below, lists_changes, node_at,
-}
+import ../meaning { AnyPath, can_become, demand_at, is_unfinished, lists_below, lists_changes }
 import ../node { Body, Node }
 import ../path { NodePath }
 import ../work { Demand }
 import ./demand { demand_never_goes_back }
-import ./route { changes_only }
+import ./recording { changes_only }
 import ./updates { lists_moves, moves_into }
-import ./wanted { lists_wanted }
-
-pub proof fn a_path_goes_through<Value: Owned, Error: Owned>(
-  node: Node<Value, Error>,
-  top: [Text],
-  rest: [Text],
-) {
-  claim is_unfinished(node, top + rest)
-    == (node_at(node, top) is some(found) and is_unfinished(found, rest))
-
-  if node.body is :branch(branch) and top.size > 0 and branch.positions.get(top[0]) is some(at) {
-    a_path_goes_through(branch.children[at], top[1..], rest)
-  }
-}
-
-pub proof fn paths_go_through<Value: Owned, Error: Owned>(
-  node: Node<Value, Error>,
-  top: [Text],
-  inner: [NodePath],
-) {
-  require if node_at(node, top) is some(found) {
-    lists_wanted(found, :pointless, inner)
-  } else {
-    inner.size == 0
-  }
-
-  claim lists_below(node, top, inner.map(rest => top + rest))
-
-  spec paths = inner.map(rest => top + rest)
-  prove every path: AnyPath {
-    paths.has(path.names) == (top.is_prefix_of(path.names) and is_unfinished(node, path.names))
-  } by {
-    if top.is_prefix_of(path.names) {
-      spec rest = path.names[top.size..]
-      a_path_goes_through(node, top, rest)
-      prove paths.has(path.names) == inner.has(rest)
-    }
-  }
-}
 
 proof fn new_sources_are_below<Value: Owned, Error: Owned>(
   before: Node<Value, Error>,

@@ -1,8 +1,7 @@
-// A node keeps the layout that it was planned with, and a source keeps the report that it ended
-// with.
+// A new node has the layout of its plan, and a node's layout tells which plan it came from.
 import ../meaning {
-  can_become, ends_alike, follow_ups_at, has_ended, is_fresh, is_source, layout_of, needs_child,
-  node_at, outcome_at, planned_layout, survives,
+  follow_ups_at, has_ended, is_fresh, is_source, layout_of, needs_child, node_at, outcome_at,
+  planned_layout, survives,
 }
 import ../node { Node, Outcome }
 import ../plan { Plan }
@@ -38,42 +37,6 @@ pub proof fn a_fresh_node_has_no_reports<Value: Owned, Error: Owned>(
       and path.size > 0
       and branch.positions.get(path[0]) is some(at) {
     a_fresh_node_has_no_reports(branch.children[at], plans[at], path[1..])
-  }
-}
-
-pub proof fn layouts_last<Value: Owned, Error: Owned>(
-  now: Node<Value, Error>,
-  later: Node<Value, Error>,
-) {
-  require can_become(now, later)
-  claim layout_of(now) == layout_of(later)
-  claim if now.body is :branch(branch) and later.body is :branch(grown) {
-    branch.children.map(child => layout_of(child)) == grown.children.map(child => layout_of(child))
-  }
-
-  if now.body is :branch(branch) and later.body is :branch(grown) {
-    prove every at, child in branch.children {
-      layout_of(child) == layout_of(grown.children[at])
-    } by {
-      layouts_last(child, grown.children[at])
-    }
-  }
-}
-
-pub proof fn reports_last<Value: Owned, Error: Owned>(
-  now: Node<Value, Error>,
-  later: Node<Value, Error>,
-  path: [Text],
-) {
-  require can_become(now, later)
-  claim outcome_at(now, path) is none or ends_alike(now, later, path)
-
-  layouts_last(now, later)
-  if now.body is :branch(branch)
-      and later.body is :branch(grown)
-      and path.size > 0
-      and branch.positions.get(path[0]) is some(at) {
-    reports_last(branch.children[at], grown.children[at], path[1..])
   }
 }
 

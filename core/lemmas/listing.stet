@@ -2,8 +2,7 @@
 import ../meaning { AnyPath, has_no_repeats, outcome_at }
 import ../node { Node }
 import ../path { NodePath }
-import ./paths { a_child_adds_its_own_paths, prefixed }
-import ./wanted { first_step }
+import ./paths { a_child_adds_its_own_paths, first_step, prefixed }
 
 pub spec fn lists_failed<Value: Owned, Error: Owned>(
   node: Node<Value, Error>,

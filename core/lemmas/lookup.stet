@@ -1,7 +1,6 @@
 // A path in the surviving tree leads to what survives of the node at that path in the plan.
 import ../meaning {
-  chosen_node, chosen_subtree, kept_at, largest_tree, node_at, outcome_at, parts_of, subtree_at,
-  survives,
+  chosen_node, chosen_subtree, kept_at, largest_tree, parts_of, subtree_at, survives,
 }
 import ../node { Node }
 import ../tree { Tree }

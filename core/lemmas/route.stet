@@ -1,124 +1,10 @@
 // A report or a give-up changes only the nodes on its route, and the one that the route leads to.
-import ../meaning {
-  AnyPath, are_fresh, can_become, ends_alike, follow_ups_at, has_ended, is_recorded, is_unfinished,
-  layout_of, needs_child, node_at, outcome_at, planned_layout, survives,
-}
+import ../meaning { AnyPath, can_become, is_unfinished, node_at, survives }
 import ../node { Body, Node, Outcome, Target }
 import ../plan { Plan }
 import ../work { Waypoint, cutoffs }
-import ./layout { a_fresh_node_has_its_layout, a_fresh_node_has_no_reports, layouts_last }
-import ./order { can_stay }
-import ./pointless { same_survivors }
-
-// Whether this is the body of a source that has just been reported with this outcome and these
-// follow-ups.
-pub spec fn is_ending<Value: Owned, Error: Owned>(
-  body: Body<Value, Error>,
-  outcome: Outcome<Value, Error>,
-  follow_ups: [Plan]?,
-) -> Bool {
-  match body {
-    :source(reported) => identical(reported, some(outcome)) and follow_ups is none
-    :branch(branch) => branch.own_value is some(own)
-      and outcome is :success(value)
-      and identical(own.value, value)
-      and follow_ups is some(plans)
-      and are_fresh(branch.children, :group, plans)
-  }
-}
-
-// Whether the unfinished source at a path has been given this body, and all else is as it was.
-pub spec fn changes_only<Value: Owned, Error: Owned>(
-  before: Node<Value, Error>,
-  after: Node<Value, Error>,
-  path: [Text],
-  new_body: Body<Value, Error>,
-) -> Bool {
-  if after.name != before.name or after.is_required != before.is_required { return false }
-  :branch(was) = before.body
-    else return path.size == 0 and before.body is :source(none) and identical(after.body, new_body)
-
-  after.body is :branch(now)
-    and now.rule == was.rule
-    and identical(now.own_value, was.own_value)
-    and identical(now.positions, was.positions)
-    and path.size > 0
-    and was.positions.get(path[0]) is some(at)
-    and now.children.size == was.children.size
-    and identical(now.children, was.children.with_item_at(at, now.children[at]))
-    and changes_only(was.children[at], now.children[at], path[1..], new_body)
-}
-
-pub proof fn a_change_is_recorded<Value: Owned, Error: Owned>(
-  before: Node<Value, Error>,
-  after: Node<Value, Error>,
-  path: [Text],
-  new_body: Body<Value, Error>,
-  outcome: Outcome<Value, Error>,
-  follow_ups: [Plan]?,
-) {
-  require changes_only(before, after, path, new_body), is_ending(new_body, outcome, follow_ups)
-  claim is_recorded(before, after, path, outcome, follow_ups)
-
-  if before.body is :branch(was)
-      and after.body is :branch(now)
-      and was.positions.get(path[0]) is some(at) {
-    a_change_is_recorded(
-      was.children[at],
-      now.children[at],
-      path[1..],
-      new_body,
-      outcome,
-      follow_ups,
-    )
-    can_stay(before)
-    prove can_become(before, after)
-    prove every other: AnyPath {
-      other.names == path or ends_alike(before, after, other.names)
-    } by {
-      if other.names.size == 0 {
-        layouts_last(before, after)
-      } else if other.names[0] == path[0] {
-        spec rest = other.names[1..]
-        prove rest == path[1..] or ends_alike(was.children[at], now.children[at], rest)
-      }
-    }
-  } else {
-    follow_ups_start_fresh(after, outcome, follow_ups)
-  }
-}
-
-proof fn follow_ups_start_fresh<Value: Owned, Error: Owned>(
-  node: Node<Value, Error>,
-  outcome: Outcome<Value, Error>,
-  follow_ups: [Plan]?,
-) {
-  require is_ending(node.body, outcome, follow_ups)
-  claim has_ended(node, [], outcome, follow_ups)
-  claim follow_ups is none or survives(node, true)
-  claim every path: AnyPath {
-    path.names.size == 0
-      or (outcome_at(node, path.names) is none and follow_ups_at(node, path.names) is none)
-  }
-
-  if node.body is :branch(branch) and follow_ups is some(plans) {
-    prove every at, child in branch.children {
-      layout_of(child) == planned_layout(plans[at], needs_child(:group, plans[at]))
-        and survives(child, true)
-    } by {
-      a_fresh_node_has_its_layout(child, plans[at])
-    }
-
-    prove every path: AnyPath {
-      path.names.size == 0
-        or (outcome_at(node, path.names) is none and follow_ups_at(node, path.names) is none)
-    } by {
-      if path.names.size > 0 and branch.positions.get(path.names[0]) is some(at) {
-        a_fresh_node_has_no_reports(branch.children[at], plans[at], path.names[1..])
-      }
-    }
-  }
-}
+import ./recording { a_change_is_recorded, changes_only, follow_ups_start_fresh, is_ending }
+import ./survival { same_survivors }
 
 // Whether a path leads to something that a call can end.
 pub spec fn can_end<Value: Owned, Error: Owned>(
@@ -224,16 +110,5 @@ pub proof fn growth_loses_nothing<Value: Owned, Error: Owned>(
     if is_unfinished(after, path) and not is_unfinished(before, path) {
       same_survivors(was.children, now.children, true)
     }
-  }
-}
-
-pub spec fn child_at<Value: Owned, Error: Owned>(
-  node: Node<Value, Error>,
-  at: Int,
-) -> Node<Value, Error> {
-  if node.body is :branch(branch) and 0 <= at < branch.children.size {
-    branch.children[at]
-  } else {
-    node
   }
 }

@@ -1,4 +1,4 @@
-// Ties the counts that the code keeps to what it means to survive.
+// What it takes to survive: the code's counts agree with it, and the tree holds just the survivors.
 import ../meaning { is_enough, lacks_nothing, largest_tree, largest_trees, parts_of, survives }
 import ../node { Branch, Node }
 
@@ -91,4 +91,40 @@ pub proof fn largest_trees_are_the_survivors<Value: Owned, Error: Owned>(
   }
 
   if count > 0 { largest_trees_are_the_survivors(nodes, count - 1) }
+}
+
+pub proof fn a_fallback_needs_one_survivor<Value: Owned, Error: Owned>(node: Node<Value, Error>) {
+  claim if node.body is :branch(branch) and branch.rule is :fallback {
+    survives(node, false)
+      == (branch.children.find_where(child => survives(child, false)) is not none)
+  }
+}
+
+pub proof fn same_survivors<Value: Owned, Error: Owned>(
+  a: [Node<Value, Error>],
+  b: [Node<Value, Error>],
+  rest_succeed: Bool,
+) {
+  require a.size == b.size,
+    every at in 0..a.size {
+      a[at].is_required == b[at].is_required
+        and survives(a[at], rest_succeed) == survives(b[at], rest_succeed)
+    }
+
+  claim (every child in a { not child.is_required or survives(child, rest_succeed) })
+    == every child in b { not child.is_required or survives(child, rest_succeed) }
+  claim a.count(child => survives(child, rest_succeed))
+    == b.count(child => survives(child, rest_succeed))
+}
+
+pub proof fn same_trees<Value: Owned, Error: Owned>(
+  a: [Node<Value, Error>],
+  b: [Node<Value, Error>],
+  count: Int,
+) {
+  require a.size == b.size,
+    every at in 0..a.size { identical(largest_tree(a[at]), largest_tree(b[at])) }
+  claim identical(largest_trees(a, count), largest_trees(b, count))
+
+  if count > 0 { same_trees(a, b, count - 1) }
 }

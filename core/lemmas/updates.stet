@@ -3,12 +3,12 @@ import ../meaning { AnyPath, comes_into, demand_at, has_no_repeats, node_at, sur
 import ../node { Node }
 import ../path { NodePath }
 import ../work { Demand, Waypoint, cutoffs }
-import ./demand { demand_never_goes_back, verdicts_on_a_child_last }
-import ./paths { a_child_adds_its_own_paths, prefixed }
-import ./pointless { a_fallback_needs_one_survivor, decisions_last, same_survivors }
+import ./demand { demand_never_goes_back }
+import ./futures { decisions_last, verdicts_on_a_child_last }
+import ./paths { a_child_adds_its_own_paths, first_step, prefixed }
 import ./route { growth_loses_nothing, is_route_between, is_route_to }
-import ./survival { status_is_exact }
-import ./wanted { cutoffs_are_exact, first_step, is_wanted, lists_wanted }
+import ./survival { a_fallback_needs_one_survivor, same_survivors, status_is_exact }
+import ./wanted { cutoffs_are_exact, is_wanted, lists_wanted }
 
 // Whether a source that was there before a change has come into this demand.
 pub spec fn moves_into<Value: Owned, Error: Owned>(

@@ -1,9 +1,12 @@
 // Gathering the wanted sources of each child in turn lists each of them once.
-import ../meaning { AnyPath, demand_at, drops_child, has_no_repeats, holds_back_child }
+import ../meaning {
+  AnyPath, demand_at, drops_child, has_no_repeats, holds_back_child, is_unfinished, lists_below,
+  node_at,
+}
 import ../node { Node }
 import ../path { NodePath }
 import ../work { Demand, cutoffs }
-import ./paths { a_child_adds_its_own_paths, prefixed }
+import ./paths { a_child_adds_its_own_paths, a_path_goes_through, first_step, prefixed }
 import ./survival { status_is_exact }
 
 pub proof fn cutoffs_are_exact<Value: Owned, Error: Owned>(node: Node<Value, Error>) {
@@ -33,12 +36,6 @@ pub spec fn lists_wanted<Value: Owned, Error: Owned>(
 ) -> Bool {
   has_no_repeats(paths)
     and every path: AnyPath { paths.has(path.names) == is_wanted(node, path.names, least) }
-}
-
-// The position of the child that a path starts at.
-pub spec fn first_step<Value: Owned, Error: Owned>(node: Node<Value, Error>, path: [Text]) -> Int? {
-  :branch(branch) = node.body else return none
-  try branch.positions.get(try path.first())
 }
 
 pub spec fn lists_wanted_before<Value: Owned, Error: Owned>(
@@ -92,4 +89,29 @@ pub proof fn an_unwanted_child_is_skipped<Value: Owned, Error: Owned>(
   claim lists_wanted_before(node, least, found, at + 1)
 
   cutoffs_are_exact(node)
+}
+
+pub proof fn paths_go_through<Value: Owned, Error: Owned>(
+  node: Node<Value, Error>,
+  top: [Text],
+  inner: [NodePath],
+) {
+  require if node_at(node, top) is some(found) {
+    lists_wanted(found, :pointless, inner)
+  } else {
+    inner.size == 0
+  }
+
+  claim lists_below(node, top, inner.map(rest => top + rest))
+
+  spec paths = inner.map(rest => top + rest)
+  prove every path: AnyPath {
+    paths.has(path.names) == (top.is_prefix_of(path.names) and is_unfinished(node, path.names))
+  } by {
+    if top.is_prefix_of(path.names) {
+      spec rest = path.names[top.size..]
+      a_path_goes_through(node, top, rest)
+      prove paths.has(path.names) == inner.has(rest)
+    }
+  }
 }
