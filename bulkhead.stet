@@ -7,11 +7,11 @@ import ./core/deadline
 import ./core/failure
 import ./core/lemmas/containment { the_failures_explain_a_loss }
 import ./core/lemmas/demand { a_report_moves_demands_on }
+import ./core/lemmas/follow_ups { having, new_sources_complete_the_list }
 import ./core/lemmas/futures { failures_leave_the_tree }
 import ./core/lemmas/giving_up {
   giving_up_follows_its_route, giving_up_moves_demands_on, only_a_usable_node_survives,
 }
-import ./core/lemmas/growth { having, new_sources_complete_the_list }
 import ./core/lemmas/lateness { a_deadline_settles_the_same_tree }
 import ./core/lemmas/recording { a_change_is_recorded }
 import ./core/lemmas/route { a_report_follows_its_route }

@@ -2,9 +2,9 @@
 import ./bulkhead { Assembly, NodePath, Outcome, Plan, Update, group }
 import ./core/lemmas/alternatives { kept_alternatives_have_values }
 import ./core/lemmas/demand { dropped_work_stays_dropped }
-import ./core/lemmas/foresight { the_same_nodes_are_kept }
+import ./core/lemmas/follow_ups { follow_ups_give_the_plan, the_same_nodes_are_kept }
 import ./core/lemmas/futures { can_stay, changes_add_up, layouts_last, reports_last }
-import ./core/lemmas/layout { a_fresh_node_has_its_layout, follow_ups_give_the_plan }
+import ./core/lemmas/layout { a_fresh_node_has_its_layout }
 import ./core/lemmas/lookup { choices_are_the_first_survivors, subtrees_are_the_kept_nodes }
 import ./core/lemmas/order { reports_decide_the_state }
 import ./core/lemmas/pointless { dropped_work_is_ignored }

@@ -1,5 +1,5 @@
 // Follows each failure upward to the place where it stopped.
-import ./lemmas/listing { a_child_adds_its_failures, lists_failed, lists_failed_before }
+import ./lemmas/failed_sources { a_child_adds_its_failures, lists_failed, lists_failed_before }
 import ./lemmas/paths { paths_of }
 import ./lemmas/survival { shortfall_is_exact, status_is_exact }
 import ./meaning {

@@ -3,12 +3,12 @@ import ./lemmas/paths { child_at, paths_of }
 import ./lemmas/route { can_end, is_route_between, is_route_to }
 import ./lemmas/settled { a_settled_node_wants_nothing }
 import ./lemmas/updates {
-  a_swept_child_is_listed, an_idle_sweep_moves_nothing, cutoffs_move_one_way, lists_changes_before,
-  lists_moves, moves_into, the_changed_child_is_listed, the_sweep_misses_nothing,
+  a_swept_child_is_listed, an_idle_sweep_moves_nothing, cutoffs_move_one_way, lists_moves,
+  lists_moves_before, moves_into, the_changed_child_is_listed, the_sweep_misses_nothing,
 }
-import ./lemmas/wanted {
+import ./lemmas/wanted_sources {
   a_wanted_child_is_listed, an_unwanted_child_is_skipped, cutoffs_are_exact, lists_wanted,
-  lists_wanted_before, paths_go_through,
+  lists_wanted_before, the_sources_below_are_listed,
 }
 import ./meaning { demand_at, is_dropped, is_unfinished, lists_below }
 import ./node { Branch, Node, Refusal, Target }
@@ -101,7 +101,7 @@ pub fn unfinished_below<Value: Owned, Error: Owned>(
     []
   }
 
-  proof paths_go_through(node, path, inner)
+  proof the_sources_below_are_listed(node, path, inner)
   inner.map(rest => path + rest)
 }
 
@@ -184,7 +184,7 @@ pub fn moved_into<Value: Owned, Error: Owned>(
   var found = under(branch.children[at].name, inside)
   for swept in first..end {
     // The moves inside the changed child and the earlier ones have each been listed once.
-    invariant lists_changes_before(earlier, node, route, demand, swept, paths_of(found))
+    invariant lists_moves_before(earlier, node, route, demand, swept, paths_of(found))
 
     child = branch.children[swept]
     inner = unfinished(child, least)

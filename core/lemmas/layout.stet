@@ -1,9 +1,8 @@
 // A new node has the layout of its plan, and a node's layout tells which plan it came from.
 import ../meaning {
-  follow_ups_at, has_ended, is_fresh, is_source, layout_of, needs_child, node_at, outcome_at,
-  planned_layout, survives,
+  follow_ups_at, is_fresh, is_source, layout_of, needs_child, outcome_at, planned_layout, survives,
 }
-import ../node { Node, Outcome }
+import ../node { Node }
 import ../plan { Plan }
 
 pub proof fn a_fresh_node_has_its_layout<Value: Owned, Error: Owned>(
@@ -59,20 +58,4 @@ pub proof fn a_layout_gives_the_plan<Value: Owned, Error: Owned>(
 ) {
   require layout_of(node) == planned_layout(plan, is_required)
   claim has_plan(node, plan) and node.name == plan.name and node.is_required == is_required
-}
-
-pub proof fn follow_ups_give_the_plan<Value: Owned, Error: Owned>(
-  node: Node<Value, Error>,
-  path: [Text],
-  outcome: Outcome<Value, Error>,
-  plans: [Plan],
-  plan: Plan,
-) {
-  require has_ended(node, path, outcome, plans),
-    plan.shape is :branch(:group, children) and children == plans
-  claim node_at(node, path) is some(found) and has_plan(found, plan)
-
-  if node.body is :branch(branch) and path.size > 0 and branch.positions.get(path[0]) is some(at) {
-    follow_ups_give_the_plan(branch.children[at], path[1..], outcome, plans, plan)
-  }
 }

@@ -1,12 +1,9 @@
 // Giving a source its new body records its report, and changes no other source.
-import ../meaning {
-  AnyPath, are_fresh, can_become, ends_alike, follow_ups_at, has_ended, is_recorded, layout_of,
-  needs_child, outcome_at, planned_layout, survives,
-}
+import ../meaning { AnyPath, are_fresh, can_become, ends_alike, is_recorded }
 import ../node { Body, Node, Outcome }
 import ../plan { Plan }
+import ./follow_ups { follow_ups_start_fresh }
 import ./futures { can_stay, layouts_last }
-import ./layout { a_fresh_node_has_its_layout, a_fresh_node_has_no_reports }
 
 // Whether this is the body of a source that has just been reported with this outcome and these
 // follow-ups.
@@ -83,37 +80,5 @@ pub proof fn a_change_is_recorded<Value: Owned, Error: Owned>(
     }
   } else {
     follow_ups_start_fresh(after, outcome, follow_ups)
-  }
-}
-
-pub proof fn follow_ups_start_fresh<Value: Owned, Error: Owned>(
-  node: Node<Value, Error>,
-  outcome: Outcome<Value, Error>,
-  follow_ups: [Plan]?,
-) {
-  require is_ending(node.body, outcome, follow_ups)
-  claim has_ended(node, [], outcome, follow_ups)
-  claim follow_ups is none or survives(node, true)
-  claim every path: AnyPath {
-    path.names.size == 0
-      or (outcome_at(node, path.names) is none and follow_ups_at(node, path.names) is none)
-  }
-
-  if node.body is :branch(branch) and follow_ups is some(plans) {
-    prove every at, child in branch.children {
-      layout_of(child) == planned_layout(plans[at], needs_child(:group, plans[at]))
-        and survives(child, true)
-    } by {
-      a_fresh_node_has_its_layout(child, plans[at])
-    }
-
-    prove every path: AnyPath {
-      path.names.size == 0
-        or (outcome_at(node, path.names) is none and follow_ups_at(node, path.names) is none)
-    } by {
-      if path.names.size > 0 and branch.positions.get(path.names[0]) is some(at) {
-        a_fresh_node_has_no_reports(branch.children[at], plans[at], path.names[1..])
-      }
-    }
   }
 }

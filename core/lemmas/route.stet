@@ -3,8 +3,8 @@ import ../meaning { AnyPath, can_become, is_unfinished, node_at, survives }
 import ../node { Body, Node, Outcome, Target }
 import ../plan { Plan }
 import ../work { Waypoint, cutoffs }
-import ./recording { a_change_is_recorded, changes_only, follow_ups_start_fresh, is_ending }
-import ./survival { same_survivors }
+import ./follow_ups { follow_ups_start_fresh }
+import ./recording { a_change_is_recorded, changes_only, is_ending }
 
 // Whether a path leads to something that a call can end.
 pub spec fn can_end<Value: Owned, Error: Owned>(
@@ -85,30 +85,5 @@ pub proof fn a_report_follows_its_route<Value: Owned, Error: Owned>(
     )
   } else {
     follow_ups_start_fresh(after, outcome, follow_ups)
-  }
-}
-
-// A report that adds a source can't lose a node.
-pub proof fn growth_loses_nothing<Value: Owned, Error: Owned>(
-  before: Node<Value, Error>,
-  after: Node<Value, Error>,
-  route: [Waypoint],
-  path: [Text],
-) {
-  require is_route_between(before, after, route)
-  claim if is_unfinished(after, path) and not is_unfinished(before, path) {
-    survives(after, true) == survives(before, true)
-  }
-
-  if before.body is :branch(was)
-      and after.body is :branch(now)
-      and path.size > 0
-      and route.size > 0
-      and was.positions.get(path[0]) == route[0].at {
-    spec at = route[0].at
-    growth_loses_nothing(was.children[at], now.children[at], route[1..], path[1..])
-    if is_unfinished(after, path) and not is_unfinished(before, path) {
-      same_survivors(was.children, now.children, true)
-    }
   }
 }

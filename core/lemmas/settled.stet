@@ -4,7 +4,7 @@ import ../node { Node }
 import ./futures { can_stay }
 import ./pointless { dropped_children_are_ignored }
 import ./survival { status_is_exact }
-import ./wanted { is_wanted }
+import ./wanted_sources { is_wanted }
 
 // The path of a source that a node is waiting for, if it isn't settled.
 pub spec fn awaited<Value: Owned, Error: Owned>(node: Node<Value, Error>) -> [Text] {

@@ -4,11 +4,12 @@ import ../node { Node }
 import ../path { NodePath }
 import ../work { Demand, Waypoint, cutoffs }
 import ./demand { demand_never_goes_back }
+import ./follow_ups { follow_ups_lose_nothing }
 import ./futures { decisions_last, verdicts_on_a_child_last }
 import ./paths { a_child_adds_its_own_paths, first_step, prefixed }
-import ./route { growth_loses_nothing, is_route_between, is_route_to }
+import ./route { is_route_between, is_route_to }
 import ./survival { a_fallback_needs_one_survivor, same_survivors, status_is_exact }
-import ./wanted { cutoffs_are_exact, is_wanted, lists_wanted }
+import ./wanted_sources { cutoffs_are_exact, is_wanted, lists_wanted }
 
 // Whether a source that was there before a change has come into this demand.
 pub spec fn moves_into<Value: Owned, Error: Owned>(
@@ -97,9 +98,9 @@ pub proof fn cutoffs_move_one_way<Value: Owned, Error: Owned>(
   }
 }
 
-// Whether a path is one of the changes that start inside the changed child, or at a child before
+// Whether a path is one of the moves that start inside the changed child, or at a child before
 // `end`.
-spec fn is_change_before<Value: Owned, Error: Owned>(
+spec fn is_move_before<Value: Owned, Error: Owned>(
   before: Node<Value, Error>,
   after: Node<Value, Error>,
   route: [Waypoint],
@@ -113,7 +114,7 @@ spec fn is_change_before<Value: Owned, Error: Owned>(
     and (at < end or (route.first()?.at == at and demand_at(now.children[at], path[1..]) == demand))
 }
 
-pub spec fn lists_changes_before<Value: Owned, Error: Owned>(
+pub spec fn lists_moves_before<Value: Owned, Error: Owned>(
   before: Node<Value, Error>,
   after: Node<Value, Error>,
   route: [Waypoint],
@@ -122,7 +123,7 @@ pub spec fn lists_changes_before<Value: Owned, Error: Owned>(
   paths: [NodePath],
 ) -> Bool {
   has_no_repeats(paths) and every path: AnyPath {
-    paths.has(path.names) == is_change_before(before, after, route, demand, end, path.names)
+    paths.has(path.names) == is_move_before(before, after, route, demand, end, path.names)
   }
 }
 
@@ -149,8 +150,8 @@ proof fn demand_through_a_child<Value: Owned, Error: Owned>(
   cutoffs_are_exact(node)
 }
 
-// Where a change of demand comes from: inside the changed child, or from a child that was swept.
-proof fn a_change_has_two_causes<Value: Owned, Error: Owned>(
+// Where a move comes from: inside the changed child, or from a child that was swept.
+proof fn a_move_has_two_causes<Value: Owned, Error: Owned>(
   before: Node<Value, Error>,
   after: Node<Value, Error>,
   route: [Waypoint],
@@ -171,7 +172,7 @@ proof fn a_change_has_two_causes<Value: Owned, Error: Owned>(
           and is_wanted(now.children[at], path[1..], least_for(demand)))))
 
   cutoffs_move_one_way(before, after, route)
-  growth_loses_nothing(before, after, route, path)
+  follow_ups_lose_nothing(before, after, route, path)
   demand_through_a_child(before, path)
   demand_through_a_child(after, path)
   if before.body is :branch(was)
@@ -201,7 +202,7 @@ pub proof fn an_idle_sweep_moves_nothing<Value: Owned, Error: Owned>(
   prove every path: AnyPath {
     if sweep(after, route, demand).is_idle { not moves_into(before, after, demand, path.names) }
   } by {
-    a_change_has_two_causes(before, after, route, demand, path.names)
+    a_move_has_two_causes(before, after, route, demand, path.names)
   }
 }
 
@@ -219,7 +220,7 @@ pub proof fn the_changed_child_is_listed<Value: Owned, Error: Owned>(
     and after.body is :branch(now)
     and lists_moves(was.children[route[0].at], now.children[route[0].at], demand, inner)
   claim after.body is :branch(now)
-    and lists_changes_before(
+    and lists_moves_before(
       before,
       after,
       route,
@@ -232,10 +233,10 @@ pub proof fn the_changed_child_is_listed<Value: Owned, Error: Owned>(
     spec name = now.children[route[0].at].name
     a_child_adds_its_own_paths([], name, inner)
     prove every path: AnyPath {
-      is_change_before(before, after, route, demand, sweep(after, route, demand).from, path.names)
+      is_move_before(before, after, route, demand, sweep(after, route, demand).from, path.names)
         == (path.names.first() == name and inner.has(path.names[1..]))
     } by {
-      a_change_has_two_causes(before, after, route, demand, path.names)
+      a_move_has_two_causes(before, after, route, demand, path.names)
       cutoffs_move_one_way(before, after, route)
     }
   }
@@ -254,10 +255,10 @@ pub proof fn a_swept_child_is_listed<Value: Owned, Error: Owned>(
     demand is not :standby,
     not sweep(after, route, demand).is_idle
   require sweep(after, route, demand).from <= at < sweep(after, route, demand).to
-  require lists_changes_before(before, after, route, demand, at, found)
+  require lists_moves_before(before, after, route, demand, at, found)
   require after.body is :branch(now) and lists_wanted(now.children[at], least_for(demand), inner)
   claim after.body is :branch(now)
-    and lists_changes_before(
+    and lists_moves_before(
       before,
       after,
       route,
@@ -275,11 +276,11 @@ pub proof fn a_swept_child_is_listed<Value: Owned, Error: Owned>(
 
     a_child_adds_its_own_paths(found, name, inner)
     prove every path: AnyPath {
-      is_change_before(before, after, route, demand, at + 1, path.names)
-        == (is_change_before(before, after, route, demand, at, path.names)
+      is_move_before(before, after, route, demand, at + 1, path.names)
+        == (is_move_before(before, after, route, demand, at, path.names)
           or (path.names.first() == name and inner.has(path.names[1..])))
     } by {
-      a_change_has_two_causes(before, after, route, demand, path.names)
+      a_move_has_two_causes(before, after, route, demand, path.names)
     }
   }
 }
@@ -294,14 +295,14 @@ pub proof fn the_sweep_misses_nothing<Value: Owned, Error: Owned>(
   require is_route_between(before, after, route),
     demand is not :standby,
     not sweep(after, route, demand).is_idle
-  require lists_changes_before(before, after, route, demand, sweep(after, route, demand).to, found)
+  require lists_moves_before(before, after, route, demand, sweep(after, route, demand).to, found)
   claim lists_moves(before, after, demand, found)
 
   prove every path: AnyPath {
-    is_change_before(before, after, route, demand, sweep(after, route, demand).to, path.names)
+    is_move_before(before, after, route, demand, sweep(after, route, demand).to, path.names)
       == moves_into(before, after, demand, path.names)
   } by {
-    a_change_has_two_causes(before, after, route, demand, path.names)
+    a_move_has_two_causes(before, after, route, demand, path.names)
   }
 }
 

@@ -91,7 +91,7 @@ pub proof fn an_unwanted_child_is_skipped<Value: Owned, Error: Owned>(
   cutoffs_are_exact(node)
 }
 
-pub proof fn paths_go_through<Value: Owned, Error: Owned>(
+pub proof fn the_sources_below_are_listed<Value: Owned, Error: Owned>(
   node: Node<Value, Error>,
   top: [Text],
   inner: [NodePath],
