@@ -27,7 +27,7 @@ fn fetch(path: NodePath) -> Outcome<Text, Text>? {
 
 shared port Page = Assembly<Text, Text> { answer, demand, give_up, report }
 
-// Gives each source a task. `fetch` is your own, and returns none if it's canceled.
+// Gives each source a task.
 fn run(paths: [NodePath]) {
   tasks.each_index(paths.size, at => {
     if fetch(paths[at]) is some(outcome) { _ = Page.report(paths[at], outcome) }
