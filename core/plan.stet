@@ -1,5 +1,7 @@
 // The shape of a result tree, and what each of its nodes needs in order to survive.
-import ./meaning { always_survives, are_well_formed, has_source, is_well_formed, needs_child }
+import ./meaning {
+  always_survives, are_well_formed, has_source, have_distinct_names, is_well_formed, needs_child,
+}
 import ./path { NodePath, path_text }
 
 pub type Rule = group | quorum(Int) | fallback
@@ -90,6 +92,17 @@ fn inspect(plan: Plan, edit path: NodePath) -> Summary fails Flaw {
       any earlier in 0..at { children[earlier].name == name }
     }
 
+    // The earlier children have no flaw.
+    invariant every earlier in children[..at] { names.has(earlier.name) }
+    invariant have_distinct_names(children[..at])
+    invariant every earlier in children[..at] {
+      is_well_formed(earlier) and not (rule is :fallback and earlier.mark is :required)
+    }
+
+    invariant rule is not :fallback or every earlier in 0..min(at, children.size - 1) {
+      not (has_source(children[earlier]) and always_survives(children[earlier]))
+    }
+
     // What's known of the earlier children, if all of their sources were to fail.
     invariant sure_survivors == children[..at].count(earlier => always_survives(earlier))
     invariant required_can_fail == any earlier in children[..at] {
@@ -113,6 +126,8 @@ fn inspect(plan: Plan, edit path: NodePath) -> Summary fails Flaw {
     if not inner.can_fail { sure_survivors += 1 }
   }
 
+  prove have_distinct_names(children)
+  prove is_well_formed(plan)
   Summary {
     has_source: found_source,
     can_fail: required_can_fail or sure_survivors < rule.minimum(),
