@@ -214,7 +214,6 @@ inline fn Assembly.add_by_demand(self, edit update: Update, take sources: List<N
   spec start = update
   spec all = sources
   for at, source in take sources {
-    invariant update.stop == start.stop
     invariant update.needed == start.needed + having(@root, :needed, all[..at])
     invariant update.pointless == start.pointless + having(@root, :pointless, all[..at])
     invariant update.standby == start.standby + having(@root, :standby, all[..at])

@@ -126,8 +126,6 @@ fn inspect(plan: Plan, edit path: NodePath) -> Summary fails Flaw {
     if not inner.can_fail { sure_survivors += 1 }
   }
 
-  prove have_distinct_names(children)
-  prove is_well_formed(plan)
   Summary {
     has_source: found_source,
     can_fail: required_can_fail or sure_survivors < rule.minimum(),

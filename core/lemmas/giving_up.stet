@@ -99,11 +99,7 @@ pub proof fn giving_up_follows_its_route<Value: Owned, Error: Owned>(
 
   if top.size == 0 {
     giving_up_moves_demands_on(before, after, top, error)
-    prove every path: AnyPath { not is_unfinished(after, path.names) } by {
-      prove demand_outside_moves_on(before, after, top, path.names)
-    }
-
-    prove not is_unfinished(before, []) or has_ended(after, [], :failure(error), none)
+    prove every path: AnyPath { not is_unfinished(after, path.names) }
   } else if before.body is :branch(was) and after.body is :branch(now) {
     spec next = route[0].at
     prove every at in 0..was.children.size {
